@@ -1,5 +1,6 @@
 // A small brigade, and shorthand for the tests.
-import ./tables { Tables }
+import ./history { Check, Clearance, Outing, Record, Service, StandDown }
+import ./tables { Celsius, Name, Tables }
 
 pub const tables_json = """
   \{
@@ -23,4 +24,39 @@ pub const tables_json = """
 
 pub fn small_brigade() -> Tables {
   tables.parse(tables_json) catch e { panic("{e}") }
+}
+
+pub fn hour(count: Int) -> Moment { Moment.epoch() + 1h * count }
+
+// The crew is written as in "Ann:S1 Bo", where Bo wears no set.
+pub fn outing(start: Int, end: Int?, crew: Str, celsius: Celsius = 20) -> Outing {
+  var members = Map<Name, Name?>()
+  for member in crew.words() {
+    (rescuer, set) = member.cut(':')
+    members[Name(rescuer)] = set.map(name => Name(name))
+  }
+
+  Outing { start: hour(start), end: end.map(count => hour(count)), celsius, crew: members }
+}
+
+pub fn drill(start: Int, end: Int?, crew: Str, celsius: Celsius = 20) -> Record {
+  :exercise(Outing { ..outing(start, end, crew, celsius), practice: ["smoke"] })
+}
+
+pub fn call_out(start: Int, end: Int?, crew: Str, celsius: Celsius = 20) -> Record {
+  :call_out(outing(start, end, crew, celsius))
+}
+
+pub fn cleared(at: Int, rescuer: Name, until: Int? = none) -> Record {
+  :clearance(Clearance { at: hour(at), rescuer, until: until.map(count => hour(count)) })
+}
+
+pub fn stood_down(at: Int, rescuer: Name) -> Record {
+  :stand_down(StandDown { at: hour(at), rescuer })
+}
+
+pub fn serviced(at: Int, set: Name) -> Record { :service(Service { at: hour(at), set }) }
+
+pub fn checked(at: Int, set: Name, passed: Bool) -> Record {
+  :check(Check { at: hour(at), set, passed })
 }

@@ -1,0 +1,193 @@
+// The records in a brigade's history, and the checks that they make sense.
+import json { Json }
+import ./tables { Celsius, Name, Tables }
+
+// One team's exercise or call-out.
+pub data Outing {
+  start: Moment,
+  end: Moment? = none,        // This is none while the crew is still out.
+  celsius: Celsius? = none,   // How hot it was, on the scale that the heat table uses.
+  crew: Map<Name, Name?>,     // Each rescuer, and the set they wore if they wore one.
+  practice: List<Name> = [],  // What an exercise practiced. For a call-out, the tables decide.
+}
+
+pub data Clearance { at: Moment, rescuer: Name, until: Moment? = none }
+pub data StandDown { at: Moment, rescuer: Name }
+pub data Service { at: Moment, set: Name }
+pub data Check { at: Moment, set: Name, passed: Bool }
+
+pub type Record =
+  | exercise(Outing)
+  | call_out(Outing)
+  | clearance(Clearance)
+  | stand_down(StandDown)
+  | service(Service)
+  | check(Check)
+
+pub Record is Json { tag = :member("type") }
+
+pub fn Record.outing(self) -> read Outing? {
+  match self {
+    :exercise(outing) | :call_out(outing) => outing
+    :clearance(_) | :stand_down(_) | :service(_) | :check(_) => none
+  }
+}
+
+// When it happened, or for an outing, when it began.
+pub fn Record.at(self) -> Moment {
+  match self {
+    :exercise(outing) | :call_out(outing) => outing.start
+    :clearance(clearance) => clearance.at
+    :stand_down(stand_down) => stand_down.at
+    :service(service) => service.at
+    :check(check) => check.at
+  }
+}
+
+pub type Problem =
+  | malformed(Text)
+  | unknown_rescuer(Name)
+  | unknown_set(Name)
+  | unknown_practice(Name)
+  | call_out_names_practice
+  | no_crew
+  | no_temperature
+  | ends_too_early
+  | worn_twice(set: Name)
+  | overlap(Name, other_line: Int)
+
+// A record's line is its place in the history, counted from 1.
+pub data HistoryError { line: Int, problem: Problem }
+
+pub HistoryError is Shown {
+  fn text(self) -> Text {
+    reason = match @problem {
+      :malformed(text) => text
+      :unknown_rescuer(name) => "the tables have no rescuer named {name}"
+      :unknown_set(name) => "the tables have no set named {name}"
+      :unknown_practice(name) => "the tables have no practice named {name}"
+      :call_out_names_practice => "a call-out can't name its practice, since the tables decide that"
+      :no_crew => "the crew is empty"
+      :no_temperature => "an outing that has ended needs its celsius"
+      :ends_too_early => "it has to end later than it begins"
+      :worn_twice(set) => "two rescuers wear {set}"
+      :overlap(name, other_line) => "{name} is still out on line {other_line}"
+    }
+
+    "line {@line}: {reason}"
+  }
+}
+
+// Reads one JSON record from each line. Only the end of the text may be blank, so that a record's
+// place in the list is also its line.
+pub fn parse(source: [u8]) -> List<Record> {
+  var records = List<Record>()
+  if source.trim_end().is_empty() { return records }
+  for line in source.trim_end().split('\n') {
+    record = json.decode_strict<Record>(line) catch e {
+      fail HistoryError { line: records.size + 1, problem: :malformed(e.public_message()) }
+    }
+
+    records.push(record)
+  }
+
+  records
+}
+
+// Fails if a record doesn't make sense, or puts a rescuer or a set in two places at once.
+pub fn check(records: [Record], brigade: Tables) {
+  known = Known {
+    rescuers: Set.of(brigade.rescuers.keys() + brigade.retired),
+    sets: Set.of(brigade.sets + brigade.retired),
+    practice: Set.of(brigade.practice.keys() + brigade.retired),
+  }
+
+  for index, record in records {
+    known.check(record) catch problem { fail HistoryError { line: index + 1, problem } }
+  }
+
+  check_overlaps(records)
+}
+
+// The names that a record may use.
+type Known { rescuers: Set<Name>, sets: Set<Name>, practice: Set<Name> }
+
+fn Known.check(self, record: Record) fails Problem {
+  match record {
+    :exercise(outing) => {
+      @check_outing(outing)
+      for name in outing.practice {
+        if not @practice.has(name) { fail :unknown_practice(name) }
+      }
+    }
+    :call_out(outing) => {
+      @check_outing(outing)
+      if not outing.practice.is_empty() { fail :call_out_names_practice }
+    }
+    :clearance(clearance) => {
+      @check_rescuer(clearance.rescuer)
+      if clearance.until is some(until) and until <= clearance.at { fail :ends_too_early }
+    }
+    :stand_down(stand_down) => @check_rescuer(stand_down.rescuer)
+    :service(service) => @check_set(service.set)
+    :check(check) => @check_set(check.set)
+  }
+}
+
+fn Known.check_outing(self, outing: Outing) fails Problem {
+  if outing.crew.is_empty() { fail :no_crew }
+  if outing.end is some(end) {
+    if end <= outing.start { fail :ends_too_early }
+
+    // Taking a missing temperature as cool would skip the crew's rest.
+    if outing.celsius is none { fail :no_temperature }
+  }
+
+  var worn = Set<Name>()
+  for rescuer, wore in outing.crew {
+    @check_rescuer(rescuer)
+    set = wore else continue
+    @check_set(set)
+    if not worn.add(set) { fail :worn_twice(set) }
+  }
+}
+
+fn Known.check_rescuer(self, name: Name) fails Problem {
+  if not @rescuers.has(name) { fail :unknown_rescuer(name) }
+}
+
+fn Known.check_set(self, name: Name) fails Problem {
+  if not @sets.has(name) { fail :unknown_set(name) }
+}
+
+// The places of the records in the history, from the earliest record to the latest.
+pub fn in_time_order(records: [Record]) -> List<Int> {
+  var order = List.filled_by(records.size, index => index)
+  order.sort_by_int(index => records[index].at().micros())
+  order
+}
+
+type Booking { line: Int, end: Moment? }
+
+// This also catches an outing that was entered twice, which would count as two sessions.
+fn check_overlaps(records: [Record]) {
+  var rescuers = Map<Name, Booking>(), sets = Map<Name, Booking>()
+  for index in in_time_order(records) {
+    outing = records[index].outing() else continue
+    for rescuer, wore in outing.crew {
+      book(edit rescuers, rescuer, outing, index + 1)
+      if wore is some(set) { book(edit sets, set, outing, index + 1) }
+    }
+  }
+}
+
+fn book(edit bookings: Map<Name, Booking>, name: Name, outing: Outing, line: Int) {
+  if bookings.get(name) is some(last) {
+    is_back = last.end is some(end) and end <= outing.start
+    if not is_back {
+      fail HistoryError { line, problem: :overlap(name, last.line) }
+    }
+  }
+
+  bookings[name] = Booking { line, end: outing.end }
+}

@@ -1,0 +1,73 @@
+import ./samples { call_out, checked, cleared, drill, outing, serviced, small_brigade, stood_down }
+
+fn complaint(records: [Record]) -> Text {
+  check(records, small_brigade()) catch e { return "{e}" }
+  "nothing"
+}
+
+test "each kind of record is read, with any offset from UTC" {
+  lines = [
+    `{"type":"exercise","start":"1970-01-01T01:00:00Z","end":"1970-01-01T05:00:00+02:00",`
+      + `"celsius":28.5,"practice":["smoke"],"crew":{"Ann":"S1","Bo":null}}`,
+    `{"type":"call_out","start":"1970-01-01T04:00:00Z","celsius":20,"crew":{"Cy":"S2"}}`,
+    `{"type":"clearance","at":"1970-01-01T05:00:00Z","rescuer":"Di"}`,
+    `{"type":"stand_down","at":"1970-01-01T06:00:00Z","rescuer":"Di"}`,
+    `{"type":"service","at":"1970-01-01T07:00:00Z","set":"S1"}`,
+    `{"type":"check","at":"1970-01-01T08:00:00Z","set":"S1","passed":false}`,
+  ]
+
+  expect parse(lines.join("\r\n") + "\n\n") == [
+    drill(1, 3, "Ann:S1 Bo", 28.5),
+    call_out(4, none, "Cy:S2"),
+    cleared(5, "Di"),
+    stood_down(6, "Di"),
+    serviced(7, "S1"),
+    checked(8, "S1", false),
+  ]
+  expect parse("").is_empty()
+}
+
+test "a line that can't be read is refused, and not skipped" {
+  good = `{"type":"service","at":"1970-01-01T07:00:00Z","set":"S1"}`
+  bad = each(
+    "",
+    `{"type":"service","at":"1970-01-01T07:00:00","set":"S1"}`,
+    `{"type":"check","at":"1970-01-01T07:00:00Z","set":"S1"}`,
+    `{"type":"call_out","start":"1970-01-01T07:00:00Z","crew":{"Bo":"S1","Bo":"S2"}}`,
+    `{"type":"exercise","start":"1970-01-01T07:00:00Z","crew":{"Bo":"S1","Bo":"S2"},"practice":[]}`,
+    `{"type":"exercise","start":"1970-01-01T07:00:00Z","crew":{"Bo":"S1"},"practice":[],"ned":1}`,
+  )
+
+  expect parse("{good}\n{bad}\n{good}") fails HistoryError { line: 2, problem: :malformed(_) }
+}
+
+test "every name has to be in the tables, if only as retired" {
+  ropes = Record.exercise(Outing { ..outing(1, 2, "Ann:S0"), practice: ["ropes"] })
+  knots = Record.exercise(Outing { ..outing(1, 2, "Ann"), practice: ["knots"] })
+  expect complaint([ropes, cleared(1, "Old Tom")]) == "nothing"
+  expect complaint([knots]) == "line 1: the tables have no practice named knots"
+  expect complaint([each(stood_down(1, "ann"), cleared(1, "ann"), drill(1, 2, "ann"))])
+    == "line 1: the tables have no rescuer named ann"
+  expect complaint([each(serviced(1, "S9"), checked(1, "S9", false), call_out(1, 2, "Bo:S9"))])
+    == "line 1: the tables have no set named S9"
+}
+
+test "a record that contradicts itself is refused" {
+  expect complaint([drill(2, 2, "Ann")]) == "line 1: it has to end later than it begins"
+  expect complaint([cleared(2, "Ann", 1)]) == "line 1: it has to end later than it begins"
+  expect complaint([call_out(1, 2, "")]) == "line 1: the crew is empty"
+  expect complaint([call_out(1, 2, "Ann:S1 Bo:S1")]) == "line 1: two rescuers wear S1"
+  expect complaint([:call_out(Outing { ..outing(1, 2, "Ann"), celsius: none })])
+    == "line 1: an outing that has ended needs its celsius"
+  expect complaint([:call_out(Outing { ..outing(1, 2, "Ann"), practice: ["smoke"] })])
+    == "line 1: a call-out can't name its practice, since the tables decide that"
+}
+
+test "nobody and no set is in two places at once" {
+  expect complaint([drill(1, 3, "Ann"), drill(1, 3, "Ann")]) == "line 2: Ann is still out on line 1"
+  expect complaint([drill(2, 4, "Ann:S1"), call_out(1, 3, "Bo:S1")])
+    == "line 1: S1 is still out on line 2"
+  expect complaint([call_out(1, none, "Bo"), drill(50, 51, "Bo")])
+    == "line 2: Bo is still out on line 1"
+  expect complaint([drill(3, 4, "Ann:S1"), drill(1, 3, "Ann:S1")]) == "nothing"
+}
