@@ -11,6 +11,11 @@ pub data Outing {
   practice: List<Name> = [],  // What an exercise practiced. For a call-out, the tables decide.
 }
 
+// Returns none if the crew was still out at `now`, even if the record says when it came back.
+pub fn Outing.ended_by(self, now: Moment) -> Moment? {
+  if @end is some(end) and end <= now { end } else { none }
+}
+
 pub data Clearance { at: Moment, rescuer: Name, until: Moment? = none }
 pub data StandDown { at: Moment, rescuer: Name }
 pub data Service { at: Moment, set: Name }
