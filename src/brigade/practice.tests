@@ -1,0 +1,46 @@
+import ./samples { hour }
+import ./tables { Span }
+
+const twice = Practice { sessions: 2, within: Span { length: 100h } }
+
+fn exercise(end: Int, name: Name = "smoke") -> Shift {
+  Shift {
+    start: hour(end - 2),
+    end: hour(end),
+    celsius: 20,
+    wore_set: true,
+    purpose: :exercise([name]),
+  }
+}
+
+fn call_out(end: Int) -> Shift { Shift { ..exercise(end), purpose: :call_out } }
+
+fn lapse(rule: Practice, take worked: Shifts) -> Moment? { lapses_at(worked, "smoke", rule) }
+
+test "practice lapses when the oldest session that's needed gets too old" {
+  expect lapse(twice, []) is none
+  expect lapse(twice, [exercise(10), exercise(20, "ropes")]) is none
+  expect lapse(twice, [exercise(10), exercise(20)]) == hour(110)
+  expect lapse(twice, [exercise(10), exercise(20), exercise(30)]) == hour(120)
+}
+
+test "call-outs count only as far as the rule allows" {
+  worked: Shifts = [exercise(10), exercise(20), call_out(30), call_out(40)]
+  expect lapse(twice, worked) == hour(110)
+  expect lapse(Practice { ..twice, call_outs: 1 }, worked) == hour(120)
+  expect lapse(Practice { ..twice, call_outs: each(2, 9) }, worked) == hour(130)
+  expect lapse(Practice { ..twice, call_outs: 1 }, [call_out(30), call_out(40)]) is none
+}
+
+test "a session has to be long enough, hot enough and in a set" {
+  once = Practice { ..twice, sessions: 1, call_outs: 1 }
+  session = each(exercise(10), call_out(10))
+  expect lapse(Practice { ..once, from_length: Span { length: 2h } }, [session]) == hour(110)
+  expect lapse(Practice { ..once, from_length: Span { length: 121m } }, [session]) is none
+  expect lapse(Practice { ..once, from_celsius: 20 }, [session]) == hour(110)
+  expect lapse(Practice { ..once, from_celsius: 20.01 }, [session]) is none
+
+  unmasked = Shift { ..session, wore_set: false }
+  expect lapse(once, [unmasked]) is none
+  expect lapse(Practice { ..once, needs_set: false }, [unmasked]) == hour(110)
+}
