@@ -1,0 +1,44 @@
+import ./samples { call_out, cleared, drill, hour, small_brigade, stood_down }
+
+// A clearance lasts 1,000 hours, and a session 500.
+fn ann_at(now: Int, records: [Record]) -> Standing {
+  standings(records, small_brigade(), hour(now)).get("Ann") else panic("Ann is in the tables")
+}
+
+fn ready(from: Int, until: Int) -> Standing {
+  Standing { from: hour(from), until: hour(until), holds: [] }
+}
+
+test "a rescuer with no records is given every reason" {
+  expect ann_at(5, [cleared(0, "Bo"), drill(1, 2, "Bo:S1")]).holds
+    == [:never_cleared, :needs_practice("smoke")]
+}
+
+test "readiness ends with whichever runs out first" {
+  records = [cleared(0, "Ann"), drill(1, 2, "Ann:S1"), call_out(600, 602, "Ann:S2")]
+  expect ann_at(2, records) == ready(2, 502)
+  expect ann_at(502, records).holds == [:needs_practice("smoke")]
+  expect ann_at(602, records) == ready(602, 1000)
+  expect ann_at(1000, records).holds == [:clearance_expired]
+}
+
+test "the latest medical verdict holds, and the strictest on a tie" {
+  records = [cleared(0, "Ann"), drill(1, 2, "Ann:S1")]
+  expect ann_at(9, records + [stood_down(each(0, 9), "Ann")]).holds == [:stood_down]
+  expect ann_at(9, [stood_down(0, "Ann")] + records).holds == [:stood_down]
+  expect ann_at(9, [cleared(4, "Ann"), stood_down(3, "Ann")] + records) == ready(9, 502)
+  expect ann_at(9, records + [stood_down(10, "Ann")]) == ready(9, 502)
+  expect ann_at(9, [cleared(each(0, 3), "Ann", 20)] + records) == ready(9, 20)
+}
+
+test "a clearance can't outlast the tables' limit" {
+  expect ann_at(900, [cleared(0, "Ann", 5000), drill(800, 802, "Ann:S1")]) == ready(900, 1000)
+}
+
+test "a rescuer who is out isn't ready, and then rests" {
+  records = [cleared(0, "Ann"), drill(1, 2, "Ann:S1"), call_out(10, 12, "Ann:S2", 30)]
+  expect ann_at(each(10, 11), records).holds == [:out]
+  expect not ann_at(11, records).is_ready(hour(100))
+  expect ann_at(12, records) == Standing { ..ready(24, 512), holds: [:resting(hour(24))] }
+  expect ann_at(24, records) == ready(24, 512)
+}
