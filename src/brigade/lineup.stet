@@ -1,0 +1,70 @@
+// Seats people in roles, one seat at a time. Someone with several roles is moved to another seat if
+// that's what it takes to fill one more, so the order of the roster never costs a team.
+import ./tables { Name }
+
+pub data Candidate { name: Name, roles: List<Name> }
+
+pub spec fn are_distinct(people: [Candidate]) -> Bool {
+  every i in 0..people.size {
+    every j in 0..i { people[i].name != people[j].name }
+  }
+}
+
+// The person at each index has the seat at that index, and those past the last seat have none.
+// People only ever swap places, so nobody can end up with two seats.
+pub type Lineup { pub readonly people: List<Candidate>, pub readonly seats: List<Name> }
+  claim @seats.size <= @people.size
+  claim every i, role in @seats { @people[i].roles.has(role) }
+
+pub fn Lineup.new(take people: List<Candidate>) -> Lineup { Lineup { people, seats: [] } }
+
+// Adds a seat for this role, or returns false if no arrangement of the people could fill it too.
+pub fn Lineup.fill(edit self, role: Name) -> Bool {
+  claim @seats == if result { old @seats + [role] } else { old @seats }
+  claim @people.size == (old @people).size
+  claim every person in @people { (old @people).has(person) }
+  claim if are_distinct(old @people) { are_distinct(@people) }
+
+  chain = @find_chain(role) else return false
+  next = @seats.size
+  if chain.newcomer < next { panic("a newcomer has no seat yet") }
+  @people.swap(next, chain.newcomer)
+  for seat in chain.seats {
+    if not @people[next].roles.has(@seats[seat]) { panic("a chain only makes qualified moves") }
+    @people.swap(next, seat)
+  }
+
+  if not @people[next].roles.has(role) { panic("a chain ends with someone qualified") }
+  @seats.push(role)
+  true
+}
+
+// The newcomer takes the first seat, whose holder takes the second, and so on. Whoever is left over
+// takes the new seat.
+type Chain { newcomer: Size, seats: List<Size> }
+
+// A role in which someone is needed, and the seats that change hands once they're found.
+type Vacancy { role: Name, seats: List<Size> }
+
+// This is a breadth-first search for an augmenting path. Seats with the same role are alike, so it
+// visits each role once.
+fn Lineup.find_chain(self, role: Name) -> Chain? {
+  var vacancies: List<Vacancy> = [Vacancy { role, seats: [] }], at = 0
+  while at < vacancies.size {
+    vacancy = copy vacancies[at]
+    if @people[@seats.size..].find_where(person => person.roles.has(vacancy.role)) is some(found) {
+      return Chain { newcomer: @seats.size + found, seats: vacancy.seats }
+    }
+
+    for seat, held in @seats {
+      if vacancies.any(known => known.role == held) { continue }
+      if @people[seat].roles.has(vacancy.role) {
+        vacancies.push(Vacancy { role: held, seats: [seat] + vacancy.seats })
+      }
+    }
+
+    at += 1
+  }
+
+  none
+}
