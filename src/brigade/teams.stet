@@ -1,0 +1,136 @@
+// Forms teams from the rescuers and sets that are ready, and pairs each with a backup.
+import ./lineup { Candidate, Lineup, are_distinct }
+import ./tables { Count, Name }
+
+// The role of each place in one team.
+pub type Places = List<Name> where it.size > 0
+
+pub fn places(team: Map<Name, Count>) -> Places {
+  var roles = List<Name>()
+  for role, count in team { roles.grow_by(count, role) }
+  Places(roles)
+}
+
+// Teams are numbered from 1.
+pub data Post { team: Int, role: Name }
+
+// A rescuer who is ready and has a set. One with no post is a reserve.
+pub data Wearer { rescuer: Name, set: Name, post: Post? }
+
+pub data Muster {
+  teams: Size,
+  ready: List<Wearer>,      // Team 1 comes first, and the reserves come last.
+  without_set: List<Name>,  // Those who would be ready, but for whom no set is left.
+}
+
+pub spec fn counts_nothing_twice(ready: [Wearer]) -> Bool {
+  every i in 0..ready.size {
+    every j in 0..i {
+      ready[i].rescuer != ready[j].rescuer and ready[i].set != ready[j].set
+    }
+  }
+}
+
+// Every place in every team has a wearer of its own.
+pub spec fn are_complete(found: Muster, roles: Places) -> Bool {
+  found.teams * roles.size <= found.ready.size and every i in 0..found.teams * roles.size {
+    found.ready[i].post is some(post)
+      and post.team == i / roles.size + 1
+      and post.role == roles[i % roles.size]
+  }
+}
+
+// Forms as many complete teams as it can, and issues the sets to their members first.
+pub fn muster(people: [Candidate], sets: [Name], roles: Places) -> Muster {
+  proved require are_distinct(people)
+  proved require every i in 0..sets.size {
+    every j in 0..i { sets[i] != sets[j] }
+  }
+
+  claim counts_nothing_twice(result.ready)
+  claim are_complete(result, roles)
+
+  // Only the given people and sets are used, and only in roles that they're qualified for.
+  claim every wearer in result.ready {
+    sets.has(wearer.set) and any person in people {
+      person.name == wearer.rescuer
+        and (if wearer.post is some(post) { person.roles.has(post.role) } else { true })
+    }
+  }
+
+  seated = seat(copy people, sets.size, roles)
+  teams = seated.seats.size / roles.size
+  ready = List.filled_by(min(people.size, sets.size), i => Wearer {
+    rescuer: seated.people[i].name,
+    set: sets[i],
+    post: if i < teams * roles.size {
+      Post { team: i / roles.size + 1, role: seated.seats[i] }
+    } else {
+      none
+    },
+  })
+
+  Muster { teams, without_set: seated.people[ready.size..].map(person => person.name), ready }
+}
+
+// How many teams `muster` would form with this many sets.
+pub fn count(take people: List<Candidate>, sets: Size, roles: Places) -> Size {
+  seat(people, sets, roles).seats.size / roles.size
+}
+
+// Fills one team after another, until a place can't be filled or the sets run out.
+fn seat(take people: List<Candidate>, sets: Size, roles: Places) -> Lineup {
+  claim result.seats.size <= sets and result.people.size == (old people).size
+  claim every i, role in result.seats { role == roles[i % roles.size] }
+  claim every person in result.people { (old people).has(person) }
+  claim if are_distinct(old people) { are_distinct(result.people) }
+
+  var seated = Lineup.new(people)
+  while seated.seats.size < sets {
+    if not seated.fill(roles[seated.seats.size % roles.size]) { break }
+  }
+
+  seated
+}
+
+pub data Pairing { team: Int, backup: Int }
+
+// The first `underground` teams stand by for the teams that are already underground.
+pub fn pair_up(teams: Size, underground: Size) -> List<Pairing> {
+  // A team and its backup are two of the teams that are free, and neither has another duty.
+  claim every i, pair in result {
+    underground < pair.team <= teams
+      and underground < pair.backup <= teams
+      and pair.team != pair.backup
+      and every other in result[..i] {
+        other.team != pair.team
+          and other.team != pair.backup
+          and other.backup != pair.team
+          and other.backup != pair.backup
+      }
+  }
+
+  // No two free teams are left unpaired.
+  claim teams - underground - 2 * result.size < 2
+
+  List.filled_by(max(teams - underground, 0) / 2, i => Pairing {
+    team: underground + 2 * i + 1,
+    backup: underground + 2 * i + 2,
+  })
+}
+
+// The fewest further rescuers, by role, and further sets that would be enough.
+pub data Shortage { roles: Map<Name, Int>, sets: Int }
+
+// Someone with several roles goes to the earliest in the table, so the gap shows in a later one.
+pub fn shortage(people: [Candidate], sets: Size, team: Map<Name, Count>, teams: Size) -> Shortage {
+  var seated = Lineup.new(copy people), roles = Map<Name, Int>(), all_places = 0
+  for role, count in team {
+    var missing = count * teams
+    all_places += missing
+    while missing > 0 and seated.fill(role) { missing -= 1 }
+    if missing > 0 { roles[role] = missing }
+  }
+
+  Shortage { roles, sets: max(all_places - sets, 0) }
+}
