@@ -6,6 +6,8 @@ import ./tables { Count, Name }
 pub type Places = List<Name> where it.size > 0
 
 pub fn places(team: Map<Name, Count>) -> Places {
+  claim every role, count in team { result.count(each => each == role) == count }
+
   var roles = List<Name>()
   for role, count in team { roles.grow_by(count, role) }
   Places(roles)
@@ -95,20 +97,24 @@ fn seat(take people: List<Candidate>, sets: Size, roles: Places) -> Lineup {
 
 pub data Pairing { team: Int, backup: Int }
 
-// The first `underground` teams stand by for the teams that are already underground.
-pub fn pair_up(teams: Size, underground: Size) -> List<Pairing> {
-  // A team and its backup are two of the teams that are free, and neither has another duty.
-  claim every i, pair in result {
+// A team and its backup are two of the teams that are free, and neither has another duty.
+pub spec fn are_paired(pairs: [Pairing], teams: Int, underground: Int) -> Bool {
+  every i, pair in pairs {
     underground < pair.team <= teams
       and underground < pair.backup <= teams
       and pair.team != pair.backup
-      and every other in result[..i] {
+      and every other in pairs[..i] {
         other.team != pair.team
           and other.team != pair.backup
           and other.backup != pair.team
           and other.backup != pair.backup
       }
   }
+}
+
+// The first `underground` teams stand by for the teams that are already underground.
+pub fn pair_up(teams: Size, underground: Size) -> List<Pairing> {
+  claim are_paired(result, teams, underground)
 
   // No two free teams are left unpaired.
   claim teams - underground - 2 * result.size < 2

@@ -1,0 +1,191 @@
+// The library's entry point: replays a brigade's history, and reports how ready it is.
+import json { Json }
+import ./forecast { Outlook, Step, Strength }
+import ./history { Record }
+import ./lineup { Candidate, are_distinct }
+import ./rescuers { Hold, Standing }
+import ./sets
+import ./tables { Count, Name, Tables }
+import ./teams { Muster, Pairing, Shortage }
+
+// All that's said of the future supposes that nothing more is recorded. "Another" is one more
+// deployable team than there are now.
+pub data Report {
+  at: Moment,
+  deployable: List<Pairing>,
+  teams_underground: Size,  // The first teams in the muster stand by for these.
+  minimum_teams: Count,
+  minimum: Outlook,
+  short_of_minimum: Shortage,
+  another_team_at: Moment?,
+  another_crewed_at: Moment?,  // When it could be fielded if there were enough serviced sets.
+  short_of_another: Shortage,
+  timeline: List<Step>,
+  muster: Muster,
+  ready_until: Map<Name, Moment>,  // Everyone in the muster, with or without a set.
+  not_ready: Map<Name, List<Hold>>,
+  sets: Map<Name, sets.Status>,
+  later_lines: List<Int>,  // The records that were left out because they're dated after `at`.
+}
+
+pub Report is Json { writes_null = true }
+
+// Reports on the brigade as it stood at `now`. The records may be in any order. Fails with a
+// `tables.TablesError` or a `history.HistoryError` if what it's given can't be true.
+pub fn assess(brigade: Tables, records: [Record], now: Moment) -> Report uses nothing {
+  // No person or breathing set is counted twice.
+  claim if succeeds { teams.counts_nothing_twice(result.muster.ready) }
+
+  // No set is issued unless it has had a full service since it was last used or failed a check.
+  claim if succeeds {
+    every wearer in result.muster.ready { sets.is_freshly_serviced(records, wearer.set, now) }
+  }
+
+  // Only a rescuer whose standing is ready is issued a set, and only in a role of their own.
+  claim if succeeds {
+    every wearer in result.muster.ready {
+      rescuers.standings(records, brigade, now).get(wearer.rescuer) is some(standing)
+        and standing.is_ready(now)
+        and brigade.rescuers.get(wearer.rescuer) is some(roles)
+        and (if wearer.post is some(post) { roles.has(post.role) } else { true })
+    }
+  }
+
+  // A deployable team and its backup are two different teams, and both are complete.
+  claim if succeeds {
+    teams.are_complete(result.muster, teams.places(brigade.team))
+      and teams.are_paired(result.deployable, result.muster.teams, result.teams_underground)
+  }
+
+  brigade.check()
+  history.check(records, brigade)
+
+  standings = rescuers.standings(records, brigade, now)
+  statuses = sets.statuses(brigade.sets, records, brigade.upkeep, now)
+  people = ready_people(standings, brigade, now)
+  free_sets = available_sets(statuses)
+  places = teams.places(brigade.team)
+  underground = count_underground(records, places.size, now)
+  muster = teams.muster(people, free_sets, places)
+  deployable = teams.pair_up(muster.teams, underground)
+
+  strength = Strength {
+    people: standings.map((name, standing) => (candidate(name, brigade), standing)),
+    sets_until: statuses.filter_map((_, status) => if status is :available(until) {
+      until
+    } else {
+      none
+    }),
+    places,
+    underground,
+  }
+
+  timeline = strength.timeline(now)
+  another = deployable.size + 1
+  Report {
+    at: now,
+    teams_underground: underground,
+    minimum_teams: brigade.minimum_teams,
+    minimum: forecast.outlook(timeline, brigade.minimum_teams),
+    short_of_minimum: teams.shortage(
+      people,
+      free_sets.size,
+      brigade.team,
+      underground + 2 * brigade.minimum_teams,
+    ),
+    another_team_at: timeline.first_where(step => step.deployable >= another)?.from,
+    another_crewed_at: strength.first_crewed(another, now),
+    short_of_another: teams.shortage(
+      people,
+      free_sets.size,
+      brigade.team,
+      underground + 2 * another,
+    ),
+    ready_until: ready_until(standings, now),
+    not_ready: not_ready(standings, now),
+    later_lines: later_lines(records, now),
+    deployable,
+    timeline,
+    muster,
+    sets: statuses,
+  }
+}
+
+fn candidate(name: Name, brigade: Tables) -> Candidate {
+  Candidate {
+    name,
+    roles: brigade.rescuers.get(name) else panic("only the tables' rescuers have a standing"),
+  }
+}
+
+fn ready_people(standings: Map<Name, Standing>, brigade: Tables, now: Moment) -> List<Candidate> {
+  claim are_distinct(result)
+  claim every person in result {
+    standings.get(person.name) is some(standing)
+      and standing.is_ready(now)
+      and brigade.rescuers.get(person.name) == person.roles
+  }
+
+  var people = List<Candidate>()
+  for name, standing in standings {
+    invariant are_distinct(people) and every person in people { not _rest.has(person.name) }
+
+    if standing.is_ready(now) { people.push(candidate(name, brigade)) }
+  }
+
+  people
+}
+
+fn available_sets(statuses: Map<Name, sets.Status>) -> List<Name> {
+  claim every i in 0..result.size {
+    every j in 0..i { result[i] != result[j] }
+  }
+
+  claim every name in result { statuses.get(name) is some(:available(_)) }
+
+  var names = List<Name>()
+  for name, status in statuses {
+    if status is :available(_) { names.push(name) }
+  }
+
+  names
+}
+
+// A crew that's larger than a team counts as several teams.
+fn count_underground(records: [Record], team_size: Size, now: Moment) -> Size {
+  var count: Size = 0
+  for record in records {
+    if record is :call_out(outing) and outing.start <= now and outing.ended_by(now) is none {
+      count += outing.crew.size.ceil_div(team_size)
+    }
+  }
+
+  count
+}
+
+fn ready_until(standings: Map<Name, Standing>, now: Moment) -> Map<Name, Moment> {
+  var found = Map<Name, Moment>()
+  for name, standing in standings {
+    if standing.is_ready(now) { found[name] = standing.until }
+  }
+
+  found
+}
+
+fn not_ready(standings: Map<Name, Standing>, now: Moment) -> Map<Name, List<Hold>> {
+  var found = Map<Name, List<Hold>>()
+  for name, standing in standings {
+    if not standing.is_ready(now) { found[name] = copy standing.holds }
+  }
+
+  found
+}
+
+fn later_lines(records: [Record], now: Moment) -> List<Int> {
+  var lines = List<Int>()
+  for index, record in records {
+    if record.at() > now { lines.push(index + 1) }
+  }
+
+  lines
+}

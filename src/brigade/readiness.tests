@@ -1,0 +1,60 @@
+import ./forecast { Recovery }
+import ./samples { call_out, cleared, drill, hour, serviced, small_brigade, stood_down }
+
+// Everyone is cleared and drills in the first hours, and then all four sets are serviced.
+fn prepared() -> List<Record> {
+  ["Ann", "Bo", "Cy", "Di"].map(name => cleared(0, Name(name)))
+    + [drill(1, 2, "Ann:S1 Cy:S2"), drill(3, 4, "Bo:S3 Di:S4")]
+    + ["S1", "S2", "S3", "S4"].map(name => serviced(5, Name(name)))
+}
+
+fn report_at(now: Int, more: [Record]) -> Report {
+  assess(small_brigade(), prepared() + more, hour(now)) catch e { panic("{e}") }
+}
+
+fn short(roles: [(Name, Int)], sets: Int) -> Shortage {
+  Shortage { roles: Map.of_pairs(copy roles), sets }
+}
+
+test "two complete teams make one deployable team, until the first practice lapses" {
+  report = report_at(6, [])
+  expect report.deployable == [Pairing { team: 1, backup: 2 }]
+  expect report.minimum == :met(hour(502)) and report.short_of_minimum == short([], 0)
+  expect report.another_team_at is none
+  expect report.short_of_another == short([("captain", 2), ("member", 2)], 4)
+}
+
+test "one complete team isn't deployable without a backup" {
+  report = report_at(7, [stood_down(6, "Bo")])
+  expect report.muster.teams == 1 and report.deployable.is_empty()
+  expect report.minimum == :stays_below and report.short_of_minimum == short([("captain", 1)], 0)
+  expect report.not_ready.get("Bo") == [:stood_down]
+}
+
+test "a team that's underground keeps its backup" {
+  report = report_at(11, [call_out(10, each(none, 12), "Ann:S1 Cy:S2")])
+  expect report.teams_underground == 1 and report.muster.teams == 1
+  expect report.short_of_minimum == short([("captain", 2), ("member", 2)], 4)
+  expect report_at(11, [drill(10, none, "Ann:S1 Cy:S2")]).teams_underground == 0
+  expect report_at(11, [call_out(10, none, "Ann:S1 Cy:S2 Di:S3")]).teams_underground == 2
+}
+
+test "after a hot call-out, another team needs both the rest and the services" {
+  fire = call_out(10, 12, "Ann:S1 Cy:S2", 30)
+  before = report_at(13, [fire, serviced(13, "S1"), serviced(14, "S2")])
+  expect before.another_team_at is none and before.another_crewed_at == hour(24)
+  expect before.later_lines == [13]
+
+  after = report_at(14, [fire, serviced(13, "S1"), serviced(14, "S2")])
+  expect after.another_team_at == hour(24)
+  expect after.minimum == :recovers(Recovery { from: hour(24), until: hour(504) })
+}
+
+test "tables and records that were built in code are checked too" {
+  twice = Tables { ..small_brigade(), sets: ["S1", "S1"] }
+  expect assess(twice, [], hour(0)) fails tables.TablesError.listed_twice("S1")
+  expect assess(small_brigade(), [serviced(9, "S9")], hour(0)) fails history.HistoryError {
+    line: 1,
+    ..,
+  }
+}
