@@ -16,3 +16,18 @@ SPEC.md is a brief. Where it can be read two ways, the program takes the reading
 4. No person and no breathing set is counted twice.
 5. A team is deployable only when it's complete, and a separate complete team is ready to back it up.
 6. The brigade is never told it has fewer teams than it could form, or that its minimum will hold for longer than it will.
+
+## Other rules
+- On a tie, the safer reading holds. A service at the very moment that a use ends or a check fails doesn't count, and a stand-down beats a clearance.
+- Whatever lasts "until" a time has lapsed at that time. A rest is over at its end.
+- The latest medical verdict replaces the earlier ones, even if it ends sooner.
+- A new set needs a full service before its first use.
+- The forecast supposes that nothing more is recorded. So nobody who is still out comes back in it, and no used set is serviced. The report also says when there would be one more team if there were enough serviced sets.
+- "One more team" is one more deployable team than there are now, along with its backup.
+- A call-out's crew that's larger than a team ties up one backup for each team or part of a team.
+- Sets go to teams first, and then to reserves. Anyone who is left without one isn't ready.
+- A shortage is the fewest further rescuers that would do. Someone with several roles is counted in the earliest of them that needs people, so the gap shows in the later role.
+- A history that can't be true gives no report, even if the bad record is dated later: an unknown name, a rescuer or set in two outings at once, an outing that ends no later than it starts or has no crew, an ended one with no temperature, a call-out that names its own practice, a clearance that ends no later than it's given, an unknown field, or a blank line between records. An outing that broke the brigade's rules did happen, so it's accepted.
+- The tables can't list two names that differ only in case or in spaces at their ends. The history has to spell each name exactly.
+- Places, sessions and the minimum go from 1 to 65,535, and a temperature has up to two decimal places.
+- Times are printed in UTC. A day is 24 hours, and a year is 365 days. A time after the year 9999 is printed as the end of that year.
