@@ -86,23 +86,9 @@ proof fn credit_around(shifts: Shifts, at: Int, name: Name, rule: Practice, mome
     credit(shifts, name, rule, moment) <= full_credit(shifts[at + 1..], name, rule)
   }
 
-  prove every i in 0..at + 1 { shifts[i].end <= shifts[at].end } by { ends_rise(shifts, i, at) }
-  prove every i in at..shifts.size { shifts[at].end <= shifts[i].end } by {
-    ends_rise(shifts, at, i)
-  }
-
   if is_recent(shifts[at], rule, moment) {
     prove credit(shifts[at..], name, rule, moment) == full_credit(shifts[at..], name, rule)
-    prove shifts == shifts[..at] + shifts[at..]
   } else {
     prove credit(shifts[..at + 1], name, rule, moment) == 0
-    prove shifts == shifts[..at + 1] + shifts[at + 1..]
   }
-}
-
-proof fn ends_rise(shifts: Shifts, first: Int, last: Int) {
-  require 0 <= first <= last < shifts.size
-  claim shifts[first].end <= shifts[last].end
-
-  if first < last { ends_rise(shifts, first, last - 1) }
 }

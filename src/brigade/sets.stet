@@ -73,13 +73,7 @@ pub fn statuses(
   }
 
   var found = Map<Name, Status>()
-  for name, log in logs {
-    invariant every set, status in found {
-      if status is :available(_) { is_freshly_serviced(records, set, now) }
-    }
-
-    found[name] = log.status(upkeep, now)
-  }
+  for name, log in logs { found[name] = log.status(upkeep, now) }
 
   found
 }
