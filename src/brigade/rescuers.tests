@@ -42,3 +42,23 @@ test "a rescuer who is out isn't ready, and then rests" {
   expect ann_at(12, records) == Standing { ..ready(24, 512), holds: [:resting(hour(24))] }
   expect ann_at(24, records) == ready(24, 512)
 }
+
+test "a session only counts as practice for those who wore a set" {
+  session = each(drill(1, 2, "Bo:S1 Ann"), call_out(1, 2, "Ann Bo:S1"))
+  expect ann_at(5, [cleared(0, "Ann"), session]).holds == [:needs_practice("smoke")]
+}
+
+test "a retired rescuer's records change nothing for the rest of the crew" {
+  brigade = Tables { ..small_brigade(), retired: ["Tom"] }
+  records = [
+    cleared(0, "Tom"),
+    cleared(0, "Ann"),
+    stood_down(1, "Tom"),
+    call_out(10, 12, each("Tom:S1 Ann:S2", "Ann:S2 Tom:S1"), 30),
+  ]
+
+  expect standings(records, brigade, hour(11)).get("Ann")?.holds == [:out, :needs_practice("smoke")]
+  expect standings(records, brigade, hour(12)).get("Ann")
+    == Standing { ..ready(24, 512), holds: [:resting(hour(24))] }
+  expect standings(records, brigade, hour(12)).keys() == ["Ann", "Bo", "Cy", "Di"]
+}

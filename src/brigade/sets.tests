@@ -39,3 +39,9 @@ test "checks keep a stored set available until its service is due" {
   expect status_at(700, [serviced(0, "S1"), checked(650, "S1", true)]) == :available(hour(900))
   expect status_at(900, [serviced(0, "S1"), checked(650, "S1", true)]) == :service_overdue
 }
+
+test "a retired set's records change nothing for the others" {
+  retired = [serviced(0, "S0"), serviced(0, "S1"), checked(1, "S0", false)]
+  expect status_at(9, retired) == :available(hour(600))
+  expect status_at(9, retired + [drill(2, 3, "Bo:S0 Cy Ann:S1")]) == :used
+}
