@@ -97,6 +97,7 @@ pub fn parse(source: [u8]) -> Tables {
 // Fails if the tables contradict themselves.
 pub fn Tables.check(self) {
   if @team.is_empty() { fail TablesError.empty_team }
+  check_distinct(@team.keys())
   check_distinct(@rescuers.keys() + @retired)
   check_distinct(@sets + @retired)
   check_distinct(@practice.keys() + @retired)

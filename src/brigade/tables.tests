@@ -21,6 +21,12 @@ test "a rescuer or a set can't be listed twice, however it's spelled" {
   expect complaint(`"Bo"`, `"Ann"`) == `"rescuers.Ann": appears twice`
 }
 
+test "nor can a role or a kind of practice" {
+  expect complaint(`"member": 1`, `"member": 1, "Member": 2`) == "Member is listed twice"
+  expect complaint(`"ropes"`, `"Smoke"`) == "Smoke is listed twice"
+  expect complaint(`"Old Tom"`, `"di"`) == "di is listed twice"
+}
+
 test "roles have to match the team" {
   expect complaint(`{"captain": 1, "member": 1}`, `{}`) == "a team needs at least one role"
   expect complaint(`["captain"]`, `[]`) == "Bo has no role"
