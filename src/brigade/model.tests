@@ -1,21 +1,37 @@
-// Compares whole reports with a slow model, on generated histories. The model is written from the
-// rules in README.md, counts in whole hours, and tries every hour and every way to give out roles.
+// Compares whole reports with a slow model, on generated brigades and histories. The model is
+// written from the rules in README.md, counts in whole hours, and tries every hour.
 import random
 import ./forecast { Recovery }
-import ./history { Record }
+import ./history { Outing, Record }
 import ./readiness { Report }
-import ./samples { call_out, checked, cleared, drill, hour, serviced, stood_down }
-import ./tables { Celsius, Name }
+import ./samples { checked, cleared, hour, outing, serviced, stood_down }
+import ./tables { Celsius, Name, Span, Tables }
+import ./teams { Shortage }
 
-const people = 6
-const set_count = 7
 const last_hour = 160  // Everything has lapsed by then.
 
-// A team is a captain and a member.
-type Roles = captain | member | both
+type Role = captain | medic | member
+type Skill = smoke | ropes
 
-// Each rescuer wears the set with the same number as theirs, plus `shift`.
-data Trip { start: Int, end: Int?, celsius: Int, is_real: Bool, crew: List<Int>, shift: Int }
+data Rule {
+  skill: Skill,
+  sessions: Int,
+  within: Int,
+  call_outs: Int,
+  from_length: Int,
+  from_celsius: Int?,
+  needs_set: Bool,
+}
+
+// Rescuers and sets are numbered from 0, and a negative number is one that has been retired.
+data Trip {
+  start: Int,
+  end: Int?,
+  celsius: Int,
+  is_real: Bool,
+  skills: List<Skill>,
+  crew: Map<Int, Int?>,
+}
 
 type Event =
   | trip(Trip)
@@ -24,76 +40,127 @@ type Event =
   | service(at: Int, set: Int)
   | check(at: Int, set: Int, passed: Bool)
 
-data World { roles: List<Roles>, sessions: Int, events: List<Event>, now: Int }
+data World {
+  team: Map<Role, Int>,
+  minimum: Int,
+  rules: List<Rule>,
+  roles: List<List<Role>>,
+  sets: Int,
+  events: List<Event>,
+  now: Int,
+}
+
+fn numbers(from: Int, to: Int) -> List<Int> { List.filled_by(to - from, index => from + index) }
 
 fn generate(seed: u64) -> World {
-  var rng = random.new(seed), events = List<Event>(), clock = 0
-  roles = List.filled_by(people, _ => Roles.all[rng.below(3)])
-  for who in 0..people { events.push(:fit(rng.below(3), who, none)) }
-  while clock < 40 {
-    trip = Trip {
-      start: clock,
-      end: clock + 1 + rng.below(3),
-      celsius: [20, 20, 20, 27, 33][rng.below(5)],
-      is_real: rng.below(3) == 0,
-      crew: List
-        .filled_by(people, who => who)
-        .filter(who => who == clock % people or rng.below(3) > 0),
-      shift: rng.below(2),
-    }
+  var rng = random.new(seed), team = Map<Role, Int>()
+  for role in rng.sample(Role.all, [1, 2, 2, 2, 3][rng.below(5)]) {
+    team[role] = if rng.below(5) == 0 { 2 } else { 1 }
+  }
 
+  people = rng.between(4, 20)
+  sets = people + rng.between(-2, 2)
+  roles = List.filled_by(people, _ => rng.sample(team.keys(), 1 + rng.below(min(team.size, 2))))
+  rules = Skill.all[..1 + rng.below(2)].map(skill => Rule {
+    skill,
+    sessions: 1 + rng.below(if skill == :smoke { 3 } else { 2 }),
+    within: rng.between(50, 70),
+    call_outs: rng.below(3),
+    from_length: rng.below(3),
+    from_celsius: if rng.below(6) == 0 { 27 } else { none },
+    needs_set: rng.below(3) > 0,
+  })
+
+  events = generate_history(edit rng, people, sets)
+  World { team, minimum: 1 + rng.below(3), rules, roles, sets, events, now: rng.between(20, 64) }
+}
+
+fn generate_history(edit rng: random.Rng, people: Int, sets: Int) -> List<Event> {
+  var events = List<Event>(), clock = 0
+  for who in -1..people { events.push(:fit(rng.below(3), who, none)) }
+  while clock < 40 {
+    crew = numbers(-1, people).filter(who => who == clock % people or rng.below(3) > 0)
+    trip = generate_trip(edit rng, clock, crew, sets)
     clock = (trip.end else clock) + rng.below(3)
     events.push(:trip(trip))
-    for set in 0..set_count {
+    for set in -1..sets {
       if rng.below(8) > 0 { events.push(:service(clock + rng.below(3), set)) }
     }
 
+    who = rng.between(-1, people - 1)
     events.push(match rng.below(8) {
-      0 => :unfit(clock, rng.below(people))
-      1 | 2 => :fit(clock, rng.below(people), none)
-      3 => :fit(clock, rng.below(people), clock + 1 + rng.below(60))
-      else => :check(clock + rng.below(15), rng.below(set_count), rng.below(4) > 0)
+      0 => :unfit(clock, who)
+      1 | 2 => :fit(clock, who, none)
+      3 => :fit(clock, who, clock + 1 + rng.below(60))
+      else => :check(clock + rng.below(15), rng.between(-1, sets - 1), rng.below(4) > 0)
     })
 
     clock += rng.below(4)
   }
 
-  if rng.below(4) == 0 {
-    crew: List<Int> = if rng.below(2) == 0 { [0] } else { [0, 1, 2] }
-    events.push(:trip(Trip {
-      start: clock,
-      end: none,
-      celsius: 20,
-      is_real: rng.below(3) > 0,
-      crew,
-      shift: 0,
-    }))
+  // Up to two crews never come back. The second wears no sets, so that it can't share one.
+  for (crew, wearable) in [(numbers(-1, rng.below(3)), sets), (numbers(2, 3 + rng.below(2)), -1)] {
+    if rng.below(4) > 0 { continue }
+    trip = generate_trip(edit rng, clock, crew, wearable)
+    events.push(:trip(Trip { ..trip, end: none, is_real: rng.below(3) > 0 }))
   }
 
   rng.shuffle(edit events)
-  World { roles, sessions: 1 + rng.below(3), events, now: 20 + rng.below(45) }
+  events
+}
+
+fn generate_trip(edit rng: random.Rng, start: Int, people: [Int], sets: Int) -> Trip {
+  var spare = numbers(-1, sets), crew = Map<Int, Int?>()
+  rng.shuffle(edit spare)
+  for who in rng.sample(people, people.size) {
+    crew[who] = if rng.below(6) > 0 { spare.pop() } else { none }
+  }
+
+  Trip {
+    start,
+    end: start + 1 + rng.below(3),
+    celsius: [20, 20, 20, 27, 33][rng.below(5)],
+    is_real: rng.below(3) == 0,
+    skills: Skill.all.filter(_ => rng.below(6) > 0),
+    crew,
+  }
 }
 
 fn World.report(self) -> Report {
-  roster = List.filled_by(people, who => match @roles[who] {
-    :both => `"P` + "{who}" + `": ["captain", "member"]`
-    else => "\"P{who}\": [\"{@roles[who].name}\"]"
-  })
-
-  brigade = """
+  fixed = """
     \{
-      "team": \{"captain": 1, "member": 1}, "minimum_teams": 1, "clearance_lasts": "80h",
-      "practice": \{"smoke":
-        \{"sessions": {@sessions}, "within": "60h", "call_outs": 1, "from_length": "2h"}},
-      "heat": \{"repeat_within": "10h", "repeat_adds": "2h",
-        "rows": [\{"from_celsius": 33, "rest": "7h"}, \{"from_celsius": 27, "rest": "3h"}]},
+      "team": \{"member": 1}, "minimum_teams": {@minimum}, "clearance_lasts": "80h",
+      "practice": \{},
+      "heat": \{"repeat_within": "10h", "repeat_adds": "2h", "rows": [
+        \{"from_celsius": 33, "rest": "7h"},
+        \{"from_celsius": 27, "from_length": "3h", "rest": "5h"},
+        \{"from_celsius": 27, "rest": "3h"}]},
       "upkeep": \{"service_lasts": "45h", "check_lasts": "35h"},
-      "rescuers": \{{roster.join(", ")}},
-      "sets": ["S0", "S1", "S2", "S3", "S4", "S5", "S6"]
+      "rescuers": \{}, "sets": [], "retired": ["P-1", "S-1"]
     }
     """
 
-  readiness.assess(tables.parse(brigade), @events.map(event => record(event)), hour(@now)) catch e {
+  var brigade = tables.parse(fixed) catch e { panic("{e}") }
+  brigade.team.clear()
+  for role, count in @team { brigade.team[Name(role.name)] = count }
+  for who, roles in @roles {
+    brigade.rescuers["P{who}"] = roles.map(role => Name(role.name))
+  }
+
+  for set in 0..@sets { brigade.sets.push("S{set}") }
+  if @rules.size == 1 { brigade.retired.push("ropes") }
+  for rule in @rules {
+    brigade.practice[Name(rule.skill.name)] = tables.Practice {
+      sessions: rule.sessions,
+      within: Span { length: 1h * rule.within },
+      call_outs: rule.call_outs,
+      from_length: Span { length: 1h * rule.from_length },
+      from_celsius: rule.from_celsius.map(degrees => Celsius.units(degrees * 100)),
+      needs_set: rule.needs_set,
+    }
+  }
+
+  readiness.assess(brigade, @events.map(event => record(event)), hour(@now)) catch e {
     panic("{e}")
   }
 }
@@ -101,12 +168,12 @@ fn World.report(self) -> Report {
 fn record(event: Event) -> Record {
   match event {
     :trip(trip) => {
-      crew = trip.crew.map(who => "P{who}:S{who + trip.shift}").join(" ")
-      celsius = Celsius.units(trip.celsius * 100)
+      crew = trip.crew.map((who, wore) => "P{who}" + (wore.map(set => ":S{set}") else ""))
+      went = outing(trip.start, trip.end, crew.join(" "), Celsius.units(trip.celsius * 100))
       if trip.is_real {
-        call_out(trip.start, trip.end, crew, celsius)
+        :call_out(went)
       } else {
-        drill(trip.start, trip.end, crew, celsius)
+        :exercise(Outing { ..went, practice: trip.skills.map(skill => Name(skill.name)) })
       }
     }
     :fit(at, who, until) => cleared(at, Name("P{who}"), until)
@@ -125,20 +192,36 @@ fn World.trips(self) -> List<Trip> {
   })
 }
 
-fn World.is_fit(self, who: Int, time: Int) -> Bool {
+// Whether the rescuer is cleared in each hour.
+fn World.fit_hours(self, who: Int) -> List<Bool> {
   for at in reverse 0..=@now {
-    var verdicts = List<Bool>()
+    var ends = List<Int>()
     for event in @events {
-      if event == :unfit(at, who) { verdicts.push(false) }
+      if event is :unfit(given, whom) and given == at and whom == who { ends.push(0) }
       if event is :fit(given, whom, until) and given == at and whom == who {
-        verdicts.push(time < at + 80 and time < (until else last_hour))
+        ends += [at + 80, until else last_hour]
       }
     }
 
-    if not verdicts.is_empty() { return not verdicts.has(false) }
+    if not ends.is_empty() {
+      return List.filled_by(last_hour, time => ends.all(end => time < end))
+    }
   }
 
-  false
+  List.filled(last_hour, false)
+}
+
+fn Rule.is_met(self, trips: [Trip], who: Int, time: Int) -> Bool {
+  var drills = 0, real = 0
+  for trip in trips {
+    end = trip.end else continue
+    if time >= end + @within or end - trip.start < @from_length { continue }
+    if trip.celsius < (@from_celsius else 0) { continue }
+    if @needs_set and trip.crew.get(who) is some(none) { continue }
+    if trip.is_real { real += 1 } else if trip.skills.has(@skill) { drills += 1 }
+  }
+
+  drills + min(real, @call_outs) >= @sessions
 }
 
 // Whether the rescuer is ready in each hour, apart from needing a set.
@@ -146,6 +229,7 @@ fn World.rescuer_hours(self, who: Int) -> List<Bool> {
   trips = @trips().filter(trip => trip.crew.has(who))
   if trips.any(trip => trip.end is none) { return List.filled(last_hour, false) }
 
+  fit = @fit_hours(who)
   var owed = 0, hours = List<Bool>()
   for time in 0..last_hour {
     for trip in trips {
@@ -155,13 +239,12 @@ fn World.rescuer_hours(self, who: Int) -> List<Bool> {
           and other.end is some(end)
           and trip.start - 10 <= end <= trip.start
       )
-      owed += (if trip.celsius >= 33 { 7 } else { 3 }) + 2 * repeats
+      owed += if trip.celsius >= 33 { 7 } else if time - trip.start >= 3 { 5 } else { 3 }
+      owed += 2 * repeats
     }
 
-    recent =
-      trips.filter(trip => trip.end is some(end) and end - trip.start >= 2 and time < end + 60)
-    credit = recent.count(trip => not trip.is_real) + min(1, recent.count(trip => trip.is_real))
-    hours.push(time >= @now and owed == 0 and credit >= @sessions and @is_fit(who, time))
+    is_free = time >= @now and owed == 0 and fit[time]
+    hours.push(is_free and @rules.all(rule => rule.is_met(trips, who, time)))
     is_working = trips.any(trip => trip.end is some(end) and trip.start <= time < end)
     if owed > 0 and not is_working { owed -= 1 }
   }
@@ -171,41 +254,54 @@ fn World.rescuer_hours(self, who: Int) -> List<Bool> {
 
 // Whether the set is available in each hour.
 fn World.set_hours(self, set: Int) -> List<Bool> {
-  trips = @trips().filter(trip => trip.crew.has(set - trip.shift))
+  trips = @trips().filter(trip => trip.crew.values().has(set))
+  upkeep = @events.filter(event => event is :service(_, it) | :check(_, it, _) and it == set)
   var is_clean = false, serviced_at = 0, checked_at = 0
   for time in 0..=@now {
-    if @events.has(:service(time, set)) {
+    if upkeep.has(:service(time, set)) {
       is_clean = true
       serviced_at = time
     }
 
-    if serviced_at == time or @events.has(:check(time, set, true)) { checked_at = time }
+    if serviced_at == time or upkeep.has(:check(time, set, true)) { checked_at = time }
     is_worn = trips.any(trip => trip.start <= time <= (trip.end else @now))
-    if is_worn or @events.has(:check(time, set, false)) { is_clean = false }
+    if is_worn or upkeep.has(:check(time, set, false)) { is_clean = false }
   }
 
   List.filled_by(last_hour, time => is_clean and time < serviced_at + 45 and time < checked_at + 35)
 }
 
-// The most places that these people can fill, of this many for each role.
-fn most_seated(ready: [Roles], captains: Int, members: Int) -> Int {
-  both = ready.count(roles => roles == :both)
+// How many places in these roles have to stay empty, in this many teams. By Hall's theorem, that's
+// the most by which any group of the roles has more places than people.
+fn World.unfilled(self, ready: [Int], roles: [Role], teams: Int) -> Int {
   var most = 0
-  for leading in 0..=both {
-    most = max(
-      most,
-      min(captains, ready.count(roles => roles == :captain) + leading)
-        + min(members, ready.count(roles => roles == :member) + both - leading),
-    )
+  for group in 0..1 << roles.size {
+    chosen = numbers(0, roles.size).filter(at => ((group >> at) & 1) == 1).map(at => roles[at])
+    able = ready.count(who => @roles[who].any(role => chosen.has(role)))
+    most = max(most, chosen.sum(role => @team[role] * teams) - able)
   }
 
   most
 }
 
-fn most_teams(ready: [Roles], sets: Int) -> Int {
-  var count = 0
-  while 2 * (count + 1) <= min(sets, most_seated(ready, count + 1, count + 1)) { count += 1 }
+fn World.team_size(self) -> Int { @team.values().sum() }
+
+fn World.most_teams(self, ready: [Int], sets: Int) -> Int {
+  var count = min(ready.size, sets) / @team_size()
+  while @unfilled(ready, @team.keys(), count) > 0 { count -= 1 }
   count
+}
+
+// Each role is short of the places that stay empty because it's added to the earlier roles.
+fn World.shortage(self, ready: [Int], sets: Int, teams: Int) -> Shortage {
+  var roles = Map<Name, Int>()
+  order = @team.keys()
+  for at, role in order {
+    gap = @unfilled(ready, order[..at + 1], teams) - @unfilled(ready, order[..at], teams)
+    if gap > 0 { roles[Name(role.name)] = gap }
+  }
+
+  Shortage { roles, sets: max(0, teams * @team_size() - sets) }
 }
 
 fn first_hour(from: Int, holds: fn(Int) -> Bool) -> Int? {
@@ -220,22 +316,17 @@ fn first_hour(from: Int, holds: fn(Int) -> Bool) -> Int? {
 fn compare(world: World) -> Report {
   report = world.report()
   now = world.now
-  rescuers = List.filled_by(people, who => world.rescuer_hours(who))
-  sets = List.filled_by(set_count, set => world.set_hours(set))
-  ready = List.filled_by(
-    last_hour,
-    time => List
-      .filled_by(people, who => who)
-      .filter(who => rescuers[who][time])
-      .map(who => world.roles[who]),
-  )
+  rescuers = List.filled_by(world.roles.size, who => world.rescuer_hours(who))
+  sets = List.filled_by(world.sets, set => world.set_hours(set))
+  ready =
+    List.filled_by(last_hour, time => numbers(0, rescuers.size).filter(who => rescuers[who][time]))
   free_sets = List.filled_by(last_hour, time => sets.count(hours => hours[time]))
   underground = world.trips()
     .filter(trip => trip.is_real and trip.end is none)
-    .sum(trip => (trip.crew.size + 1) / 2)
+    .sum(trip => (trip.crew.size + world.team_size() - 1) / world.team_size())
   deployable = List.filled_by(
     last_hour,
-    time => max(0, most_teams(ready[time], free_sets[time]) - underground) / 2,
+    time => max(0, world.most_teams(ready[time], free_sets[time]) - underground) / 2,
   )
 
   for who, hours in rescuers {
@@ -250,9 +341,10 @@ fn compare(world: World) -> Report {
   }
 
   expect report.teams_underground == underground
-  expect report.muster.teams == most_teams(ready[now], free_sets[now])
+  expect report.muster.teams == world.most_teams(ready[now], free_sets[now])
   expect report.muster.ready.size == min(ready[now].size, free_sets[now])
-  expect report.muster.ready.size + report.muster.without_set.size == ready[now].size
+  listed = report.muster.ready.map(wearer => wearer.rescuer) + report.muster.without_set
+  expect listed.sorted() == ready[now].map(who => Name("P{who}")).sorted()
   expect report.deployable.size == deployable[now]
   for time in now..last_hour {
     expect report.timeline.last_where(step => step.from <= hour(time))?.deployable
@@ -263,21 +355,15 @@ fn compare(world: World) -> Report {
     == first_hour(now, time => deployable[time] > deployable[now]).map(time => hour(time))
   wanted = underground + 2 * (deployable[now] + 1)
   expect report.another_crewed_at
-    == first_hour(now, time => most_teams(ready[time], 99) >= wanted).map(time => hour(time))
+    == first_hour(now, time => world.most_teams(ready[time], 99) >= wanted).map(time => hour(time))
+  expect report.short_of_another == world.shortage(ready[now], free_sets[now], wanted)
 
-  for (shortage, count) in [
-    (report.short_of_another, wanted),
-    (report.short_of_minimum, underground + 2),
-  ] {
-    captains = count - most_seated(ready[now], count, 0)
-    expect (shortage.roles.get("captain") else 0) == captains
-    expect (shortage.roles.get("member") else 0)
-      == 2 * count - most_seated(ready[now], count, count) - captains
-    expect shortage.sets == max(0, 2 * count - free_sets[now])
-  }
-
-  if first_hour(now, time => deployable[time] >= 1) is some(from) {
-    until = hour(first_hour(from, time => deployable[time] < 1) else panic("everything lapses"))
+  expect report.minimum_teams == world.minimum
+  expect report.short_of_minimum
+    == world.shortage(ready[now], free_sets[now], underground + 2 * world.minimum)
+  if first_hour(now, time => deployable[time] >= world.minimum) is some(from) {
+    fall = first_hour(from, time => deployable[time] < world.minimum)
+    until = hour(fall else panic("everything lapses"))
     expect report.minimum
       == if from == now { :met(until) } else { :recovers(Recovery { from: hour(from), until }) }
   } else {
@@ -290,10 +376,20 @@ fn compare(world: World) -> Report {
 test "a report matches the model" (seed: u64) { _ = compare(generate(seed)) }
 
 test "the generated histories reach every kind of answer" {
-  reports = List.filled_by(200, seed => compare(generate(u64(seed))))
-  expect reports.count(report => report.minimum is :met(_)) >= 10
-  expect reports.count(report => report.minimum is :recovers(_)) >= 10
-  expect reports.count(report => report.minimum is :stays_below) >= 10
+  set_time_limit(120s)
+  reports = List.filled_by(1000, seed => compare(generate(u64(seed))))
+  for is_several in [false, true] {
+    alike = reports.filter(report => (report.minimum_teams > 1) == is_several)
+    expect alike.count(report => report.minimum is :met(_)) >= 10
+    expect alike.count(report => report.minimum is :recovers(_)) >= 10
+    expect alike.count(report => report.minimum is :stays_below) >= 10
+  }
+
+  expect reports.count(report => report.deployable.size > 1 and report.another_team_at is not none)
+    >= 5
   expect reports.count(report => report.teams_underground > 0) >= 10
+  expect reports.count(report => report.teams_underground > 1) >= 10
+  expect reports.count(report => report.teams_underground > 0 and report.deployable.size > 0) >= 5
+  expect reports.count(report => report.short_of_another.roles.size == 3) >= 10
   expect reports.count(report => not report.muster.without_set.is_empty()) >= 10
 }
