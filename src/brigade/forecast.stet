@@ -1,5 +1,5 @@
 // Follows the number of deployable teams into the future, supposing that nothing more is recorded.
-import ./lineup { Candidate }
+import ./lineup { Candidate, are_distinct }
 import ./rescuers { Standing }
 import ./tables { Count }
 import ./teams { Places }
@@ -12,12 +12,20 @@ pub data Strength {
   underground: Size,
 }
 
+pub spec fn Strength.lists_nobody_twice(self) -> Bool {
+  every i in 0..@people.size {
+    every j in 0..i { @people[i].0.name != @people[j].0.name }
+  }
+}
+
 // The number of deployable teams, from this moment until the next step.
 pub data Step { from: Moment, deployable: Size }
 
 // Returns a step for `now`, and one for each later change. Everything lapses in the end, so the
 // last step has no teams.
 pub fn Strength.timeline(self, now: Moment) -> List<Step> {
+  proved require @lists_nobody_twice()
+
   var steps = List<Step>()
   lapses = @people.map(((_, standing)) => standing.until) + @sets_until
   for moment in from_now_on(@rest_ends() + lapses, now) {
@@ -31,6 +39,8 @@ pub fn Strength.timeline(self, now: Moment) -> List<Step> {
 
 // When there will first be the rescuers for this many deployable teams, if sets are no obstacle.
 pub fn Strength.first_crewed(self, wanted: Int, now: Moment) -> Moment? {
+  proved require @lists_nobody_twice()
+
   for moment in from_now_on(@rest_ends(), now) {
     if @deployable(moment, @people.size) >= wanted { return moment }
   }
@@ -41,8 +51,15 @@ pub fn Strength.first_crewed(self, wanted: Int, now: Moment) -> Moment? {
 fn Strength.rest_ends(self) -> List<Moment> { @people.map(((_, standing)) => standing.from) }
 
 fn Strength.deployable(self, moment: Moment, sets: Size) -> Size {
+  proved require @lists_nobody_twice()
+
   var ready = List<Candidate>()
-  for (person, standing) in @people {
+  for at, (person, standing) in @people {
+    invariant are_distinct(ready)
+    invariant every known in ready {
+      any i in 0..at { @people[i].0.name == known.name }
+    }
+
     if standing.is_ready(moment) { ready.push(copy person) }
   }
 

@@ -1,5 +1,7 @@
 // Seats people in roles, one seat at a time. Someone with several roles is moved to another seat if
 // that's what it takes to fill one more, so the order of the roster never costs a team.
+part proofs/lineup
+
 import ./tables { Name }
 
 pub data Candidate { name: Name, roles: List<Name> }
@@ -8,6 +10,21 @@ pub spec fn are_distinct(people: [Candidate]) -> Bool {
   every i in 0..people.size {
     every j in 0..i { people[i].name != people[j].name }
   }
+}
+
+// Some of these people, in any order, and none of them twice.
+pub spec fn is_drawn_from(crew: [Candidate], people: [Candidate]) -> Bool {
+  are_distinct(crew) and every person in crew { people.has(person) }
+}
+
+// The crew's first members are qualified for these seats, in order.
+pub spec fn fills(crew: [Candidate], seats: [Name]) -> Bool {
+  seats.size <= crew.size and every i, role in seats { crew[i].roles.has(role) }
+}
+
+// No arrangement of these people fills all these seats.
+pub spec fn cant_fill(people: [Candidate], seats: [Name]) -> Bool {
+  every crew: List<Candidate> { not (is_drawn_from(crew, people) and fills(crew, seats)) }
 }
 
 // The person at each index has the seat at that index, and those past the last seat have none.
@@ -23,7 +40,9 @@ pub fn Lineup.fill(edit self, role: Name) -> Bool {
   claim @seats == if result { old @seats + [role] } else { old @seats }
   claim @people.size == (old @people).size
   claim every person in @people { (old @people).has(person) }
+  claim every person in old @people { @people.has(person) }
   claim if are_distinct(old @people) { are_distinct(@people) }
+  claim result or cant_fill(@people, @seats + [role])
 
   chain = @find_chain(role) else return false
   next = @seats.size
@@ -49,21 +68,44 @@ type Vacancy { role: Name, seats: List<Size> }
 // This is a breadth-first search for an augmenting path. Seats with the same role are alike, so it
 // visits each role once.
 fn Lineup.find_chain(self, role: Name) -> Chain? {
+  claim if result is none { cant_fill(@people, @seats + [role]) }
+
   var vacancies: List<Vacancy> = [Vacancy { role, seats: [] }], at = 0
   while at < vacancies.size {
+    invariant at <= vacancies.size and vacancies.size > 0 and vacancies[0].role == role
+    invariant every done in 0..at { all_sit_in(@people, @seats, vacancies[done].role, vacancies) }
+
     vacancy = copy vacancies[at]
     if @people[@seats.size..].find_where(person => person.roles.has(vacancy.role)) is some(found) {
       return Chain { newcomer: @seats.size + found, seats: vacancy.seats }
     }
 
+    spec before = vacancies
     for seat, held in @seats {
+      invariant before.size <= vacancies.size
+      invariant every i in 0..before.size { vacancies[i].role == before[i].role }
+      invariant every i in 0..seat {
+        if @people[i].roles.has(vacancy.role) { is_vacant(@seats[i], vacancies) }
+      }
+
       if vacancies.any(known => known.role == held) { continue }
       if @people[seat].roles.has(vacancy.role) {
         vacancies.push(Vacancy { role: held, seats: [seat] + vacancy.seats })
       }
     }
 
+    prove every name: Name {
+      if is_vacant(name, before) { is_vacant(name, vacancies) }
+    }
+
+    prove all_sit_in(@people, @seats, vacancy.role, vacancies)
     at += 1
+  }
+
+  prove every crew: List<Candidate> {
+    not (is_drawn_from(crew, @people) and fills(crew, @seats + [role]))
+  } by {
+    one_too_few(@people, @seats, role, vacancies, crew)
   }
 
   none

@@ -6,7 +6,7 @@ import ./lineup { Candidate, are_distinct }
 import ./rescuers { Hold, Standing }
 import ./sets
 import ./tables { Count, Name, Tables }
-import ./teams { Muster, Pairing, Shortage }
+import ./teams { Muster, Pairing, Places, Shortage }
 
 // All that's said of the future supposes that nothing more is recorded. "Another" is one more
 // deployable team than there are now.
@@ -69,17 +69,7 @@ pub fn assess(brigade: Tables, records: [Record], now: Moment) -> Report uses no
   muster = teams.muster(people, free_sets, places)
   deployable = teams.pair_up(muster.teams, underground)
 
-  strength = Strength {
-    people: standings.map((name, standing) => (candidate(name, brigade), standing)),
-    sets_until: statuses.filter_map((_, status) => if status is :available(until) {
-      until
-    } else {
-      none
-    }),
-    places,
-    underground,
-  }
-
+  strength = strength_of(standings, statuses, brigade, places, underground)
   timeline = strength.timeline(now)
   another = deployable.size + 1
   Report {
@@ -108,6 +98,27 @@ pub fn assess(brigade: Tables, records: [Record], now: Moment) -> Report uses no
     timeline,
     muster,
     sets: statuses,
+  }
+}
+
+fn strength_of(
+  standings: Map<Name, Standing>,
+  statuses: Map<Name, sets.Status>,
+  brigade: Tables,
+  places: Places,
+  underground: Size,
+) -> Strength {
+  claim result.lists_nobody_twice()
+
+  Strength {
+    people: standings.map((name, standing) => (candidate(name, brigade), standing)),
+    sets_until: statuses.filter_map((_, status) => if status is :available(until) {
+      until
+    } else {
+      none
+    }),
+    places,
+    underground,
   }
 }
 

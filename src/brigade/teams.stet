@@ -1,5 +1,7 @@
 // Forms teams from the rescuers and sets that are ready, and pairs each with a backup.
-import ./lineup { Candidate, Lineup, are_distinct }
+part proofs/teams
+
+import ./lineup { Candidate, Lineup, are_distinct, is_drawn_from }
 import ./tables { Count, Name }
 
 // The role of each place in one team.
@@ -42,6 +44,18 @@ pub spec fn are_complete(found: Muster, roles: Places) -> Bool {
   }
 }
 
+// The crew's first members are qualified for this many places, taking one team after another.
+pub spec fn staffs(crew: [Candidate], roles: Places, places: Int) -> Bool {
+  places <= crew.size and every i in 0..places { crew[i].roles.has(roles[i % roles.size]) }
+}
+
+// Some arrangement of these people makes this many complete teams, with a set for each member.
+pub spec fn can_form(people: [Candidate], sets: Int, roles: Places, teams: Int) -> Bool {
+  teams * roles.size <= sets and any crew: List<Candidate> {
+    is_drawn_from(crew, people) and staffs(crew, roles, teams * roles.size)
+  }
+}
+
 // Forms as many complete teams as it can, and issues the sets to their members first.
 pub fn muster(people: [Candidate], sets: [Name], roles: Places) -> Muster {
   proved require are_distinct(people)
@@ -51,6 +65,7 @@ pub fn muster(people: [Candidate], sets: [Name], roles: Places) -> Muster {
 
   claim counts_nothing_twice(result.ready)
   claim are_complete(result, roles)
+  claim every n: Int { can_form(people, sets.size, roles, n) == (n <= result.teams) }
 
   // Only the given people and sets are used, and only in roles that they're qualified for.
   claim every wearer in result.ready {
@@ -77,19 +92,34 @@ pub fn muster(people: [Candidate], sets: [Name], roles: Places) -> Muster {
 
 // How many teams `muster` would form with this many sets.
 pub fn count(take people: List<Candidate>, sets: Size, roles: Places) -> Size {
+  proved require are_distinct(people)
+  claim every n: Int { can_form(old people, sets, roles, n) == (n <= result) }
+
   seat(people, sets, roles).seats.size / roles.size
 }
 
 // Fills one team after another, until a place can't be filled or the sets run out.
 fn seat(take people: List<Candidate>, sets: Size, roles: Places) -> Lineup {
+  proved require are_distinct(people)
   claim result.seats.size <= sets and result.people.size == (old people).size
   claim every i, role in result.seats { role == roles[i % roles.size] }
   claim every person in result.people { (old people).has(person) }
-  claim if are_distinct(old people) { are_distinct(result.people) }
+  claim are_distinct(result.people)
+  claim every n: Int {
+    can_form(old people, sets, roles, n) == (n <= result.seats.size / roles.size)
+  }
 
   var seated = Lineup.new(people)
   while seated.seats.size < sets {
+    invariant every person in old people { seated.people.has(person) }
+
     if not seated.fill(roles[seated.seats.size % roles.size]) { break }
+  }
+
+  prove every n: Int {
+    can_form(old people, sets, roles, n) == (n <= seated.seats.size / roles.size)
+  } by {
+    forms_the_most(old people, sets, roles, seated, n)
   }
 
   seated
