@@ -1,4 +1,6 @@
 // Works out how long a rescuer has to rest after working in heat.
+part proofs/rest
+
 import ./shifts { Shift, Shifts }
 import ./tables { Heat, HeatRow }
 
@@ -14,6 +16,34 @@ spec fn repeats(earlier: [Shift], shift: Shift, heat: Heat) -> Int {
   )
 }
 
+// The rest that this shift calls for, in microseconds, among shifts that are in any order.
+spec fn rest_due(shift: Shift, shifts: [Shift], heat: Heat) -> Int {
+  rests = heat.rows.filter(row => falls_under(shift, row)).map(row => row.rest.length.micros())
+  longest = rests.max() else return 0
+  earlier = shifts.filter(other => other.end <= shift.start)
+  longest + heat.repeat_adds.length.micros() * repeats(earlier, shift, heat)
+}
+
+// The time that this shift takes up, along with its rest.
+spec fn time_taken(shift: Shift, shifts: [Shift], heat: Heat) -> Int {
+  shift.end.micros() - shift.start.micros() + rest_due(shift, shifts, heat)
+}
+
+// Since each shift began, there has been time for that shift, every later one, and all their rests.
+// So time at work is never rest, two rests never overlap, and rest can't be saved up beforehand.
+pub spec fn is_rested(shifts: [Shift], heat: Heat, moment: Moment) -> Bool {
+  every first in shifts {
+    moment.micros() - first.start.micros() >= shifts.sum(each => if each.start >= first.start {
+      time_taken(each, shifts, heat)
+    } else {
+      0
+    })
+  }
+}
+
+// A rest that would end after the last Moment is cut short there.
+pub spec fn is_before_end_of_time(moment: Moment) -> Bool { moment < moment + 1us }
+
 // Returns when the rescuer's rest is over, or none if they've done no hot work.
 pub fn rested_at(shifts: Shifts, heat: Heat) -> Moment? {
   // Every hot shift gets at least its rest from the table, and the extra for each repeat.
@@ -28,8 +58,24 @@ pub fn rested_at(shifts: Shifts, heat: Heat) -> Moment? {
     }
   }
 
+  // Once the shifts are over, the rescuer is rested exactly when all that's owed has been taken.
+  claim every moment: Moment {
+    if is_before_end_of_time(moment) and every shift in shifts { shift.end <= moment } {
+      is_rested(shifts, heat, moment) == (moment >= (result else moment))
+    }
+  }
+
   var rested: Moment? = none
   for at, shift in shifts {
+    invariant if at == 0 {
+      rested is none
+    } else {
+      max(rested else shifts[at - 1].end, shifts[at - 1].end).micros()
+        == min(free_at(shifts, heat, at - 1), 1 << 59)
+    }
+
+    proof due_in_order(shifts, at, heat)
+
     // Time at work isn't rest, so whatever was owed at the start is still owed at the end.
     owed = if rested is some(until) and until > shift.start { until - shift.start } else { 0s }
     if table_rest(shift, heat.rows) is some(rest) {
@@ -38,6 +84,14 @@ pub fn rested_at(shifts: Shifts, heat: Heat) -> Moment? {
     } else if owed > 0s {
       rested = shift.end + owed
     }
+  }
+
+  prove if shifts.size > 0 {
+    every moment: Moment {
+      is_rested(shifts, heat, moment) == (moment.micros() >= free_at(shifts, heat, shifts.size - 1))
+    }
+  } by {
+    rested_once_free(shifts, heat)
   }
 
   rested
@@ -50,6 +104,10 @@ fn table_rest(shift: Shift, rows: [HeatRow]) -> Duration? {
     rest >= 0s and every row in rows {
       if falls_under(shift, row) { rest >= row.rest.length }
     }
+  }
+
+  claim if result is some(rest) {
+    any row in rows { falls_under(shift, row) and rest == row.rest.length }
   }
 
   var longest: Duration? = none

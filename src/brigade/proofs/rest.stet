@@ -1,0 +1,92 @@
+// Why carrying rest over from shift to shift gives `is_rested`, which doesn't go by their order.
+part of rest
+
+// When the shifts up to and including `last`, and their rests, are all over.
+spec fn free_at(shifts: [Shift], heat: Heat, last: Int) -> Int {
+  decreases last
+
+  shift = shifts.get(last) else return 0
+  start = shift.start.micros()
+  time_taken(shift, shifts, heat)
+    + if last == 0 { start } else { max(start, free_at(shifts, heat, last - 1)) }
+}
+
+proof fn in_order(shifts: Shifts) {
+  claim every i in 0..shifts.size {
+    every j in 0..i { shifts[j].end <= shifts[i].start }
+  }
+}
+
+proof fn due_in_order(shifts: Shifts, at: Int, heat: Heat) {
+  require 0 <= at < shifts.size
+  claim rest_due(shifts[at], shifts, heat)
+    == if table_rest(shifts[at], heat.rows) is some(rest) {
+      rest.micros() + heat.repeat_adds.length.micros() * repeats(shifts[..at], shifts[at], heat)
+    } else {
+      0
+    }
+
+  in_order(shifts)
+  filter_all(shifts[..at], other => other.end <= shifts[at].start)
+  filter_none(shifts[at..], other => other.end <= shifts[at].start)
+  filter_join(shifts[..at], shifts[at..], other => other.end <= shifts[at].start)
+  prove identical(shifts.filter(other => other.end <= shifts[at].start), shifts[..at])
+}
+
+proof fn free_after_each(shifts: [Shift], heat: Heat, last: Int, time: Int) {
+  require 0 <= last < shifts.size
+  decreases last
+  claim (time >= free_at(shifts, heat, last)) == every i in 0..=last {
+    time - shifts[i].start.micros()
+      >= shifts[i..last + 1].sum(each => time_taken(each, shifts, heat))
+  }
+
+  if last > 0 {
+    free_after_each(shifts, heat, last - 1, time - time_taken(shifts[last], shifts, heat))
+    prove every i in 0..=last {
+      shifts[i..last + 1].sum(each => time_taken(each, shifts, heat))
+        == shifts[i..last].sum(each => time_taken(each, shifts, heat))
+          + time_taken(shifts[last], shifts, heat)
+    }
+  }
+}
+
+proof fn later_shifts(shifts: Shifts, heat: Heat, at: Int) {
+  require 0 <= at < shifts.size
+  claim shifts.sum(each => if each.start >= shifts[at].start {
+    time_taken(each, shifts, heat)
+  } else {
+    0
+  }) == shifts[at..].sum(each => time_taken(each, shifts, heat))
+
+  in_order(shifts)
+  prove shifts[..at].sum(each => if each.start >= shifts[at].start {
+    time_taken(each, shifts, heat)
+  } else {
+    0
+  }) == 0
+
+  prove shifts[at..].sum(each => if each.start >= shifts[at].start {
+    time_taken(each, shifts, heat)
+  } else {
+    0
+  }) == shifts[at..].sum(each => time_taken(each, shifts, heat))
+}
+
+proof fn rested_once_free(shifts: Shifts, heat: Heat) {
+  require shifts.size > 0
+  claim every moment: Moment {
+    is_rested(shifts, heat, moment) == (moment.micros() >= free_at(shifts, heat, shifts.size - 1))
+  } by {
+    free_after_each(shifts, heat, shifts.size - 1, moment.micros())
+    prove every at in 0..shifts.size {
+      shifts.sum(each => if each.start >= shifts[at].start {
+        time_taken(each, shifts, heat)
+      } else {
+        0
+      }) == shifts[at..].sum(each => time_taken(each, shifts, heat))
+    } by {
+      later_shifts(shifts, heat, at)
+    }
+  }
+}
