@@ -167,6 +167,8 @@ fn Known.check_set(self, name: Name) fails Problem {
 
 // The places of the records in the history, from the earliest record to the latest.
 pub fn in_time_order(records: [Record]) -> List<Int> {
+  claim is_permutation(result, range_list(0, records.size))
+
   var order = List.filled_by(records.size, index => index)
   order.sort_by_int(index => records[index].at().micros())
   order

@@ -22,7 +22,7 @@ spec fn is_recent(shift: Shift, rule: Practice, moment: Moment) -> Bool {
 
 // The sessions that count at `moment`: every recent exercise in this practice, and as many recent
 // call-outs as the rule allows.
-spec fn credit(shifts: [Shift], name: Name, rule: Practice, moment: Moment) -> Int {
+pub spec fn credit(shifts: [Shift], name: Name, rule: Practice, moment: Moment) -> Int {
   exercises =
     shifts.count(shift => is_exercise(shift, name, rule) and is_recent(shift, rule, moment))
   call_outs = shifts.count(shift => is_call_out(shift, rule) and is_recent(shift, rule, moment))
@@ -91,4 +91,9 @@ proof fn credit_around(shifts: Shifts, at: Int, name: Name, rule: Practice, mome
   } else {
     prove credit(shifts[..at + 1], name, rule, moment) == 0
   }
+}
+
+pub proof fn order_is_ignored(a: [Shift], b: [Shift], name: Name, rule: Practice, moment: Moment) {
+  require is_permutation(a, b)
+  claim credit(a, name, rule, moment) == credit(b, name, rule, moment)
 }

@@ -51,6 +51,13 @@ pub fn assess(brigade: Tables, records: [Record], now: Moment) -> Report uses no
     }
   }
 
+  // Nobody is issued a set unless the history has them back, cleared, rested and in practice.
+  claim if succeeds {
+    every wearer in result.muster.ready {
+      rescuers.may_work(wearer.rescuer, records, brigade, now, now)
+    }
+  }
+
   // A deployable team and its backup are two different teams, and both are complete.
   claim if succeeds {
     teams.are_complete(result.muster, teams.places(brigade.team))

@@ -1,4 +1,6 @@
 // Replays each rescuer's records, to find when they're ready and what holds them back.
+part proofs/rescuers
+
 import ./fitness { Medical }
 import ./history { Outing, Record }
 import ./practice
@@ -21,17 +23,105 @@ pub data Standing { from: Moment, until: Moment, holds: List<Hold> }
 
 pub fn Standing.is_ready(self, moment: Moment) -> Bool { @from <= moment < @until }
 
+// The rescuer's shift in this record, if it's an outing that they were back from by `now`.
+spec fn shift_in(record: Record, name: Name, now: Moment) -> Shift? {
+  match record {
+    :exercise(outing) => part_in(outing, :exercise(outing.practice), name, now)
+    :call_out(outing) => part_in(outing, :call_out, name, now)
+    :clearance(_) | :stand_down(_) | :service(_) | :check(_) => none
+  }
+}
+
+spec fn part_in(outing: Outing, purpose: Purpose, name: Name, now: Moment) -> Shift? {
+  wore = try outing.crew.get(name)
+  end = try outing.end
+  celsius = try outing.celsius
+  if not (outing.start < end <= now) { return none }
+  Shift { start: outing.start, end, celsius, wore_set: wore is not none, purpose }
+}
+
+// The verdict in this record, if it's one that was given on the rescuer by `now`.
+spec fn medical_in(record: Record, name: Name, now: Moment) -> Medical? {
+  match record {
+    :clearance(given) if given.rescuer == name and given.at <= now => Medical {
+      at: given.at,
+      verdict: :fit(given.until),
+    }
+    :stand_down(given) if given.rescuer == name and given.at <= now => Medical {
+      at: given.at,
+      verdict: :unfit,
+    }
+    else => none
+  }
+}
+
+// The rescuer had gone on this outing by `now`, and hadn't come back.
+spec fn is_out_in(record: Record, name: Name, now: Moment) -> Bool {
+  record is :exercise(outing) | :call_out(outing)
+    and outing.crew.has(name)
+    and outing.start <= now
+    and shift_in(record, name, now) is none
+}
+
+// The rules for one rescuer, from their shifts and verdicts in any order.
+spec fn meets_rules(worked: [Shift], medicals: [Medical], brigade: Tables, moment: Moment) -> Bool {
+  fitness.is_cleared(medicals, brigade.clearance_lasts.length, moment)
+    and rest.is_rested(worked, brigade.heat, moment)
+    and every kind, rule in brigade.practice {
+      practice.credit(worked, kind, rule, moment) >= rule.sessions
+    }
+}
+
+// By the history up to `now`, the rescuer is back, and at `moment` is cleared, rested and in
+// practice.
+pub spec fn may_work(
+  name: Name,
+  records: [Record],
+  brigade: Tables,
+  now: Moment,
+  moment: Moment,
+) -> Bool {
+  opaque
+  worked = records.filter_map(record => shift_in(record, name, now))
+  medicals = records.filter_map(record => medical_in(record, name, now))
+  moment >= now
+    and not records.any(record => is_out_in(record, name, now))
+    and meets_rules(worked, medicals, brigade, moment)
+}
+
 // Returns every rescuer's standing at `now`, in the tables' order. The records have to have passed
 // `history.check`.
 pub fn standings(records: [Record], brigade: Tables, now: Moment) -> Map<Name, Standing> {
-  var logs = Map.of(brigade.rescuers.keys(), name => (name, Log {}))
-  for index in history.in_time_order(records) {
-    if records[index].at() <= now { note(edit logs, records[index], now) }
+  claim every name, _ in brigade.rescuers { result.has(name) }
+  claim every name, found in result {
+    brigade.rescuers.has(name) and every moment: Moment {
+      found.is_ready(moment) == may_work(name, records, brigade, now, moment)
+    }
   }
 
+  logs = replay(records, brigade, now)
   var found = Map<Name, Standing>()
   for name, log in logs {
-    found[name] = standing(Shifts(log.shifts), log.medicals, log.is_out, brigade, now)
+    invariant every key, _ in logs { _rest.has(key) or found.has(key) }
+    invariant every key, known in found {
+      brigade.rescuers.has(key) and every moment: Moment {
+        known.is_ready(moment) == may_work(key, records, brigade, now, moment)
+      }
+    }
+
+    worked = Shifts(log.shifts)
+    prove every moment: Moment {
+      may_work(name, records, brigade, now, moment)
+        == (moment >= now and not log.is_out and meets_rules(worked, log.medicals, brigade, moment))
+    } by {
+      log_is_enough(log, name, records, brigade, now, moment)
+    }
+
+    prove every shift in worked { shift.end <= now } by {
+      shifts_have_ended(log, name, records, now)
+    }
+
+    found[name] = standing(worked, log.medicals, log.is_out, brigade, now)
   }
 
   found
@@ -39,8 +129,52 @@ pub fn standings(records: [Record], brigade: Tables, now: Moment) -> Map<Name, S
 
 type Log { shifts: List<Shift> = [], medicals: List<Medical> = [], is_out: Bool = false }
 
+fn replay(records: [Record], brigade: Tables, now: Moment) -> Map<Name, Log> {
+  claim every name, _ in brigade.rescuers { result.has(name) }
+  claim every name, log in result {
+    brigade.rescuers.has(name) and log.matches(records, name, now)
+  }
+
+  var logs = Map.of(brigade.rescuers.keys(), name => (name, Log {}))
+  order = history.in_time_order(records)
+  spec sorted = order.map(index => records[index])
+  for at, index in order {
+    invariant every name, _ in brigade.rescuers { logs.has(name) }
+    invariant every name, log in logs {
+      brigade.rescuers.has(name) and log.lists(sorted[..at], name, now)
+    }
+
+    spec before = logs
+    if records[index].at() <= now { note(edit logs, records[index], now) }
+    prove every name, log in logs {
+      before.get(name) is some(earlier) and log.adds(earlier, records[index], name, now)
+    }
+
+    prove every name, log in logs { log.lists(sorted[..at + 1], name, now) } by {
+      if before.get(name) is some(earlier) { one_more(earlier, log, sorted, at, name, now) }
+    }
+  }
+
+  prove is_permutation(sorted, records) by {
+    permutation_map(order, range_list(0, records.size), index => records[index])
+    prove identical(range_list(0, records.size).map(index => records[index]), records)
+  }
+
+  prove every name, log in logs { log.matches(records, name, now) } by {
+    order_is_ignored(log, sorted, records, name, now)
+  }
+
+  logs
+}
+
 // A retired rescuer has no log, so what happened to them is passed over.
 fn note(edit logs: Map<Name, Log>, record: Record, now: Moment) {
+  proved require record.at() <= now
+  claim every name, _ in old logs { logs.has(name) }
+  claim every name, log in logs {
+    (old logs).get(name) is some(before) and log.adds(before, record, name, now)
+  }
+
   match record {
     :exercise(outing) => note_outing(edit logs, outing, :exercise(outing.practice), now)
     :call_out(outing) => note_outing(edit logs, outing, :call_out, now)
@@ -57,7 +191,22 @@ fn note(edit logs: Map<Name, Log>, record: Record, now: Moment) {
 }
 
 fn note_outing(edit logs: Map<Name, Log>, outing: Outing, purpose: Purpose, now: Moment) {
+  claim every name, _ in old logs { logs.has(name) }
+  claim every name, log in logs {
+    (old logs).get(name) is some(before) and log.adds_part(before, outing, purpose, name, now)
+  }
+
   for rescuer, wore in outing.crew {
+    invariant every name, _ in old logs { logs.has(name) }
+    invariant every name, log in logs {
+      (old logs).get(name) is some(before)
+        and if _rest.has(name) {
+          identical(log, before)
+        } else {
+          log.adds_part(before, outing, purpose, name, now)
+        }
+    }
+
     edit log = logs.get(rescuer) else continue
     if outing.ended_by(now) is some(end) {
       log.shifts.push(Shift {
@@ -80,6 +229,8 @@ fn standing(
   brigade: Tables,
   now: Moment,
 ) -> Standing {
+  proved require every shift in worked { shift.end <= now }
+
   // A rescuer is ready exactly when they're back, cleared, in practice and rested.
   claim every moment: Moment {
     result.is_ready(moment)
@@ -91,6 +242,11 @@ fn standing(
           practice.lapses_at(worked, name, rule) is some(lapse) and moment < lapse
         })
         and moment >= (rest.rested_at(worked, brigade.heat) else now))
+  }
+
+  claim every moment: Moment {
+    result.is_ready(moment)
+      == (moment >= now and not is_out and meets_rules(worked, medicals, brigade, moment))
   }
 
   // Anyone who isn't ready is given a reason.

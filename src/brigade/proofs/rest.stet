@@ -90,3 +90,38 @@ proof fn rested_once_free(shifts: Shifts, heat: Heat) {
     }
   }
 }
+
+proof fn time_taken_in_any_order(shift: Shift, a: [Shift], b: [Shift], heat: Heat) {
+  require is_permutation(a, b)
+  claim time_taken(shift, a, heat) == time_taken(shift, b, heat)
+
+  permutation_filter(a, b, other => other.end <= shift.start)
+  prove repeats(a.filter(other => other.end <= shift.start), shift, heat)
+    == repeats(b.filter(other => other.end <= shift.start), shift, heat)
+}
+
+pub proof fn order_is_ignored(a: [Shift], b: [Shift], heat: Heat, moment: Moment) {
+  require is_permutation(a, b)
+  claim is_rested(a, heat, moment) == is_rested(b, heat, moment)
+
+  permutation_has_same_items(a, b)
+  prove every shift in a { time_taken(shift, a, heat) == time_taken(shift, b, heat) } by {
+    time_taken_in_any_order(shift, a, b, heat)
+  }
+
+  prove every first in a {
+    a.sum(each => if each.start >= first.start { time_taken(each, a, heat) } else { 0 })
+      == b.sum(each => if each.start >= first.start { time_taken(each, b, heat) } else { 0 })
+  } by {
+    sum_same(
+      a,
+      each => if each.start >= first.start { time_taken(each, a, heat) } else { 0 },
+      each => if each.start >= first.start { time_taken(each, b, heat) } else { 0 },
+    )
+    permutation_sum(a, b, each => if each.start >= first.start {
+      time_taken(each, b, heat)
+    } else {
+      0
+    })
+  }
+}

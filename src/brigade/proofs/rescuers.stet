@@ -1,0 +1,110 @@
+// Why a rescuer's log, which is built in order of time, says all that the history says of them.
+part of rescuers
+
+spec fn listed<T: Exact>(item: T?) -> [T] {
+  if item is some(value) { [value] } else { [] }
+}
+
+// This log is the earlier one, with just what this outing did to the rescuer.
+spec fn Log.adds_part(
+  self,
+  before: Log,
+  outing: Outing,
+  purpose: Purpose,
+  name: Name,
+  now: Moment,
+) -> Bool {
+  shift = part_in(outing, purpose, name, now)
+  identical(@shifts, before.shifts + listed(shift))
+    and identical(@medicals, before.medicals)
+    and @is_out == (before.is_out or (outing.crew.has(name) and shift is none))
+}
+
+// This log is the earlier one, with just what this record says of the rescuer.
+spec fn Log.adds(self, before: Log, record: Record, name: Name, now: Moment) -> Bool {
+  identical(@shifts, before.shifts + listed(shift_in(record, name, now)))
+    and identical(@medicals, before.medicals + listed(medical_in(record, name, now)))
+    and @is_out == (before.is_out or is_out_in(record, name, now))
+}
+
+// The log has what these records say of the rescuer, in the same order.
+spec fn Log.lists(self, records: [Record], name: Name, now: Moment) -> Bool {
+  identical(@shifts, records.filter_map(record => shift_in(record, name, now)))
+    and identical(@medicals, records.filter_map(record => medical_in(record, name, now)))
+    and @is_out == records.any(record => is_out_in(record, name, now))
+}
+
+// The log has what these records say of the rescuer, in some order.
+spec fn Log.matches(self, records: [Record], name: Name, now: Moment) -> Bool {
+  opaque
+  is_permutation(@shifts, records.filter_map(record => shift_in(record, name, now)))
+    and is_permutation(@medicals, records.filter_map(record => medical_in(record, name, now)))
+    and @is_out == records.any(record => is_out_in(record, name, now))
+}
+
+proof fn one_more(before: Log, log: Log, records: [Record], at: Int, name: Name, now: Moment) {
+  require 0 <= at < records.size
+  require before.lists(records[..at], name, now), log.adds(before, records[at], name, now)
+  claim log.lists(records[..at + 1], name, now)
+}
+
+proof fn count_found<T: Exact, U: Exact>(items: [T], find: fn(T) -> U?, value: U) {
+  claim items.filter_map(find).count_of(value)
+    == items.count(item => identical(find(item), some(value)))
+}
+
+proof fn permutation_filter_map<T: Exact, U: Exact>(a: [T], b: [T], find: fn(T) -> U?) {
+  require is_permutation(a, b)
+  claim is_permutation(a.filter_map(find), b.filter_map(find))
+
+  prove every value in a.filter_map(find) + b.filter_map(find) {
+    a.filter_map(find).count_of(value) == b.filter_map(find).count_of(value)
+  } by {
+    count_found(a, find, value)
+    count_found(b, find, value)
+    permutation_sum(a, b, item => Int(identical(find(item), some(value))))
+  }
+}
+
+proof fn order_is_ignored(log: Log, sorted: [Record], records: [Record], name: Name, now: Moment) {
+  require is_permutation(sorted, records), log.lists(sorted, name, now)
+  claim log.matches(records, name, now)
+
+  permutation_filter_map(sorted, records, record => shift_in(record, name, now))
+  permutation_filter_map(sorted, records, record => medical_in(record, name, now))
+  permutation_has_same_items(sorted, records)
+}
+
+proof fn shifts_have_ended(log: Log, name: Name, records: [Record], now: Moment) {
+  require log.matches(records, name, now)
+  claim every shift in log.shifts { shift.end <= now }
+
+  permutation_all(
+    log.shifts,
+    records.filter_map(record => shift_in(record, name, now)),
+    shift => shift.end <= now,
+  )
+}
+
+proof fn log_is_enough(
+  log: Log,
+  name: Name,
+  records: [Record],
+  brigade: Tables,
+  now: Moment,
+  moment: Moment,
+) {
+  require log.matches(records, name, now)
+  claim may_work(name, records, brigade, now, moment)
+    == (moment >= now and not log.is_out and meets_rules(log.shifts, log.medicals, brigade, moment))
+
+  worked = records.filter_map(record => shift_in(record, name, now))
+  medicals = records.filter_map(record => medical_in(record, name, now))
+  fitness.order_is_ignored(log.medicals, medicals, brigade.clearance_lasts.length, moment)
+  rest.order_is_ignored(log.shifts, worked, brigade.heat, moment)
+  prove every kind, rule in brigade.practice {
+    practice.credit(log.shifts, kind, rule, moment) == practice.credit(worked, kind, rule, moment)
+  } by {
+    practice.order_is_ignored(log.shifts, worked, kind, rule, moment)
+  }
+}
