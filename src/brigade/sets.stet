@@ -1,4 +1,6 @@
 // Decides which breathing sets may be issued.
+part proofs/sets
+
 import ./history { Outing, Record }
 import ./tables { Name, Upkeep }
 
@@ -10,6 +12,10 @@ pub type Status =
   | never_serviced
   | service_overdue
   | check_overdue
+
+pub spec fn Status.is_available(self, moment: Moment) -> Bool {
+  self is :available(until) and moment < until
+}
 
 // The latest time that each thing happened to one set.
 type Log {
@@ -44,6 +50,36 @@ pub spec fn is_freshly_serviced(records: [Record], set: Name, now: Moment) -> Bo
   }
 }
 
+// By the history up to `now`, the set has been freshly serviced, and at `moment` it isn't yet due
+// for another service or a check.
+pub spec fn may_be_issued(
+  set: Name,
+  records: [Record],
+  upkeep: Upkeep,
+  now: Moment,
+  moment: Moment,
+) -> Bool {
+  opaque
+  is_freshly_serviced(records, set, now)
+    and (any record in records {
+      serviced_at(record, set, now) is some(at) and moment < at + upkeep.service_lasts.length
+    })
+    and any record in records {
+      (serviced_at(record, set, now) else checked_at(record, set, true, now)) is some(at)
+        and moment < at + upkeep.check_lasts.length
+    }
+}
+
+spec fn serviced_at(record: Record, set: Name, now: Moment) -> Moment? {
+  :service(service) = record else return none
+  if service.set == set and service.at <= now { service.at } else { none }
+}
+
+spec fn checked_at(record: Record, set: Name, passed: Bool, now: Moment) -> Moment? {
+  :check(check) = record else return none
+  if check.set == set and check.passed == passed and check.at <= now { check.at } else { none }
+}
+
 // Returns the status of each of these sets at `now`, in the same order.
 pub fn statuses(
   names: [Name],
@@ -56,80 +92,70 @@ pub fn statuses(
     if status is :available(_) { is_freshly_serviced(records, set, now) }
   }
 
-  var logs = Map<Name, Log>()
-  for name in names { logs[name] = Log {} }
-  for at, record in records {
-    invariant every set, log in logs {
-      every done in records[..at] { log.covers(done, set, now) }
-    }
-
-    invariant every set, log in logs {
-      if log.serviced is some(serviced) {
-        serviced <= now and any done in records[..at] { is_service(done, set, serviced) }
+  // Every set is available for exactly as long as it may be issued.
+  claim every set in names { result.has(set) }
+  claim every set, status in result {
+    names.has(set) and every moment: Moment {
+      if moment >= now {
+        status.is_available(moment) == may_be_issued(set, records, upkeep, now, moment)
       }
     }
-
-    if record.at() <= now { note(edit logs, record, now) }
   }
 
+  logs = replay(names, records, now)
   var found = Map<Name, Status>()
-  for name, log in logs { found[name] = log.status(upkeep, now) }
+  for name, log in logs {
+    invariant every set, _ in logs { _rest.has(set) or found.has(set) }
+    invariant every set, status in found {
+      names.has(set) and is_right(status, set, records, upkeep, now)
+    }
+
+    proof log_is_enough(log, name, records, upkeep, now)
+    found[name] = log.status(upkeep, now)
+  }
 
   found
 }
 
-spec fn is_service(record: Record, set: Name, at: Moment) -> Bool {
-  record is :service(service) and service.set == set and service.at == at
-}
+fn replay(names: [Name], records: [Record], now: Moment) -> Map<Name, Log> {
+  claim every set in names { result.has(set) }
+  claim every set, log in result { names.has(set) and log.sums_up(records, set, now) }
 
-spec fn reaches(known: Moment?, moment: Moment) -> Bool {
-  known is some(latest) and latest >= moment
-}
+  var logs = Map<Name, Log>()
+  for name in names { logs[name] = Log {} }
+  for at, record in records {
+    invariant every set in names { logs.has(set) }
+    invariant every set, log in logs { names.has(set) and log.sums_up(records[..at], set, now) }
 
-// The log hasn't missed a use or a fault in this record.
-spec fn Log.covers(self, record: Record, set: Name, now: Moment) -> Bool {
-  match record {
-    :exercise(outing) | :call_out(outing) =>
-      outing.start > now or not wears(outing, set) or @covers_use(outing)
-    :check(check) =>
-      check.at > now or check.set != set or check.passed or reaches(@failed, check.at)
-    :clearance(_) | :stand_down(_) | :service(_) => true
+    spec before = logs
+    if record.at() <= now { note(edit logs, record, now) }
+    prove every set, log in logs { log.sums_up(records[..at + 1], set, now) } by {
+      if before.get(set) is some(earlier) { one_more(earlier, records, at, set, now) }
+    }
   }
-}
 
-spec fn Log.covers_use(self, outing: Outing) -> Bool {
-  @is_out or (outing.end is some(end) and reaches(@used, end))
-}
-
-// The log has forgotten no use or fault.
-spec fn Log.follows(self, before: Log) -> Bool {
-  (@is_out or not before.is_out)
-    and (if before.used is some(used) { reaches(@used, used) } else { true })
-    and (if before.failed is some(failed) { reaches(@failed, failed) } else { true })
+  logs
 }
 
 // A retired set has no log, so what happened to it is passed over.
 fn note(edit logs: Map<Name, Log>, record: Record, now: Moment) {
+  proved require record.at() <= now
+  claim every set, _ in old logs { logs.has(set) }
   claim every set, log in logs {
-    (old logs).get(set) is some(before)
-      and log.follows(before)
-      and log.covers(record, set, now)
-      and (log.serviced == before.serviced
-        or (log.serviced is some(at) and is_service(record, set, at)))
+    (old logs).get(set) is some(before) and log == before.after(record, set, now)
   }
 
   match record {
     :exercise(outing) | :call_out(outing) => for _, wore in outing.crew {
+      invariant every name, _ in old logs { logs.has(name) }
       invariant every name, log in logs {
         (old logs).get(name) is some(before)
-          and log.follows(before)
-          and log.serviced == before.serviced
-      }
-
-      invariant every rescuer, worn in outing.crew {
-        if not _rest.has(rescuer) and worn is some(name) and logs.get(name) is some(log) {
-          log.covers_use(outing)
-        }
+          and log
+            == if any rescuer, worn in outing.crew { not _rest.has(rescuer) and worn == name } {
+              before.after(record, name, now)
+            } else {
+              before
+            }
       }
 
       set = wore else continue
