@@ -51,9 +51,24 @@ pub spec fn staffs(crew: [Candidate], roles: Places, places: Int) -> Bool {
 
 // Some arrangement of these people makes this many complete teams, with a set for each member.
 pub spec fn can_form(people: [Candidate], sets: Int, roles: Places, teams: Int) -> Bool {
+  opaque
   teams * roles.size <= sets and any crew: List<Candidate> {
     is_drawn_from(crew, people) and staffs(crew, roles, teams * roles.size)
   }
+}
+
+// There can be this many deployable teams, and no more. Each takes a backup, as does each team
+// that's underground.
+pub spec fn is_most_deployable(
+  people: [Candidate],
+  sets: Int,
+  roles: Places,
+  underground: Int,
+  count: Int,
+) -> Bool {
+  count >= 0
+    and (count == 0 or can_form(people, sets, roles, underground + 2 * count))
+    and not can_form(people, sets, roles, underground + 2 * (count + 1))
 }
 
 // Forms as many complete teams as it can, and issues the sets to their members first.

@@ -1,0 +1,39 @@
+// Why it's enough to count the teams whenever a rest ends or something lapses.
+part of forecast
+
+spec fn rises_from(moments: [Moment], now: Moment) -> Bool {
+  moments.size > 0 and moments[0] == now and every i in 0..moments.size {
+    every j in 0..i { moments[j] < moments[i] }
+  }
+}
+
+spec fn Strength.only_changes_at(self, moments: [Moment], now: Moment) -> Bool {
+  (every until in @sets_until { until <= now or moments.has(until) })
+    and every (_, standing) in @people {
+      (standing.from <= now or moments.has(standing.from))
+        and (standing.until <= now or moments.has(standing.until))
+    }
+}
+
+proof fn nothing_changes(
+  strength: Strength,
+  moments: [Moment],
+  now: Moment,
+  at: Int,
+  time: Moment,
+) {
+  require 0 <= at < moments.size, rises_from(moments, now), strength.only_changes_at(moments, now)
+  claim if time >= moments[at] and (at + 1 == moments.size or time < moments[at + 1]) {
+    identical(strength.ready_at(time), strength.ready_at(moments[at]))
+      and strength.sets_at(time) == strength.sets_at(moments[at])
+  }
+
+  if time >= moments[at] and (at + 1 == moments.size or time < moments[at + 1]) {
+    prove every each in moments { (time < each) == (moments[at] < each) }
+    prove every (_, standing) in strength.people {
+      standing.is_ready(time) == standing.is_ready(moments[at])
+    }
+
+    prove every until in strength.sets_until { (time < until) == (moments[at] < until) }
+  }
+}
