@@ -143,6 +143,19 @@ fn from_now_on(moments: [Moment], now: Moment) -> List<Moment> {
   later
 }
 
+// When there are first this many deployable teams.
+pub fn first_with(steps: [Step], wanted: Int) -> Moment? {
+  proved require steps.size > 0 and are_in_order(steps, steps[0].from)
+  claim if result is some(first) { first >= steps[0].from }
+  claim every moment: Moment {
+    if steps[0].from <= moment <= (result else moment) {
+      (deployable_at(steps, moment) >= wanted) == (result == moment)
+    }
+  }
+
+  steps.first_where(step => step.deployable >= wanted)?.from
+}
+
 // Where the brigade stands with its minimum. It falls below the minimum at `until`.
 pub type Outlook = met(until: Moment) | recovers(Recovery) | stays_below
 

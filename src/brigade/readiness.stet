@@ -1,4 +1,6 @@
 // The library's entry point: replays a brigade's history, and reports how ready it is.
+part proofs/readiness
+
 import json { Json }
 import ./forecast { Outlook, Step, Strength }
 import ./history { Record }
@@ -29,6 +31,44 @@ pub data Report {
 }
 
 pub Report is Json { writes_null = true }
+
+// Everyone in the tables who, by the history up to `now`, may work at `moment`.
+spec fn able_people(
+  brigade: Tables,
+  records: [Record],
+  now: Moment,
+  moment: Moment,
+) -> [Candidate] {
+  brigade.rescuers.entry_list()
+    .filter(entry => rescuers.may_work(entry.key, records, brigade, now, moment))
+    .map(entry => Candidate { name: entry.key, roles: entry.value })
+}
+
+// How many sets in the tables may, by the history up to `now`, be issued at `moment`.
+spec fn usable_sets(brigade: Tables, records: [Record], now: Moment, moment: Moment) -> Int {
+  brigade.sets.count(set => sets.may_be_issued(set, records, brigade.upkeep, now, moment))
+}
+
+// Those people and sets can be arranged into this many complete teams.
+spec fn can_field(
+  brigade: Tables,
+  records: [Record],
+  now: Moment,
+  moment: Moment,
+  places: Places,
+  count: Int,
+) -> Bool {
+  people = able_people(brigade, records, now, moment)
+  teams.can_form(people, usable_sets(brigade, records, now, moment), places, count)
+}
+
+// How many backups this record ties up: one for each team, or part of one, that's on a call-out.
+spec fn backups_for(record: Record, team_size: Int, now: Moment) -> Int {
+  :call_out(outing) = record else return 0
+  is_back = outing.end is some(end) and end <= now
+  if outing.start > now or is_back or team_size < 1 { return 0 }
+  (outing.crew.size + team_size - 1) / team_size
+}
 
 // Reports on the brigade as it stood at `now`. The records may be in any order. Fails with a
 // `tables.TablesError` or a `history.HistoryError` if what it's given can't be true.
@@ -64,6 +104,57 @@ pub fn assess(brigade: Tables, records: [Record], now: Moment) -> Report uses no
       and teams.are_paired(result.deployable, result.muster.teams, result.teams_underground)
   }
 
+  // Every team that's on a call-out ties up a backup.
+  claim if succeeds {
+    places = teams.places(brigade.team)
+    result.teams_underground == records.sum(record => backups_for(record, places.size, now))
+  }
+
+  // The brigade is told of as many teams as it could form, and no two that are free go unpaired.
+  claim if succeeds {
+    places = teams.places(brigade.team)
+    result.deployable.size == max(result.muster.teams - result.teams_underground, 0) / 2
+      and every count: Int {
+        can_field(brigade, records, now, now, places, count) == (count <= result.muster.teams)
+      }
+  }
+
+  // The forecast gives the most teams that could be deployed, at every moment from now on.
+  claim if succeeds {
+    places = teams.places(brigade.team)
+    every moment: Moment {
+      every count: Size {
+        if moment >= now and count > 0 {
+          can_field(brigade, records, now, moment, places, result.teams_underground + 2 * count)
+            == (count <= forecast.deployable_at(result.timeline, moment))
+        }
+      }
+    }
+  }
+
+  // The minimum is said to hold for exactly as long as it will.
+  claim if succeeds {
+    places = teams.places(brigade.team)
+    needed = result.teams_underground + 2 * brigade.minimum_teams
+    every moment: Moment {
+      if moment >= now {
+        result.minimum.agrees(now, moment, can_field(brigade, records, now, moment, places, needed))
+      }
+    }
+  }
+
+  // One more team is promised for the first moment that there can be one.
+  claim if succeeds {
+    places = teams.places(brigade.team)
+    needed = result.teams_underground + 2 * (result.deployable.size + 1)
+    (result.another_team_at else now) >= now and every moment: Moment {
+      if now <= moment <= (result.another_team_at else moment) {
+        can_field(brigade, records, now, moment, places, needed)
+          == (result.another_team_at == moment)
+      }
+    }
+  }
+
   brigade.check()
   history.check(records, brigade)
 
@@ -77,8 +168,62 @@ pub fn assess(brigade: Tables, records: [Record], now: Moment) -> Report uses no
   deployable = teams.pair_up(muster.teams, underground)
 
   strength = strength_of(standings, statuses, brigade, places, underground)
+  prove every moment: Moment {
+    if moment >= now {
+      are_all_there_is(
+        strength.ready_at(moment),
+        strength.sets_at(moment),
+        brigade,
+        records,
+        now,
+        moment,
+      )
+    }
+  } by {
+    as_the_history_says(
+      strength.ready_at(moment),
+      standings,
+      statuses,
+      brigade,
+      records,
+      now,
+      moment,
+    )
+  }
+
+  proof as_the_history_says(people, standings, statuses, brigade, records, now, now)
+  prove free_sets.size == statuses.count((_, status) => status.is_available(now))
+
   timeline = strength.timeline(now)
   another = deployable.size + 1
+  another_team_at = forecast.first_with(timeline, another)
+
+  prove every count: Int {
+    can_field(brigade, records, now, now, places, count) == (count <= muster.teams)
+  } by {
+    counts_the_same(people, free_sets.size, brigade, records, now, now, places, count)
+  }
+
+  prove every moment: Moment {
+    if moment >= now {
+      every count: Size {
+        if count > 0 {
+          can_field(brigade, records, now, moment, places, underground + 2 * count)
+            == (count <= forecast.deployable_at(timeline, moment))
+        }
+      }
+    }
+  } by {
+    follows_the_history(
+      strength,
+      brigade,
+      records,
+      now,
+      moment,
+      forecast.deployable_at(timeline, moment),
+    )
+  }
+
   Report {
     at: now,
     teams_underground: underground,
@@ -90,7 +235,7 @@ pub fn assess(brigade: Tables, records: [Record], now: Moment) -> Report uses no
       brigade.team,
       underground + 2 * brigade.minimum_teams,
     ),
-    another_team_at: timeline.first_where(step => step.deployable >= another)?.from,
+    another_team_at,
     another_crewed_at: strength.first_crewed(another, now),
     short_of_another: teams.shortage(
       people,
@@ -116,14 +261,19 @@ fn strength_of(
   underground: Size,
 ) -> Strength {
   claim result.lists_nobody_twice()
+    and result.places == places
+    and result.underground == underground
+  claim every moment: Moment {
+    are_ready_at(result.ready_at(moment), standings, brigade, moment)
+  }
+
+  claim every moment: Moment {
+    result.sets_at(moment) == statuses.count((_, status) => status.is_available(moment))
+  }
 
   Strength {
     people: standings.map((name, standing) => (candidate(name, brigade), standing)),
-    sets_until: statuses.filter_map((_, status) => if status is :available(until) {
-      until
-    } else {
-      none
-    }),
+    sets_until: sets_until(statuses),
     places,
     underground,
   }
@@ -138,11 +288,7 @@ fn candidate(name: Name, brigade: Tables) -> Candidate {
 
 fn ready_people(standings: Map<Name, Standing>, brigade: Tables, now: Moment) -> List<Candidate> {
   claim are_distinct(result)
-  claim every person in result {
-    standings.get(person.name) is some(standing)
-      and standing.is_ready(now)
-      and brigade.rescuers.get(person.name) == person.roles
-  }
+  claim are_ready_at(result, standings, brigade, now)
 
   var people = List<Candidate>()
   for name, standing in standings {
@@ -160,6 +306,7 @@ fn available_sets(statuses: Map<Name, sets.Status>) -> List<Name> {
   }
 
   claim every name in result { statuses.get(name) is some(:available(_)) }
+  claim result.size == statuses.count((_, status) => status is :available(_))
 
   var names = List<Name>()
   for name, status in statuses {
@@ -169,8 +316,31 @@ fn available_sets(statuses: Map<Name, sets.Status>) -> List<Name> {
   names
 }
 
+fn sets_until(statuses: Map<Name, sets.Status>) -> List<Moment> {
+  claim every moment: Moment {
+    result.count(until => moment < until)
+      == statuses.count((_, status) => status.is_available(moment))
+  }
+
+  var ends = List<Moment>()
+  for _, status in statuses {
+    invariant every moment: Moment {
+      ends.count(until => moment < until)
+          + _rest.entry_list().count(left => left.value.is_available(moment))
+        == statuses.count((_, each) => each.is_available(moment))
+    }
+
+    if status is :available(until) { ends.push(until) }
+  }
+
+  ends
+}
+
 // A crew that's larger than a team counts as several teams.
 fn count_underground(records: [Record], team_size: Size, now: Moment) -> Size {
+  require team_size > 0
+  claim result == records.sum(record => backups_for(record, team_size, now))
+
   var count: Size = 0
   for record in records {
     if record is :call_out(outing) and outing.start <= now and outing.ended_by(now) is none {

@@ -95,11 +95,13 @@ pub fn statuses(
   // Every set is available for exactly as long as it may be issued.
   claim every set in names { result.has(set) }
   claim every set, status in result {
-    names.has(set) and every moment: Moment {
-      if moment >= now {
-        status.is_available(moment) == may_be_issued(set, records, upkeep, now, moment)
+    names.has(set)
+      and (status is :available(_)) == status.is_available(now)
+      and every moment: Moment {
+        if moment >= now {
+          status.is_available(moment) == may_be_issued(set, records, upkeep, now, moment)
+        }
       }
-    }
   }
 
   logs = replay(names, records, now)

@@ -96,6 +96,8 @@ pub fn parse(source: [u8]) -> Tables {
 
 // Fails if the tables contradict themselves.
 pub fn Tables.check(self) {
+  claim if succeeds { @sets.all_distinct(set => set) }
+
   if @team.is_empty() { fail TablesError.empty_team }
   check_distinct(@team.keys())
   check_distinct(@rescuers.keys() + @retired)
@@ -111,8 +113,13 @@ pub fn Tables.check(self) {
 
 // "Ann" and "ann " are probably one person, who would otherwise be counted twice.
 fn check_distinct(names: [Name]) {
+  claim if succeeds { names.all_distinct(name => name) }
+
   var seen = Set<Text>()
-  for name in names {
+  for at, name in names {
+    invariant every done in names[..at] { seen.has(unicode.name_key(done)) }
+    invariant names[..at].all_distinct(each => each)
+
     if not seen.add(unicode.name_key(name)) { fail TablesError.listed_twice(name) }
   }
 }

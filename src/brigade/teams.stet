@@ -9,6 +9,7 @@ pub type Places = List<Name> where it.size > 0
 
 pub fn places(team: Map<Name, Count>) -> Places {
   claim every role, count in team { result.count(each => each == role) == count }
+  claim every role in result { team.has(role) }
 
   var roles = List<Name>()
   for role, count in team { roles.grow_by(count, role) }

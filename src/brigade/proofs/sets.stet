@@ -54,11 +54,13 @@ spec fn is_right(
   upkeep: Upkeep,
   now: Moment,
 ) -> Bool {
-  (status is not :available(_) or is_freshly_serviced(records, set, now)) and every moment: Moment {
-    if moment >= now {
-      status.is_available(moment) == may_be_issued(set, records, upkeep, now, moment)
+  (status is not :available(_)
+      or (is_freshly_serviced(records, set, now) and status.is_available(now)))
+    and every moment: Moment {
+      if moment >= now {
+        status.is_available(moment) == may_be_issued(set, records, upkeep, now, moment)
+      }
     }
-  }
 }
 
 proof fn log_is_enough(log: Log, set: Name, records: [Record], upkeep: Upkeep, now: Moment) {
