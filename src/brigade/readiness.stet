@@ -98,6 +98,36 @@ pub fn assess(brigade: Tables, records: [Record], now: Moment) -> Report uses no
     }
   }
 
+  // Nor is a set issued that's due a service or a check, or that isn't the brigade's.
+  claim if succeeds {
+    every wearer in result.muster.ready {
+      brigade.sets.has(wearer.set)
+        and sets.may_be_issued(wearer.set, records, brigade.upkeep, now, now)
+    }
+  }
+
+  // Everyone in the tables is either in the muster, until just when they lapse, or given a reason.
+  claim if succeeds {
+    every name, _ in brigade.rescuers {
+      may_work = rescuers.may_work(name, records, brigade, now, now)
+      result.muster.lists(name) == may_work
+        and (result.not_ready.get(name) is some(holds) and not holds.is_empty()) != may_work
+        and if may_work {
+          result.ready_until.get(name) is some(until) and every moment: Moment {
+            rescuers.may_work(name, records, brigade, now, moment) == (now <= moment < until)
+          }
+        } else {
+          true
+        }
+    }
+  }
+
+  // Nobody goes without a set while one is left.
+  claim if succeeds {
+    result.muster.without_set.is_empty()
+      or result.muster.ready.size == usable_sets(brigade, records, now, now)
+  }
+
   // A deployable team and its backup are two different teams, and both are complete.
   claim if succeeds {
     teams.are_complete(result.muster, teams.places(brigade.team))
@@ -352,6 +382,10 @@ fn count_underground(records: [Record], team_size: Size, now: Moment) -> Size {
 }
 
 fn ready_until(standings: Map<Name, Standing>, now: Moment) -> Map<Name, Moment> {
+  claim every name, standing in standings {
+    if standing.is_ready(now) { result.get(name) == standing.until }
+  }
+
   var found = Map<Name, Moment>()
   for name, standing in standings {
     if standing.is_ready(now) { found[name] = standing.until }
@@ -361,6 +395,10 @@ fn ready_until(standings: Map<Name, Standing>, now: Moment) -> Map<Name, Moment>
 }
 
 fn not_ready(standings: Map<Name, Standing>, now: Moment) -> Map<Name, List<Hold>> {
+  claim every name, standing in standings {
+    if standing.is_ready(now) { not result.has(name) } else { result.get(name) == standing.holds }
+  }
+
   var found = Map<Name, List<Hold>>()
   for name, standing in standings {
     if not standing.is_ready(now) { found[name] = copy standing.holds }

@@ -99,6 +99,10 @@ pub fn standings(records: [Record], brigade: Tables, now: Moment) -> Map<Name, S
     }
   }
 
+  claim every _, found in result {
+    found.from >= now and found.holds.is_empty() == found.is_ready(now)
+  }
+
   logs = replay(records, brigade, now)
   var found = Map<Name, Standing>()
   for name, log in logs {
@@ -107,6 +111,10 @@ pub fn standings(records: [Record], brigade: Tables, now: Moment) -> Map<Name, S
       brigade.rescuers.has(key) and every moment: Moment {
         known.is_ready(moment) == may_work(key, records, brigade, now, moment)
       }
+    }
+
+    invariant every _, known in found {
+      known.from >= now and known.holds.is_empty() == known.is_ready(now)
     }
 
     worked = Shifts(log.shifts)
@@ -248,6 +256,8 @@ fn standing(
     result.is_ready(moment)
       == (moment >= now and not is_out and meets_rules(worked, medicals, brigade, moment))
   }
+
+  claim result.from >= now
 
   // Anyone who isn't ready is given a reason.
   claim result.holds.is_empty() == result.is_ready(now)

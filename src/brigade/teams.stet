@@ -28,6 +28,10 @@ pub data Muster {
   without_set: List<Name>,  // Those who would be ready, but for whom no set is left.
 }
 
+pub spec fn Muster.lists(self, name: Name) -> Bool {
+  @without_set.has(name) or any wearer in @ready { wearer.rescuer == name }
+}
+
 pub spec fn counts_nothing_twice(ready: [Wearer]) -> Bool {
   every i in 0..ready.size {
     every j in 0..i {
@@ -91,6 +95,13 @@ pub fn muster(people: [Candidate], sets: [Name], roles: Places) -> Muster {
     }
   }
 
+  // Everyone is listed, and nobody else. Only a lack of sets leaves anyone without one.
+  claim every name: Name {
+    result.lists(name) == any person in people { person.name == name }
+  }
+
+  claim result.without_set.is_empty() or result.ready.size == sets.size
+
   seated = seat(copy people, sets.size, roles)
   teams = seated.seats.size / roles.size
   ready = List.filled_by(min(people.size, sets.size), i => Wearer {
@@ -103,7 +114,12 @@ pub fn muster(people: [Candidate], sets: [Name], roles: Places) -> Muster {
     },
   })
 
-  Muster { teams, without_set: seated.people[ready.size..].map(person => person.name), ready }
+  without_set = seated.people[ready.size..].map(person => person.name)
+  prove every i, person in seated.people {
+    person.name == if i < ready.size { ready[i].rescuer } else { without_set[i - ready.size] }
+  }
+
+  Muster { teams, ready, without_set }
 }
 
 // How many teams `muster` would form with this many sets.
@@ -120,6 +136,7 @@ fn seat(take people: List<Candidate>, sets: Size, roles: Places) -> Lineup {
   claim result.seats.size <= sets and result.people.size == (old people).size
   claim every i, role in result.seats { role == roles[i % roles.size] }
   claim every person in result.people { (old people).has(person) }
+  claim every person in old people { result.people.has(person) }
   claim are_distinct(result.people)
   claim every n: Int {
     can_form(old people, sets, roles, n) == (n <= result.seats.size / roles.size)
