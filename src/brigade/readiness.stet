@@ -185,6 +185,15 @@ pub fn assess(brigade: Tables, records: [Record], now: Moment) -> Report uses no
     }
   }
 
+  // Each shortage asks for just the sets that its teams and their backups lack.
+  claim if succeeds {
+    team_size = teams.places(brigade.team).size
+    spare = usable_sets(brigade, records, now, now) - result.teams_underground * team_size
+    result.short_of_minimum.sets == max(2 * brigade.minimum_teams * team_size - spare, 0)
+      and result.short_of_another.sets
+        == max(2 * (result.deployable.size + 1) * team_size - spare, 0)
+  }
+
   brigade.check()
   history.check(records, brigade)
 

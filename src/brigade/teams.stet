@@ -10,6 +10,7 @@ pub type Places = List<Name> where it.size > 0
 pub fn places(team: Map<Name, Count>) -> Places {
   claim every role, count in team { result.count(each => each == role) == count }
   claim every role in result { team.has(role) }
+  claim result.size == team.values().sum()
 
   var roles = List<Name>()
   for role, count in team { roles.grow_by(count, role) }
@@ -193,13 +194,15 @@ pub data Shortage { roles: Map<Name, Int>, sets: Int }
 
 // Someone with several roles goes to the earliest in the table, so the gap shows in a later one.
 pub fn shortage(people: [Candidate], sets: Size, team: Map<Name, Count>, teams: Size) -> Shortage {
-  var seated = Lineup.new(copy people), roles = Map<Name, Int>(), all_places = 0
+  claim result.sets == max(team.values().sum() * teams - sets, 0)
+
+  var seated = Lineup.new(copy people), roles = Map<Name, Int>()
   for role, count in team {
     var missing = count * teams
-    all_places += missing
     while missing > 0 and seated.fill(role) { missing -= 1 }
     if missing > 0 { roles[role] = missing }
   }
 
+  all_places = places(team).size * teams
   Shortage { roles, sets: max(all_places - sets, 0) }
 }
