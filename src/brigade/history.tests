@@ -71,3 +71,33 @@ test "nobody and no set is in two places at once" {
     == "line 2: Bo is still out on line 1"
   expect complaint([drill(3, 4, "Ann:S1"), drill(1, 3, "Ann:S1")]) == "nothing"
 }
+
+// With so few hours, rescuers and sets, outings often meet, tie or share one of them.
+type Few = Int where 0 <= it <= 2
+type Hour = Int where 0 <= it <= 9
+data Trip { start: Hour, extra_hours: Few?, first: Few, second: Few, set: Few? }
+
+fn Trip.end(self) -> Int? { @extra_hours.map(extra => @start + 1 + extra) }
+
+fn Trip.clashes(self, other: Trip) -> Bool {
+  shares = [@first, @second].any(who => who == other.first or who == other.second)
+    or (@set is not none and @set == other.set)
+  shares and @start < (other.end() else 99) and other.start < (@end() else 99)
+}
+
+test "a history is refused exactly when two outings clash, in any order" (trips: List<Trip>) {
+  names = ["Ann", "Bo", "Old"]
+  brigade = Tables { ..small_brigade(), retired: ["Old", "S0"] }
+  var accepted = List<Trip>(), records = List<Record>()
+  for trip in trips {
+    wore = trip.set.map(set => ":S{set}") else ""
+    record = drill(trip.start, trip.end(), "{names[trip.first]} {names[trip.second]}{wore}")
+    if accepted.any(other => trip.clashes(other)) {
+      expect check(records + [record], brigade) fails HistoryError { problem: :overlap(_, _), .. }
+    } else {
+      accepted.push(trip)
+      records.push(record)
+      expect check(records, brigade) succeeds
+    }
+  }
+}
