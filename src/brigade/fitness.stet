@@ -55,6 +55,4 @@ pub fn assess(medicals: [Medical], lasts: Duration) -> Fitness {
 pub proof fn order_is_ignored(a: [Medical], b: [Medical], lasts: Duration, moment: Moment) {
   require is_permutation(a, b)
   claim is_cleared(a, lasts, moment) == is_cleared(b, lasts, moment)
-
-  permutation_has_same_items(a, b)
 }

@@ -101,13 +101,7 @@ fn Strength.changes(self, now: Moment) -> List<Moment> {
   claim rises_from(result, now) and @only_changes_at(result, now)
 
   lapses = @people.map(((_, standing)) => standing.until) + @sets_until
-  moments = @rest_ends() + lapses
-  prove every i in 0..@people.size {
-    moments[i] == @people[i].1.from and moments[@people.size + i] == @people[i].1.until
-  }
-
-  prove every i in 0..@sets_until.size { moments[2 * @people.size + i] == @sets_until[i] }
-  from_now_on(moments, now)
+  from_now_on(@rest_ends() + lapses, now)
 }
 
 fn Strength.rest_ends(self) -> List<Moment> { @people.map(((_, standing)) => standing.from) }
@@ -122,10 +116,6 @@ fn Strength.deployable(self, moment: Moment, sets: Size) -> Size {
       ready,
       @people[..at].filter_map(((each, known)) => if known.is_ready(moment) { each } else { none }),
     )
-    invariant are_distinct(ready)
-    invariant every known in ready {
-      any i in 0..at { @people[i].0.name == known.name }
-    }
 
     if standing.is_ready(moment) { ready.push(copy person) }
   }

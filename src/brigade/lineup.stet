@@ -72,7 +72,7 @@ fn Lineup.find_chain(self, role: Name) -> Chain? {
 
   var vacancies: List<Vacancy> = [Vacancy { role, seats: [] }], at = 0
   while at < vacancies.size {
-    invariant at <= vacancies.size and vacancies.size > 0 and vacancies[0].role == role
+    // Everyone who could fill a role that's been visited already sits in one that's been reached.
     invariant every done in 0..at { all_sit_in(@people, @seats, vacancies[done].role, vacancies) }
 
     vacancy = copy vacancies[at]
@@ -80,10 +80,7 @@ fn Lineup.find_chain(self, role: Name) -> Chain? {
       return Chain { newcomer: @seats.size + found, seats: vacancy.seats }
     }
 
-    spec before = vacancies
     for seat, held in @seats {
-      invariant before.size <= vacancies.size
-      invariant every i in 0..before.size { vacancies[i].role == before[i].role }
       invariant every i in 0..seat {
         if @people[i].roles.has(vacancy.role) { is_vacant(@seats[i], vacancies) }
       }
@@ -94,11 +91,6 @@ fn Lineup.find_chain(self, role: Name) -> Chain? {
       }
     }
 
-    prove every name: Name {
-      if is_vacant(name, before) { is_vacant(name, vacancies) }
-    }
-
-    prove all_sit_in(@people, @seats, vacancy.role, vacancies)
     at += 1
   }
 

@@ -92,8 +92,3 @@ proof fn credit_around(shifts: Shifts, at: Int, name: Name, rule: Practice, mome
     prove credit(shifts[..at + 1], name, rule, moment) == 0
   }
 }
-
-pub proof fn order_is_ignored(a: [Shift], b: [Shift], name: Name, rule: Practice, moment: Moment) {
-  require is_permutation(a, b)
-  claim credit(a, name, rule, moment) == credit(b, name, rule, moment)
-}

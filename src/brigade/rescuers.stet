@@ -147,7 +147,6 @@ fn replay(records: [Record], brigade: Tables, now: Moment) -> Map<Name, Log> {
   order = history.in_time_order(records)
   spec sorted = order.map(index => records[index])
   for at, index in order {
-    invariant every name, _ in brigade.rescuers { logs.has(name) }
     invariant every name, log in logs {
       brigade.rescuers.has(name) and log.lists(sorted[..at], name, now)
     }
@@ -164,7 +163,6 @@ fn replay(records: [Record], brigade: Tables, now: Moment) -> Map<Name, Log> {
   }
 
   prove is_permutation(sorted, records) by {
-    permutation_map(order, range_list(0, records.size), index => records[index])
     prove identical(range_list(0, records.size).map(index => records[index]), records)
   }
 

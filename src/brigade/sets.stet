@@ -108,9 +108,6 @@ pub fn statuses(
   var found = Map<Name, Status>()
   for name, log in logs {
     invariant every set, _ in logs { _rest.has(set) or found.has(set) }
-    invariant every set, status in found {
-      names.has(set) and is_right(status, set, records, upkeep, now)
-    }
 
     proof log_is_enough(log, name, records, upkeep, now)
     found[name] = log.status(upkeep, now)

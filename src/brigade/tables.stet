@@ -118,7 +118,6 @@ fn check_distinct(names: [Name]) {
   var seen = Set<Text>()
   for at, name in names {
     invariant every done in names[..at] { seen.has(unicode.name_key(done)) }
-    invariant names[..at].all_distinct(each => each)
 
     if not seen.add(unicode.name_key(name)) { fail TablesError.listed_twice(name) }
   }

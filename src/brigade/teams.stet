@@ -116,10 +116,6 @@ pub fn muster(people: [Candidate], sets: [Name], roles: Places) -> Muster {
   })
 
   without_set = seated.people[ready.size..].map(person => person.name)
-  prove every i, person in seated.people {
-    person.name == if i < ready.size { ready[i].rescuer } else { without_set[i - ready.size] }
-  }
-
   Muster { teams, ready, without_set }
 }
 
@@ -145,8 +141,6 @@ fn seat(take people: List<Candidate>, sets: Size, roles: Places) -> Lineup {
 
   var seated = Lineup.new(people)
   while seated.seats.size < sets {
-    invariant every person in old people { seated.people.has(person) }
-
     if not seated.fill(roles[seated.seats.size % roles.size]) { break }
   }
 

@@ -29,11 +29,8 @@ proof fn nothing_changes(
   }
 
   if time >= moments[at] and (at + 1 == moments.size or time < moments[at + 1]) {
-    prove every each in moments { (time < each) == (moments[at] < each) }
     prove every (_, standing) in strength.people {
       standing.is_ready(time) == standing.is_ready(moments[at])
     }
-
-    prove every until in strength.sets_until { (time < until) == (moments[at] < until) }
   }
 }

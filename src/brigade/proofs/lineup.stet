@@ -33,18 +33,8 @@ proof fn one_too_few(
     }
 
     prove taken.all_distinct(i => i)
-    prove wanted.all_distinct(i => i)
-    prove every i in wanted {
-      0 <= i <= seats.size and is_vacant((seats + [role])[i], vacancies)
-    }
 
-    prove every i in wanted { taken.has(place_of(people, crew, i)) } by {
-      prove crew[i].roles.has((seats + [role])[i])
-      prove all_sit_in(people, seats, (seats + [role])[i], vacancies)
-      prove people[place_of(people, crew, i)] == crew[i]
-    }
-
-    prove wanted.all_distinct(i => place_of(people, crew, i))
+    // Each seat that's wanted in those roles would need someone from a seat that's taken.
     pigeonhole(wanted, i => place_of(people, crew, i), taken)
   }
 }

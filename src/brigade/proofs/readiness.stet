@@ -76,7 +76,6 @@ proof fn as_the_history_says(
   pigeonhole(usable, set => set, free)
   able = able_people(brigade, records, now, moment)
   prove every person in people { able.has(person) }
-  prove every person in able { people.has(person) }
 }
 
 proof fn counts_the_same(
@@ -92,10 +91,6 @@ proof fn counts_the_same(
   require are_all_there_is(people, free_sets, brigade, records, now, moment)
   claim can_field(brigade, records, now, moment, places, count)
     == teams.can_form(people, free_sets, places, count)
-
-  able = able_people(brigade, records, now, moment)
-  teams.more_people_do_no_harm(people, able, free_sets, places, count)
-  teams.more_people_do_no_harm(able, people, free_sets, places, count)
 }
 
 proof fn follows_the_history(
@@ -125,19 +120,5 @@ proof fn follows_the_history(
     free_sets = strength.sets_at(moment)
     needed = strength.underground + 2 * count
     counts_the_same(people, free_sets, brigade, records, now, moment, strength.places, needed)
-    teams.fewer_are_easier(
-      people,
-      free_sets,
-      strength.places,
-      needed,
-      strength.underground + 2 * most,
-    )
-    teams.fewer_are_easier(
-      people,
-      free_sets,
-      strength.places,
-      strength.underground + 2 * (most + 1),
-      needed,
-    )
   }
 }

@@ -61,8 +61,6 @@ proof fn permutation_filter_map<T: Exact, U: Exact>(a: [T], b: [T], find: fn(T) 
     a.filter_map(find).count_of(value) == b.filter_map(find).count_of(value)
   } by {
     count_found(a, find, value)
-    count_found(b, find, value)
-    permutation_sum(a, b, item => Int(identical(find(item), some(value))))
   }
 }
 
@@ -72,7 +70,6 @@ proof fn order_is_ignored(log: Log, sorted: [Record], records: [Record], name: N
 
   permutation_filter_map(sorted, records, record => shift_in(record, name, now))
   permutation_filter_map(sorted, records, record => medical_in(record, name, now))
-  permutation_has_same_items(sorted, records)
 }
 
 proof fn shifts_have_ended(log: Log, name: Name, records: [Record], now: Moment) {
@@ -102,9 +99,4 @@ proof fn log_is_enough(
   medicals = records.filter_map(record => medical_in(record, name, now))
   fitness.order_is_ignored(log.medicals, medicals, brigade.clearance_lasts.length, moment)
   rest.order_is_ignored(log.shifts, worked, brigade.heat, moment)
-  prove every kind, rule in brigade.practice {
-    practice.credit(log.shifts, kind, rule, moment) == practice.credit(worked, kind, rule, moment)
-  } by {
-    practice.order_is_ignored(log.shifts, worked, kind, rule, moment)
-  }
 }

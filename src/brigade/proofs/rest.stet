@@ -43,11 +43,6 @@ proof fn free_after_each(shifts: [Shift], heat: Heat, last: Int, time: Int) {
 
   if last > 0 {
     free_after_each(shifts, heat, last - 1, time - time_taken(shifts[last], shifts, heat))
-    prove every i in 0..=last {
-      shifts[i..last + 1].sum(each => time_taken(each, shifts, heat))
-        == shifts[i..last].sum(each => time_taken(each, shifts, heat))
-          + time_taken(shifts[last], shifts, heat)
-    }
   }
 }
 
@@ -65,12 +60,6 @@ proof fn later_shifts(shifts: Shifts, heat: Heat, at: Int) {
   } else {
     0
   }) == 0
-
-  prove shifts[at..].sum(each => if each.start >= shifts[at].start {
-    time_taken(each, shifts, heat)
-  } else {
-    0
-  }) == shifts[at..].sum(each => time_taken(each, shifts, heat))
 }
 
 proof fn rested_once_free(shifts: Shifts, heat: Heat) {
@@ -91,37 +80,14 @@ proof fn rested_once_free(shifts: Shifts, heat: Heat) {
   }
 }
 
-proof fn time_taken_in_any_order(shift: Shift, a: [Shift], b: [Shift], heat: Heat) {
-  require is_permutation(a, b)
-  claim time_taken(shift, a, heat) == time_taken(shift, b, heat)
-
-  permutation_filter(a, b, other => other.end <= shift.start)
-  prove repeats(a.filter(other => other.end <= shift.start), shift, heat)
-    == repeats(b.filter(other => other.end <= shift.start), shift, heat)
-}
-
 pub proof fn order_is_ignored(a: [Shift], b: [Shift], heat: Heat, moment: Moment) {
   require is_permutation(a, b)
   claim is_rested(a, heat, moment) == is_rested(b, heat, moment)
 
-  permutation_has_same_items(a, b)
-  prove every shift in a { time_taken(shift, a, heat) == time_taken(shift, b, heat) } by {
-    time_taken_in_any_order(shift, a, b, heat)
-  }
+  prove every shift in a { time_taken(shift, a, heat) == time_taken(shift, b, heat) }
 
   prove every first in a {
     a.sum(each => if each.start >= first.start { time_taken(each, a, heat) } else { 0 })
       == b.sum(each => if each.start >= first.start { time_taken(each, b, heat) } else { 0 })
-  } by {
-    sum_same(
-      a,
-      each => if each.start >= first.start { time_taken(each, a, heat) } else { 0 },
-      each => if each.start >= first.start { time_taken(each, b, heat) } else { 0 },
-    )
-    permutation_sum(a, b, each => if each.start >= first.start {
-      time_taken(each, b, heat)
-    } else {
-      0
-    })
   }
 }

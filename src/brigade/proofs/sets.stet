@@ -66,10 +66,4 @@ spec fn is_right(
 proof fn log_is_enough(log: Log, set: Name, records: [Record], upkeep: Upkeep, now: Moment) {
   require log.sums_up(records, set, now)
   claim is_right(log.status(upkeep, now), set, records, upkeep, now)
-
-  prove is_freshly_serviced(records, set, now)
-    == (not log.is_out
-      and log.serviced is some(serviced)
-      and (if log.used is some(used) { used < serviced } else { true })
-      and (if log.failed is some(failed) { failed < serviced } else { true }))
 }
