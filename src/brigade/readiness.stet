@@ -117,8 +117,21 @@ pub fn assess(brigade: Tables, records: [Record], now: Moment) -> Report uses no
             rescuers.may_work(name, records, brigade, now, moment) == (now <= moment < until)
           }
         } else {
-          true
+          not result.ready_until.has(name)
         }
+    }
+  }
+
+  // Every set in the tables is listed, and is called available for just as long as it may be
+  // issued.
+  claim if succeeds {
+    every set in brigade.sets {
+      result.sets.get(set) is some(status) and every moment: Moment {
+        if moment >= now {
+          status.is_available(moment)
+            == sets.may_be_issued(set, records, brigade.upkeep, now, moment)
+        }
+      }
     }
   }
 
@@ -207,42 +220,19 @@ pub fn assess(brigade: Tables, records: [Record], now: Moment) -> Report uses no
   deployable = teams.pair_up(muster.teams, underground)
 
   strength = strength_of(standings, statuses, brigade, places, underground)
-  prove every moment: Moment {
-    if moment >= now {
-      are_all_there_is(
-        strength.ready_at(moment),
-        strength.sets_at(moment),
-        brigade,
-        records,
-        now,
-        moment,
-      )
-    }
-  } by {
-    as_the_history_says(
-      strength.ready_at(moment),
-      standings,
-      statuses,
-      brigade,
-      records,
-      now,
-      moment,
-    )
-  }
-
-  proof as_the_history_says(people, standings, statuses, brigade, records, now, now)
-  prove free_sets.size == statuses.count((_, status) => status.is_available(now))
-
   timeline = strength.timeline(now)
   another = deployable.size + 1
   another_team_at = forecast.first_with(timeline, another)
 
+  // The muster was formed from all the people and sets that the history allows.
+  proof as_the_history_says(people, standings, statuses, brigade, records, now, now)
   prove every count: Int {
     can_field(brigade, records, now, now, places, count) == (count <= muster.teams)
   } by {
     counts_the_same(people, free_sets.size, brigade, records, now, now, places, count)
   }
 
+  // So was each moment of the forecast.
   prove every moment: Moment {
     if moment >= now {
       every count: Size {
@@ -253,14 +243,10 @@ pub fn assess(brigade: Tables, records: [Record], now: Moment) -> Report uses no
       }
     }
   } by {
-    follows_the_history(
-      strength,
-      brigade,
-      records,
-      now,
-      moment,
-      forecast.deployable_at(timeline, moment),
-    )
+    ready = strength.ready_at(moment)
+    most = forecast.deployable_at(timeline, moment)
+    as_the_history_says(ready, standings, statuses, brigade, records, now, moment)
+    follows_the_history(strength, brigade, records, now, moment, most)
   }
 
   Report {
@@ -392,7 +378,7 @@ fn count_underground(records: [Record], team_size: Size, now: Moment) -> Size {
 
 fn ready_until(standings: Map<Name, Standing>, now: Moment) -> Map<Name, Moment> {
   claim every name, standing in standings {
-    if standing.is_ready(now) { result.get(name) == standing.until }
+    if standing.is_ready(now) { result.get(name) == standing.until } else { not result.has(name) }
   }
 
   var found = Map<Name, Moment>()
