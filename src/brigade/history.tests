@@ -54,13 +54,25 @@ test "every name has to be in the tables, if only as retired" {
 
 test "a record that contradicts itself is refused" {
   expect complaint([drill(2, 2, "Ann")]) == "line 1: it has to end later than it begins"
-  expect complaint([cleared(2, "Ann", 1)]) == "line 1: it has to end later than it begins"
+  expect complaint([cleared(2, "Ann", each(1, 2))]) == "line 1: it has to end later than it begins"
   expect complaint([call_out(1, 2, "")]) == "line 1: the crew is empty"
   expect complaint([call_out(1, 2, "Ann:S1 Bo:S1")]) == "line 1: two rescuers wear S1"
   expect complaint([:call_out(Outing { ..outing(1, 2, "Ann"), celsius: none })])
     == "line 1: an outing that has ended needs its celsius"
   expect complaint([:call_out(Outing { ..outing(1, 2, "Ann"), practice: ["smoke"] })])
     == "line 1: a call-out can't name its practice, since the tables decide that"
+}
+
+test "a crew is checked past someone who wore no set" {
+  expect complaint([drill(1, 2, "Ann Zed")]) == "line 1: the tables have no rescuer named Zed"
+  expect complaint([drill(1, 2, "Ann Bo:S9")]) == "line 1: the tables have no set named S9"
+  expect complaint([drill(1, 2, "Ann Bo:S1 Cy:S1")]) == "line 1: two rescuers wear S1"
+}
+
+test "outings are compared past any other kind of record" {
+  other = each(cleared(2, "Bo"), stood_down(2, "Bo"), serviced(2, "S1"), checked(2, "S1", true))
+  expect complaint([drill(1, 5, "Ann:S1"), other, drill(3, 4, "Bo:S1")])
+    == "line 3: S1 is still out on line 1"
 }
 
 test "nobody and no set is in two places at once" {

@@ -33,6 +33,10 @@ test "roles have to match the team" {
   expect complaint(`["captain"]`, `["cook"]`) == "Bo has the role cook, which isn't in the team"
 }
 
+test "a length of time may be zero" {
+  expect parse(tables_json.replace(`"6h"`, `"0s"`)).heat.repeat_adds.length == 0s
+}
+
 test "a misspelled field or a value out of range is refused" {
   expect complaint(`"call_outs"`, `"callouts"`)
     == `"practice.smoke.callouts": line 5: callouts isn't allowed here. Did you mean call_outs?`
