@@ -67,17 +67,22 @@ One JSON record on each line, in any order, as in [demo/history.jsonl](demo/hist
 
 ## What's proved, and what isn't
 
-Proved of every report, from the records that it's given:
-- No rescuer and no set appears twice among the ready.
-- A set is only issued if the history has a full service of it after every use and every failed check up to then.
-- Every team has all its places filled. A deployable team and its backup are two different teams, neither of which has another duty. Counting the teams that are underground is only tested.
+These are proved of every report that the library returns, from its tables and its history up to the report's time. The claims are at the top of `assess` in [readiness.stet](src/brigade/readiness.stet).
 
-Proved from one rescuer's shifts and medical verdicts. Picking those out of the history is only tested.
-- Nobody is listed as ready unless they're back, cleared, in practice and rested.
-- Practice is current for exactly as long as enough sessions count, with call-outs credited only as the tables allow.
-- Rest lasts at least as long as the heat table says, plus the extra for each repeat.
-- A clearance never outlasts its limits, or overrules a newer verdict or a stricter one from the same moment.
+- **Rescuers.** A rescuer is listed as ready, or as lacking only a set, exactly when they're back, cleared, in practice and rested, and until just when that stops being so. Everyone else in the tables is given a reason.
+  - A clearance never outlasts its limits, or overrules a newer verdict or a stricter one from the same moment.
+  - Practice needs enough recent sessions that were long enough, hot enough and in a set, as the tables ask. Call-outs are credited only as the tables allow.
+  - Rest is as long as the heat table says, plus the extra for each repeat. Time at work never counts toward it, and any that was cut short is still owed.
+- **Sets.** A set is available exactly when it has had a full service after every use and every failed check, and isn't due another service or a check. No other set is issued, and nobody goes without one while one is left.
+- **Counting.** No rescuer and no set appears twice among the ready.
+- **Teams.** Every team has all its places filled. A deployable team and its backup are two different teams, neither of which has another duty. Each team that's on a call-out ties up a backup first. No arrangement of the ready rescuers and sets would make more teams, or more deployable ones.
+- **The forecast.** If nothing more is recorded, it gives the most teams that could be deployed at every later moment. So the minimum is said to hold for exactly as long as it will, and one more team is promised for the first moment that there can be one.
+- **Shortages.** Each asks for just the number of sets that's lacking.
 
-Checked on every call: everyone who is given a place is qualified for it.
+Checked on every call: everyone who is given a place is qualified for it, and none of a rescuer's finished outings overlap. If either check failed, the program would stop with no report.
 
-Only tested, against examples and a separate hour-by-hour model: that everyone and every set that's ready is listed, that as many teams as possible are formed, when services and checks run out, rest that's carried over, the shortages, and the forecast. Reading and printing are tested by examples and damaged input.
+Only tested:
+- Against examples and a separate hour-by-hour model: which roles are short and by how many, and when there would be another team given enough sets. The model's brigades have up to three roles, two kinds of practice, 20 rescuers and a minimum of three.
+- That sound tables and histories get a report, and that impossible ones are refused. The proofs tell people and sets apart by their exact names, so that includes refusing two spellings of one name.
+- Which reason is given for a rescuer or a set that isn't ready, including the time shown for the end of a rest, and the warning of later records.
+- Reading the files, printing the report as text or JSON, and the exit code, by examples and damaged input.
