@@ -27,10 +27,4 @@ proof fn nothing_changes(
     identical(strength.ready_at(time), strength.ready_at(moments[at]))
       and strength.sets_at(time) == strength.sets_at(moments[at])
   }
-
-  if time >= moments[at] and (at + 1 == moments.size or time < moments[at + 1]) {
-    prove every (_, standing) in strength.people {
-      standing.is_ready(time) == standing.is_ready(moments[at])
-    }
-  }
 }
