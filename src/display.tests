@@ -122,3 +122,14 @@ test "the report says when only sets are missing" {
 
     """)
 }
+
+test "a rest that ends partway through a second isn't shown as over any sooner" {
+  fire = history.parse(
+    `{"type":"call_out","start":"1970-01-01T10:00:00Z","end":"1970-01-01T12:00:00.9Z",`
+      + `"celsius":30,"crew":{"Ann":null}}`
+  )
+
+  shown = text_at(13, small_brigade(), prepared(0, "Ann Bo Cy Di", "S1 S2 S3 S4") + fire)
+  expect shown.contains("Ann  resting until 1970-01-02T00:00:00.9Z\n")
+  expect shown.contains("One more team: from 1970-01-02T00:00:00.9Z\n")
+}
