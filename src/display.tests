@@ -1,6 +1,8 @@
-import ./brigade/history { Record }
+import arrays
+import json
+import ./brigade/history { Clearance, Outing, Record, Service }
 import ./brigade/samples {
-  call_out, checked, cleared, drill, hour, serviced, small_brigade, stood_down,
+  call_out, checked, cleared, drill, hour, outing, serviced, small_brigade, stood_down,
 }
 import ./brigade/tables { Tables }
 
@@ -132,4 +134,25 @@ test "a rest that ends partway through a second isn't shown as over any sooner" 
   shown = text_at(13, small_brigade(), prepared(0, "Ann Bo Cy Di", "S1 S2 S3 S4") + fire)
   expect shown.contains("Ann  resting until 1970-01-02T00:00:00.9Z\n")
   expect shown.contains("One more team: from 1970-01-02T00:00:00.9Z\n")
+}
+
+type Micros = Int where 0 <= it <= 999_999
+
+// Every time that's written in this text.
+fn times_in(written: Str) -> Set<Moment> {
+  Set.of(written.split_in(ascii_set(" \n\",()")).filter_map(word => time.parse(word)))
+}
+
+// Each record, and the report itself, gets a fraction of a second of its own.
+test "the text gives just the times that are in the report" (fractions: [Micros; 5]) {
+  [at, first_back, second_back, service, clearance] = arrays.map(fractions, micros => 1us * micros)
+  records = prepared(0, "Ann Bo Cy Di", "S1 S2 S3") + [
+    :call_out(Outing { ..outing(10, 12, "Ann", 30), end: hour(12) + first_back }),
+    :call_out(Outing { ..outing(10, 12, "Bo", 30), end: hour(12) + second_back }),
+    :service(Service { at: hour(each(-560, 5)) + service, set: "S4" }),
+    :clearance(Clearance { at: hour(5), rescuer: "Cy", until: hour(90) + clearance }),
+  ]
+
+  report = readiness.assess(small_brigade(), records, hour(each(13, 25, 31)) + at)
+  expect times_in(text(report)) == times_in(json.encode(report))
 }
