@@ -127,4 +127,5 @@ fn section(title: Str, rows: [List<Text>]) -> Text {
   out
 }
 
-fn when(moment: Moment) -> Text { "{time.Timestamp.of(moment.round_down(1s))}" }
+// Nothing is rounded, since that would show a rest ending early or a clearance ending late.
+fn when(moment: Moment) -> Text { "{time.Timestamp.of(moment)}" }
