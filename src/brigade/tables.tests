@@ -47,3 +47,9 @@ test "a misspelled field or a value out of range is refused" {
   expect complaint(`"S4"`, `"S\n4"`) == `"sets[3]": must be a name, on one line`
   expect complaint(`"Bo"`, `" "`) == `"rescuers. ": its name must be a name, on one line`
 }
+
+test "a name that was pasted with an invisible mark or another kind of space is the same name" {
+  expect complaint(`"Bo"`, `"\ufeffAnn"`) == "\u{feff}Ann is listed twice"
+  expect complaint(`"S2"`, `"S\u200b1"`) == "S\u{200b}1 is listed twice"
+  expect complaint(`"Bo"`, `"Old\u00a0Tom"`) == "Old Tom is listed twice"
+}
