@@ -53,3 +53,61 @@ test "a name that was pasted with an invisible mark or another kind of space is 
   expect complaint(`"S2"`, `"S\u200b1"`) == "S\u{200b}1 is listed twice"
   expect complaint(`"Bo"`, `"Old\u00a0Tom"`) == "Old Tom is listed twice"
 }
+
+table Mark           | text: Str {
+  nothing            | ""
+  soft_hyphen        | "\u{ad}"
+  zero_width_space   | "\u{200b}"
+  joiner             | "\u{200d}"
+  word_joiner        | "\u{2060}"
+  filler             | "\u{3164}"
+  variation_selector | "\u{fe0f}"
+  byte_order_mark    | "\u{feff}"
+}
+
+// Each piece of the name "Zoé L1", in the ways that it can be typed.
+const pieces: List<List<Text>> = [
+  ["", " ", "\u{a0}"],
+  ["Z", "z", "\u{ff3a}"],
+  ["o", "O", "\u{ff4f}"],
+  ["\u{e9}", "\u{c9}", "e\u{301}", "e\u{200b}\u{301}"],
+  [" ", "  ", "\u{a0}", "\u{202f}", "\u{3000}", " \u{200b} "],
+  ["L", "l", "\u{ff4c}"],
+  ["1", "\u{ff11}"],
+  ["", " ", "\u{2003}"],
+]
+
+// Which way each piece is typed, and what's hidden after it.
+type Spelling = [(u8, Mark); 8]
+
+fn spell(spelling: Spelling) -> Name {
+  var name = ""
+  for at, (choice, mark) in spelling {
+    name += pieces[at][Int(choice) % pieces[at].size] + mark.text
+  }
+
+  Name(name)
+}
+
+type Kind = role | rescuer | set | practice | retired
+
+fn Tables.list(edit self, kind: Kind, name: Name) {
+  match kind {
+    :role => @team[name] = 1
+    :rescuer => @rescuers[name] = ["member"]
+    :set => @sets.push(name)
+    :practice => @practice[name] = Practice { sessions: 1, within: Span { length: 1h } }
+    :retired => @retired.push(name)
+  }
+}
+
+test "no list takes a name twice, however it's typed" (a: Spelling, b: Spelling, kind: Kind) {
+  var brigade = small_brigade()
+  for other in ["Zoe L1", "Zo\u{e9}L1", "Zo\u{e9} L2"] { brigade.list(kind, Name(other)) }
+  brigade.list(kind, spell(a))
+  expect brigade.check() succeeds
+
+  if spell(a) == spell(b) { return }
+  brigade.list(kind, spell(b))
+  expect brigade.check() fails TablesError.listed_twice(_)
+}
