@@ -117,8 +117,19 @@ fn check_distinct(names: [Name]) {
 
   var seen = Set<Text>()
   for at, name in names {
-    invariant every done in names[..at] { seen.has(unicode.name_key(done)) }
+    invariant every done in names[..at] { seen.has(spelling_key(done)) }
 
-    if not seen.add(unicode.name_key(name)) { fail TablesError.listed_twice(name) }
+    if not seen.add(spelling_key(name)) { fail TablesError.listed_twice(name) }
   }
+}
+
+// What's left of a name without its case, its invisible characters, and the differences between
+// kinds of space or between wide and narrow letters.
+fn spelling_key(name: Str) -> Text {
+  var visible = ""
+  for char in name.chars {
+    if not unicode.is_default_ignorable(char) { visible.push_char(char) }
+  }
+
+  unicode.name_key(unicode.words(unicode.nfkc(visible)).join(" "))
 }
