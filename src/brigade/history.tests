@@ -63,6 +63,12 @@ test "a record that contradicts itself is refused" {
     == "line 1: a call-out can't name its practice, since the tables decide that"
 }
 
+test "a logger's -999 for no reading isn't taken as a cool shift" {
+  expect complaint([call_out(1, 2, "Ann", -999)]) == "line 1: its celsius is below absolute zero"
+  expect complaint([drill(1, 2, "Ann", -273.16)]) == "line 1: its celsius is below absolute zero"
+  expect complaint([drill(1, 2, "Ann", each(-273.15, -20, 0))]) == "nothing"
+}
+
 test "a crew is checked past someone who wore no set" {
   expect complaint([drill(1, 2, "Ann Zed")]) == "line 1: the tables have no rescuer named Zed"
   expect complaint([drill(1, 2, "Ann Bo:S9")]) == "line 1: the tables have no set named S9"
