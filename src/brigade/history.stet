@@ -99,8 +99,18 @@ pub fn parse(source: [u8]) -> List<Record> {
   records
 }
 
+// If this is an outing that has ended, it has a temperature that a thermometer could have read.
+pub spec fn Record.was_measured(self) -> Bool {
+  outing = @outing() else return true
+  outing.end is none or (outing.celsius is some(celsius) and celsius >= -273.15)
+}
+
 // Fails if a record doesn't make sense, or puts a rescuer or a set in two places at once.
 pub fn check(records: [Record], brigade: Tables) {
+  claim if succeeds {
+    every record in records { record.was_measured() }
+  }
+
   known = Known {
     rescuers: Set.of(brigade.rescuers.keys() + brigade.retired),
     sets: Set.of(brigade.sets + brigade.retired),

@@ -207,6 +207,11 @@ pub fn assess(brigade: Tables, records: [Record], now: Moment) -> Report uses no
         == max(2 * (result.deployable.size + 1) * team_size - spare, 0)
   }
 
+  // Nobody's rest is worked out from a temperature that's missing or impossible.
+  claim if succeeds {
+    every record in records { record.was_measured() }
+  }
+
   brigade.check()
   history.check(records, brigade)
 
