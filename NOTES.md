@@ -27,7 +27,7 @@ SPEC.md is a brief. Where it can be read two ways, the program takes the reading
 - A call-out's crew that's larger than a team ties up one backup for each team or part of a team.
 - Sets go to teams first, and then to reserves. Anyone who is left without one isn't ready.
 - A shortage is the fewest further rescuers that would do. Someone with several roles is counted in the earliest of them that needs people, so the gap shows in the later role.
-- A history that can't be true gives no report, even if the bad record is dated later: an unknown name, a rescuer or set in two outings at once, an outing that ends no later than it starts or has no crew, an ended one with no temperature, a call-out that names its own practice, a clearance that ends no later than it's given, an unknown field, or a blank line between records. An outing that broke the brigade's rules did happen, so it's accepted.
+- A history that can't be true gives no report, even if the bad record is dated later: an unknown name, a rescuer or set in two outings at once, an outing that ends no later than it starts or has no crew, an ended one with no temperature, a temperature below absolute zero, a call-out that names its own practice, a clearance that ends no later than it's given, an unknown field, or a blank line between records. An outing that broke the brigade's rules did happen, so it's accepted.
 - The tables can't list two names that differ only in case, invisible characters, the kind or number of spaces in a gap or at the ends, or the form of a character, such as a full-width `Ａ`. Letters of different alphabets are different, even if they look alike. The history has to spell each name exactly.
 - Places, sessions and the minimum go from 1 to 65,535, and a temperature has up to two decimal places.
 - Times are kept to the microsecond, and printed in UTC with any fraction of a second. A day is 24 hours, and a year is 365 days. The text report prints a time after the year 9999 as the end of that year, and the JSON gives it in full, as in `+011021-01-19T02:00:00.000Z`.

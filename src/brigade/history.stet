@@ -57,6 +57,7 @@ pub type Problem =
   | call_out_names_practice
   | no_crew
   | no_temperature
+  | impossible_temperature
   | ends_too_early
   | worn_twice(set: Name)
   | overlap(Name, other_line: Int)
@@ -74,6 +75,7 @@ pub HistoryError is Shown {
       :call_out_names_practice => "a call-out can't name its practice, since the tables decide that"
       :no_crew => "the crew is empty"
       :no_temperature => "an outing that has ended needs its celsius"
+      :impossible_temperature => "its celsius is below absolute zero"
       :ends_too_early => "it has to end later than it begins"
       :worn_twice(set) => "two rescuers wear {set}"
       :overlap(name, other_line) => "{name} is still out on line {other_line}"
@@ -149,8 +151,11 @@ fn Known.check(self, record: Record) fails Problem {
   }
 }
 
+const absolute_zero: Celsius = -273.15
+
 fn Known.check_outing(self, outing: Outing) fails Problem {
   if outing.crew.is_empty() { fail :no_crew }
+  if outing.celsius is some(celsius) and celsius < absolute_zero { fail :impossible_temperature }
   if outing.end is some(end) {
     if end <= outing.start { fail :ends_too_early }
 
