@@ -5,6 +5,11 @@ fn complaint(records: [Record]) -> Text {
   "nothing"
 }
 
+fn misreading(source: [u8]) -> Text {
+  _ = parse(source) catch e { return "{e}" }
+  "nothing"
+}
+
 test "each kind of record is read, with any offset from UTC" {
   lines = [
     `{"type":"exercise","start":"1970-01-01T01:00:00Z","end":"1970-01-01T05:00:00+02:00",`
@@ -39,6 +44,12 @@ test "a line that can't be read is refused, and not skipped" {
   )
 
   expect parse("{good}\n{bad}\n{good}") fails HistoryError { line: 2, problem: :malformed(_) }
+}
+
+test "a misspelled field is reported on its own line" {
+  good = `{"type":"service","at":"1970-01-01T07:00:00Z","set":"S1"}`
+  bad = `{"type":"call_out","start":"1970-01-01T07:00:00Z","crew":{"Bo":"S1"},"ned":1}`
+  expect misreading("{good}\n{bad}") == `line 2: "ned": ned isn't allowed here. Did you mean end?`
 }
 
 test "every name has to be in the tables, if only as retired" {
