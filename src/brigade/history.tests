@@ -52,6 +52,20 @@ test "a misspelled field is reported on its own line" {
   expect misreading("{good}\n{bad}") == `line 2: "ned": ned isn't allowed here. Did you mean end?`
 }
 
+test "whatever is wrong with a line, no other line is named" (position: u8, new_byte: u8?) {
+  good = each(
+    `{"type":"call_out","start":"1970-01-01T04:00:00Z","celsius":20,"crew":{"Cy":"S2"}}`,
+    `{"type":"clearance","at":"1970-01-01T05:00:00Z","rescuer":"Di","until":null}`,
+    `{"type":"check","at":"1970-01-01T08:00:00Z","set":"S1","passed":false}`,
+  )
+
+  var bad = copy good.bytes
+  index = Int(position) % bad.size
+  if new_byte is some(byte) { bad[index] = byte } else { bad.truncate(index) }
+  message = misreading(concat(["{good}\n", bad, "\n{good}"]))
+  expect message == "nothing" or (message.starts_with("line 2: ") and message.count("line ") == 1)
+}
+
 test "every name has to be in the tables, if only as retired" {
   ropes = Record.exercise(Outing { ..outing(1, 2, "Ann:S0"), practice: ["ropes"] })
   knots = Record.exercise(Outing { ..outing(1, 2, "Ann"), practice: ["knots"] })
