@@ -92,7 +92,9 @@ pub fn parse(source: [u8]) -> List<Record> {
   if source.trim_end().is_empty() { return records }
   for line in source.trim_end().split('\n') {
     record = json.decode_strict<Record>(line) catch e {
-      fail HistoryError { line: records.size + 1, problem: :malformed(e.public_message()) }
+      // The decoder is given just this line, and so calls it line 1.
+      reason = e.public_message().replace(": line 1: ", ": ")
+      fail HistoryError { line: records.size + 1, problem: :malformed(reason) }
     }
 
     records.push(record)
