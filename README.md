@@ -74,8 +74,8 @@ These are proved of every report that the library returns, from its tables and i
   - Practice needs enough recent sessions that were long enough, hot enough and in a set, as the tables ask. Call-outs are credited only as the tables allow.
   - Rest is as long as the heat table says, plus the extra for each repeat. Time at work never counts toward it, and any that was cut short is still owed.
 - **Sets.** A set is available exactly when it has had a full service after every use and every failed check, and isn't due another service or a check. No other set is issued, and nobody goes without one while one is left.
-- **Counting.** No rescuer and no set appears twice among the ready.
-- **Teams.** Every team has all its places filled. A deployable team and its backup are two different teams, neither of which has another duty. Each team that's on a call-out ties up a backup first. No arrangement of the ready rescuers and sets would make more teams, or more deployable ones.
+- **Counting.** No rescuer and no set appears twice among the ready, and nobody is both ready and lacking a set.
+- **Teams.** Every team has all its places filled, and nobody is given a place in an unfinished one. A deployable team and its backup are two different teams, neither of which has another duty. Each team that's on a call-out ties up a backup first. No arrangement of the ready rescuers and sets would make more teams, or more deployable ones.
 - **The forecast.** If nothing more is recorded, it gives the most teams that could be deployed at every later moment. So the minimum is said to hold for exactly as long as it will, and one more team is promised for the first moment that there can be one.
 - **Shortages.** Each asks for just the number of sets that's lacking.
 

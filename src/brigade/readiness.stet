@@ -74,7 +74,9 @@ spec fn backups_for(record: Record, team_size: Int, now: Moment) -> Int {
 // `tables.TablesError` or a `history.HistoryError` if what it's given can't be true.
 pub fn assess(brigade: Tables, records: [Record], now: Moment) -> Report uses nothing {
   // No person or breathing set is counted twice.
-  claim if succeeds { teams.counts_nothing_twice(result.muster.ready) }
+  claim if succeeds {
+    teams.counts_nothing_twice(result.muster.ready) and result.muster.keeps_lists_apart()
+  }
 
   // No set is issued unless it has had a full service since it was last used or failed a check.
   claim if succeeds {

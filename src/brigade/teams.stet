@@ -41,12 +41,24 @@ pub spec fn counts_nothing_twice(ready: [Wearer]) -> Bool {
   }
 }
 
-// Every place in every team has a wearer of its own.
+// Whoever lacks a set is listed once, and isn't also among the ready.
+pub spec fn Muster.keeps_lists_apart(self) -> Bool {
+  every i, name in @without_set {
+    (every j in 0..i { @without_set[j] != name })
+      and every wearer in @ready { wearer.rescuer != name }
+  }
+}
+
+// Every place in every team has a wearer of its own, and nobody else has a post.
 pub spec fn are_complete(found: Muster, roles: Places) -> Bool {
-  found.teams * roles.size <= found.ready.size and every i in 0..found.teams * roles.size {
-    found.ready[i].post is some(post)
-      and post.team == i / roles.size + 1
-      and post.role == roles[i % roles.size]
+  found.teams * roles.size <= found.ready.size and every i, wearer in found.ready {
+    if i < found.teams * roles.size {
+      wearer.post is some(post)
+        and post.team == i / roles.size + 1
+        and post.role == roles[i % roles.size]
+    } else {
+      wearer.post is none
+    }
   }
 }
 
@@ -84,7 +96,7 @@ pub fn muster(people: [Candidate], sets: [Name], roles: Places) -> Muster {
     every j in 0..i { sets[i] != sets[j] }
   }
 
-  claim counts_nothing_twice(result.ready)
+  claim counts_nothing_twice(result.ready) and result.keeps_lists_apart()
   claim are_complete(result, roles)
   claim every n: Int { can_form(people, sets.size, roles, n) == (n <= result.teams) }
 
