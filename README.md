@@ -78,11 +78,12 @@ These are proved of every report that the library returns, from its tables and i
 - **Teams.** Every team has all its places filled, and nobody is given a place in an unfinished one. A deployable team and its backup are two different teams, neither of which has another duty. Each team that's on a call-out ties up a backup first. No arrangement of the ready rescuers and sets would make more teams, or more deployable ones.
 - **The forecast.** If nothing more is recorded, it gives the most teams that could be deployed at every later moment. So the minimum is said to hold for exactly as long as it will, and one more team is promised for the first moment that there can be one.
 - **Shortages.** Each asks for just the number of sets that's lacking.
+- **The history.** There's no report if a record names a rescuer or a set that isn't in the tables, or if an outing has ended and its temperature is missing or below absolute zero. `later_lines` lists every record that's left out for its date.
 
 Checked on every call: everyone who is given a place is qualified for it, and none of a rescuer's finished outings overlap. If either check failed, the program would stop with no report.
 
 Only tested:
 - Against examples and a separate hour-by-hour model: which roles are short and by how many, and when there would be another team given enough sets. The model's brigades have up to three roles, two kinds of practice, 20 rescuers and a minimum of three.
-- That sound tables and histories get a report, and that impossible ones are refused. The proofs tell people and sets apart by their exact names, so that includes refusing two spellings of one name.
-- Which reason is given for a rescuer or a set that isn't ready, including the time shown for the end of a rest, and the warning of later records.
+- That sound tables and histories get a report, and that the other impossible ones are refused. The proofs tell people and sets apart by their exact names, so that includes refusing two spellings of one name.
+- Which reason is given for a rescuer or a set that isn't ready, including the time shown for the end of a rest.
 - Reading the files, printing the report as text or JSON, and the exit code, by examples and damaged input.

@@ -105,14 +105,38 @@ pub fn parse(source: [u8]) -> List<Record> {
 
 // If this is an outing that has ended, it has a temperature that a thermometer could have read.
 pub spec fn Record.was_measured(self) -> Bool {
-  outing = @outing() else return true
-  outing.end is none or (outing.celsius is some(celsius) and celsius >= -273.15)
+  if self is :exercise(outing) | :call_out(outing) { outing.was_measured() } else { true }
+}
+
+spec fn Outing.was_measured(self) -> Bool {
+  @end is none or (@celsius is some(celsius) and celsius >= -273.15)
+}
+
+// Every rescuer and set in this record is in the tables, if only as retired.
+pub spec fn Record.names_no_stranger(self, brigade: Tables) -> Bool {
+  @names_only(brigade.rescuers.keys() + brigade.retired, brigade.sets + brigade.retired)
+}
+
+spec fn Record.names_only(self, rescuers: [Name], sets: [Name]) -> Bool {
+  match self {
+    :exercise(outing) | :call_out(outing) => outing.names_only(rescuers, sets)
+    :clearance(clearance) => rescuers.has(clearance.rescuer)
+    :stand_down(stand_down) => rescuers.has(stand_down.rescuer)
+    :service(service) => sets.has(service.set)
+    :check(check) => sets.has(check.set)
+  }
+}
+
+spec fn Outing.names_only(self, rescuers: [Name], sets: [Name]) -> Bool {
+  every rescuer, wore in @crew {
+    rescuers.has(rescuer) and (if wore is some(set) { sets.has(set) } else { true })
+  }
 }
 
 // Fails if a record doesn't make sense, or puts a rescuer or a set in two places at once.
 pub fn check(records: [Record], brigade: Tables) {
   claim if succeeds {
-    every record in records { record.was_measured() }
+    every record in records { record.was_measured() and record.names_no_stranger(brigade) }
   }
 
   known = Known {
@@ -132,6 +156,10 @@ pub fn check(records: [Record], brigade: Tables) {
 type Known { rescuers: Set<Name>, sets: Set<Name>, practice: Set<Name> }
 
 fn Known.check(self, record: Record) fails Problem {
+  claim if succeeds {
+    record.was_measured() and record.names_only(@rescuers.keys(), @sets.keys())
+  }
+
   match record {
     :exercise(outing) => {
       @check_outing(outing)
@@ -156,6 +184,10 @@ fn Known.check(self, record: Record) fails Problem {
 const absolute_zero: Celsius = -273.15
 
 fn Known.check_outing(self, outing: Outing) fails Problem {
+  claim if succeeds {
+    outing.was_measured() and outing.names_only(@rescuers.keys(), @sets.keys())
+  }
+
   if outing.crew.is_empty() { fail :no_crew }
   if outing.celsius is some(celsius) and celsius < absolute_zero { fail :impossible_temperature }
   if outing.end is some(end) {

@@ -214,6 +214,18 @@ pub fn assess(brigade: Tables, records: [Record], now: Moment) -> Report uses no
     every record in records { record.was_measured() }
   }
 
+  // No stand-down, fault or use is passed over because its name was misspelled.
+  claim if succeeds {
+    every record in records { record.names_no_stranger(brigade) }
+  }
+
+  // Nor is one left out for its date without a warning.
+  claim if succeeds {
+    result.at == now and every index, record in records {
+      result.later_lines.has(index + 1) == (record.at() > now)
+    }
+  }
+
   brigade.check()
   history.check(records, brigade)
 
@@ -410,6 +422,8 @@ fn not_ready(standings: Map<Name, Standing>, now: Moment) -> Map<Name, List<Hold
 }
 
 fn later_lines(records: [Record], now: Moment) -> List<Int> {
+  claim every index, record in records { result.has(index + 1) == (record.at() > now) }
+
   var lines = List<Int>()
   for index, record in records {
     if record.at() > now { lines.push(index + 1) }

@@ -1,5 +1,5 @@
 import ./forecast { Recovery }
-import ./samples { call_out, cleared, drill, hour, serviced, small_brigade, stood_down }
+import ./samples { call_out, checked, cleared, drill, hour, serviced, small_brigade, stood_down }
 
 // Everyone is cleared and drills in the first hours, and then all four sets are serviced.
 fn prepared() -> List<Record> {
@@ -48,6 +48,20 @@ test "after a hot call-out, another team needs both the rest and the services" {
   after = report_at(14, [fire, serviced(13, "S1"), serviced(14, "S2")])
   expect after.another_team_at == hour(24)
   expect after.minimum == :recovers(Recovery { from: hour(24), until: hour(504) })
+}
+
+test "every kind of record is warned of until its time comes" {
+  later = each(
+    drill(9, 10, "Ann"),
+    call_out(9, none, "Ann"),
+    cleared(9, "Ann"),
+    stood_down(9, "Ann"),
+    serviced(9, "S1"),
+    checked(9, "S1", false),
+  )
+
+  expect report_at(8, [later]).later_lines == [11]
+  expect report_at(9, [later]).later_lines.is_empty()
 }
 
 test "tables and records that were built in code are checked too" {
