@@ -83,7 +83,6 @@ These are proved of every report that the library returns, from its tables and i
 Checked on every call: everyone who is given a place is qualified for it, and none of a rescuer's finished outings overlap. If either check failed, the program would stop with no report.
 
 Only tested:
-- Against examples and a separate hour-by-hour model: which roles are short and by how many, and when there would be another team given enough sets. The model's brigades have up to three roles, two kinds of practice, 20 rescuers and a minimum of three.
+- Against examples and a separate hour-by-hour model: which roles are short and by how many, when there would be another team given enough sets, and which reason is given for a rescuer or a set that isn't ready, including the time shown for the end of a rest. The model's brigades have up to three roles, two kinds of practice, 20 rescuers and a minimum of three.
 - That sound tables and histories get a report, and that the other impossible ones are refused. The proofs tell people and sets apart by their exact names, so that includes refusing two spellings of one name.
-- Which reason is given for a rescuer or a set that isn't ready, including the time shown for the end of a rest.
 - Reading the files, printing the report as text or JSON, and the exit code, by examples and damaged input.

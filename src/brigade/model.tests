@@ -4,7 +4,9 @@ import random
 import ./forecast { Recovery }
 import ./history { Outing, Record }
 import ./readiness { Report }
+import ./rescuers { Hold }
 import ./samples { checked, cleared, hour, outing, serviced, stood_down }
+import ./sets { Status }
 import ./tables { Celsius, Name, Span, Tables }
 import ./teams { Shortage }
 
@@ -230,7 +232,19 @@ fn World.rescuer_hours(self, who: Int) -> List<Bool> {
   if trips.any(trip => trip.end is none) { return List.filled(last_hour, false) }
 
   fit = @fit_hours(who)
-  var owed = 0, hours = List<Bool>()
+  owed = rest_owed(trips)
+  List.filled_by(
+    last_hour,
+    time => time >= @now
+      and fit[time]
+      and owed[time] == 0
+      and @rules.all(rule => rule.is_met(trips, who, time)),
+  )
+}
+
+// How much rest is owed in each hour, to someone who went on these trips.
+fn rest_owed(trips: [Trip]) -> List<Int> {
+  var owed = 0, hours = List<Int>()
   for time in 0..last_hour {
     for trip in trips {
       if trip.end != time or trip.celsius < 27 { continue }
@@ -243,13 +257,50 @@ fn World.rescuer_hours(self, who: Int) -> List<Bool> {
       owed += 2 * repeats
     }
 
-    is_free = time >= @now and owed == 0 and fit[time]
-    hours.push(is_free and @rules.all(rule => rule.is_met(trips, who, time)))
+    hours.push(owed)
     is_working = trips.any(trip => trip.end is some(end) and trip.start <= time < end)
     if owed > 0 and not is_working { owed -= 1 }
   }
 
   hours
+}
+
+// Every reason why the rescuer isn't ready now.
+fn World.holds(self, who: Int) -> List<Hold> {
+  trips = @trips().filter(trip => trip.crew.has(who))
+  is_out = trips.any(trip => trip.end is none)
+  var holds: List<Hold> = if is_out { [:out] } else { [] }
+  if not @fit_hours(who)[@now] { holds.push(@why_unfit(who)) }
+  for rule in @rules {
+    if not rule.is_met(trips, who, @now) { holds.push(:needs_practice(Name(rule.skill.name))) }
+  }
+
+  owed = rest_owed(trips)[@now]
+  if not is_out and owed > 0 { holds.push(:resting(hour(@now + owed))) }
+  holds
+}
+
+fn World.why_unfit(self, who: Int) -> Hold {
+  for time in reverse 0..=@now {
+    if @events.has(:unfit(time, who)) { return :stood_down }
+    if @events.any(event => event is :fit(at, whom, _) and at == time and whom == who) {
+      return :clearance_expired
+    }
+  }
+
+  :never_cleared
+}
+
+// The most pressing reason, for a set that isn't available now.
+fn World.why_unavailable(self, set: Int) -> Status {
+  trips = @trips().filter(trip => trip.crew.values().has(set))
+  if trips.any(trip => trip.end is none) { return :in_use }
+  serviced_at = numbers(0, @now + 1).find_last_where(time => @events.has(:service(time, set)))
+    else return :never_serviced
+  since = numbers(serviced_at, @now + 1)
+  if since.any(time => @events.has(:check(time, set, false))) { return :failed_check }
+  if since.any(time => trips.any(trip => trip.end == time)) { return :used }
+  if since.size > 45 { :service_overdue } else { :check_overdue }
 }
 
 // Whether the set is available in each hour.
@@ -333,11 +384,15 @@ fn compare(world: World) -> Report {
     until = if hours[now] { first_hour(now, time => not hours[time]) } else { none }
     expect report.ready_until.get("P{who}") == until.map(time => hour(time))
     expect report.not_ready.has("P{who}") != hours[now]
+    if not hours[now] { expect report.not_ready.get("P{who}") == world.holds(who) }
   }
 
   for set, hours in sets {
     until = if report.sets.get("S{set}") is some(:available(end)) { end } else { hour(now) }
     expect until == first_hour(now, time => not hours[time]).map(time => hour(time))
+    if not hours[now] {
+      expect report.sets.get("S{set}") == world.why_unavailable(set)
+    }
   }
 
   expect report.teams_underground == underground
