@@ -1,13 +1,17 @@
 # Notes
 
 ## Open questions
-SPEC.md is a brief. Where it can be read two ways, the program takes the reading that sends fewer people underground.
+SPEC.md is a brief, and these are the readings taken. The other reading would send fewer people underground in 2 (for an exercise), 3, 5, 6, 7 and 8.
 
 1. **May two teams share one backup?** Taken as no, since that would count the backup twice. Three complete teams make one deployable team.
 2. **Does a team that's already underground tie up a backup?** Taken as yes for a call-out, and no for an exercise. Its backup is set aside before any other team is counted.
 3. **Are breathing sets personal?** Taken as no: any serviced set suits any rescuer.
 4. **How does rest build up?** Each recent hot shift adds a fixed time to the next one's rest, and rest that was cut short is still owed afterward. The brigade's tables give every number.
-5. **What does a record dated in the future mean?** It's left out, so that an earlier day can be replayed, and the report warns of it. So a fault or a stand-down with a mistyped, later date doesn't take effect until that date.
+5. **What does a record dated in the future mean?** It's left out, so that an earlier day can be replayed, and the report warns of it. So a fault or a stand-down with a mistyped, later date doesn't take effect until that date. Nor does a call-out that's entered in local time with a `Z`, east of Greenwich: its crew is listed as ready, and the exit code can be 0. The alternative is to refuse such a history unless `--at` is given, so that one mistyped date leaves the brigade with no report until it's mended.
+6. **Are two outings with no break between them one shift?** Taken as two, each judged by its own length. If the heat table's only row begins at 2 hours, two hot outings of 90 minutes earn no rest. And one exercise that's entered in two halves can count as two sessions. The alternative is to join outings that are less than some time apart.
+7. **How long does a team have to stay ready to count as deployable?** Taken as just now. A set or a clearance that lapses in a minute counts, and sets are issued in the tables' order, not by how long they'll last. The alternative is a least time in the tables, such as the length of one wear.
+8. **Which temperatures are too low to believe?** Only those below absolute zero. So -30 typed for 30 is taken as a cool shift, and earns no rest. The alternative is a lowest temperature in the tables.
+9. **May a rescuer and a set share a name, such as a number?** Only until one of them retires, since `retired` is one list for every kind of name. Set 7 can't be retired while there's a rescuer 7, and a record may use a retired rescuer's name as a set. The alternative is a list for each kind, which changes the tables' format.
 
 ## Rules that must always hold
 1. Nobody is called ready without a current fitness clearance and enough recent practice. A call-out counts as practice only as far as the tables allow.
