@@ -1,4 +1,3 @@
-import arrays
 import json
 import ./brigade/history { Clearance, Outing, Record, Service }
 import ./brigade/samples {
@@ -145,14 +144,14 @@ fn times_in(written: Str) -> Set<Moment> {
 
 // Each record, and the report itself, gets a fraction of a second of its own.
 test "the text gives just the times that are in the report" (fractions: [Micros; 5]) {
-  [at, first_back, second_back, service, clearance] = arrays.map(fractions, micros => 1us * micros)
+  [at, first_back, second_back, service, clearance] = fractions
   records = prepared(0, "Ann Bo Cy Di", "S1 S2 S3") + [
-    :call_out(Outing { ..outing(10, 12, "Ann", 30), end: hour(12) + first_back }),
-    :call_out(Outing { ..outing(10, 12, "Bo", 30), end: hour(12) + second_back }),
-    :service(Service { at: hour(each(-560, 5)) + service, set: "S4" }),
-    :clearance(Clearance { at: hour(5), rescuer: "Cy", until: hour(90) + clearance }),
+    :call_out(Outing { ..outing(10, 12, "Ann", 30), end: hour(12) + 1us * first_back }),
+    :call_out(Outing { ..outing(10, 12, "Bo", 30), end: hour(12) + 1us * second_back }),
+    :service(Service { at: hour(each(-560, 5)) + 1us * service, set: "S4" }),
+    :clearance(Clearance { at: hour(5), rescuer: "Cy", until: hour(90) + 1us * clearance }),
   ]
 
-  report = readiness.assess(small_brigade(), records, hour(each(13, 25, 31)) + at)
+  report = readiness.assess(small_brigade(), records, hour(each(13, 25, 31)) + 1us * at)
   expect times_in(text(report)) == times_in(json.encode(report))
 }
