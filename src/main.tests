@@ -1,12 +1,17 @@
 // These tests run the real main on a simulated machine, with the brigade in demo/.
-import server/scenarios { CommandResult, run_command, start_command, write_file }
+import server/scenarios { CommandResult, move_clock, run_command, start_command, write_file }
 
 const demo_tables: Str = embed "../demo/tables.json"
 const demo_history: Str = embed "../demo/history.jsonl"
 const demo_report: Str = embed "../demo/report.txt"
 
+const present = "2027-01-09T08:00:00Z"
+
 fn with_tool(scene: fn()) {
-  scenarios.run(main, autostart: false, files: [("t", demo_tables), ("h", demo_history)], scene)
+  scenarios.run(main, autostart: false, files: [("t", demo_tables), ("h", demo_history)], () => {
+    move_clock((time.parse(present) else panic("that's a time")) - Clock.now())
+    scene()
+  })
 }
 
 fn refusal(message: Str) -> CommandResult {
@@ -94,5 +99,115 @@ test "damaged input is refused or reported on" (position: u16, new_byte: u8?, in
     write_file(if in_tables { "t" } else { "h" }, input)
     run = run_command("t h --at 2027-01-09T08:00:00Z")
     expect run.exit_code <= 2 and run.stdout.is_empty() == (run.exit_code == 2)
+  })
+}
+
+// Ada and Bram each make a team, so the minimum is met while both are ready.
+const pair_tables = """
+  \{
+    "team": \{"member": 1}, "minimum_teams": 1, "clearance_lasts": "365d", "practice": \{},
+    "heat": \{
+      "rows": [\{"from_celsius": 27, "from_length": "2h", "rest": "24h"}],
+      "repeat_within": "72h", "repeat_adds": "12h"
+    },
+    "upkeep": \{"service_lasts": "180d", "check_lasts": "31d"},
+    "rescuers": \{"Ada": ["member"], "Bram": ["member"]},
+    "sets": ["BG1", "BG2"], "retired": ["BG3", "BG4"]
+  }
+  """
+
+// The history's first four lines clear them both and service both sets, so `more` starts on line 5.
+fn run_pair(options: Str, more: [Str], brigade: Str = pair_tables) -> CommandResult {
+  prepared = [
+    `{"type":"clearance","at":"2027-01-01T00:00:00Z","rescuer":"Ada"}`,
+    `{"type":"clearance","at":"2027-01-01T00:00:00Z","rescuer":"Bram"}`,
+    `{"type":"service","at":"2027-01-01T00:00:00Z","set":"BG1"}`,
+    `{"type":"service","at":"2027-01-01T00:00:00Z","set":"BG2"}`,
+  ]
+
+  write_file("pair", brigade)
+  run_command("pair - {options}", input: prepared.join("\n") + "\n" + more.join("\n"))
+}
+
+// The clock runs on while the command starts, so the present is only known to the second.
+fn expect_dated_ahead(run: CommandResult, line: Int, at: Str) {
+  expect run.exit_code == 2 and run.stdout.is_empty()
+  expect run.stderr.starts_with(
+    "brigade: -: line {line}: its time, {at}, is later than the present, {present.trim_suffix("Z")}"
+  )
+  expect run.stderr.ends_with("Z. Mend it, or use --at to report on another time.\n")
+}
+
+test "a call-out that's dated ahead gives no report on the present" with scenarios {
+  start = each("2027-01-09T09:30:00Z", "2999-01-05T08:00:00Z")
+  call_out = `{"type":"call_out","start":"` + start + `","crew":{"Ada":"BG1"}}`
+  with_tool(() => {
+    expect_dated_ahead(run_pair("", [call_out]), 5, start)
+    expect_dated_ahead(run_pair("--json", [call_out]), 5, start)
+  })
+}
+
+const later_records = [
+  `{"type":"service","at":"2999-01-05T08:00:00Z","set":"BG1"}`,
+  `{"type":"check","at":"2999-01-05T08:00:00Z","set":"BG1","passed":true}`,
+  `{"type":"clearance","at":"2999-01-05T08:00:00Z","rescuer":"Ada"}`,
+  `{"type":"check","at":"2999-06-01T08:00:00Z","set":"BG2","passed":false}`,
+  `{"type":"stand_down","at":"2999-01-05T08:00:00Z","rescuer":"Bram"}`,
+]
+
+test "the refusal names the first line that can't be left out, and not the earliest"
+    with scenarios {
+  with_tool(() => {
+    expect_dated_ahead(run_pair("", later_records), 8, "2999-06-01T08:00:00Z")
+
+    harmless = run_pair("", later_records[..3])
+    expect harmless.exit_code == 0
+    expect harmless.stdout.contains(
+      "WARNING: this leaves out 3 later records, starting on line 5\n"
+    )
+  })
+}
+
+test "with --at, every later record is left out with a warning" with scenarios {
+  with_tool(() => {
+    expect run_pair("--at {present}", later_records).exit_code == 0
+    expect run_pair("--at 2027-01-05T11:00:00Z", later_records) == CommandResult {
+      exit_code: 0,
+      stdout: """
+        Readiness at 2027-01-05T11:00:00Z
+        WARNING: this leaves out 5 later records, starting on line 5
+        Deployable teams: 1 (the minimum is 1)
+        Minimum: met until 2027-02-01T00:00:00Z
+        One more team: not by waiting alone
+        Short of one more: 2 x member, 2 sets
+
+        Teams
+          team 1  deployable
+          team 2  backs up team 1
+
+        Ready
+          Ada   until 2028-01-01T00:00:00Z  team 1 member  BG1
+          Bram  until 2028-01-01T00:00:00Z  team 2 member  BG2
+
+        Sets
+          BG1  available until 2027-02-01T00:00:00Z
+          BG2  available until 2027-02-01T00:00:00Z
+
+        Forecast, if nothing more is recorded
+          from 2027-01-05T11:00:00Z  1 deployable
+          from 2027-02-01T00:00:00Z  0 deployable
+
+        """,
+    }
+  })
+}
+
+test "a history that can't be true is refused for that, and not for a date" with scenarios {
+  misspelled = `{"type":"stand_down","at":"2027-01-02T00:00:00Z","rescuer":"Brom"}`
+  again = `{"type":"call_out","start":"2999-01-05T08:00:00Z","crew":{"Ada":null}}`
+  with_tool(() => {
+    expect run_pair("", [later_records[4], misspelled])
+      == refusal("-: line 6: the tables have no rescuer named Brom")
+    expect run_pair("", [again, again]) == refusal("-: line 6: Ada is still out on line 5")
   })
 }
