@@ -23,6 +23,14 @@ data Options {
 Options is cli.Cli { tables as "TABLES", history as "HISTORY" }
 
 fn assess(options: Options) -> Report {
+  // A report on the present never leaves out an outing, a stand-down or a failed check.
+  claim if succeeds and options.at is none {
+    last Clock.now returned now
+      and result.at == now
+      and last history.parse returned records
+      and every record in records { record.at() <= now or not record.must_be_counted() }
+  }
+
   brigade = tables.parse(io.read(options.tables.path()))
   records = history.parse(io.reader_or_stdin(options.history.path()).read_all())
   readiness.assess(brigade, records, options.at.map(at => at.moment()) else Clock.now())

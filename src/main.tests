@@ -1,5 +1,7 @@
 // These tests run the real main on a simulated machine, with the brigade in demo/.
 import server/scenarios { CommandResult, move_clock, run_command, start_command, write_file }
+import ./brigade/history { Check, Clearance, Outing, Record, Service, StandDown }
+import ./brigade/tables { Name }
 
 const demo_tables: Str = embed "../demo/tables.json"
 const demo_history: Str = embed "../demo/history.jsonl"
@@ -7,9 +9,11 @@ const demo_report: Str = embed "../demo/report.txt"
 
 const present = "2027-01-09T08:00:00Z"
 
+fn present_moment() -> Moment { time.parse(present) else panic("that's a time") }
+
 fn with_tool(scene: fn()) {
   scenarios.run(main, autostart: false, files: [("t", demo_tables), ("h", demo_history)], () => {
-    move_clock((time.parse(present) else panic("that's a time")) - Clock.now())
+    move_clock(present_moment() - Clock.now())
     scene()
   })
 }
@@ -209,5 +213,51 @@ test "a history that can't be true is refused for that, and not for a date" with
     expect run_pair("", [later_records[4], misspelled])
       == refusal("-: line 6: the tables have no rescuer named Brom")
     expect run_pair("", [again, again]) == refusal("-: line 6: Ada is still out on line 5")
+  })
+}
+
+table Kind     | may_be_left_out: Bool {
+  exercise     | false
+  call_out     | false
+  stand_down   | false
+  failed_check | false
+  clearance    | true
+  service      | true
+  passed_check | true
+}
+
+data Entry { kind: Kind, minutes_ahead: i8, has_end: Bool }
+
+fn Entry.at(self) -> Moment { present_moment() + 1m * Int(@minutes_ahead) }
+
+fn Entry.record(self, rescuer: Name, set: Name) -> Record {
+  at = @at()
+  end = if @has_end { at + 1h } else { none }
+  outing = Outing { start: at, end, celsius: 20, crew: Map.of_pairs([(rescuer, some(set))]) }
+  match @kind {
+    :exercise => :exercise(outing)
+    :call_out => :call_out(outing)
+    :stand_down => :stand_down(StandDown { at, rescuer })
+    :failed_check => :check(Check { at, set, passed: false })
+    :clearance => :clearance(Clearance { at, rescuer })
+    :service => :service(Service { at, set })
+    :passed_check => :check(Check { at, set, passed: true })
+  }
+}
+
+// Each entry has names of its own, so that no outings overlap. Two of the pairs are retired.
+test "the present is refused just when it would leave out bad news" (entries: [Entry; 4])
+    with scenarios {
+  names: List<(Name, Name)> = [("Ada", "BG1"), ("BG3", "BG3"), ("Bram", "BG2"), ("BG4", "BG4")]
+  lines = List.filled_by(4, at => json.encode(entries[at].record(names[at].0, names[at].1)))
+  with_tool(() => {
+    run = run_pair("--json", lines.map(line => line[..]))
+    if entries.find_where(entry => entry.minutes_ahead > 0 and not entry.kind.may_be_left_out)
+        is some(first) {
+      expect_dated_ahead(run, 5 + first, "{time.Timestamp.of(entries[first].at())}")
+    } else {
+      later_lines = [5, 6, 7, 8].filter(line => entries[line - 5].minutes_ahead > 0)
+      expect json.decode<Report>(run.stdout).later_lines == later_lines
+    }
   })
 }

@@ -112,6 +112,11 @@ spec fn Outing.was_measured(self) -> Bool {
   @end is none or (@celsius is some(celsius) and celsius >= -273.15)
 }
 
+// A report that left this out could call a rescuer or a set ready that isn't.
+pub spec fn Record.must_be_counted(self) -> Bool {
+  not (self is :clearance(_) | :service(_) or (self is :check(check) and check.passed))
+}
+
 // Every rescuer and set in this record is in the tables, if only as retired.
 pub spec fn Record.names_no_stranger(self, brigade: Tables) -> Bool {
   @names_only(brigade.rescuers.keys() + brigade.retired, brigade.sets + brigade.retired)
