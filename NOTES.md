@@ -1,17 +1,16 @@
 # Notes
 
 ## Open questions
-SPEC.md is a brief, and these are the readings taken. The other reading would send fewer people underground in 2 (for an exercise), 3, 5, 6, 7 and 8.
+SPEC.md is a brief, and these are the readings taken. The other reading would send fewer people underground in 2 (for an exercise), 3, 5, 6 and 7.
 
 1. **May two teams share one backup?** Taken as no, since that would count the backup twice. Three complete teams make one deployable team.
 2. **Does a team that's already underground tie up a backup?** Taken as yes for a call-out, and no for an exercise. Its backup is set aside before any other team is counted.
 3. **Are breathing sets personal?** Taken as no: any serviced set suits any rescuer.
 4. **How does rest build up?** Each recent hot shift adds a fixed time to the next one's rest, and rest that was cut short is still owed afterward. The brigade's tables give every number.
-5. **What does a record dated in the future mean?** It's left out, so that an earlier day can be replayed, and the report warns of it. So a fault or a stand-down with a mistyped, later date doesn't take effect until that date. Nor does a call-out that's entered in local time with a `Z`, east of Greenwich: its crew is listed as ready, and the exit code can be 0. The alternative is to refuse such a history unless `--at` is given, so that one mistyped date leaves the brigade with no report until it's mended.
-6. **Are two outings with no break between them one shift?** Taken as two, each judged by its own length. If the heat table's only row begins at 2 hours, two hot outings of 90 minutes earn no rest. And one exercise that's entered in two halves can count as two sessions. The alternative is to join outings that are less than some time apart.
-7. **How long does a team have to stay ready to count as deployable?** Taken as just now. A set or a clearance that lapses in a minute counts, and sets are issued in the tables' order, not by how long they'll last. The alternative is a least time in the tables, such as the length of one wear.
-8. **Which temperatures are too low to believe?** Only those below absolute zero. So -30 typed for 30 is taken as a cool shift, and earns no rest. The alternative is a lowest temperature in the tables.
-9. **May a rescuer and a set share a name, such as a number?** Only until one of them retires, since `retired` is one list for every kind of name. Set 7 can't be retired while there's a rescuer 7, and a record may use a retired rescuer's name as a set. The alternative is a list for each kind, which changes the tables' format.
+5. **Are two outings with no break between them one shift?** Taken as two, each judged by its own length. If the heat table's only row begins at 2 hours, two hot outings of 90 minutes earn no rest. And one exercise that's entered in two halves can count as two sessions. The alternative is to join outings that are less than some time apart.
+6. **How long does a team have to stay ready to count as deployable?** Taken as just now. A set or a clearance that lapses in a minute counts, and sets are issued in the tables' order, not by how long they'll last. The alternative is a least time in the tables, such as the length of one wear.
+7. **Which temperatures are too low to believe?** Only those below absolute zero. So -30 typed for 30 is taken as a cool shift, and earns no rest. The alternative is a lowest temperature in the tables.
+8. **May a rescuer and a set share a name, such as a number?** Only until one of them retires, since `retired` is one list for every kind of name. Set 7 can't be retired while there's a rescuer 7, and a record may use a retired rescuer's name as a set. The alternative is a list for each kind, which changes the tables' format.
 
 ## Rules that must always hold
 1. Nobody is called ready without a current fitness clearance and enough recent practice. A call-out counts as practice only as far as the tables allow.
@@ -20,6 +19,7 @@ SPEC.md is a brief, and these are the readings taken. The other reading would se
 4. No person and no breathing set is counted twice.
 5. A team is deployable only when it's complete, and a separate complete team is ready to back it up.
 6. The brigade is never told it has fewer teams than it could form, or that its minimum will hold for longer than it will.
+7. A report on the present never leaves out an outing, a stand-down or a failed check.
 
 ## Other rules
 - On a tie, the safer reading holds. A service at the very moment that a use ends or a check fails doesn't count, and a stand-down beats a clearance.
@@ -32,6 +32,7 @@ SPEC.md is a brief, and these are the readings taken. The other reading would se
 - Sets go to teams first, and then to reserves. Anyone who is left without one isn't ready.
 - A shortage is the fewest further rescuers that would do. Someone with several roles is counted in the earliest of them that needs people, so the gap shows in the later role.
 - A history that can't be true gives no report, even if the bad record is dated later: an unknown name, a rescuer or set in two outings at once, an outing that ends no later than it starts or has no crew, an ended one with no temperature, a temperature below absolute zero, a call-out that names its own practice, a clearance that ends no later than it's given, an unknown field, or a blank line between records. An outing that broke the brigade's rules did happen, so it's accepted.
+- A record that's dated ahead is refused even if it names only what's retired. The error gives the first such line in the file, and any other fault in the history is reported before it. A record that's dated at the present itself counts.
 - The tables can't list two names that differ only in case, invisible characters, the kind or number of spaces in a gap or at the ends, or the form of a character, such as a full-width `Ａ`. Letters of different alphabets are different, even if they look alike. The history has to spell each name exactly.
 - Places, sessions and the minimum go from 1 to 65,535, and a temperature has up to two decimal places.
 - Times are kept to the microsecond, and printed in UTC with any fraction of a second. A day is 24 hours, and a year is 365 days. The text report prints a time after the year 9999 as the end of that year, and the JSON gives it in full, as in `+011021-01-19T02:00:00.000Z`.

@@ -15,7 +15,9 @@ That prints [demo/report.txt](demo/report.txt), which goes on to list each team,
     Short of the minimum: 1 x captain, 1 x medic, 1 x member
     One more team: from 2027-01-10T03:00:00Z
 
-Without `--at` it reports on the present. `--json` prints the report as JSON, and a history named `-` is read from standard input. It exits with 0 if the minimum is met, 1 if it isn't, 2 for bad input and 3 if the output was lost.
+Without `--at` it reports on the present. It then refuses a history in which an outing starts, or a stand-down or a failed check is dated, later than the present, since that's probably a mistyped time. Any other later record is left out with a warning, and with `--at` they all are.
+
+`--json` prints the report as JSON, and a history named `-` is read from standard input. It exits with 0 if the minimum is met, 1 if it isn't, 2 for bad input and 3 if the output was lost.
 
 ## Use the library
 
@@ -27,12 +29,12 @@ import ./brigade/readiness
 import ./brigade/tables
 
 pub fn deployable_teams(tables_json: Str, history_lines: Str, now: Moment) -> Int {
-  report = readiness.assess(tables.parse(tables_json), history.parse(history_lines), now)
+  report = readiness.assess_present(tables.parse(tables_json), history.parse(history_lines), now)
   report.deployable.size
 }
 ```
 
-You can also build the `Tables` and `Record` values in code. `Report` is in [readiness.stet](src/brigade/readiness.stet).
+`assess_present` refuses records that are dated ahead, as the command does without `--at`. To replay another time, call `assess`, which leaves them out. You can also build the `Tables` and `Record` values in code. `Report` is in [readiness.stet](src/brigade/readiness.stet).
 
 ## The tables
 
@@ -79,10 +81,12 @@ These are proved of every report that the library returns, from its tables and i
 - **The forecast.** If nothing more is recorded, it gives the most teams that could be deployed at every later moment. So the minimum is said to hold for exactly as long as it will, and one more team is promised for the first moment that there can be one.
 - **Shortages.** Each asks for just the number of sets that's lacking.
 - **The history.** There's no report if a record names a rescuer or a set that isn't in the tables, or if an outing has ended and its temperature is missing or below absolute zero. `later_lines` lists every record that's left out for its date.
+- **The present.** A report from `assess_present`, or from the command without `--at`, never leaves out an outing, a stand-down or a failed check. Otherwise `assess_present` gives just the report that `assess` does.
 
 Checked on every call: everyone who is given a place is qualified for it, and none of a rescuer's finished outings overlap. If either check failed, the program would stop with no report.
 
 Only tested:
 - Against examples and a separate hour-by-hour model: which roles are short and by how many, when there would be another team given enough sets, and which reason is given for a rescuer or a set that isn't ready, including the time shown for the end of a rest. The model's brigades have up to three roles, two kinds of practice, 20 rescuers and a minimum of three.
 - That sound tables and histories get a report, and that the other impossible ones are refused. The proofs tell people and sets apart by their exact names, so that includes refusing two spellings of one name.
+- Which line and times a refusal names.
 - Reading the files, printing the report as text or JSON, and the exit code, by examples and damaged input.

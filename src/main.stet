@@ -33,7 +33,11 @@ fn assess(options: Options) -> Report {
 
   brigade = tables.parse(io.read(options.tables.path()))
   records = history.parse(io.reader_or_stdin(options.history.path()).read_all())
-  readiness.assess(brigade, records, options.at.map(at => at.moment()) else Clock.now())
+  if options.at is some(at) {
+    readiness.assess(brigade, records, at.moment())
+  } else {
+    readiness.assess_present(brigade, records, Clock.now())
+  }
 }
 
 // Prints the message on standard error, with any control characters escaped, and returns the code.
@@ -46,6 +50,8 @@ fn main() -> u8 {
   report = assess(options) catch e {
     return report_error(2, match e {
       tables.TablesError(problem) => "{options.tables.text()}: {problem}"
+      history.HistoryError(problem) if problem.problem is :dated_ahead(_, _) =>
+        "{options.history.text()}: {problem}. Mend it, or use --at to report on another time."
       history.HistoryError(problem) => "{options.history.text()}: {problem}"
       io.Error(problem) => problem.unquoted()
     })

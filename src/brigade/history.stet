@@ -1,5 +1,6 @@
 // The records in a brigade's history, and the checks that they make sense.
 import json { Json }
+import time
 import ./tables { Celsius, Name, Tables }
 
 // One team's exercise or call-out.
@@ -61,6 +62,7 @@ pub type Problem =
   | ends_too_early
   | worn_twice(set: Name)
   | overlap(Name, other_line: Int)
+  | dated_ahead(at: Moment, present: Moment)
 
 // A record's line is its place in the history, counted from 1.
 pub data HistoryError { line: Int, problem: Problem }
@@ -79,6 +81,8 @@ pub HistoryError is Shown {
       :ends_too_early => "it has to end later than it begins"
       :worn_twice(set) => "two rescuers wear {set}"
       :overlap(name, other_line) => "{name} is still out on line {other_line}"
+      :dated_ahead(at, present) =>
+        "its time, {time.Timestamp.of(at)}, is later than the present, {time.Timestamp.of(present)}"
     }
 
     "line {@line}: {reason}"
@@ -155,6 +159,25 @@ pub fn check(records: [Record], brigade: Tables) {
   }
 
   check_overlaps(records)
+}
+
+// Fails at the first outing, stand-down or failed check that's dated after the present. It may well
+// have happened already, and been given the wrong time.
+pub fn check_not_ahead(records: [Record], present: Moment) {
+  claim succeeds
+    == every record in records { record.at() <= present or not record.must_be_counted() }
+
+  for index, record in records {
+    is_bad_news = match record {
+      :exercise(_) | :call_out(_) | :stand_down(_) => true
+      :check(check) => not check.passed
+      :clearance(_) | :service(_) => false
+    }
+
+    if is_bad_news and record.at() > present {
+      fail HistoryError { line: index + 1, problem: :dated_ahead(record.at(), present) }
+    }
+  }
 }
 
 // The names that a record may use.

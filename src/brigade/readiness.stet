@@ -70,7 +70,24 @@ spec fn backups_for(record: Record, team_size: Int, now: Moment) -> Int {
   (outing.crew.size + team_size - 1) / team_size
 }
 
-// Reports on the brigade as it stood at `now`. The records may be in any order. Fails with a
+// Reports on the present, as `assess` does, but also fails with a `history.HistoryError` if that
+// would leave out an outing, a stand-down or a failed check. Read the clock after the records.
+pub fn assess_present(brigade: Tables, records: [Record], now: Moment) -> Report uses nothing {
+  claim if succeeds { identical(result, assess(brigade, records, now)) }
+
+  // It refuses just the histories that have such a record, of those that `assess` accepts.
+  claim if assess(brigade, records, now) returns _ {
+    succeeds == every record in records { record.at() <= now or not record.must_be_counted() }
+  }
+
+  // This comes first, so that a history that can't be true at any time is refused for that.
+  report = assess(brigade, records, now)
+  history.check_not_ahead(records, now)
+  report
+}
+
+// Reports on the brigade as it stood at `now`, and leaves out every later record, so use
+// `assess_present` to decide who goes underground. The records may be in any order. Fails with a
 // `tables.TablesError` or a `history.HistoryError` if what it's given can't be true.
 pub fn assess(brigade: Tables, records: [Record], now: Moment) -> Report uses nothing {
   // No person or breathing set is counted twice.

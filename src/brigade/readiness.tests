@@ -64,6 +64,31 @@ test "every kind of record is warned of until its time comes" {
   expect report_at(9, [later]).later_lines.is_empty()
 }
 
+test "a report on the present refuses bad news from even a microsecond ahead" {
+  records = prepared() + [
+    each(
+      drill(9, 10, "Ann"),
+      call_out(9, none, "Ann"),
+      stood_down(9, "Ann"),
+      checked(9, "S0", false),
+    ),
+  ]
+
+  just_before = hour(9) - 1us
+  expect assess_present(small_brigade(), records, just_before) fails history.HistoryError {
+    line: 11,
+    problem: :dated_ahead(_, _),
+  }
+
+  expect assess_present(small_brigade(), records, hour(9))
+    == assess(small_brigade(), records, hour(9))
+}
+
+test "an outing whose end is still ahead is out at present" {
+  report = assess_present(small_brigade(), prepared() + [call_out(9, 12, "Ann:S1")], hour(10))
+  expect report.not_ready.get("Ann") == [:out] and report.sets.get("S1") == :in_use
+}
+
 test "tables and records that were built in code are checked too" {
   twice = Tables { ..small_brigade(), sets: ["S1", "S1"] }
   expect assess(twice, [], hour(0)) fails tables.TablesError.listed_twice("S1")
