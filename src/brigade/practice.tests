@@ -3,8 +3,8 @@ import ./tables { Span }
 
 const twice = Practice { sessions: 2, within: Span { length: 100h } }
 
-fn exercise(end: Int, name: Name = "smoke") -> Shift {
-  Shift {
+fn exercise(end: Int, name: Name = "smoke") -> Stint {
+  Stint {
     start: hour(end - 2),
     end: hour(end),
     celsius: 20,
@@ -13,9 +13,9 @@ fn exercise(end: Int, name: Name = "smoke") -> Shift {
   }
 }
 
-fn call_out(end: Int) -> Shift { Shift { ..exercise(end), purpose: :call_out } }
+fn call_out(end: Int) -> Stint { Stint { ..exercise(end), purpose: :call_out } }
 
-fn lapse(rule: Practice, take worked: Shifts) -> Moment? { lapses_at(worked, "smoke", rule) }
+fn lapse(rule: Practice, take worked: Stints) -> Moment? { lapses_at(worked, "smoke", rule) }
 
 test "practice lapses when the oldest session that's needed gets too old" {
   expect lapse(twice, []) is none
@@ -25,7 +25,7 @@ test "practice lapses when the oldest session that's needed gets too old" {
 }
 
 test "call-outs count only as far as the rule allows" {
-  worked: Shifts = [exercise(10), exercise(20), call_out(30), call_out(40)]
+  worked: Stints = [exercise(10), exercise(20), call_out(30), call_out(40)]
   expect lapse(twice, worked) == hour(110)
   expect lapse(Practice { ..twice, call_outs: 1 }, worked) == hour(120)
   expect lapse(Practice { ..twice, call_outs: each(2, 9) }, worked) == hour(130)
@@ -40,7 +40,7 @@ test "a session has to be long enough, hot enough and in a set" {
   expect lapse(Practice { ..once, from_celsius: 20 }, [session]) == hour(110)
   expect lapse(Practice { ..once, from_celsius: 20.01 }, [session]) is none
 
-  unmasked = Shift { ..session, wore_set: false }
+  unmasked = Stint { ..session, wore_set: false }
   expect lapse(once, [unmasked]) is none
   expect lapse(Practice { ..once, needs_set: false }, [unmasked]) == hour(110)
 }

@@ -5,7 +5,7 @@ import ./fitness { Medical }
 import ./history { Outing, Record }
 import ./practice
 import ./rest
-import ./shifts { Purpose, Shift, Shifts }
+import ./shifts { Purpose, Stint, Stints }
 import ./tables { Name, Tables }
 
 // A reason why a rescuer can't go underground.
@@ -23,8 +23,8 @@ pub data Standing { from: Moment, until: Moment, holds: List<Hold> }
 
 pub fn Standing.is_ready(self, moment: Moment) -> Bool { @from <= moment < @until }
 
-// The rescuer's shift in this record, if it's an outing that they were back from by `now`.
-spec fn shift_in(record: Record, name: Name, now: Moment) -> Shift? {
+// The rescuer's stint in this record, if it's an outing that they were back from by `now`.
+spec fn stint_in(record: Record, name: Name, now: Moment) -> Stint? {
   match record {
     :exercise(outing) => part_in(outing, :exercise(outing.practice), name, now)
     :call_out(outing) => part_in(outing, :call_out, name, now)
@@ -32,12 +32,12 @@ spec fn shift_in(record: Record, name: Name, now: Moment) -> Shift? {
   }
 }
 
-spec fn part_in(outing: Outing, purpose: Purpose, name: Name, now: Moment) -> Shift? {
+spec fn part_in(outing: Outing, purpose: Purpose, name: Name, now: Moment) -> Stint? {
   wore = try outing.crew.get(name)
   end = try outing.end
   celsius = try outing.celsius
   if not (outing.start < end <= now) { return none }
-  Shift { start: outing.start, end, celsius, wore_set: wore is not none, purpose }
+  Stint { start: outing.start, end, celsius, wore_set: wore is not none, purpose }
 }
 
 // The verdict in this record, if it's one that was given on the rescuer by `now`.
@@ -60,13 +60,13 @@ spec fn is_out_in(record: Record, name: Name, now: Moment) -> Bool {
   record is :exercise(outing) | :call_out(outing)
     and outing.crew.has(name)
     and outing.start <= now
-    and shift_in(record, name, now) is none
+    and stint_in(record, name, now) is none
 }
 
-// The rules for one rescuer, from their shifts and verdicts in any order.
-spec fn meets_rules(worked: [Shift], medicals: [Medical], brigade: Tables, moment: Moment) -> Bool {
+// The rules for one rescuer, from their stints and verdicts in any order.
+spec fn meets_rules(worked: [Stint], medicals: [Medical], brigade: Tables, moment: Moment) -> Bool {
   fitness.is_cleared(medicals, brigade.clearance_lasts.length, moment)
-    and rest.is_rested(worked, brigade.heat, moment)
+    and rest.is_rested(shifts.made_of(worked), brigade.heat, moment)
     and every kind, rule in brigade.practice {
       practice.credit(worked, kind, rule, moment) >= rule.sessions
     }
@@ -82,7 +82,7 @@ pub spec fn may_work(
   moment: Moment,
 ) -> Bool {
   opaque
-  worked = records.filter_map(record => shift_in(record, name, now))
+  worked = records.filter_map(record => stint_in(record, name, now))
   medicals = records.filter_map(record => medical_in(record, name, now))
   moment >= now
     and not records.any(record => is_out_in(record, name, now))
@@ -117,7 +117,7 @@ pub fn standings(records: [Record], brigade: Tables, now: Moment) -> Map<Name, S
       known.from >= now and known.holds.is_empty() == known.is_ready(now)
     }
 
-    worked = Shifts(log.shifts)
+    worked = Stints(log.stints)
     prove every moment: Moment {
       may_work(name, records, brigade, now, moment)
         == (moment >= now and not log.is_out and meets_rules(worked, log.medicals, brigade, moment))
@@ -125,8 +125,8 @@ pub fn standings(records: [Record], brigade: Tables, now: Moment) -> Map<Name, S
       log_is_enough(log, name, records, brigade, now, moment)
     }
 
-    prove every shift in worked { shift.end <= now } by {
-      shifts_have_ended(log, name, records, now)
+    prove every stint in worked { stint.end <= now } by {
+      stints_have_ended(log, name, records, now)
     }
 
     found[name] = standing(worked, log.medicals, log.is_out, brigade, now)
@@ -135,7 +135,7 @@ pub fn standings(records: [Record], brigade: Tables, now: Moment) -> Map<Name, S
   found
 }
 
-type Log { shifts: List<Shift> = [], medicals: List<Medical> = [], is_out: Bool = false }
+type Log { stints: List<Stint> = [], medicals: List<Medical> = [], is_out: Bool = false }
 
 fn replay(records: [Record], brigade: Tables, now: Moment) -> Map<Name, Log> {
   claim every name, _ in brigade.rescuers { result.has(name) }
@@ -215,7 +215,7 @@ fn note_outing(edit logs: Map<Name, Log>, outing: Outing, purpose: Purpose, now:
 
     edit log = logs.get(rescuer) else continue
     if outing.ended_by(now) is some(end) {
-      log.shifts.push(Shift {
+      log.stints.push(Stint {
         start: outing.start,
         end,
         celsius: outing.celsius else panic("a checked outing that has ended has a temperature"),
@@ -229,13 +229,13 @@ fn note_outing(edit logs: Map<Name, Log>, outing: Outing, purpose: Purpose, now:
 }
 
 fn standing(
-  worked: Shifts,
+  worked: Stints,
   medicals: [Medical],
   is_out: Bool,
   brigade: Tables,
   now: Moment,
 ) -> Standing {
-  proved require every shift in worked { shift.end <= now }
+  proved require every stint in worked { stint.end <= now }
 
   // A rescuer is ready exactly when they're back, cleared, in practice and rested.
   claim every moment: Moment {
@@ -247,7 +247,7 @@ fn standing(
         and (every name, rule in brigade.practice {
           practice.lapses_at(worked, name, rule) is some(lapse) and moment < lapse
         })
-        and moment >= (rest.rested_at(worked, brigade.heat) else now))
+        and moment >= (rest.rested_at(shifts.from_stints(worked), brigade.heat) else now))
   }
 
   claim every moment: Moment {
@@ -278,7 +278,7 @@ fn standing(
     return Standing { from: now, until: now, holds: [:out] + holds }
   }
 
-  from = max(now, rest.rested_at(worked, brigade.heat) else now)
+  from = max(now, rest.rested_at(shifts.from_stints(worked), brigade.heat) else now)
   if from > now { holds.push(:resting(from)) }
   Standing { from, until, holds }
 }

@@ -2,7 +2,7 @@ import ./samples { hour, small_brigade }
 import ./tables { Celsius, Span }
 
 fn shift(start: Int, end: Int, celsius: Celsius) -> Shift {
-  Shift { start: hour(start), end: hour(end), celsius, wore_set: true, purpose: :call_out }
+  Shift { start: hour(start), end: hour(end), celsius }
 }
 
 // From 27 degrees the rest is 12 hours, and from 32.5 it's 24. A repeat within 72 hours adds 6.

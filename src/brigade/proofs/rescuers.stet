@@ -14,22 +14,22 @@ spec fn Log.adds_part(
   name: Name,
   now: Moment,
 ) -> Bool {
-  shift = part_in(outing, purpose, name, now)
-  identical(@shifts, before.shifts + listed(shift))
+  stint = part_in(outing, purpose, name, now)
+  identical(@stints, before.stints + listed(stint))
     and identical(@medicals, before.medicals)
-    and @is_out == (before.is_out or (outing.crew.has(name) and shift is none))
+    and @is_out == (before.is_out or (outing.crew.has(name) and stint is none))
 }
 
 // This log is the earlier one, with just what this record says of the rescuer.
 spec fn Log.adds(self, before: Log, record: Record, name: Name, now: Moment) -> Bool {
-  identical(@shifts, before.shifts + listed(shift_in(record, name, now)))
+  identical(@stints, before.stints + listed(stint_in(record, name, now)))
     and identical(@medicals, before.medicals + listed(medical_in(record, name, now)))
     and @is_out == (before.is_out or is_out_in(record, name, now))
 }
 
 // The log has what these records say of the rescuer, in the same order.
 spec fn Log.lists(self, records: [Record], name: Name, now: Moment) -> Bool {
-  identical(@shifts, records.filter_map(record => shift_in(record, name, now)))
+  identical(@stints, records.filter_map(record => stint_in(record, name, now)))
     and identical(@medicals, records.filter_map(record => medical_in(record, name, now)))
     and @is_out == records.any(record => is_out_in(record, name, now))
 }
@@ -37,7 +37,7 @@ spec fn Log.lists(self, records: [Record], name: Name, now: Moment) -> Bool {
 // The log has what these records say of the rescuer, in some order.
 spec fn Log.matches(self, records: [Record], name: Name, now: Moment) -> Bool {
   opaque
-  is_permutation(@shifts, records.filter_map(record => shift_in(record, name, now)))
+  is_permutation(@stints, records.filter_map(record => stint_in(record, name, now)))
     and is_permutation(@medicals, records.filter_map(record => medical_in(record, name, now)))
     and @is_out == records.any(record => is_out_in(record, name, now))
 }
@@ -68,18 +68,18 @@ proof fn order_is_ignored(log: Log, sorted: [Record], records: [Record], name: N
   require is_permutation(sorted, records), log.lists(sorted, name, now)
   claim log.matches(records, name, now)
 
-  permutation_filter_map(sorted, records, record => shift_in(record, name, now))
+  permutation_filter_map(sorted, records, record => stint_in(record, name, now))
   permutation_filter_map(sorted, records, record => medical_in(record, name, now))
 }
 
-proof fn shifts_have_ended(log: Log, name: Name, records: [Record], now: Moment) {
+proof fn stints_have_ended(log: Log, name: Name, records: [Record], now: Moment) {
   require log.matches(records, name, now)
-  claim every shift in log.shifts { shift.end <= now }
+  claim every stint in log.stints { stint.end <= now }
 
   permutation_all(
-    log.shifts,
-    records.filter_map(record => shift_in(record, name, now)),
-    shift => shift.end <= now,
+    log.stints,
+    records.filter_map(record => stint_in(record, name, now)),
+    stint => stint.end <= now,
   )
 }
 
@@ -93,10 +93,10 @@ proof fn log_is_enough(
 ) {
   require log.matches(records, name, now)
   claim may_work(name, records, brigade, now, moment)
-    == (moment >= now and not log.is_out and meets_rules(log.shifts, log.medicals, brigade, moment))
+    == (moment >= now and not log.is_out and meets_rules(log.stints, log.medicals, brigade, moment))
 
-  worked = records.filter_map(record => shift_in(record, name, now))
+  worked = records.filter_map(record => stint_in(record, name, now))
   medicals = records.filter_map(record => medical_in(record, name, now))
   fitness.order_is_ignored(log.medicals, medicals, brigade.clearance_lasts.length, moment)
-  rest.order_is_ignored(log.shifts, worked, brigade.heat, moment)
+  rest.order_is_ignored(shifts.made_of(log.stints), shifts.made_of(worked), brigade.heat, moment)
 }
