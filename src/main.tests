@@ -121,7 +121,7 @@ const pair_tables = """
   """
 
 // The history's first four lines clear them both and service both sets, so `more` starts on line 5.
-fn run_pair(options: Str, more: [Str], brigade: Str = pair_tables) -> CommandResult {
+fn run_pair(options: Str, more: [Text], brigade: Str = pair_tables) -> CommandResult {
   prepared = [
     `{"type":"clearance","at":"2027-01-01T00:00:00Z","rescuer":"Ada"}`,
     `{"type":"clearance","at":"2027-01-01T00:00:00Z","rescuer":"Bram"}`,
@@ -151,7 +151,7 @@ test "a call-out that's dated ahead gives no report on the present" with scenari
   })
 }
 
-const later_records = [
+const later_records: List<Text> = [
   `{"type":"service","at":"2999-01-05T08:00:00Z","set":"BG1"}`,
   `{"type":"check","at":"2999-01-05T08:00:00Z","set":"BG1","passed":true}`,
   `{"type":"clearance","at":"2999-01-05T08:00:00Z","rescuer":"Ada"}`,
@@ -251,7 +251,7 @@ test "the present is refused just when it would leave out bad news" (entries: [E
   names: List<(Name, Name)> = [("Ada", "BG1"), ("BG3", "BG3"), ("Bram", "BG2"), ("BG4", "BG4")]
   lines = List.filled_by(4, at => json.encode(entries[at].record(names[at].0, names[at].1)))
   with_tool(() => {
-    run = run_pair("--json", lines.map(line => line[..]))
+    run = run_pair("--json", lines)
     if entries.find_where(entry => entry.minutes_ahead > 0 and not entry.kind.may_be_left_out)
         is some(first) {
       expect_dated_ahead(run, 5 + first, "{time.Timestamp.of(entries[first].at())}")
@@ -259,5 +259,146 @@ test "the present is refused just when it would leave out bad news" (entries: [E
       later_lines = [5, 6, 7, 8].filter(line => entries[line - 5].minutes_ahead > 0)
       expect json.decode<Report>(run.stdout).later_lines == later_lines
     }
+  })
+}
+
+// A call-out in January 2027, from and to a day and time such as "05T08:00".
+fn worked(start: Str, end: Str, celsius: Int, crew: Str) -> Text {
+  times = `"start":"2027-01-` + start + `:00Z","end":"2027-01-` + end + `:00Z"`
+  `{"type":"call_out",` + times + `,"celsius":` + "{celsius}" + `,"crew":{` + crew + `}}`
+}
+
+fn as_exercise(call_out: Str, practice: Str) -> Text {
+  call_out.replace(`"call_out"`, `"exercise","practice":[` + practice + `]`)
+}
+
+fn joining_within(span: Str) -> Text {
+  pair_tables.replace(`"repeat_adds"`, `"join_within": "` + span + `", "repeat_adds"`)
+}
+
+// All that's printed when Bram is ready, and Ada is resting.
+fn ada_rests(at: Str, until: Str) -> CommandResult {
+  CommandResult {
+    exit_code: 1,
+    stdout: """
+      Readiness at {at}
+      Deployable teams: 0 (the minimum is 1)
+      Minimum: NOT MET, then met from {until} until 2027-02-01T00:00:00Z
+      Short of the minimum: 1 x member
+      One more team: from {until}
+      Short of one more: 1 x member
+
+      Teams
+        team 1  has no backup
+
+      Ready
+        Bram  until 2028-01-01T00:00:00Z  team 1 member  BG1
+
+      Not ready
+        Ada  resting until {until}
+
+      Sets
+        BG1  available until 2027-02-01T00:00:00Z
+        BG2  available until 2027-02-01T00:00:00Z
+
+      Forecast, if nothing more is recorded
+        from {at}  0 deployable
+        from {until}  1 deployable
+        from 2027-02-01T00:00:00Z  0 deployable
+
+      """,
+  }
+}
+
+test "three hours in heat earn their rest, though the set was changed halfway" with scenarios {
+  halves = [
+    worked("05T08:00", "05T09:30", 30, `"Ada":"BG3"`),
+    worked("05T09:30", "05T11:00", 30, `"Ada":"BG4"`),
+  ]
+
+  with_tool(() => {
+    expect run_pair("--at 2027-01-05T11:00:00Z", halves)
+      == ada_rests("2027-01-05T11:00:00Z", "2027-01-06T11:00:00Z")
+  })
+}
+
+test "outings join across a break of up to join_within, at their highest temperature"
+    with scenarios {
+  outings = [
+    worked("05T09:30", "05T10:00", 20, `"Ada":"BG4"`),
+    as_exercise(worked("05T08:00", "05T08:30", 18, `"Ada":"BG3"`), ""),
+    worked("05T08:45", "05T09:15", 27, `"Ada":"BG3"`),
+    worked("05T08:00", "05T09:30", 30, `"Bram":null`),
+    worked("05T09:46", "05T11:00", 30, `"Bram":null`),
+  ]
+
+  with_tool(() => {
+    expect run_pair("--at 2027-01-05T11:00:00Z", outings, joining_within("15m"))
+      == ada_rests("2027-01-05T11:00:00Z", "2027-01-06T10:00:00Z")
+  })
+}
+
+test "a shift in two parts is one repeat for a later shift" with scenarios {
+  brigade = pair_tables.replace(`"rows": [`, `"rows": [{"from_celsius": 27, "rest": "12h"}, `)
+  outings = [
+    worked("05T08:00", "05T09:30", 28, `"Ada":"BG3"`),
+    worked("05T09:30", "05T11:00", 28, `"Ada":"BG4"`),
+    worked("07T08:00", "07T09:00", 28, `"Ada":"BG3"`),
+  ]
+
+  with_tool(() => {
+    expect run_pair("--at 2027-01-07T12:00:00Z", outings, brigade)
+      == ada_rests("2027-01-07T12:00:00Z", "2027-01-08T09:00:00Z")
+  })
+}
+
+test "practice is still judged outing by outing" with scenarios {
+  brigade = joining_within("15m").replace(
+    `"practice": {}`,
+    `"practice": {"apparatus": {"sessions": 1, "within": "90d", "from_length": "2h"}}`,
+  )
+
+  outings = [
+    worked("05T08:00", "05T09:00", 15, `"Ada":"BG3"`),
+    worked("05T09:00", "05T10:00", 15, `"Ada":"BG3"`),
+    worked("05T08:00", "05T10:00", 15, `"Bram":"BG4"`),
+  ].map(line => as_exercise(line, `"apparatus"`))
+
+  with_tool(() => {
+    expect run_pair("--at 2027-01-05T11:00:00Z", outings, brigade) == CommandResult {
+      exit_code: 1,
+      stdout: """
+        Readiness at 2027-01-05T11:00:00Z
+        Deployable teams: 0 (the minimum is 1)
+        Minimum: NOT MET, and waiting won't restore it
+        Short of the minimum: 1 x member
+        One more team: not by waiting alone
+        Short of one more: 1 x member
+
+        Teams
+          team 1  has no backup
+
+        Ready
+          Bram  until 2027-04-05T10:00:00Z  team 1 member  BG1
+
+        Not ready
+          Ada  needs apparatus practice
+
+        Sets
+          BG1  available until 2027-02-01T00:00:00Z
+          BG2  available until 2027-02-01T00:00:00Z
+
+        Forecast, if nothing more is recorded
+          from 2027-01-05T11:00:00Z  0 deployable
+
+        """,
+    }
+  })
+}
+
+test "join_within has to be a length of time" with scenarios {
+  with_tool(() => {
+    expect run_pair("--at 2027-01-05T11:00:00Z", [], joining_within("-15m"))
+      == refusal(`pair: "heat.join_within": must be a length of time, such as 90d or 1h30m`)
   })
 }
