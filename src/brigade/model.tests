@@ -50,6 +50,7 @@ data World {
   sets: Int,
   events: List<Event>,
   now: Int,
+  join_within: Int,
 }
 
 fn numbers(from: Int, to: Int) -> List<Int> { List.filled_by(to - from, index => from + index) }
@@ -74,7 +75,16 @@ fn generate(seed: u64) -> World {
   })
 
   events = generate_history(edit rng, people, sets)
-  World { team, minimum: 1 + rng.below(3), rules, roles, sets, events, now: rng.between(20, 64) }
+  World {
+    team,
+    minimum: 1 + rng.below(3),
+    rules,
+    roles,
+    sets,
+    events,
+    now: rng.between(20, 64),
+    join_within: [0, 0, 1, 2, 4][rng.below(5)],
+  }
 }
 
 fn generate_history(edit rng: random.Rng, people: Int, sets: Int) -> List<Event> {
@@ -133,7 +143,7 @@ fn World.report(self) -> Report {
     \{
       "team": \{"member": 1}, "minimum_teams": {@minimum}, "clearance_lasts": "80h",
       "practice": \{},
-      "heat": \{"repeat_within": "10h", "repeat_adds": "2h", "rows": [
+      "heat": \{"repeat_within": "10h", "repeat_adds": "2h", "join_within": "{@join_within}h", "rows": [
         \{"from_celsius": 33, "rest": "7h"},
         \{"from_celsius": 27, "from_length": "3h", "rest": "5h"},
         \{"from_celsius": 27, "rest": "3h"}]},
@@ -232,7 +242,7 @@ fn World.rescuer_hours(self, who: Int) -> List<Bool> {
   if trips.any(trip => trip.end is none) { return List.filled(last_hour, false) }
 
   fit = @fit_hours(who)
-  owed = rest_owed(trips)
+  owed = rest_owed(@shifts(trips))
   List.filled_by(
     last_hour,
     time => time >= @now
@@ -242,23 +252,41 @@ fn World.rescuer_hours(self, who: Int) -> List<Bool> {
   )
 }
 
-// How much rest is owed in each hour, to someone who went on these trips.
-fn rest_owed(trips: [Trip]) -> List<Int> {
+data Shift { start: Int, end: Int, celsius: Int }
+
+// Marks each hour that's spent on a finished trip or in a short break between two, and returns the
+// runs of marked hours.
+fn World.shifts(self, trips: [Trip]) -> List<Shift> {
+  var celsius = List.filled(last_hour, 0)  // Every trip is warmer than this.
+  for trip in trips {
+    end = trip.end else continue
+    next = trips.first_where(it => it.end is not none and end <= it.start <= end + @join_within)
+    for time in trip.start..(next?.start else end) {
+      celsius[time] = max(celsius[time], trip.celsius)
+    }
+  }
+
+  numbers(0, last_hour).split_where(time => celsius[time] == 0).filter_map(hours => Shift {
+    start: try hours.first(),
+    end: (try hours.last()) + 1,
+    celsius: try hours.map(time => celsius[time]).max(),
+  })
+}
+
+// How much rest is owed in each hour, to someone who worked these shifts.
+fn rest_owed(shifts: [Shift]) -> List<Int> {
   var owed = 0, hours = List<Int>()
   for time in 0..last_hour {
-    for trip in trips {
-      if trip.end != time or trip.celsius < 27 { continue }
-      repeats = trips.count(
-        other => other.celsius >= 27
-          and other.end is some(end)
-          and trip.start - 10 <= end <= trip.start
-      )
-      owed += if trip.celsius >= 33 { 7 } else if time - trip.start >= 3 { 5 } else { 3 }
+    for shift in shifts {
+      if shift.end != time or shift.celsius < 27 { continue }
+      repeats =
+        shifts.count(other => other.celsius >= 27 and shift.start - 10 <= other.end <= shift.start)
+      owed += if shift.celsius >= 33 { 7 } else if time - shift.start >= 3 { 5 } else { 3 }
       owed += 2 * repeats
     }
 
     hours.push(owed)
-    is_working = trips.any(trip => trip.end is some(end) and trip.start <= time < end)
+    is_working = shifts.any(shift => shift.start <= time < shift.end)
     if owed > 0 and not is_working { owed -= 1 }
   }
 
@@ -275,7 +303,7 @@ fn World.holds(self, who: Int) -> List<Hold> {
     if not rule.is_met(trips, who, @now) { holds.push(:needs_practice(Name(rule.skill.name))) }
   }
 
-  owed = rest_owed(trips)[@now]
+  owed = rest_owed(@shifts(trips))[@now]
   if not is_out and owed > 0 { holds.push(:resting(hour(@now + owed))) }
   holds
 }

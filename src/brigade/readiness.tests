@@ -1,4 +1,6 @@
 import ./forecast { Recovery }
+import ./history { Outing }
+import ./tables { Celsius, HeatRow, Span }
 import ./samples { call_out, checked, cleared, drill, hour, serviced, small_brigade, stood_down }
 
 // Everyone is cleared and drills in the first hours, and then all four sets are serviced.
@@ -95,5 +97,53 @@ test "tables and records that were built in code are checked too" {
   expect assess(small_brigade(), [serviced(9, "S9")], hour(0)) fails history.HistoryError {
     line: 1,
     ..,
+  }
+}
+
+type Minutes = Int where 1 <= it <= 120
+type Pause = Int where 0 <= it <= 30
+
+table Warmth | celsius: Celsius {
+  cool       | 20
+  hot        | 27
+  hotter     | 33
+}
+
+data Part { pause: Pause, minutes: Minutes, warmth: Warmth, is_real: Bool, wears_set: Bool }
+data Worked { hours_off: Minutes, first: Part, more: [Part?; 3] }
+
+fn Part.record(self, start: Moment, end: Moment, celsius: Celsius) -> Record {
+  crew = samples.outing(0, none, if @wears_set { "Ann:S0" } else { "Ann" }).crew
+  outing = Outing { start, end, celsius, crew }
+  if @is_real { :call_out(outing) } else { :exercise(outing) }
+}
+
+// This knows nothing of how outings are joined, or of what rest they earn.
+test "shifts earn the same rest whether they're recorded whole or in parts" (
+  shifts: [Worked; 3],
+  join_minutes: Pause,
+) {
+  var brigade = Tables { ..small_brigade(), practice: Map(), retired: ["S0", "smoke"] }
+  brigade.heat.join_within = Span { length: 1m * join_minutes }
+  brigade.heat.rows.push(HeatRow {
+    from_celsius: 27,
+    from_length: Span { length: 2h },
+    rest: Span { length: 48h },
+  })
+
+  var whole = prepared(), in_parts = prepared(), clock = hour(10)
+  for shift in shifts {
+    start = clock + 1h * shift.hours_off
+    parts = [shift.first] + shift.more.filter_map(part => part)
+    clock = start
+    for at, part in parts {
+      from = if at == 0 { start } else { clock + 1m * min(part.pause, join_minutes) }
+      clock = from + 1m * part.minutes
+      in_parts.insert(0, part.record(from, clock, part.warmth.celsius))
+    }
+
+    hottest = parts.map(part => part.warmth.celsius).max() else panic("there's a first part")
+    whole.push(shift.first.record(start, clock, hottest))
+    expect assess(brigade, in_parts, clock) == assess(brigade, whole, clock)
   }
 }

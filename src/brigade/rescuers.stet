@@ -66,7 +66,11 @@ spec fn is_out_in(record: Record, name: Name, now: Moment) -> Bool {
 // The rules for one rescuer, from their stints and verdicts in any order.
 spec fn meets_rules(worked: [Stint], medicals: [Medical], brigade: Tables, moment: Moment) -> Bool {
   fitness.is_cleared(medicals, brigade.clearance_lasts.length, moment)
-    and rest.is_rested(shifts.made_of(worked), brigade.heat, moment)
+    and rest.is_rested(
+      shifts.made_of(worked, brigade.heat.join_within.length),
+      brigade.heat,
+      moment,
+    )
     and every kind, rule in brigade.practice {
       practice.credit(worked, kind, rule, moment) >= rule.sessions
     }
@@ -247,7 +251,11 @@ fn standing(
         and (every name, rule in brigade.practice {
           practice.lapses_at(worked, name, rule) is some(lapse) and moment < lapse
         })
-        and moment >= (rest.rested_at(shifts.from_stints(worked), brigade.heat) else now))
+        and moment
+          >= (rest.rested_at(
+            shifts.from_stints(worked, brigade.heat.join_within.length),
+            brigade.heat,
+          ) else now))
   }
 
   claim every moment: Moment {
@@ -278,7 +286,11 @@ fn standing(
     return Standing { from: now, until: now, holds: [:out] + holds }
   }
 
-  from = max(now, rest.rested_at(shifts.from_stints(worked), brigade.heat) else now)
+  from = max(
+    now,
+    rest.rested_at(shifts.from_stints(worked, brigade.heat.join_within.length), brigade.heat)
+      else now,
+  )
   if from > now { holds.push(:resting(from)) }
   Standing { from, until, holds }
 }

@@ -47,7 +47,12 @@ pub data HeatRow { from_celsius: Celsius, from_length: Span = Span { length: 0s 
 
 // Each hot shift that ended at most `repeat_within` before another began adds `repeat_adds` to the
 // later one's rest.
-pub data Heat { rows: List<HeatRow>, repeat_within: Span, repeat_adds: Span }
+pub data Heat {
+  rows: List<HeatRow>,
+  repeat_within: Span,
+  repeat_adds: Span,
+  join_within: Span = Span { length: 0s },  // The longest break that doesn't end a shift.
+}
 
 pub data Upkeep { service_lasts: Span, check_lasts: Span }
 
