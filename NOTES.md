@@ -1,16 +1,15 @@
 # Notes
 
 ## Open questions
-SPEC.md is a brief, and these are the readings taken. The other reading would send fewer people underground in 2 (for an exercise), 3, 5, 6 and 7.
+SPEC.md is a brief, and these are the readings taken. The other reading would send fewer people underground in 2 (for an exercise), 3, 5 and 6.
 
 1. **May two teams share one backup?** Taken as no, since that would count the backup twice. Three complete teams make one deployable team.
 2. **Does a team that's already underground tie up a backup?** Taken as yes for a call-out, and no for an exercise. Its backup is set aside before any other team is counted.
 3. **Are breathing sets personal?** Taken as no: any serviced set suits any rescuer.
 4. **How does rest build up?** Each recent hot shift adds a fixed time to the next one's rest, and rest that was cut short is still owed afterward. The brigade's tables give every number.
-5. **Are two outings with no break between them one shift?** Taken as two, each judged by its own length. If the heat table's only row begins at 2 hours, two hot outings of 90 minutes earn no rest. And one exercise that's entered in two halves can count as two sessions. The alternative is to join outings that are less than some time apart.
-6. **How long does a team have to stay ready to count as deployable?** Taken as just now. A set or a clearance that lapses in a minute counts, and sets are issued in the tables' order, not by how long they'll last. The alternative is a least time in the tables, such as the length of one wear.
-7. **Which temperatures are too low to believe?** Only those below absolute zero. So -30 typed for 30 is taken as a cool shift, and earns no rest. The alternative is a lowest temperature in the tables.
-8. **May a rescuer and a set share a name, such as a number?** Only until one of them retires, since `retired` is one list for every kind of name. Set 7 can't be retired while there's a rescuer 7, and a record may use a retired rescuer's name as a set. The alternative is a list for each kind, which changes the tables' format.
+5. **How long does a team have to stay ready to count as deployable?** Taken as just now. A set or a clearance that lapses in a minute counts, and sets are issued in the tables' order, not by how long they'll last. The alternative is a least time in the tables, such as the length of one wear.
+6. **Which temperatures are too low to believe?** Only those below absolute zero. So -30 typed for 30 is taken as a cool shift, and earns no rest. The alternative is a lowest temperature in the tables.
+7. **May a rescuer and a set share a name, such as a number?** Only until one of them retires, since `retired` is one list for every kind of name. Set 7 can't be retired while there's a rescuer 7, and a record may use a retired rescuer's name as a set. The alternative is a list for each kind, which changes the tables' format.
 
 ## Rules that must always hold
 1. Nobody is called ready without a current fitness clearance and enough recent practice. A call-out counts as practice only as far as the tables allow.
@@ -20,10 +19,13 @@ SPEC.md is a brief, and these are the readings taken. The other reading would se
 5. A team is deployable only when it's complete, and a separate complete team is ready to back it up.
 6. The brigade is never told it has fewer teams than it could form, or that its minimum will hold for longer than it will.
 7. A report on the present never leaves out an outing, a stand-down or a failed check.
+8. A shift earns the same rest, and adds the same to later rests, whether it's recorded whole or in parts.
 
 ## Other rules
 - On a tie, the safer reading holds. A service at the very moment that a use ends or a check fails doesn't count, and a stand-down beats a clearance.
 - Whatever lasts "until" a time has lapsed at that time. A rest is over at its end.
+- Only outings that have ended by the report's time are joined into shifts. So during a break, a rescuer is judged by the parts so far, and is ready if those earn no rest.
+- Practice, sets and backups are judged outing by outing. So an exercise that's entered in two halves is two sessions, if each is long enough, and none if neither is.
 - The latest medical verdict replaces the earlier ones, even if it ends sooner.
 - A new set needs a full service before its first use.
 - The forecast supposes that nothing more is recorded. So nobody who is still out comes back in it, and no used set is serviced. The report also says when there would be one more team if there were enough serviced sets.

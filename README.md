@@ -46,7 +46,7 @@ One JSON object, as in [demo/tables.json](demo/tables.json). The demo's numbers 
 | `minimum_teams` | How many deployable teams the brigade has to have. Each needs a backup team of its own. |
 | `clearance_lasts` | The longest that a fitness clearance lasts. |
 | `practice` | For each kind, everyone needs `sessions` that ended `within` the last so long. Up to `call_outs` of them (0 by default) may be real call-outs. A session has to reach `from_length` and `from_celsius` if they're given, and be done in a set unless `needs_set` is false. |
-| `heat` | A shift is hot if it reaches a row's `from_celsius` and `from_length`, and gets the longest `rest` of the `rows` that it reaches. Each earlier hot shift that ended at most `repeat_within` before it began adds `repeat_adds`. Time at work isn't rest, so any that's still owed is carried over. |
+| `heat` | A rescuer's outing that starts at most `join_within` (zero by default) after their previous one ended is part of the same shift. A shift runs from its first start to its last end, breaks included, at the highest of its temperatures. It's hot if it reaches a row's `from_celsius` and `from_length`, and gets the longest `rest` of the `rows` that it reaches. Each earlier hot shift that ended at most `repeat_within` before it began adds `repeat_adds`. Time at work isn't rest, so any that's still owed is carried over. |
 | `upkeep` | A set needs a full service every `service_lasts`, and a passed check or a service every `check_lasts`. After it's used or fails a check, only a full service brings it back. |
 | `rescuers` | Each rescuer, with every role that they may fill. |
 | `sets` | The breathing sets. |
@@ -74,7 +74,7 @@ These are proved of every report that the library returns, from its tables and i
 - **Rescuers.** A rescuer is listed as ready, or as lacking only a set, exactly when they're back, cleared, in practice and rested, and until just when that stops being so. Everyone else in the tables is given a reason.
   - A clearance never outlasts its limits, or overrules a newer verdict or a stricter one from the same moment.
   - Practice needs enough recent sessions that were long enough, hot enough and in a set, as the tables ask. Call-outs are credited only as the tables allow.
-  - Rest is as long as the heat table says, plus the extra for each repeat. Time at work never counts toward it, and any that was cut short is still owed.
+  - Rest goes by shifts, which are joined from each rescuer's finished outings as `join_within` says. It's as long as the heat table says, plus the extra for each repeat. Time in a shift never counts toward it, and any that was cut short is still owed.
 - **Sets.** A set is available exactly when it has had a full service after every use and every failed check, and isn't due another service or a check. No other set is issued, and nobody goes without one while one is left.
 - **Counting.** No rescuer and no set appears twice among the ready, and nobody is both ready and lacking a set.
 - **Teams.** Every team has all its places filled, and nobody is given a place in an unfinished one. A deployable team and its backup are two different teams, neither of which has another duty. Each team that's on a call-out ties up a backup first. No arrangement of the ready rescuers and sets would make more teams, or more deployable ones.

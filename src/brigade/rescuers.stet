@@ -286,11 +286,8 @@ fn standing(
     return Standing { from: now, until: now, holds: [:out] + holds }
   }
 
-  from = max(
-    now,
-    rest.rested_at(shifts.from_stints(worked, brigade.heat.join_within.length), brigade.heat)
-      else now,
-  )
+  joined = shifts.from_stints(worked, brigade.heat.join_within.length)
+  from = max(now, rest.rested_at(joined, brigade.heat) else now)
   if from > now { holds.push(:resting(from)) }
   Standing { from, until, holds }
 }

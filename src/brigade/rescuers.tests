@@ -43,6 +43,26 @@ test "a rescuer who is out isn't ready, and then rests" {
   expect ann_at(24, records) == ready(24, 512)
 }
 
+test "outings that touch are one shift, but only once they've both ended" {
+  records = [
+    cleared(0, "Ann"),
+    drill(1, 2, "Ann:S1"),
+    call_out(10, 12, "Ann:S2", 30),
+    drill(12, 13, "Bo Ann", 33),
+  ]
+
+  expect ann_at(12, records).holds == [:out]
+  expect ann_at(13, records).holds == [:resting(hour(13 + 24))]
+}
+
+test "a break that's joined is work, and until then is rest" {
+  var brigade = small_brigade()
+  brigade.heat.join_within.length = 20h
+  records = [cleared(0, "Ann"), call_out(10, 12, "Ann:S1", 30), call_out(32, 33, "Ann")]
+  expect standings(records, brigade, hour(31)).get("Ann") == ready(31, 512)
+  expect standings(records, brigade, hour(33)).get("Ann")?.holds == [:resting(hour(33 + 12))]
+}
+
 test "a session only counts as practice for those who wore a set" {
   session = each(drill(1, 2, "Bo:S1 Ann"), call_out(1, 2, "Ann Bo:S1"))
   expect ann_at(5, [cleared(0, "Ann"), session]).holds == [:needs_practice("smoke")]

@@ -1,4 +1,6 @@
 // A rescuer's finished work. Practice is worked out from their stints, and rest from their shifts.
+part proofs/shifts
+
 import ./tables { Celsius, Name }
 
 pub type Purpose = exercise(practice: List<Name>) | call_out
@@ -36,6 +38,7 @@ spec fn ends_shift(stint: Stint, stints: [Stint], within: Duration) -> Bool {
 // The shift that begins with this stint lasts until the first one that runs into no other, and is
 // as hot as the hottest on the way.
 spec fn shift_from(first: Stint, stints: [Stint], within: Duration) -> Shift {
+  opaque
   lasts = stints.filter(stint => stint.end >= first.end and ends_shift(stint, stints, within))
   end = lasts.map(stint => stint.end).min() else first.end
   parts = stints.filter(stint => first.end <= stint.end <= end)
@@ -48,13 +51,36 @@ spec fn shift_from(first: Stint, stints: [Stint], within: Duration) -> Shift {
 
 // The shifts that one rescuer's stints make up. The stints may be in any order.
 pub spec fn made_of(stints: [Stint], within: Duration) -> [Shift] {
+  opaque
   stints
     .filter(stint => begins_shift(stint, stints, within))
     .map(first => shift_from(first, stints, within))
 }
 
-pub fn from_stints(stints: Stints, _within: Duration) -> Shifts {
-  claim identical(result, made_of(stints, _within))
+// Joins each stint to the next, unless the break between them is longer than `within`.
+pub fn from_stints(stints: Stints, within: Duration) -> Shifts {
+  claim identical(result, made_of(stints, within))
+  claim every shift in result {
+    any stint in stints { shift.end == stint.end }
+  }
 
-  stints.map(stint => Shift { start: stint.start, end: stint.end, celsius: stint.celsius })
+  var shifts = List<Shift>(), first: Size = 0
+  for at, stint in stints {
+    invariant first <= at and (at == stints.size) == (first == stints.size)
+    invariant is_under_way(stints, first, at, within)
+    invariant identical(shifts, begun_before(stints, first, within))
+    invariant every i in 1..shifts.size { shifts[i - 1].end <= shifts[i].start }
+    invariant if shifts.size > 0 {
+      first > 0 and shifts[shifts.size - 1].end == stints[first - 1].end
+    }
+
+    if at + 1 < stints.size and stints[at + 1].start - stint.end <= within { continue }
+    proof shift_between(stints, first, at, within)
+    proof one_more_shift(stints, first, at, within)
+    hottest = stints[first..at + 1].map(part => part.celsius).max() else stint.celsius
+    shifts.push(Shift { start: stints[first].start, end: stint.end, celsius: hottest })
+    first = at + 1
+  }
+
+  Shifts(shifts)
 }

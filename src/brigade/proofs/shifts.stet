@@ -1,0 +1,140 @@
+// Why joining each stint to the next gives `made_of`, which doesn't go by their order.
+part of shifts
+
+// A shift begins here, or one that would have to begin here is past the last stint.
+spec fn has_break_before(stints: [Stint], at: Int, within: Duration) -> Bool {
+  at <= 0 or at >= stints.size or stints[at].start - stints[at - 1].end > within
+}
+
+// A shift begins at `first`, and hasn't ended before `at`.
+spec fn is_under_way(stints: [Stint], first: Int, at: Int, within: Duration) -> Bool {
+  has_break_before(stints, first, within)
+    and every i in first + 1..at + 1 { not has_break_before(stints, i, within) }
+}
+
+spec fn begun_before(stints: [Stint], at: Int, within: Duration) -> [Shift] {
+  stints.first_items(max(at, 0))
+    .filter(stint => begins_shift(stint, stints, within))
+    .map(first => shift_from(first, stints, within))
+}
+
+proof fn in_order(stints: Stints) {
+  claim every i in 0..stints.size {
+    every j in 0..i { stints[j].end <= stints[i].start }
+  }
+}
+
+proof fn neighbors_decide(stints: Stints, at: Int, within: Duration) {
+  require 0 <= at < stints.size
+  claim begins_shift(stints[at], stints, within) == has_break_before(stints, at, within)
+  claim ends_shift(stints[at], stints, within) == has_break_before(stints, at + 1, within)
+
+  in_order(stints)
+  prove if at > 0 {
+    every j in 0..at { stints[j].end <= stints[at - 1].end }
+  }
+
+  prove if at + 1 < stints.size {
+    every j in at + 1..stints.size { stints[j].start >= stints[at + 1].start }
+  }
+}
+
+proof fn shift_between(stints: Stints, first: Int, last: Int, within: Duration) {
+  require 0 <= first <= last < stints.size
+  require is_under_way(stints, first, last, within), has_break_before(stints, last + 1, within)
+  claim shift_from(stints[first], stints, within).start == stints[first].start
+  claim shift_from(stints[first], stints, within).end == stints[last].end
+  claim shift_from(stints[first], stints, within).celsius
+    == stints[first..last + 1].map(part => part.celsius).max()
+
+  in_order(stints)
+  prove every i in first..last + 1 { ends_shift(stints[i], stints, within) == (i == last) } by {
+    neighbors_decide(stints, i, within)
+  }
+
+  lasts =
+    stints.filter(stint => stint.end >= stints[first].end and ends_shift(stint, stints, within))
+  prove lasts.has(stints[last])
+  prove every stint in lasts { stint.end >= stints[last].end }
+  prove lasts.map(stint => stint.end).min() == stints[last].end
+
+  filter_none(stints[..first], stint => stints[first].end <= stint.end <= stints[last].end)
+  filter_all(stints[first..last + 1], stint => stints[first].end <= stint.end <= stints[last].end)
+  filter_none(stints[last + 1..], stint => stints[first].end <= stint.end <= stints[last].end)
+  prove identical(stints, stints[..first] + stints[first..last + 1] + stints[last + 1..])
+  prove identical(
+    stints.filter(stint => stints[first].end <= stint.end <= stints[last].end),
+    stints[first..last + 1],
+  )
+}
+
+proof fn one_more_shift(stints: Stints, first: Int, last: Int, within: Duration) {
+  require 0 <= first <= last < stints.size
+  require is_under_way(stints, first, last, within), has_break_before(stints, last + 1, within)
+  claim identical(
+    begun_before(stints, last + 1, within),
+    begun_before(stints, first, within) + [shift_from(stints[first], stints, within)],
+  )
+
+  prove every i in first..last + 1 { begins_shift(stints[i], stints, within) == (i == first) } by {
+    neighbors_decide(stints, i, within)
+  }
+
+  filter_none(stints[first + 1..last + 1], stint => begins_shift(stint, stints, within))
+  prove identical(
+    stints[..last + 1],
+    stints[..first] + [stints[first]] + stints[first + 1..last + 1],
+  )
+  prove identical(
+    stints[..last + 1].filter(stint => begins_shift(stint, stints, within)),
+    stints[..first].filter(stint => begins_shift(stint, stints, within)) + [stints[first]],
+  )
+}
+
+proof fn same_from(a: [Stint], b: [Stint], first: Stint, within: Duration) {
+  require is_permutation(a, b)
+  claim identical(shift_from(first, a, within), shift_from(first, b, within))
+
+  prove every stint: Stint { ends_shift(stint, a, within) == ends_shift(stint, b, within) }
+
+  filter_same(
+    b,
+    stint => stint.end >= first.end and ends_shift(stint, a, within),
+    stint => stint.end >= first.end and ends_shift(stint, b, within),
+  )
+  prove is_permutation(
+    a
+      .filter(stint => stint.end >= first.end and ends_shift(stint, a, within))
+      .map(stint => stint.end),
+    b
+      .filter(stint => stint.end >= first.end and ends_shift(stint, b, within))
+      .map(stint => stint.end),
+  )
+  end = shift_from(first, a, within).end
+  prove end == shift_from(first, b, within).end
+  prove is_permutation(
+    a.filter(stint => first.end <= stint.end <= end).map(stint => stint.celsius),
+    b.filter(stint => first.end <= stint.end <= end).map(stint => stint.celsius),
+  )
+}
+
+pub proof fn order_is_ignored(a: [Stint], b: [Stint], within: Duration) {
+  require is_permutation(a, b)
+  claim is_permutation(made_of(a, within), made_of(b, within))
+
+  filter_same(b, stint => begins_shift(stint, a, within), stint => begins_shift(stint, b, within))
+  permutation_filter(a, b, stint => begins_shift(stint, a, within))
+  firsts = b.filter(stint => begins_shift(stint, b, within))
+  prove every first in firsts {
+    identical(shift_from(first, a, within), shift_from(first, b, within))
+  } by {
+    same_from(a, b, first, within)
+  }
+
+  map_same(firsts, first => shift_from(first, a, within), first => shift_from(first, b, within))
+  permutation_map(
+    a.filter(stint => begins_shift(stint, a, within)),
+    firsts,
+    first => shift_from(first, a, within),
+  )
+}
