@@ -75,6 +75,7 @@ These are proved of every report that the library returns, from its tables and i
   - A clearance never outlasts its limits, or overrules a newer verdict or a stricter one from the same moment.
   - Practice needs enough recent sessions that were long enough, hot enough and in a set, as the tables ask. Call-outs are credited only as the tables allow.
   - Rest goes by shifts, which are joined from each rescuer's finished outings as `join_within` says. It's as long as the heat table says, plus the extra for each repeat. Time in a shift never counts toward it, and any that was cut short is still owed.
+  - Cutting a rescuer's outing in two, with a break of at most `join_within` and the same highest temperature, changes none of their shifts, and so none of their rests. That's `parts_change_nothing` in [shifts.stet](src/brigade/shifts.stet).
 - **Sets.** A set is available exactly when it has had a full service after every use and every failed check, and isn't due another service or a check. No other set is issued, and nobody goes without one while one is left.
 - **Counting.** No rescuer and no set appears twice among the ready, and nobody is both ready and lacking a set.
 - **Teams.** Every team has all its places filled, and nobody is given a place in an unfinished one. A deployable team and its backup are two different teams, neither of which has another duty. Each team that's on a call-out ties up a backup first. No arrangement of the ready rescuers and sets would make more teams, or more deployable ones.

@@ -84,3 +84,56 @@ pub fn from_stints(stints: Stints, within: Duration) -> Shifts {
 
   Shifts(shifts)
 }
+
+// Recording a stint in two parts, with a short enough break or none, leaves every shift as it was,
+// and so every rest. Either part can be cut again in the same way.
+pub proof fn parts_change_nothing(
+  others: [Stint],
+  whole: Stint,
+  early: Stint,
+  late: Stint,
+  within: Duration,
+) {
+  require others.size + 2 <= Size.max_items()
+  require every other in others { other.end <= whole.start or whole.end <= other.start }
+  require early.start == whole.start, runs_into(early, late, within), late.end == whole.end
+  require max(early.celsius, late.celsius) == whole.celsius
+  claim identical(made_of(others + [early, late], within), made_of(others + [whole], within))
+
+  cut = others + [early, late]
+  uncut = others + [whole]
+  prove every other in others {
+    begins_shift(other, cut, within) == begins_shift(other, uncut, within)
+      and ends_shift(other, cut, within) == ends_shift(other, uncut, within)
+  }
+
+  prove begins_shift(early, cut, within) == begins_shift(whole, uncut, within)
+  prove not begins_shift(late, cut, within)
+  filter_same(
+    others,
+    stint => begins_shift(stint, cut, within),
+    stint => begins_shift(stint, uncut, within),
+  )
+  firsts = others.filter(stint => begins_shift(stint, uncut, within))
+  prove every first in firsts {
+    identical(shift_from(first, cut, within), shift_from(first, uncut, within))
+  } by {
+    cut_is_unseen(others, whole, early, late, within, first, first)
+  }
+
+  map_same(
+    firsts,
+    first => shift_from(first, cut, within),
+    first => shift_from(first, uncut, within),
+  )
+  cut_is_unseen(others, whole, early, late, within, early, whole)
+  filter_join(others, [early, late], stint => begins_shift(stint, cut, within))
+  filter_join(others, [whole], stint => begins_shift(stint, uncut, within))
+  if begins_shift(whole, uncut, within) {
+    prove identical(cut.filter(stint => begins_shift(stint, cut, within)), firsts + [early])
+    prove identical(uncut.filter(stint => begins_shift(stint, uncut, within)), firsts + [whole])
+  } else {
+    prove identical(cut.filter(stint => begins_shift(stint, cut, within)), firsts)
+    prove identical(uncut.filter(stint => begins_shift(stint, uncut, within)), firsts)
+  }
+}

@@ -138,3 +138,75 @@ pub proof fn order_is_ignored(a: [Stint], b: [Stint], within: Duration) {
     first => shift_from(first, a, within),
   )
 }
+
+// The shift from `first`, which is `same` before the cut, takes in both parts or neither.
+proof fn cut_is_unseen(
+  others: [Stint],
+  whole: Stint,
+  early: Stint,
+  late: Stint,
+  within: Duration,
+  first: Stint,
+  same: Stint,
+) {
+  require others.size + 2 <= Size.max_items()
+  require every other in others { other.end <= whole.start or whole.end <= other.start }
+  require early.start == whole.start, runs_into(early, late, within), late.end == whole.end
+  require max(early.celsius, late.celsius) == whole.celsius
+  require (others.has(first) and identical(first, same))
+    or (identical(first, early) and identical(same, whole))
+  claim identical(
+    shift_from(first, others + [early, late], within),
+    shift_from(same, others + [whole], within),
+  )
+
+  cut = others + [early, late]
+  uncut = others + [whole]
+  prove every other in others {
+    ends_shift(other, cut, within) == ends_shift(other, uncut, within)
+  }
+
+  prove ends_shift(late, cut, within) == ends_shift(whole, uncut, within)
+  prove not ends_shift(early, cut, within)
+  filter_same(
+    others,
+    stint => stint.end >= first.end and ends_shift(stint, cut, within),
+    stint => stint.end >= same.end and ends_shift(stint, uncut, within),
+  )
+  filter_join(
+    others,
+    [early, late],
+    stint => stint.end >= first.end and ends_shift(stint, cut, within),
+  )
+  filter_join(others, [whole], stint => stint.end >= same.end and ends_shift(stint, uncut, within))
+  ends = uncut
+    .filter(stint => stint.end >= same.end and ends_shift(stint, uncut, within))
+    .map(stint => stint.end)
+  prove identical(
+    cut
+      .filter(stint => stint.end >= first.end and ends_shift(stint, cut, within))
+      .map(stint => stint.end),
+    ends,
+  )
+  latest = uncut.max_by(stint => stint.end) else return
+  prove ends_shift(latest, uncut, within) and latest.end >= same.end
+  prove ends.size > 0
+  end = ends.min() else return
+  prove end >= same.end and (end <= whole.start or end >= whole.end)
+  prove shift_from(first, cut, within).end == end and shift_from(same, uncut, within).end == end
+  filter_same(others, stint => first.end <= stint.end <= end, stint => same.end <= stint.end <= end)
+  filter_join(others, [early, late], stint => first.end <= stint.end <= end)
+  filter_join(others, [whole], stint => same.end <= stint.end <= end)
+  around = others.filter(stint => same.end <= stint.end <= end).map(stint => stint.celsius)
+  cut_heat = cut.filter(stint => first.end <= stint.end <= end).map(stint => stint.celsius)
+  uncut_heat = uncut.filter(stint => same.end <= stint.end <= end).map(stint => stint.celsius)
+  if same.end <= whole.end <= end {
+    prove identical(cut_heat, around + [early.celsius, late.celsius])
+    prove identical(uncut_heat, around + [whole.celsius])
+    prove cut_heat.max() == uncut_heat.max()
+  } else {
+    prove identical(cut_heat, around) and identical(uncut_heat, around)
+  }
+
+  prove uncut_heat.size > 0
+}
