@@ -38,3 +38,8 @@ grep -qxF 'Minimum: met until 2027-09-15T11:00:00Z' out
 # Just after the last drill, everyone is resting.
 "$PROGRAM" tables.json history.jsonl --at 2026-12-15T20:00:00Z > out || [ $? = 1 ]
 grep -qxF 'Minimum: NOT MET, then met from 2026-12-16T12:16:39Z until 2027-09-15T11:00:00Z' out
+
+# If a month's break doesn't end a shift, everyone has worked one shift of ten years, with no repeats.
+sed 's/"repeat_within"/"join_within": "31d", &/' tables.json > joined.json
+"$PROGRAM" joined.json history.jsonl --at 2026-12-15T20:00:00Z > out || [ $? = 1 ]
+grep -qxF 'Minimum: NOT MET, then met from 2026-12-16T11:16:39Z until 2027-09-15T11:00:00Z' out

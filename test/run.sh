@@ -30,3 +30,9 @@ expect_text err 'no such file or folder'
 
 expect_exit 0 "$PROGRAM" --help
 expect_text out usage
+
+# By the real clock, this stand-down is dated ahead.
+echo '{"type": "stand_down", "at": "2999-01-05T08:00:00Z", "rescuer": "Ada"}' > ahead.jsonl
+expect_exit 2 "$PROGRAM" "$demo/tables.json" ahead.jsonl
+expect_text err 'line 1: its time, 2999-01-05T08:00:00Z, is later than the present'
+[ ! -s out ]
