@@ -1,15 +1,7 @@
 # Notes
 
 ## Open questions
-SPEC.md is a brief, and these are the readings taken. The other reading would send fewer people underground in 2 (for an exercise), 3, 5 and 6.
-
-1. **May two teams share one backup?** Taken as no, since that would count the backup twice. Three complete teams make one deployable team.
-2. **Does a team that's already underground tie up a backup?** Taken as yes for a call-out, and no for an exercise. Its backup is set aside before any other team is counted.
-3. **Are breathing sets personal?** Taken as no: any serviced set suits any rescuer.
-4. **How does rest build up?** Each recent hot shift adds a fixed time to the next one's rest, and rest that was cut short is still owed afterward. The brigade's tables give every number.
-5. **How long does a team have to stay ready to count as deployable?** Taken as just now. A set or a clearance that lapses in a minute counts, and sets are issued in the tables' order, not by how long they'll last. The alternative is a least time in the tables, such as the length of one wear.
-6. **Which temperatures are too low to believe?** Only those below absolute zero. So -30 typed for 30 is taken as a cool shift, and earns no rest. The alternative is a lowest temperature in the tables.
-7. **May a rescuer and a set share a name, such as a number?** Only until one of them retires, since `retired` is one list for every kind of name. Set 7 can't be retired while there's a rescuer 7, and a record may use a retired rescuer's name as a set. The alternative is a list for each kind, which changes the tables' format.
+None.
 
 ## Rules that must always hold
 1. Nobody is called ready without a current fitness clearance and enough recent practice. A call-out counts as practice only as far as the tables allow.
@@ -22,6 +14,12 @@ SPEC.md is a brief, and these are the readings taken. The other reading would se
 8. A shift earns the same rest, and adds the same to later rests, whether it's recorded whole or in parts.
 
 ## Other rules
+- Each deployable team has its own backup, so three complete teams make one deployable team. A call-out that's underground ties up a backup, which is set aside before any other team is counted. An exercise doesn't.
+- Sets are a pool: any serviced set suits any rescuer. They're issued in the tables' order, and not by how long they'll last.
+- Each repeat adds a fixed time to a hot shift's rest, and unfinished rest is still owed afterward.
+- Deployable means ready at the report's time, even if a set or a clearance lapses a minute later.
+- Any temperature from absolute zero up is believed.
+- `retired` is one list for every kind of name, so a record may use a retired rescuer's name as a set.
 - On a tie, the safer reading holds. A service at the very moment that a use ends or a check fails doesn't count, and a stand-down beats a clearance.
 - Whatever lasts "until" a time has lapsed at that time. A rest is over at its end.
 - Only outings that have ended by the report's time are joined into shifts. So during a break, a rescuer is judged by the parts so far, and is ready if those earn no rest.
@@ -37,4 +35,4 @@ SPEC.md is a brief, and these are the readings taken. The other reading would se
 - A record that's dated ahead is refused even if it names only what's retired. The error gives the first such line in the file, and any other fault in the history is reported before it. A record that's dated at the present itself counts.
 - The tables can't list two names that differ only in case, invisible characters, the kind or number of spaces in a gap or at the ends, or the form of a character, such as a full-width `Ａ`. Letters of different alphabets are different, even if they look alike. The history has to spell each name exactly.
 - Places, sessions and the minimum go from 1 to 65,535, and a temperature has up to two decimal places.
-- Times are kept to the microsecond, and printed in UTC with any fraction of a second. A day is 24 hours, and a year is 365 days. The text report prints a time after the year 9999 as the end of that year, and the JSON gives it in full, as in `+011021-01-19T02:00:00.000Z`.
+- Times are kept to the microsecond, and printed in UTC with any fraction of a second. A day is 24 hours, and a year is 365 days. The text report and the errors print a time after the year 9999 as the end of that year, and the JSON gives it in full, as in `+011021-01-19T02:00:00.000Z`.

@@ -52,6 +52,8 @@ One JSON object, as in [demo/tables.json](demo/tables.json). The demo's numbers 
 | `sets` | The breathing sets. |
 | `retired` | Optional: other rescuers, sets and kinds of practice that the history may name. They're never counted. |
 
+Give rescuers and sets different names. `retired` is one list for both, so set 7 can't be retired while there's a rescuer 7.
+
 ## The history
 
 One JSON record on each line, in any order, as in [demo/history.jsonl](demo/history.jsonl). Every time needs its offset from UTC, or a `Z`.
@@ -66,6 +68,8 @@ One JSON record on each line, in any order, as in [demo/history.jsonl](demo/hist
 | `check` | `at`, `set`, `passed` |
 
 `crew` gives each rescuer's set, or null if they wore none: `{"Ada": "BG1", "Bram": null}`. While a crew is still out, leave off `end` and `celsius`, and add them to that line when it's back.
+
+Check what you type, since a mistyped temperature, or a time that's too early, can't be noticed. -30 typed for 30 is taken as a cool shift, and an end that's too early cuts a rest short.
 
 ## What's proved, and what isn't
 
