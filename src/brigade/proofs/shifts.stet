@@ -112,10 +112,17 @@ proof fn same_from(a: [Stint], b: [Stint], first: Stint, within: Duration) {
   )
   end = shift_from(first, a, within).end
   prove end == shift_from(first, b, within).end
-  prove is_permutation(
-    a.filter(stint => first.end <= stint.end <= end).map(stint => stint.celsius),
-    b.filter(stint => first.end <= stint.end <= end).map(stint => stint.celsius),
+  same_hottest(
+    a.filter(stint => first.end <= stint.end <= end),
+    b.filter(stint => first.end <= stint.end <= end),
   )
+}
+
+proof fn same_hottest(a: [Stint], b: [Stint]) {
+  require is_permutation(a, b)
+  claim a.map(stint => stint.celsius).max() == b.map(stint => stint.celsius).max()
+
+  permutation_has_same_items(a, b)
 }
 
 pub proof fn order_is_ignored(a: [Stint], b: [Stint], within: Duration) {
