@@ -102,13 +102,8 @@ pub proof fn parts_change_nothing(
 
   cut = others + [early, late]
   uncut = others + [whole]
-  prove every other in others {
-    begins_shift(other, cut, within) == begins_shift(other, uncut, within)
-      and ends_shift(other, cut, within) == ends_shift(other, uncut, within)
-  }
 
   prove begins_shift(early, cut, within) == begins_shift(whole, uncut, within)
-  prove not begins_shift(late, cut, within)
   filter_same(
     others,
     stint => begins_shift(stint, cut, within),
@@ -127,7 +122,6 @@ pub proof fn parts_change_nothing(
     first => shift_from(first, uncut, within),
   )
   cut_is_unseen(others, whole, early, late, within, early, whole)
-  filter_join(others, [early, late], stint => begins_shift(stint, cut, within))
   filter_join(others, [whole], stint => begins_shift(stint, uncut, within))
   if begins_shift(whole, uncut, within) {
     prove identical(cut.filter(stint => begins_shift(stint, cut, within)), firsts + [early])

@@ -28,15 +28,6 @@ proof fn neighbors_decide(stints: Stints, at: Int, within: Duration) {
   require 0 <= at < stints.size
   claim begins_shift(stints[at], stints, within) == has_break_before(stints, at, within)
   claim ends_shift(stints[at], stints, within) == has_break_before(stints, at + 1, within)
-
-  in_order(stints)
-  prove if at > 0 {
-    every j in 0..at { stints[j].end <= stints[at - 1].end }
-  }
-
-  prove if at + 1 < stints.size {
-    every j in at + 1..stints.size { stints[j].start >= stints[at + 1].start }
-  }
 }
 
 proof fn shift_between(stints: Stints, first: Int, last: Int, within: Duration) {
@@ -76,15 +67,9 @@ proof fn one_more_shift(stints: Stints, first: Int, last: Int, within: Duration)
     begun_before(stints, first, within) + [shift_from(stints[first], stints, within)],
   )
 
-  prove every i in first..last + 1 { begins_shift(stints[i], stints, within) == (i == first) } by {
-    neighbors_decide(stints, i, within)
-  }
+  prove every i in first..last + 1 { begins_shift(stints[i], stints, within) == (i == first) }
 
   filter_none(stints[first + 1..last + 1], stint => begins_shift(stint, stints, within))
-  prove identical(
-    stints[..last + 1],
-    stints[..first] + [stints[first]] + stints[first + 1..last + 1],
-  )
   prove identical(
     stints[..last + 1].filter(stint => begins_shift(stint, stints, within)),
     stints[..first].filter(stint => begins_shift(stint, stints, within)) + [stints[first]],
@@ -94,8 +79,6 @@ proof fn one_more_shift(stints: Stints, first: Int, last: Int, within: Duration)
 proof fn same_from(a: [Stint], b: [Stint], first: Stint, within: Duration) {
   require is_permutation(a, b)
   claim identical(shift_from(first, a, within), shift_from(first, b, within))
-
-  prove every stint: Stint { ends_shift(stint, a, within) == ends_shift(stint, b, within) }
 
   filter_same(
     b,
@@ -111,7 +94,6 @@ proof fn same_from(a: [Stint], b: [Stint], first: Stint, within: Duration) {
       .map(stint => stint.end),
   )
   end = shift_from(first, a, within).end
-  prove end == shift_from(first, b, within).end
   same_hottest(
     a.filter(stint => first.end <= stint.end <= end),
     b.filter(stint => first.end <= stint.end <= end),
@@ -121,8 +103,6 @@ proof fn same_from(a: [Stint], b: [Stint], first: Stint, within: Duration) {
 proof fn same_hottest(a: [Stint], b: [Stint]) {
   require is_permutation(a, b)
   claim a.map(stint => stint.celsius).max() == b.map(stint => stint.celsius).max()
-
-  permutation_has_same_items(a, b)
 }
 
 pub proof fn order_is_ignored(a: [Stint], b: [Stint], within: Duration) {
@@ -130,7 +110,6 @@ pub proof fn order_is_ignored(a: [Stint], b: [Stint], within: Duration) {
   claim is_permutation(made_of(a, within), made_of(b, within))
 
   filter_same(b, stint => begins_shift(stint, a, within), stint => begins_shift(stint, b, within))
-  permutation_filter(a, b, stint => begins_shift(stint, a, within))
   firsts = b.filter(stint => begins_shift(stint, b, within))
   prove every first in firsts {
     identical(shift_from(first, a, within), shift_from(first, b, within))
