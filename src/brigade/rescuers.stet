@@ -5,7 +5,7 @@ import ./fitness { Medical }
 import ./history { Outing, Record }
 import ./practice
 import ./rest
-import ./shifts { Purpose, Stint, Stints }
+import ./shifts { Purpose, Shifts, Stint, Stints }
 import ./tables { Name, Tables }
 
 // A reason why a rescuer can't go underground.
@@ -133,7 +133,8 @@ pub fn standings(records: [Record], brigade: Tables, now: Moment) -> Map<Name, S
       stints_have_ended(log, name, records, now)
     }
 
-    found[name] = standing(worked, log.medicals, log.is_out, brigade, now)
+    joined = shifts.from_stints(worked, brigade.heat.join_within.length)
+    found[name] = standing(worked, joined, log.medicals, log.is_out, brigade, now)
   }
 
   found
@@ -234,12 +235,14 @@ fn note_outing(edit logs: Map<Name, Log>, outing: Outing, purpose: Purpose, now:
 
 fn standing(
   worked: Stints,
+  joined: Shifts,
   medicals: [Medical],
   is_out: Bool,
   brigade: Tables,
   now: Moment,
 ) -> Standing {
-  proved require every stint in worked { stint.end <= now }
+  proved require identical(joined, shifts.made_of(worked, brigade.heat.join_within.length))
+  proved require every shift in joined { shift.end <= now }
 
   // A rescuer is ready exactly when they're back, cleared, in practice and rested.
   claim every moment: Moment {
@@ -251,11 +254,7 @@ fn standing(
         and (every name, rule in brigade.practice {
           practice.lapses_at(worked, name, rule) is some(lapse) and moment < lapse
         })
-        and moment
-          >= (rest.rested_at(
-            shifts.from_stints(worked, brigade.heat.join_within.length),
-            brigade.heat,
-          ) else now))
+        and moment >= (rest.rested_at(joined, brigade.heat) else now))
   }
 
   claim every moment: Moment {
@@ -286,7 +285,6 @@ fn standing(
     return Standing { from: now, until: now, holds: [:out] + holds }
   }
 
-  joined = shifts.from_stints(worked, brigade.heat.join_within.length)
   from = max(now, rest.rested_at(joined, brigade.heat) else now)
   if from > now { holds.push(:resting(from)) }
   Standing { from, until, holds }
