@@ -73,7 +73,7 @@ Check what you type, since a mistyped temperature, or a time that's too early, c
 
 ## What's proved, and what isn't
 
-These are proved of every report that the library returns, from its tables and its history up to the report's time. The claims are at the top of `assess` in [readiness.stet](src/brigade/readiness.stet).
+These are proved of every report that the library returns, from its tables and its history up to the report's time. Most of the claims are at the top of `assess` and `assess_present` in [readiness.stet](src/brigade/readiness.stet).
 
 - **Rescuers.** A rescuer is listed as ready, or as lacking only a set, exactly when they're back, cleared, in practice and rested, and until just when that stops being so. Everyone else in the tables is given a reason.
   - A clearance never outlasts its limits, or overrules a newer verdict or a stricter one from the same moment.
