@@ -1,17 +1,19 @@
 # Notes
 
 ## Open questions
-None.
+- Should a rota say so when a crew that's already underground has no backup? The ticket begins the rota when that crew is back, so the time until then is neither a wear nor a gap. For now it can say `Cover: unbroken` while the report says `BACKUP MISSING`, and if the crew isn't back before the rota's end, it lists nothing.
 
 ## Rules that must always hold
 1. Nobody is called ready without a current fitness clearance and enough recent practice. A call-out counts as practice only as far as the tables allow.
 2. Nobody is called ready while they're still out, or before their rest after hot work is over. Repeated hot work makes the rest longer.
-3. A used breathing set stays unavailable until a full service has been recorded.
+3. A used breathing set stays unavailable until a full service has been recorded. A rota may suppose one, but never names a set that's awaiting a service without saying so.
 4. No person and no breathing set is counted twice.
 5. A team is deployable only when it's complete, and a separate complete team is ready to back it up.
 6. The brigade is never told it has fewer teams than it could form, or that its minimum will hold for longer than it will.
-7. A report on the present never leaves out an outing, a stand-down or a failed check.
+7. A report or a rota on the present never leaves out an outing, a stand-down or a failed check.
 8. A shift earns the same rest, and adds the same to later rests, whether it's recorded whole or in parts.
+9. If a rota is worked and recorded as planned, every wear has a complete crew and backup, who are ready with their sets from its start to its end. Nobody, and no set, is named twice in one wear.
+10. No gap in a rota covers a moment when, after the earlier wears, another could start.
 
 ## Other rules
 - Each deployable team has its own backup, so three complete teams make one deployable team. A call-out that's underground ties up a backup, which is set aside before any other team is counted. An exercise doesn't.
@@ -36,3 +38,7 @@ None.
 - The tables can't list two names that differ only in case, invisible characters, the kind or number of spaces in a gap or at the ends, or the form of a character, such as a full-width `Ａ`. Letters of different alphabets are different, even if they look alike. The history has to spell each name exactly.
 - Places, sessions and the minimum go from 1 to 65,535, and a temperature has up to two decimal places.
 - Times are kept to the microsecond, and printed in UTC with any fraction of a second. A day is 24 hours, and a year is 365 days. The text report and the errors print a time after the year 9999 as the end of that year, and the JSON gives it in full, as in `+011021-01-19T02:00:00.000Z`.
+- A rota's options are refused before the files are read, and whatever the report refuses comes before an overdue call-out.
+- A rota takes an outing as still out if it hadn't ended by the report's time. Any end and temperature on its line are set aside, so a call-out ends `--wear` after it began, and an exercise never does.
+- A set that has failed a check, or has never been serviced, isn't one that the report calls used, so a rota doesn't service it. If it's being worn on a call-out, it's serviced afterward like any other.
+- For a rescuer's turn, an exercise is an outing too, and a role that's listed twice is one role.
