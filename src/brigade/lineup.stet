@@ -102,3 +102,44 @@ fn Lineup.find_chain(self, role: Name) -> Chain? {
 
   none
 }
+
+// Gives each seat, in order, to the first qualified person who leaves all the later seats fillable.
+// There has to be some way to fill them all.
+pub fn in_turn(people: [Candidate], seats: [Name]) -> List<Candidate> {
+  // This always holds one way to fill the later seats, so that none has to be found from scratch.
+  var later = Lineup.new(copy people)
+  for role in seats {
+    if not later.fill(role) { panic("the seats can be filled") }
+  }
+
+  var waiting = copy people, crew = List<Candidate>()
+  for role in seats {
+    later.remove_seat(role)
+    next = waiting.find_where(person => person.roles.has(role) and later.release(person.name))
+      else panic("whoever held the seat can be spared")
+    crew.push(waiting.remove(next))
+  }
+
+  crew
+}
+
+// Removes one seat for this role, and leaves its holder without one.
+fn Lineup.remove_seat(edit self, role: Name) {
+  seat = @seats.find(role) else panic("there's a seat for the role")
+  _ = @seats.remove(seat)
+  holder = @people.remove(seat)
+  @people.push(holder)
+}
+
+// Removes this person, or returns false if the seats can't all be filled without them.
+fn Lineup.release(edit self, name: Name) -> Bool {
+  at = @people.find_where(person => person.name == name) else panic("nobody is released twice")
+  person = @people.remove(at)
+  if at >= @seats.size { return true }
+
+  role = @seats.remove(at)
+  if @fill(role) { return true }
+  @people.insert(at, person)
+  @seats.insert(at, role)
+  false
+}

@@ -37,3 +37,37 @@ test "a seat is filled whenever any arrangement could fill it" (
     if is_possible { seats.push(role) }
   }
 }
+
+test "someone is passed over if a later seat can't do without them" {
+  people = candidates([[:captain, :medic], [:medic, :member], [:captain], [:captain]])
+  expect in_turn(people, ["captain", "medic"]).map(person => person.name) == ["P0", "P1"]
+  expect in_turn(people, ["captain", "medic", "member"]).map(person => person.name)
+    == ["P2", "P0", "P1"]
+}
+
+test "each seat goes to the first who leaves the later ones fillable" (
+  pairs: List<(Role, Role)>,
+  wanted: List<Role>,
+) {
+  people: List<List<Role>> = pairs.map(((first, second)) => [first, second])
+  var seats = List<Role>()
+  for role in wanted {
+    if can_fill(people, seats + [role]) { seats.push(role) }
+  }
+
+  // Whoever has been chosen is left with no roles.
+  var left = copy people, chosen = List<Text>()
+  for seat, role in seats {
+    for who in 0..left.size {
+      var others = copy left
+      others[who].clear()
+      if not (left[who].has(role) and can_fill(others, seats[seat + 1..])) { continue }
+      chosen.push("P{who}")
+      left = others
+      break
+    }
+  }
+
+  crew = in_turn(candidates(people), seats.map(role => Name(role.name)))
+  expect crew.map(person => Text(person.name)) == chosen
+}
