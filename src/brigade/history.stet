@@ -63,6 +63,7 @@ pub type Problem =
   | worn_twice(set: Name)
   | overlap(Name, other_line: Int)
   | dated_ahead(at: Moment, present: Moment)
+  | overdue(due: Moment)
 
 // A record's line is its place in the history, counted from 1.
 pub data HistoryError { line: Int, problem: Problem }
@@ -83,6 +84,7 @@ pub HistoryError is Shown {
       :overlap(name, other_line) => "{name} is still out on line {other_line}"
       :dated_ahead(at, present) =>
         "its time, {time.Timestamp.of(at)}, is later than the present, {time.Timestamp.of(present)}"
+      :overdue(due) => "the call-out is overdue, since its wear ended at {time.Timestamp.of(due)}"
     }
 
     "line {@line}: {reason}"
@@ -209,7 +211,7 @@ fn Known.check(self, record: Record) fails Problem {
   }
 }
 
-const absolute_zero: Celsius = -273.15
+pub const absolute_zero: Celsius = -273.15
 
 fn Known.check_outing(self, outing: Outing) fails Problem {
   claim if succeeds {
