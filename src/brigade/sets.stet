@@ -1,7 +1,7 @@
 // Decides which breathing sets may be issued.
-part proofs/sets
+part stock, proofs/sets
 
-import ./history { Outing, Record }
+import ./history { Outing, Record, Service }
 import ./tables { Name, Upkeep }
 
 pub type Status =

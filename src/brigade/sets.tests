@@ -45,3 +45,31 @@ test "a retired set's records change nothing for the others" {
   expect status_at(9, retired) == :available(hour(600))
   expect status_at(9, retired + [drill(2, 3, "Bo:S0 Cy Ann:S1")]) == :used
 }
+
+// The sets that last from `start` to `end`, with a star on each that has to be serviced first.
+fn Stock.listed(self, start: Int, end: Int) -> Text {
+  @lasting(small_brigade().upkeep, hour(start), hour(end))
+    .map(issue => issue.set + if issue.once_serviced { "*" } else { "" })
+    .join(" ")
+}
+
+test "a set in stock has to last the wear, but may lapse at its very end" {
+  stock = Stock(["S2", "S1", "S3"], [serviced(0, "S1"), serviced(1, "S2")], hour(5))
+  expect stock.listed(598, 600) == "S2 S1"
+  expect stock.listed(599, 601) == "S2"
+  expect stock.listed(600, 602) == ""
+}
+
+test "a worn set comes back with its supposed service, and says so" {
+  var stock = Stock(["S1", "S2"], [serviced(0, "S1"), serviced(0, "S2")], hour(5))
+  stock.add(call_out(5, 7, "Ann:S1"), hour(7))
+  stock.suppose([Service { at: hour(10), set: "S1" }])
+  expect stock.listed(9, 11) == "S2" and stock.listed(10, 12) == "S1* S2"
+  expect stock.listed(608, 610) == "S1*" and stock.listed(609, 611) == ""
+  expect stock.next_service(hour(7), hour(20)) == hour(10)
+  expect stock.next_service(hour(7), hour(9)) == hour(9)
+  expect stock.next_service(hour(10), hour(20)) == hour(20)
+
+  stock.add(call_out(10, 12, "Ann:S1"), hour(12))
+  expect stock.listed(12, 14) == "S2"
+}
