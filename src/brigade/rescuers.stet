@@ -1,8 +1,9 @@
 // Replays each rescuer's records, to find when they're ready and what holds them back.
-part proofs/rescuers
+part roster, proofs/rescuers
 
 import ./fitness { Medical }
 import ./history { Outing, Record }
+import ./lineup { Candidate }
 import ./practice
 import ./rest
 import ./shifts { Purpose, Shifts, Stint, Stints }

@@ -82,3 +82,51 @@ test "a retired rescuer's records change nothing for the rest of the crew" {
     == Standing { ..ready(24, 512), holds: [:resting(hour(24))] }
   expect standings(records, brigade, hour(12)).keys() == ["Ann", "Bo", "Cy", "Di"]
 }
+
+// No practice is needed, and everyone is cleared at first. Ann has two roles, and the others one.
+fn relaxed_brigade() -> Tables { Tables { ..small_brigade(), practice: Map() } }
+
+fn roster_at(now: Int, more: [Record]) -> Roster {
+  records = relaxed_brigade().rescuers.keys().map(name => cleared(0, name)) + more
+  Roster(records, relaxed_brigade(), hour(now))
+}
+
+fn Roster.listed(self, start: Int, end: Int) -> Text {
+  @lasting(relaxed_brigade(), hour(start), hour(end)).map(person => person.name).join(" ")
+}
+
+test "a rescuer on the roster has to last the wear, but may lapse at its very end" {
+  roster = roster_at(5, [cleared(1, "Bo", 10), drill(1, none, "Cy")])
+  expect roster.listed(8, 10) == "Bo Di Ann"
+  expect roster.listed(9, 11) == "Di Ann"
+}
+
+test "turns go by recent hot shifts, the last outing, the number of roles and then the tables" {
+  expect roster_at(5, []).listed(5, 6) == "Bo Cy Di Ann"
+  expect roster_at(5, [drill(1, 3, "Bo"), drill(2, 3, "Ann"), drill(1, 2, "Cy")]).listed(5, 6)
+    == "Di Cy Bo Ann"
+
+  // Bo's two outings are one shift, and Cy's are two. A shift counts for 72 hours.
+  hot = [call_out(1, 2, "Bo Cy", 30), call_out(2, 5, "Bo", 30), call_out(3, 4, "Cy", 30)]
+  roster = roster_at(50, hot[..] + [drill(20, 21, "Di")])
+  expect roster.listed(74, 75) == "Ann Di Bo Cy"
+  expect roster.listed(75, 76) == "Ann Di Cy Bo"
+  expect roster.listed(77, 78) == "Ann Cy Di Bo"
+  expect roster.listed(78, 79) == "Ann Cy Bo Di"
+}
+
+test "a role that's listed twice is one role" {
+  var brigade = relaxed_brigade()
+  brigade.rescuers["Ann"] = ["member", "member"]
+  roster = Roster([cleared(0, "Ann"), cleared(0, "Bo")], brigade, hour(1))
+  expect roster.lasting(brigade, hour(1), hour(2)).map(person => person.name) == ["Ann", "Bo"]
+}
+
+test "a wear earns its rest, and sends its crew to the back of the queue" {
+  var roster = roster_at(5, [])
+  roster.add(call_out(5, 7, "Bo:S1", 30), relaxed_brigade(), hour(7))
+  expect roster.listed(18, 20) == "Cy Di Ann" and roster.listed(19, 21) == "Cy Di Ann Bo"
+  expect roster.next_rested(hour(7), hour(30)) == hour(19)
+  expect roster.next_rested(hour(7), hour(18)) == hour(18)
+  expect roster.next_rested(hour(19), hour(30)) == hour(30)
+}

@@ -97,6 +97,8 @@ pub fn rested_at(shifts: Shifts, heat: Heat) -> Moment? {
   rested
 }
 
+pub fn is_hot(shift: Shift, heat: Heat) -> Bool { table_rest(shift, heat.rows) is not none }
+
 // The longest rest of the rows that this shift falls under, or none if it wasn't hot work.
 fn table_rest(shift: Shift, rows: [HeatRow]) -> Duration? {
   claim (result is none) == every row in rows { not falls_under(shift, row) }
