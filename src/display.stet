@@ -1,7 +1,8 @@
-// Writes a report for people to read.
+// Writes a report or a rota for people to read.
 import time
 import unicode
 import ./brigade/readiness { Report }
+import ./brigade/relief { Place, Rota }
 import ./brigade/rescuers { Hold }
 import ./brigade/sets { Status }
 import ./brigade/tables { Name }
@@ -21,11 +22,7 @@ pub fn text(report: Report) -> Text {
 
 fn summary(report: Report) -> Text {
   var lines: List<Text> = ["Readiness at {when(report.at)}"]
-  if report.later_lines.first() is some(first) {
-    count = report.later_lines.size.with_noun("later record", "later records")
-    lines.push("WARNING: this leaves out {count}, starting on line {first}")
-  }
-
+  if later_warning(report.later_lines) is some(warning) { lines.push(warning) }
   lines.push("Deployable teams: {report.deployable.size} (the minimum is {report.minimum_teams})")
   if report.teams_underground > 0 {
     backups = min(report.muster.teams, report.teams_underground)
@@ -47,6 +44,12 @@ fn summary(report: Report) -> Text {
   lines.push("One more team: {another_team(report)}")
   lines.push("Short of one more: {shortage_text(report.short_of_another)}")
   lines.join("\n") + "\n"
+}
+
+fn later_warning(later_lines: [Int]) -> Text? {
+  first = try later_lines.first()
+  count = later_lines.size.with_noun("later record", "later records")
+  "WARNING: this leaves out {count}, starting on line {first}"
 }
 
 fn another_team(report: Report) -> Text {
@@ -118,6 +121,36 @@ fn status_text(status: Status) -> Text {
     :service_overdue => "overdue for a full service"
     :check_overdue => "overdue for a check"
   }
+}
+
+pub fn rota_text(rota: Rota) -> Text {
+  var lines: List<Text> = ["Rota at {when(rota.at)}"]
+  if later_warning(rota.later_lines) is some(warning) { lines.push(warning) }
+  lines.push(rota.breaks_at.map(at => "Cover: breaks at {when(at)}") else "Cover: unbroken")
+  for period in rota.periods {
+    match period {
+      :wear(wear) => {
+        lines.push("{when(wear.from)} to {when(wear.until)}")
+        lines.push("  crew: {places_text(wear.crew)}")
+        lines.push("  backup: {places_text(wear.backup)}")
+      }
+      :gap(gap) => {
+        lines.push("{when(gap.from)} to {when(gap.until)}")
+        lines.push("  gap: short of {shortage_text(gap.short_of)}")
+      }
+    }
+  }
+
+  lines.join("\n") + "\n"
+}
+
+fn places_text(places: [Place]) -> Text {
+  places
+    .map(place => {
+      condition = if place.once_serviced { " once serviced" } else { "" }
+      "{place.rescuer} ({place.role}, {place.set}{condition})"
+    })
+    .join(", ")
 }
 
 fn section(title: Str, rows: [List<Text>]) -> Text {

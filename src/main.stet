@@ -1,26 +1,58 @@
 // brigade TABLES HISTORY [--at TIME] [--json]
+//   [--rota LENGTH --wear LENGTH --celsius N [--turnaround LENGTH]]
 //
-// Reads the two files, passes them to the library in brigade/, and prints its report.
+// Reads the two files, passes them to the library in brigade/, and prints its report or its rota.
 import cli
 import io
 import json
 import system
 import time
 import ./brigade/history
+import ./brigade/incidents { Incident }
 import ./brigade/readiness { Report }
-import ./brigade/tables
+import ./brigade/relief { Rota }
+import ./brigade/tables { Celsius }
 import ./display
 
 // Says which mine rescuers can go underground, and when the brigade could field another team.
 // Exits with 0 if the brigade has its minimum of teams, and with 1 if it doesn't.
+// With --rota, it plans relief crews instead, and exits with 1 if their cover has a gap.
 data Options {
   tables: cli.File,
   history: cli.FileOrDash,
-  at: time.Timestamp?,  // report as of this time, such as 2027-01-09T08:00:00Z, instead of now
-  json: Bool,           // print the report as JSON
+  at: time.Timestamp?,    // report as of this time, such as 2027-01-09T08:00:00Z, instead of now
+  json: Bool,             // print the report or the rota as JSON
+  rota: Duration?,        // plan a rota for this long, such as 48h (needs --wear and --celsius)
+  wear: Duration?,        // how long each of the rota's crews is out
+  celsius: Celsius?,      // how hot it is for the rota's crews
+  turnaround: Duration?,  // suppose that each used set has a full service this long afterward
 }
 
-Options is cli.Cli { tables as "TABLES", history as "HISTORY" }
+Options is cli.Cli {
+  tables as "TABLES",
+  history as "HISTORY",
+  rota as "--rota LENGTH",
+  wear as "--wear LENGTH",
+  turnaround as "--turnaround LENGTH"
+}
+
+data MissingOptions { given: Text, missing: List<Text> }
+
+// Returns none if the options ask for the report.
+fn Options.incident(self) -> Incident? {
+  if @rota is some(rota) and @wear is some(wear) and @celsius is some(celsius) {
+    incident = Incident { rota, wear, celsius, turnaround: @turnaround }
+    incident.check()
+    return incident
+  }
+
+  var given = List<Text>(), missing = List<Text>()
+  if @rota is none { missing.push("--rota") } else { given.push("--rota") }
+  if @wear is none { missing.push("--wear") } else { given.push("--wear") }
+  if @celsius is none { missing.push("--celsius") } else { given.push("--celsius") }
+  if @turnaround is not none { given.push("--turnaround") }
+  fail MissingOptions { given: try given.first(), missing }
+}
 
 fn assess(options: Options) -> Report {
   // A report on the present never leaves out an outing, a stand-down or a failed check.
@@ -40,6 +72,36 @@ fn assess(options: Options) -> Report {
   }
 }
 
+fn plan(options: Options, incident: Incident) -> Rota {
+  brigade = tables.parse(io.read(options.tables.path()))
+  records = history.parse(io.reader_or_stdin(options.history.path()).read_all())
+  if options.at is some(at) {
+    relief.plan(brigade, records, at.moment(), incident)
+  } else {
+    relief.plan_present(brigade, records, Clock.now(), incident)
+  }
+}
+
+data Answer { output: Text, exit_code: u8 }
+
+fn answer(options: Options) -> Answer {
+  if options.incident() is some(incident) {
+    rota = plan(options, incident)
+    return Answer {
+      output: if options.json { json_text(rota) } else { display.rota_text(rota) },
+      exit_code: if rota.breaks_at is none { 0 } else { 1 },
+    }
+  }
+
+  report = assess(options)
+  Answer {
+    output: if options.json { json_text(report) } else { display.text(report) },
+    exit_code: if report.minimum is :met(_) { 0 } else { 1 },
+  }
+}
+
+fn json_text<T: json.Json>(value: T) -> Text { json.pretty(json.encode(value)) + "\n" }
+
 // Prints the message on standard error, with any control characters escaped, and returns the code.
 fn report_error(exit_code: u8, message: Str) -> u8 {
   io.report(exit_code, "brigade: {system.unquoted_line(message)}")
@@ -47,8 +109,10 @@ fn report_error(exit_code: u8, message: Str) -> u8 {
 
 fn main() -> u8 {
   options = cli.read<Options>("brigade") catch e { return cli.report(e) }
-  report = assess(options) catch e {
+  found = answer(options) catch e {
     return report_error(2, match e {
+      MissingOptions(problem) => "{problem.given} needs {problem.missing.join(" and ")}"
+      incidents.IncidentError(problem) => problem.text_with_prefix("--")
       tables.TablesError(problem) => "{options.tables.text()}: {problem}"
       history.HistoryError(problem) if problem.problem is :dated_ahead(_, _) =>
         "{options.history.text()}: {problem}. Mend it, or use --at to report on another time."
@@ -57,10 +121,9 @@ fn main() -> u8 {
     })
   }
 
-  output = if options.json { json.pretty(json.encode(report)) + "\n" } else { display.text(report) }
-  io.write_stdout(output) catch e {
+  io.write_stdout(found.output) catch e {
     return report_error(3, "the output is incomplete: {e.text()}")
   }
 
-  if report.minimum is :met(_) { 0 } else { 1 }
+  found.exit_code
 }

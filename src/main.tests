@@ -402,3 +402,81 @@ test "join_within has to be a length of time" with scenarios {
       == refusal(`pair: "heat.join_within": must be a length of time, such as 90d or 1h30m`)
   })
 }
+
+const rota_at = "--at 2027-01-05T08:00:00Z"
+
+test "a rota's options go together, and are refused before the files are read" with scenarios {
+  with_tool(() => {
+    for (options, message) in [
+      ("--rota 6h --wear 2h", "--rota needs --celsius"),
+      ("--rota 6h --celsius 30 --turnaround 1h", "--rota needs --wear"),
+      ("--wear 2h --celsius 30", "--wear needs --rota"),
+      ("--celsius 30", "--celsius needs --rota and --wear"),
+      ("--turnaround 1h", "--turnaround needs --rota and --wear and --celsius"),
+      ("--rota 0s --wear 2h --celsius 30", "--rota has to be above zero"),
+      ("--rota 6h --wear 0s --celsius 30", "--wear has to be above zero"),
+      ("--rota 6h --wear 2h --celsius 30 --turnaround 0s", "--turnaround has to be above zero"),
+      ("--rota 6h --wear 2h --celsius -273.16", "--celsius is below absolute zero"),
+      ("--rota 1000h1us --wear 1h --celsius 30", "--rota can't be more than 1,000 times --wear"),
+    ] {
+      expect run_command("t missing {rota_at} {options}") == refusal(message)
+    }
+
+    expect run_command("t h --rota 6h --wear -2h --celsius 30")
+      == refusal("--wear has to be a length of time, such as 250ms, 30s or 1h30m (see --help)")
+    expect run_command("t h --rota 6h --wear 2h --celsius 30.001")
+      == refusal("--celsius has to be a number with at most 2 decimal places (see --help)")
+  })
+}
+
+test "a rota refuses what the report does, and then an overdue call-out" with scenarios {
+  options = "--rota 2h --wear 2h --celsius 30"
+  overdue = `{"type":"call_out","start":"2027-01-05T06:00:00Z","crew":{"Ada":"BG1"}}`
+  with_tool(() => {
+    expect run_pair("{rota_at} {options}", [overdue])
+      == refusal("-: line 5: the call-out is overdue, since its wear ended at 2027-01-05T08:00:00Z")
+    expect run_pair("{rota_at} {options}", [overdue, overdue])
+      == refusal("-: line 6: Ada is still out on line 5")
+    expect_dated_ahead(run_pair(options, [overdue, later_records[4]]), 6, "2999-01-05T08:00:00Z")
+
+    harmless = run_pair(options, later_records[..3])
+    expect harmless.exit_code == 0
+    expect harmless.stdout.lines()[1..3]
+      == ["WARNING: this leaves out 3 later records, starting on line 5", "Cover: unbroken"]
+  })
+}
+
+test "a rota's JSON has the form that README.md gives" with scenarios {
+  expected = `{"at":"2027-01-05T08:00:00.000Z","breaks_at":"2027-01-05T10:00:00.000Z","periods":[`
+    + `{"type":"wear","from":"2027-01-05T08:00:00.000Z","until":"2027-01-05T10:00:00.000Z",`
+    + `"crew":[{"rescuer":"Ada","role":"member","set":"BG1","once_serviced":false}],`
+    + `"backup":[{"rescuer":"Bram","role":"member","set":"BG2","once_serviced":false}]},`
+    + `{"type":"gap","from":"2027-01-05T10:00:00.000Z","until":"2027-01-05T11:00:00.000Z",`
+    + `"short_of":{"roles":{"member":1},"sets":1}}],"later_lines":[5]}`
+
+  with_tool(() => {
+    expect run_pair("{rota_at} --json --rota 3h --wear 2h --celsius 30", later_records[..1])
+      == CommandResult { exit_code: 1, stdout: json.pretty(expected) + "\n" }
+    expect run_pair("{rota_at} --json --rota 2h --wear 2h --celsius 30", []).stdout
+      .contains(`"breaks_at": null`)
+  })
+}
+
+test "the longest lengths of time, and the shortest, give a rota" with scenarios {
+  var endless = Text(pair_tables)
+  for span in ["365d", "180d", "31d"] { endless = endless.replace(span, "30000y") }
+  with_tool(() => {
+    for lengths in [
+      "--rota 30000y --wear 30000y",
+      "--rota 30000y --wear 30y",
+      "--rota 1ms --wear 1us",
+    ] {
+      for turnaround in ["1us", "30000y"] {
+        options = "{rota_at} {lengths} --celsius 30 --turnaround {turnaround}"
+        exit_code = if lengths.ends_with("30000y") { 0 } else { 1 }
+        expect run_pair(options, [], endless).exit_code == exit_code
+        expect run_pair("{options} --json", [], endless).exit_code == exit_code
+      }
+    }
+  })
+}
