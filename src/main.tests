@@ -1,7 +1,7 @@
 // These tests run the real main on a simulated machine, with the brigade in demo/.
 import server/scenarios { CommandResult, move_clock, run_command, start_command, write_file }
 import ./brigade/history { Check, Clearance, Outing, Record, Service, StandDown }
-import ./brigade/tables { Name }
+import ./brigade/tables { Name, Practice, Span, Tables }
 
 const demo_tables: Str = embed "../demo/tables.json"
 const demo_history: Str = embed "../demo/history.jsonl"
@@ -478,5 +478,253 @@ test "the longest lengths of time, and the shortest, give a rota" with scenarios
         expect run_pair("{options} --json", [], endless).exit_code == exit_code
       }
     }
+  })
+}
+
+// A team is one member, and any work from 27 degrees earns 4 hours of rest, and 2 for each repeat.
+fn relief_brigade(rescuers: Str, sets: Int) -> Tables {
+  var brigade = tables.parse(
+    pair_tables.replace(`"from_length": "2h", "rest": "24h"`, `"rest": "4h"`).replace("12h", "2h")
+  ) catch e {
+    panic("{e}")
+  }
+
+  for name in rescuers.words() { brigade.rescuers[Name(name)] = ["member"] }
+  Tables { ..brigade, sets: List.filled_by(sets, index => Name("BG{index + 1}")), retired: [] }
+}
+
+// Everyone is cleared, and then every set is serviced, at the start of 2027.
+fn new_year_lines(brigade: Tables) -> List<Text> {
+  at = `"at":"2027-01-01T00:00:00Z",`
+  brigade.rescuers.keys().map(name => `{"type":"clearance",` + at + `"rescuer":"` + name + `"}`)
+    + brigade.sets.map(name => `{"type":"service",` + at + `"set":"` + name + `"}`)
+}
+
+fn run_rota(options: Str, brigade: Tables, lines: [Text]) -> CommandResult {
+  write_file("relief", json.encode(brigade))
+  run_command("relief - {rota_at} {options}", input: lines.join("\n"))
+}
+
+test "a rota waits for rests, which grow with each repeat" with scenarios {
+  brigade = relief_brigade("Ada Bram Carys", 3)
+  lines = new_year_lines(brigade)
+  expected = CommandResult {
+    exit_code: 1,
+    stdout: """
+      Rota at 2027-01-05T08:00:00Z
+      Cover: breaks at 2027-01-05T12:00:00Z
+      2027-01-05T08:00:00Z to 2027-01-05T10:00:00Z
+        crew: Ada (member, BG1)
+        backup: Bram (member, BG2)
+      2027-01-05T10:00:00Z to 2027-01-05T12:00:00Z
+        crew: Bram (member, BG2)
+        backup: Carys (member, BG3)
+      2027-01-05T12:00:00Z to 2027-01-05T14:00:00Z
+        gap: short of 1 x member
+      2027-01-05T14:00:00Z to 2027-01-05T16:00:00Z
+        crew: Carys (member, BG1 once serviced)
+        backup: Ada (member, BG2 once serviced)
+      2027-01-05T16:00:00Z to 2027-01-05T18:00:00Z
+        crew: Ada (member, BG2 once serviced)
+        backup: Bram (member, BG3)
+      2027-01-05T18:00:00Z to 2027-01-05T20:00:00Z
+        gap: short of 1 x member
+      2027-01-05T20:00:00Z to 2027-01-05T22:00:00Z
+        crew: Bram (member, BG1 once serviced)
+        backup: Carys (member, BG2 once serviced)
+      2027-01-05T22:00:00Z to 2027-01-06T00:00:00Z
+        gap: short of 1 x member
+      2027-01-06T00:00:00Z to 2027-01-06T02:00:00Z
+        crew: Carys (member, BG1 once serviced)
+        backup: Ada (member, BG2 once serviced)
+
+      """,
+  }
+
+  with_tool(() => {
+    expect run_rota("--rota 17h --wear 2h --celsius 30 --turnaround 1h", brigade, lines) == expected
+  })
+}
+
+test "a rota fills each role in turn, whatever the minimum is" with scenarios {
+  var brigade = relief_brigade("Ada Bram Carys Dev Elin", 6)
+  brigade.team = Map.of_pairs([("captain", 1), ("medic", 1)])
+  brigade.minimum_teams = 2
+  for name in ["Ada", "Bram"] { brigade.rescuers[Name(name)] = ["captain", "medic"] }
+  for name in ["Carys", "Elin"] { brigade.rescuers[Name(name)] = ["captain"] }
+  brigade.rescuers["Dev"] = ["medic"]
+
+  var lines = new_year_lines(brigade)
+  lines[1] = lines[1].replace("}", `,"until":"2027-01-05T10:00:00Z"}`)
+  lines.push(as_exercise(worked("03T08:00", "03T10:00", 20, `"Elin":null`), ""))
+  expected = CommandResult {
+    exit_code: 0,
+    stdout: """
+      Rota at 2027-01-05T08:00:00Z
+      Cover: unbroken
+      2027-01-05T08:00:00Z to 2027-01-05T10:00:00Z
+        crew: Carys (captain, BG1), Dev (medic, BG2)
+        backup: Ada (captain, BG3), Bram (medic, BG4)
+      2027-01-05T10:00:00Z to 2027-01-05T12:00:00Z
+        crew: Elin (captain, BG3), Ada (medic, BG4)
+        backup: Carys (captain, BG5), Dev (medic, BG6)
+      2027-01-05T12:00:00Z to 2027-01-05T14:00:00Z
+        crew: Carys (captain, BG1 once serviced), Dev (medic, BG2 once serviced)
+        backup: Elin (captain, BG5), Ada (medic, BG6)
+
+      """,
+  }
+
+  with_tool(() => {
+    expect run_rota("--rota 5h --wear 2h --celsius 20 --turnaround 2h", brigade, lines) == expected
+  })
+}
+
+test "a hot shift stops counting against a turn, and no turnaround means no service"
+    with scenarios {
+  brigade = relief_brigade("Ada Bram Carys Dev", 6)
+  lines = new_year_lines(brigade) + [
+    worked("02T07:00", "02T08:00", 30, `"Ada":"BG1"`),
+    as_exercise(worked("04T08:00", "04T10:00", 20, `"Bram":null`), ""),
+    as_exercise(worked("03T08:00", "03T10:00", 20, `"Carys":null`), ""),
+    `{"type":"check","at":"2027-01-04T12:00:00Z","set":"BG3","passed":false}`,
+  ]
+
+  expected = CommandResult {
+    exit_code: 1,
+    stdout: """
+      Rota at 2027-01-05T08:00:00Z
+      Cover: breaks at 2027-01-05T14:00:00Z
+      2027-01-05T08:00:00Z to 2027-01-05T10:00:00Z
+        crew: Dev (member, BG2)
+        backup: Carys (member, BG4)
+      2027-01-05T10:00:00Z to 2027-01-05T12:00:00Z
+        crew: Ada (member, BG4)
+        backup: Carys (member, BG5)
+      2027-01-05T12:00:00Z to 2027-01-05T14:00:00Z
+        crew: Carys (member, BG5)
+        backup: Bram (member, BG6)
+      2027-01-05T14:00:00Z to 2027-01-05T20:00:00Z
+        gap: short of 1 set
+
+      """,
+  }
+
+  with_tool(() => {
+    expect run_rota("--rota 12h --wear 2h --celsius 20", brigade, lines) == expected
+  })
+}
+
+test "nothing that would lapse during a wear is named, and a wear is practice" with scenarios {
+  var brigade = relief_brigade("Ada Bram Carys Dev", 4)
+  brigade.practice["apparatus"] = Practice {
+    sessions: 1,
+    within: Span { length: 96h },
+    call_outs: 1,
+    needs_set: false,
+  }
+
+  var lines = new_year_lines(brigade)
+    + [
+      worked("01T08:00", "01T10:00", 20, `"Ada":null,"Bram":null,"Carys":null`),
+      worked("02T08:00", "02T10:00", 20, `"Dev":null`),
+    ].map(line => as_exercise(line, `"apparatus"`))
+  lines[0] = lines[0].replace("}", `,"until":"2027-01-05T09:59:00Z"}`)
+  lines[4] = lines[4].replace("2027-01-01T00:00", "2026-12-05T09:59")
+  lines[5] = lines[5].replace("2027-01-01T00:00", "2026-12-05T10:00")
+  expected = CommandResult {
+    exit_code: 0,
+    stdout: """
+      Rota at 2027-01-05T08:00:00Z
+      Cover: unbroken
+      2027-01-05T08:00:00Z to 2027-01-05T10:00:00Z
+        crew: Bram (member, BG2)
+        backup: Carys (member, BG3)
+      2027-01-05T10:00:00Z to 2027-01-05T12:00:00Z
+        crew: Dev (member, BG3)
+        backup: Bram (member, BG4)
+
+      """,
+  }
+
+  with_tool(() => {
+    expect run_rota("--rota 4h --wear 2h --celsius 20 --turnaround 1h", brigade, lines) == expected
+  })
+}
+
+test "planned wears join into shifts" with scenarios {
+  var brigade = relief_brigade("Ada Bram", 4)
+  brigade.heat.rows[0].from_length = Span { length: 2h }
+  brigade.heat.join_within = Span { length: 1h }
+  lines = new_year_lines(brigade)
+  expected = CommandResult {
+    exit_code: 1,
+    stdout: """
+      Rota at 2027-01-05T08:00:00Z
+      Cover: breaks at 2027-01-05T11:00:00Z
+      2027-01-05T08:00:00Z to 2027-01-05T09:00:00Z
+        crew: Ada (member, BG1)
+        backup: Bram (member, BG2)
+      2027-01-05T09:00:00Z to 2027-01-05T10:00:00Z
+        crew: Bram (member, BG2)
+        backup: Ada (member, BG3)
+      2027-01-05T10:00:00Z to 2027-01-05T11:00:00Z
+        crew: Ada (member, BG1 once serviced)
+        backup: Bram (member, BG3)
+      2027-01-05T11:00:00Z to 2027-01-05T15:00:00Z
+        gap: short of 1 x member
+      2027-01-05T15:00:00Z to 2027-01-05T16:00:00Z
+        crew: Bram (member, BG1 once serviced)
+        backup: Ada (member, BG2 once serviced)
+
+      """,
+  }
+
+  with_tool(() => {
+    expect run_rota("--rota 8h --wear 1h --celsius 30 --turnaround 30m", brigade, lines) == expected
+  })
+}
+
+test "a rota begins when the call-out is back, and leaves an exercise out" with scenarios {
+  brigade = relief_brigade("Ada Bram Carys Dev", 5)
+  lines = new_year_lines(brigade) + [
+    `{"type":"call_out","start":"2027-01-05T07:00:00Z","crew":{"Ada":"BG1"}}`,
+    `{"type":"exercise","start":"2027-01-05T05:00:00Z","crew":{"Dev":null}}`,
+    as_exercise(worked("03T08:00", "03T10:00", 20, `"Bram":"BG2"`), ""),
+    `{"type":"check","at":"2027-01-04T12:00:00Z","set":"BG3","passed":false}`,
+    `{"type":"service","at":"2027-01-05T08:30:00Z","set":"BG3"}`,
+  ]
+
+  expected = CommandResult {
+    exit_code: 1,
+    stdout: """
+      Rota at 2027-01-05T08:00:00Z
+      WARNING: this leaves out 1 later record, starting on line 14
+      Cover: breaks at 2027-01-05T11:00:00Z
+      2027-01-05T09:00:00Z to 2027-01-05T11:00:00Z
+        crew: Carys (member, BG4)
+        backup: Bram (member, BG5)
+      2027-01-05T11:00:00Z to 2027-01-05T13:00:00Z
+        gap: short of 1 x member
+      2027-01-05T13:00:00Z to 2027-01-05T15:00:00Z
+        crew: Bram (member, BG1 once serviced)
+        backup: Ada (member, BG2 once serviced)
+
+      """,
+  }
+
+  with_tool(() => {
+    expect run_rota("--rota 6h --wear 2h --celsius 30 --turnaround 3h", brigade, lines) == expected
+  })
+}
+
+test "an overdue call-out, or a missing temperature, gives no rota" with scenarios {
+  brigade = relief_brigade("Ada Bram Carys", 3)
+  lines = new_year_lines(brigade)
+  overdue = `{"type":"call_out","start":"2027-01-05T06:00:00Z","crew":{"Ada":"BG1"}}`
+  with_tool(() => {
+    expect run_rota("--rota 6h --wear 2h --celsius 30", brigade, lines + [overdue])
+      == refusal("-: line 7: the call-out is overdue, since its wear ended at 2027-01-05T08:00:00Z")
+    expect run_rota("--rota 6h --wear 2h", brigade, lines) == refusal("--rota needs --celsius")
   })
 }
