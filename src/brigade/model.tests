@@ -1,9 +1,11 @@
-// Compares whole reports with a slow model, on generated brigades and histories. The model is
-// written from the rules in README.md, counts in whole hours, and tries every hour.
+// Compares whole reports and rotas with a slow model, on generated brigades and histories. The
+// model is written from the rules in README.md, counts in whole hours, and tries every hour.
 import random
 import ./forecast { Recovery }
-import ./history { Outing, Record }
+import ./history { HistoryError, Outing, Record }
+import ./incidents { Incident }
 import ./readiness { Report }
+import ./relief { Gap, Period, Place, Rota, Wear }
 import ./rescuers { Hold }
 import ./samples { checked, cleared, hour, outing, serviced, stood_down }
 import ./sets { Status }
@@ -138,7 +140,7 @@ fn generate_trip(edit rng: random.Rng, start: Int, people: [Int], sets: Int) -> 
   }
 }
 
-fn World.report(self) -> Report {
+fn World.brigade(self) -> Tables {
   fixed = """
     \{
       "team": \{"member": 1}, "minimum_teams": {@minimum}, "clearance_lasts": "80h",
@@ -172,7 +174,11 @@ fn World.report(self) -> Report {
     }
   }
 
-  readiness.assess(brigade, @events.map(event => record(event)), hour(@now)) catch e {
+  brigade
+}
+
+fn World.report(self) -> Report {
+  readiness.assess(@brigade(), @events.map(event => record(event)), hour(@now)) catch e {
     panic("{e}")
   }
 }
@@ -475,4 +481,199 @@ test "the generated histories reach every kind of answer" {
   expect reports.count(report => report.teams_underground > 0 and report.deployable.size > 0) >= 5
   expect reports.count(report => report.short_of_another.roles.size == 3) >= 10
   expect reports.count(report => not report.muster.without_set.is_empty()) >= 10
+}
+
+data Fire { length: Int, wear: Int, celsius: Int, turnaround: Int? }
+
+fn generate_fire(seed: u64) -> Fire {
+  var rng = random.new(~seed)
+  Fire {
+    length: rng.between(1, 30),
+    wear: [1, 1, 2, 3, 5][rng.below(5)],
+    celsius: [20, 27, 27, 33][rng.below(4)],
+    turnaround: if rng.below(4) > 0 { rng.between(1, 6) } else { none },
+  }
+}
+
+// Every other world is seen just as its last call-out begins, so that the crew isn't yet overdue.
+fn generate_for_rota(seed: u64) -> World {
+  world = generate(seed)
+  starts = world.events.filter_map(event => if event is :trip(trip) and trip.is_real {
+    trip.start
+  } else {
+    none
+  })
+
+  if seed % 2 == 0 { World { ..world, now: starts.max() else world.now } } else { world }
+}
+
+fn Event.at(self) -> Int {
+  match self {
+    :trip(trip) => trip.start
+    :fit(at, _, _) | :unfit(at, _) | :service(at, _) | :check(at, _, _) => at
+  }
+}
+
+fn World.overdue_line(self, fire: Fire) -> Int? {
+  @events
+    .find_where(
+      event => event is :trip(trip)
+        and trip.is_real
+        and (trip.end else last_hour) > @now
+        and trip.start + fire.wear <= @now
+    )
+    .map(index => index + 1)
+}
+
+// One wear by this crew, and the services that follow it.
+fn Fire.events(self, start: Int, crew: Map<Int, Int?>) -> List<Event> {
+  end = start + @wear
+  var events: List<Event> = [
+    :trip(Trip { start, end, celsius: @celsius, is_real: true, skills: [], crew }),
+  ]
+  for _, wore in crew {
+    if wore is some(set) and @turnaround is some(hours) { events.push(:service(end + hours, set)) }
+  }
+
+  events
+}
+
+// The history up to now, with all that's supposed before the first wear.
+fn World.supposing(self, fire: Fire) -> World {
+  var events = @events.filter(event => event is not :trip(_) and event.at() <= @now), start = @now
+  for trip in @trips() {
+    if trip.is_real and trip.end is none {
+      events += fire.events(trip.start, trip.crew)
+      start = max(start, trip.start + fire.wear)
+    } else {
+      events.push(:trip(trip))
+    }
+  }
+
+  for set in 0..@sets {
+    if fire.turnaround is some(hours) and @why_unavailable(set) == :used {
+      events.push(:service(@now + hours, set))
+    }
+  }
+
+  World { ..self, events, now: start }
+}
+
+fn World.turn(self, who: Int) -> (Int, Int, Int, Int) {
+  trips = @trips().filter(trip => trip.crew.has(who))
+  hot = @shifts(trips).count(shift => shift.celsius >= 27 and shift.end >= @now - 10)
+  (hot, trips.filter_map(trip => trip.end).max() else -1, @roles[who].size, who)
+}
+
+// Each place's role and rescuer, for a crew and then its backup.
+fn World.choose(self, ready: [Int]) -> List<(Role, Int)> {
+  var waiting = ready.sorted_by(who => @turn(who)), chosen = List<(Role, Int)>()
+  var left = World { ..self, team: Map.of(@team.keys(), role => (role, 2 * @team[role])) }
+  for role in (@team.keys() + @team.keys()).flat_map(role => List.filled(@team[role], role)) {
+    left.team[role] -= 1
+    next = waiting.find_where(
+      who => @roles[who].has(role)
+        and left.unfilled(waiting.filter(other => other != who), @team.keys(), 1) == 0
+    ) else panic("there are two teams")
+    chosen.push((role, waiting.remove(next)))
+  }
+
+  chosen
+}
+
+fn World.periods(self, fire: Fire) -> List<Period> {
+  var world = @supposing(fire), periods = List<Period>()
+  while world.now < @now + fire.length {
+    (start, end) = (world.now, world.now + fire.wear)
+    ready =
+      numbers(0, @roles.size).filter(who => not world.rescuer_hours(who)[start..end].has(false))
+    free = numbers(0, @sets).filter(set => not world.set_hours(set)[start..end].has(false))
+    if world.most_teams(ready, free.size) < 2 {
+      var gap = Gap {
+        from: hour(start),
+        until: hour(start),
+        short_of: @shortage(ready, free.size, 2),
+      }
+
+      if periods.last() is some(:gap(so_far)) {
+        gap = so_far
+        _ = periods.pop()
+      }
+
+      periods.push(:gap(Gap { ..gap, until: hour(start + 1) }))
+      world.now += 1
+      continue
+    }
+
+    chosen = world.choose(ready)
+    places = numbers(0, chosen.size).map(at => Place {
+      rescuer: "P{chosen[at].1}",
+      role: Name(chosen[at].0.name),
+      set: "S{free[at]}",
+      once_serviced: numbers(@now + 1, start + 1)
+        .any(time => world.events.has(:service(time, free[at]))),
+    })
+
+    size = @team_size()
+    periods.push(:wear(Wear {
+      from: hour(start),
+      until: hour(end),
+      crew: places[..size],
+      backup: places[size..],
+    }))
+
+    world.events += fire.events(
+      start,
+      Map.of(numbers(0, size), at => (chosen[at].1, some(free[at]))),
+    )
+    world.now = end
+  }
+
+  periods
+}
+
+// Checks the rota against the model, and returns it, or none if a call-out is overdue.
+fn compare_rota(world: World, fire: Fire) -> Rota? {
+  rota = relief.plan(
+    world.brigade(),
+    world.events.map(event => record(event)),
+    hour(world.now),
+    Incident {
+      rota: 1h * fire.length,
+      wear: 1h * fire.wear,
+      celsius: Celsius.units(fire.celsius * 100),
+      turnaround: fire.turnaround.map(hours => 1h * hours),
+    },
+  ) catch HistoryError(error) {
+    expect error.problem is :overdue(_) and error.line == world.overdue_line(fire)
+    return none
+  }
+
+  expect world.overdue_line(fire) is none
+  periods = world.periods(fire)
+  gaps = periods.filter_map(period => if period is :gap(gap) { gap.from } else { none })
+  later_lines =
+    numbers(1, world.events.size + 1).filter(line => world.events[line - 1].at() > world.now)
+  expect rota == Rota { at: hour(world.now), breaks_at: gaps.min(), periods, later_lines }
+  rota
+}
+
+test "a rota matches the model" (seed: u64) {
+  _ = compare_rota(generate_for_rota(seed), generate_fire(seed))
+}
+
+test "the generated incidents reach every kind of rota" {
+  set_time_limit(120s)
+  rotas = numbers(0, 1000)
+    .filter_map(seed => compare_rota(generate_for_rota(u64(seed)), generate_fire(u64(seed))))
+  expect rotas.size <= 990
+  expect rotas.count(rota => rota.breaks_at is none and rota.periods.size > 5) >= 10
+  expect rotas.count(rota => rota.periods.count(period => period is :gap(_)) > 2) >= 10
+  expect rotas.count(rota => rota.periods.first() is some(:wear(it)) and it.from > rota.at) >= 10
+
+  periods = rotas.flat_map(rota => rota.periods)
+  expect periods.count(period => period is :wear(it) and it.crew.size > 2) >= 50
+  expect periods.count(period => period is :wear(it) and it.backup[0].once_serviced) >= 50
+  expect periods.count(period => period is :gap(it) and it.short_of.roles.is_empty()) >= 10
+  expect periods.count(period => period is :gap(it) and it.short_of.sets == 0) >= 10
 }
