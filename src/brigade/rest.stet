@@ -65,26 +65,8 @@ pub fn rested_at(shifts: Shifts, heat: Heat) -> Moment? {
     }
   }
 
-  var rested: Moment? = none
-  for at, shift in shifts {
-    invariant if at == 0 {
-      rested is none
-    } else {
-      max(rested else shifts[at - 1].end, shifts[at - 1].end).micros()
-        == min(free_at(shifts, heat, at - 1), 1 << 59)
-    }
-
-    proof due_in_order(shifts, at, heat)
-
-    // Time at work isn't rest, so whatever was owed at the start is still owed at the end.
-    owed = if rested is some(until) and until > shift.start { until - shift.start } else { 0s }
-    if table_rest(shift, heat.rows) is some(rest) {
-      extra = heat.repeat_adds.length * count_repeats(shifts, at, heat)
-      rested = shift.end + (owed + (rest + extra))
-    } else if owed > 0s {
-      rested = shift.end + owed
-    }
-  }
+  var strain = Strain.new()
+  for shift in shifts { strain.add(shift, heat) }
 
   prove if shifts.size > 0 {
     every moment: Moment {
@@ -94,7 +76,38 @@ pub fn rested_at(shifts: Shifts, heat: Heat) -> Moment? {
     rested_once_free(shifts, heat)
   }
 
-  rested
+  strain.rested
+}
+
+// All that a rescuer's shifts so far mean for their later ones.
+pub type Strain {
+  rested: Moment?,
+  hot_ends: List<Moment>,  // When each hot shift ended, from the earliest to the latest.
+}
+
+pub fn Strain.new() -> Strain { Strain { rested: none, hot_ends: [] } }
+
+// Adds a shift that began after the others ended.
+pub fn Strain.add(edit self, shift: Shift, heat: Heat) {
+  @rested = @rested_after(shift, heat)
+  if is_hot(shift, heat) { @hot_ends.push(shift.end) }
+}
+
+// When the rest would be over if this shift were added.
+pub fn Strain.rested_after(self, shift: Shift, heat: Heat) -> Moment? {
+  // Time at work isn't rest, so whatever was owed at the start is still owed at the end.
+  owed = if @rested is some(until) and until > shift.start { until - shift.start } else { 0s }
+  if table_rest(shift, heat.rows) is some(rest) {
+    extra = heat.repeat_adds.length * @repeats_at(shift.start, heat)
+    return shift.end + (owed + (rest + extra))
+  }
+
+  if owed > 0s { shift.end + owed } else { @rested }
+}
+
+// How many hot shifts ended at most `repeat_within` before `start`.
+pub fn Strain.repeats_at(self, start: Moment, heat: Heat) -> Size {
+  @hot_ends.size - @hot_ends.partition_point(end => start - end > heat.repeat_within.length)
 }
 
 pub fn is_hot(shift: Shift, heat: Heat) -> Bool { table_rest(shift, heat.rows) is not none }
@@ -120,17 +133,4 @@ fn table_rest(shift: Shift, rows: [HeatRow]) -> Duration? {
   }
 
   longest
-}
-
-fn count_repeats(shifts: Shifts, at: Size, heat: Heat) -> Size {
-  require at < shifts.size
-  claim result == repeats(shifts[..at], shifts[at], heat)
-
-  var count: Size = 0
-  for before in reverse 0..at {
-    if shifts[at].start - shifts[before].end > heat.repeat_within.length { break }
-    if table_rest(shifts[before], heat.rows) is not none { count += 1 }
-  }
-
-  count
 }

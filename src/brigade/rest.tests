@@ -35,3 +35,15 @@ test "rest that's cut short is still owed" {
   expect rest_ends([shift(0, 2, 33), shift(6, 8, 20)]) == hour(8 + 20)
   expect rest_ends([shift(0, 2, 33), shift(26, 28, 20)]) == hour(26)
 }
+
+test "a strain can say what one more shift would earn, without taking it on" {
+  heat = small_brigade().heat
+  var strain = Strain.new()
+  for each_shift in [shift(0, 2, 30), shift(20, 22, 20), shift(30, 32, 30)] {
+    strain.add(each_shift, heat)
+  }
+
+  expect strain.repeats_at(hour(74), heat) == 2 and strain.repeats_at(hour(75), heat) == 1
+  expect strain.rested_after(shift(74, 76, 30), heat) == hour(100)
+  expect strain.rested_after(shift(74, 76, 20), heat) == hour(50)
+}
