@@ -38,8 +38,8 @@ pub fn Incident.check(self) fails IncidentError {
 }
 
 // One wear, as it would be recorded.
-pub fn Incident.call_out(self, start: Moment, take crew: Map<Name, Name?>) -> Record {
-  :call_out(Outing { start, end: start + @wear, celsius: @celsius, crew })
+pub fn Incident.call_out(self, start: Moment, take crew: Map<Name, Name?>) -> Outing {
+  Outing { start, end: start + @wear, celsius: @celsius, crew }
 }
 
 // The history up to `now`, in which each call-out that's still out ends as a wear does, and each
@@ -55,7 +55,7 @@ pub fn Incident.history_at(self, records: [Record], now: Moment) -> List<Record>
           fail HistoryError { line: index + 1, problem: :overdue(due) }
         }
 
-        @call_out(outing.start, outing.crew)
+        :call_out(@call_out(outing.start, outing.crew))
       }
       :exercise(outing) if outing.ended_by(now) is none => :exercise(Outing { ..outing, end: none })
       else => record

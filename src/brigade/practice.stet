@@ -65,6 +65,43 @@ pub fn lapses_at(stints: Stints, name: Name, rule: Practice) -> Moment? {
   none
 }
 
+// A rescuer's stints that may still count toward each kind of practice.
+pub type Sessions { kept: Map<Name, List<Stint>> }
+
+pub fn Sessions.new(stints: Stints, rules: Map<Name, Practice>) -> Sessions {
+  var kept = Map<Name, List<Stint>>()
+  for name, rule in rules { kept[name] = worth_keeping(stints, name, rule) }
+  Sessions { kept }
+}
+
+// Adds a stint that began after the others ended.
+pub fn Sessions.add(edit self, stint: Stint) {
+  for _, edit stints in @kept { stints.push(copy stint) }
+}
+
+// Whether no kind of practice lapses before `end`.
+pub fn Sessions.last_until(self, rules: Map<Name, Practice>, end: Moment) -> Bool {
+  rules.all((name, rule) => lapses_at(@kept[name], name, rule) is some(lapse) and end <= lapse)
+}
+
+// Drops the stints that can't count toward this practice, whatever comes after them.
+fn worth_keeping(stints: Stints, name: Name, rule: Practice) -> List<Stint> {
+  var kept = List<Stint>(), exercises = 0, call_outs = 0
+  for stint in reverse stints {
+    if not meets_conditions(stint, rule) { continue }
+    match stint.purpose {
+      :exercise(names) if exercises < rule.sessions and names.has(name) => exercises += 1
+      :call_out if call_outs < rule.sessions => call_outs += 1
+      else => continue
+    }
+
+    kept.push(copy stint)
+  }
+
+  kept.reverse()
+  kept
+}
+
 fn meets_conditions(stint: Stint, rule: Practice) -> Bool {
   if rule.needs_set and not stint.wore_set { return false }
   if rule.from_celsius is some(least) and stint.celsius < least { return false }

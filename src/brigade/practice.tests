@@ -44,3 +44,26 @@ test "a session has to be long enough, hot enough and in a set" {
   expect lapse(once, [unmasked]) is none
   expect lapse(Practice { ..once, needs_set: false }, [unmasked]) == hour(110)
 }
+
+test "the sessions that are kept last as long as all of them would" (
+  are_real: List<Bool>,
+  split: u8,
+) {
+  rule = Practice { ..twice, sessions: each(1, 3), call_outs: each(0, 1, 3) }
+  rules = Map.of_pairs([(Name("smoke"), rule)])
+  worked = List.filled_by(are_real.size, at => if are_real[at] {
+    call_out(3 * at)
+  } else {
+    exercise(3 * at)
+  })
+
+  known = Int(split) % (worked.size + 1)
+  var sessions = Sessions(copy worked[..known], rules)
+  for stint in worked[known..] { sessions.add(stint) }
+
+  if lapse(rule, worked) is some(end) {
+    expect sessions.last_until(rules, end) and not sessions.last_until(rules, end + 1us)
+  } else {
+    expect not sessions.last_until(rules, hour(0))
+  }
+}

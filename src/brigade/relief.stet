@@ -104,11 +104,11 @@ fn Pool.offer(self, brigade: Tables, from: Moment, until: Moment) -> Offer {
 }
 
 fn Pool.work(edit self, wear: Wear, brigade: Tables, incident: Incident, now: Moment) {
-  record =
+  outing =
     incident.call_out(wear.from, Map.of(wear.crew, place => (place.rescuer, some(place.set))))
-  @roster.add(record, brigade, wear.until)
-  @stock.add(record, wear.until)
-  @stock.suppose(incident.services_after(record, now))
+  @roster.add(outing, brigade)
+  @stock.add(:call_out(outing), wear.until)
+  @stock.suppose(incident.services_after(:call_out(outing), now))
 }
 
 // The first moment after `from` when a wear can start, or `limit` if that comes sooner. Waiting
@@ -116,7 +116,8 @@ fn Pool.work(edit self, wear: Wear, brigade: Tables, incident: Incident, now: Mo
 fn Pool.next_start(self, brigade: Tables, length: Duration, from: Moment, limit: Moment) -> Moment {
   var moment = from
   loop {
-    moment = min(@roster.next_rested(moment, limit), @stock.next_service(moment, limit))
+    moment =
+      min(@roster.next_rested(brigade.heat, moment, limit), @stock.next_service(moment, limit))
     if moment == limit or @offer(brigade, moment, moment + length).is_enough(brigade) {
       return moment
     }

@@ -4,10 +4,11 @@ part roster, proofs/rescuers
 import ./fitness { Medical }
 import ./history { Outing, Record }
 import ./lineup { Candidate }
-import ./practice
+import ./practice { Sessions }
 import ./rest
 import ./shifts { Purpose, Shifts, Stint, Stints }
-import ./tables { Name, Tables }
+import ./tables { Heat, Name, Tables }
+import ./workload { Workload }
 
 // A reason why a rescuer can't go underground.
 pub type Hold =

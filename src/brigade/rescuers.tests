@@ -1,4 +1,4 @@
-import ./samples { call_out, cleared, drill, hour, small_brigade, stood_down }
+import ./samples { call_out, cleared, drill, hour, outing, small_brigade, stood_down }
 
 // A clearance lasts 1,000 hours, and a session 500.
 fn ann_at(now: Int, records: [Record]) -> Standing {
@@ -124,9 +124,10 @@ test "a role that's listed twice is one role" {
 
 test "a wear earns its rest, and sends its crew to the back of the queue" {
   var roster = roster_at(5, [])
-  roster.add(call_out(5, 7, "Bo:S1", 30), relaxed_brigade(), hour(7))
+  roster.add(outing(5, 7, "Bo:S1", 30), relaxed_brigade())
+  heat = relaxed_brigade().heat
   expect roster.listed(18, 20) == "Cy Di Ann" and roster.listed(19, 21) == "Cy Di Ann Bo"
-  expect roster.next_rested(hour(7), hour(30)) == hour(19)
-  expect roster.next_rested(hour(7), hour(18)) == hour(18)
-  expect roster.next_rested(hour(19), hour(30)) == hour(30)
+  expect roster.next_rested(heat, hour(7), hour(30)) == hour(19)
+  expect roster.next_rested(heat, hour(7), hour(18)) == hour(18)
+  expect roster.next_rested(heat, hour(19), hour(30)) == hour(30)
 }

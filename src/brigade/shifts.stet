@@ -85,6 +85,14 @@ pub fn from_stints(stints: Stints, within: Duration) -> Shifts {
   Shifts(shifts)
 }
 
+// This shift with the rescuer's next stint joined on, or none if the break is longer than `within`.
+pub fn Shift.joined_to(self, next: Stint, within: Duration) -> Shift? {
+  require @end <= next.start
+
+  if next.start - @end > within { return none }
+  Shift { start: @start, end: next.end, celsius: max(@celsius, next.celsius) }
+}
+
 // Recording a stint in two parts, with a short enough break or none, leaves every shift as it was,
 // and so every rest. Either part can be cut again in the same way.
 pub proof fn parts_change_nothing(
