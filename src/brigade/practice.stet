@@ -66,28 +66,81 @@ pub fn lapses_at(stints: Stints, name: Name, rule: Practice) -> Moment? {
 }
 
 // A rescuer's stints that may still count toward each kind of practice.
-pub type Sessions { kept: Map<Name, List<Stint>> }
+pub type Sessions { kept: Map<Name, List<Stint>>, pub readonly stints: ProofOnly<List<Stint>> }
+
+pub spec fn Sessions.is_sound(self, rules: Map<Name, Practice>) -> Bool {
+  every name, rule in rules {
+    @kept.get(name) is some(kept) and stands_for(kept, @stints, name, rule)
+  }
+}
+
+// At every moment, the kept stints have as many recent sessions of each sort as could be needed.
+spec fn stands_for(kept: [Stint], all: [Stint], name: Name, rule: Practice) -> Bool {
+  every moment: Moment {
+    min(recent_exercises(kept, name, rule, moment), rule.sessions)
+        == min(recent_exercises(all, name, rule, moment), rule.sessions)
+      and min(recent_call_outs(kept, rule, moment), rule.sessions)
+        == min(recent_call_outs(all, rule, moment), rule.sessions)
+  }
+}
+
+spec fn recent_exercises(stints: [Stint], name: Name, rule: Practice, moment: Moment) -> Int {
+  stints.count(stint => is_exercise(stint, name, rule) and is_recent(stint, rule, moment))
+}
+
+spec fn recent_call_outs(stints: [Stint], rule: Practice, moment: Moment) -> Int {
+  stints.count(stint => is_call_out(stint, rule) and is_recent(stint, rule, moment))
+}
 
 pub fn Sessions.new(stints: Stints, rules: Map<Name, Practice>) -> Sessions {
+  claim result.is_sound(rules) and identical(result.stints, stints)
+
   var kept = Map<Name, List<Stint>>()
   for name, rule in rules { kept[name] = worth_keeping(stints, name, rule) }
-  Sessions { kept }
+  Sessions { kept, stints: proof_only(stints) }
 }
 
 // Adds a stint that began after the others ended.
 pub fn Sessions.add(edit self, stint: Stint) {
+  claim identical(@stints, old @stints + [stint])
+  claim every rules: Map<Name, Practice> {
+    if (old self).is_sound(rules) { @is_sound(rules) }
+  }
+
   for _, edit stints in @kept { stints.push(copy stint) }
+  @stints = proof_only(@stints + [stint])
+  prove every name, before in old @kept {
+    @kept.get(name) is some(kept) and identical(kept, before + [stint])
+  }
 }
 
 // Whether no kind of practice lapses before `end`.
 pub fn Sessions.last_until(self, rules: Map<Name, Practice>, end: Moment) -> Bool {
+  proved require @is_sound(rules), end - 1us < end
+  claim result
+    == every name, rule in rules { credit(@stints, name, rule, end - 1us) >= rule.sessions }
+
   rules.all((name, rule) => lapses_at(@kept[name], name, rule) is some(lapse) and end <= lapse)
 }
 
 // Drops the stints that can't count toward this practice, whatever comes after them.
 fn worth_keeping(stints: Stints, name: Name, rule: Practice) -> List<Stint> {
+  claim stands_for(result, stints, name, rule)
+
   var kept = List<Stint>(), exercises = 0, call_outs = 0
-  for stint in reverse stints {
+  for at, stint in reverse stints {
+    invariant exercises == kept.count(each => is_exercise(each, name, rule))
+    invariant call_outs == kept.count(each => is_call_out(each, rule))
+    invariant every each in kept { at == 0 or each.end >= stints[at - 1].end }
+    invariant stands_for(kept, stints[at..], name, rule)
+
+    prove every moment: Moment {
+      if is_recent(stint, rule, moment) {
+        recent_exercises(kept, name, rule, moment) == exercises
+          and recent_call_outs(kept, rule, moment) == call_outs
+      }
+    }
+
     if not meets_conditions(stint, rule) { continue }
     match stint.purpose {
       :exercise(names) if exercises < rule.sessions and names.has(name) => exercises += 1

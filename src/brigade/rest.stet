@@ -66,16 +66,24 @@ pub fn rested_at(shifts: Shifts, heat: Heat) -> Moment? {
   }
 
   var strain = Strain.new()
-  for shift in shifts { strain.add(shift, heat) }
-
-  prove if shifts.size > 0 {
-    every moment: Moment {
-      is_rested(shifts, heat, moment) == (moment.micros() >= free_at(shifts, heat, shifts.size - 1))
+  for done, shift in shifts {
+    invariant strain.is_sound(heat) and identical(strain.shifts, shifts[..done])
+    invariant every at in 0..done {
+      every row in heat.rows {
+        if falls_under(shifts[at], row) {
+          strain.rested is some(rested)
+            and rested
+              >= shifts[at].end + (
+                row.rest.length + heat.repeat_adds.length * repeats(shifts[..at], shifts[at], heat)
+              )
+        }
+      }
     }
-  } by {
-    rested_once_free(shifts, heat)
+
+    strain.add(shift, heat)
   }
 
+  proof ends_exactly(strain.rested, shifts, heat)
   strain.rested
 }
 
@@ -83,18 +91,47 @@ pub fn rested_at(shifts: Shifts, heat: Heat) -> Moment? {
 pub type Strain {
   rested: Moment?,
   hot_ends: List<Moment>,  // When each hot shift ended, from the earliest to the latest.
+  pub readonly shifts: ProofOnly<List<Shift>>,
 }
 
-pub fn Strain.new() -> Strain { Strain { rested: none, hot_ends: [] } }
+pub spec fn Strain.is_sound(self, heat: Heat) -> Bool {
+  are_in_order(@shifts)
+    and ends_rest(@rested, @shifts, heat)
+    and identical(@hot_ends, hot_ends_of(@shifts, heat))
+}
+
+pub fn Strain.new() -> Strain {
+  claim result.shifts.size == 0 and every heat: Heat { result.is_sound(heat) }
+
+  Strain { rested: none, hot_ends: [], shifts: proof_only([]) }
+}
 
 // Adds a shift that began after the others ended.
 pub fn Strain.add(edit self, shift: Shift, heat: Heat) {
+  proved require @is_sound(heat), are_in_order(@shifts + [shift])
+  claim @is_sound(heat) and identical(@shifts, old @shifts + [shift])
+  claim @rested == (old self).rested_after(shift, heat)
+
   @rested = @rested_after(shift, heat)
   if is_hot(shift, heat) { @hot_ends.push(shift.end) }
+  @shifts = proof_only(@shifts + [shift])
 }
 
 // When the rest would be over if this shift were added.
 pub fn Strain.rested_after(self, shift: Shift, heat: Heat) -> Moment? {
+  proved require @is_sound(heat), are_in_order(@shifts + [shift])
+  claim ends_rest(result, @shifts + [shift], heat)
+  claim if @rested is some(before) { result is some(rested) and rested >= before }
+  claim every row in heat.rows {
+    if falls_under(shift, row) {
+      result is some(rested)
+        and rested
+          >= shift.end + (row.rest.length + heat.repeat_adds.length * repeats(@shifts, shift, heat))
+    }
+  }
+
+  proof free_after_one_more(@shifts, shift, heat)
+
   // Time at work isn't rest, so whatever was owed at the start is still owed at the end.
   owed = if @rested is some(until) and until > shift.start { until - shift.start } else { 0s }
   if table_rest(shift, heat.rows) is some(rest) {
@@ -107,6 +144,19 @@ pub fn Strain.rested_after(self, shift: Shift, heat: Heat) -> Moment? {
 
 // How many hot shifts ended at most `repeat_within` before `start`.
 pub fn Strain.repeats_at(self, start: Moment, heat: Heat) -> Size {
+  proved require @is_sound(heat)
+  claim result == @shifts.count(
+    shift => (any row in heat.rows { falls_under(shift, row) })
+      and start - shift.end <= heat.repeat_within.length
+  )
+
+  proof hot_ends_rise(@shifts, heat)
+  prove @hot_ends.is_partitioned(end => start - end > heat.repeat_within.length)
+  spec cut = @hot_ends.partition_point(end => start - end > heat.repeat_within.length)
+  prove @hot_ends[..cut].count(end => start - end <= heat.repeat_within.length) == 0
+  prove @hot_ends[cut..].count(end => start - end <= heat.repeat_within.length)
+    == @hot_ends.size - cut
+  prove @hot_ends.count(end => start - end <= heat.repeat_within.length) == @hot_ends.size - cut
   @hot_ends.size - @hot_ends.partition_point(end => start - end > heat.repeat_within.length)
 }
 

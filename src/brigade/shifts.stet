@@ -22,6 +22,11 @@ pub fn Shift.length(self) -> Duration { @end - @start }
 // One rescuer's shifts, from the earliest to the latest.
 pub type Shifts = List<Shift> where every i in 1..it.size { it[i - 1].end <= it[i].start }
 
+// What `Stints` says, of a list that only a proof has.
+pub spec fn are_in_order(stints: [Stint]) -> Bool {
+  every i in 1..stints.size { stints[i - 1].end <= stints[i].start }
+}
+
 // The later stint starts at most `within` after the earlier one ended.
 spec fn runs_into(earlier: Stint, later: Stint, within: Duration) -> Bool {
   earlier.end <= later.start and later.start - earlier.end <= within

@@ -11,14 +11,31 @@ spec fn free_at(shifts: [Shift], heat: Heat, last: Int) -> Int {
     + if last == 0 { start } else { max(start, free_at(shifts, heat, last - 1)) }
 }
 
-proof fn in_order(shifts: Shifts) {
+// What `Shifts` says, of a list that only a proof has.
+pub spec fn are_in_order(shifts: [Shift]) -> Bool {
+  every i in 1..shifts.size { shifts[i - 1].end <= shifts[i].start }
+}
+
+// This is when the rest after these shifts is over, unless it was over before the last one.
+pub spec fn ends_rest(rested: Moment?, shifts: [Shift], heat: Heat) -> Bool {
+  last = shifts.last() else return rested is none
+  max(rested else last.end, last.end).micros()
+    == min(free_at(shifts, heat, shifts.size - 1), 1 << 59)
+}
+
+spec fn hot_ends_of(shifts: [Shift], heat: Heat) -> [Moment] {
+  shifts.filter(shift => any row in heat.rows { falls_under(shift, row) }).map(shift => shift.end)
+}
+
+proof fn in_order(shifts: [Shift]) {
+  require are_in_order(shifts)
   claim every i in 0..shifts.size {
     every j in 0..i { shifts[j].end <= shifts[i].start }
   }
 }
 
-proof fn due_in_order(shifts: Shifts, at: Int, heat: Heat) {
-  require 0 <= at < shifts.size
+proof fn due_in_order(shifts: [Shift], at: Int, heat: Heat) {
+  require are_in_order(shifts), 0 <= at < shifts.size
   claim rest_due(shifts[at], shifts, heat)
     == if table_rest(shifts[at], heat.rows) is some(rest) {
       rest.micros() + heat.repeat_adds.length.micros() * repeats(shifts[..at], shifts[at], heat)
@@ -46,8 +63,8 @@ proof fn free_after_each(shifts: [Shift], heat: Heat, last: Int, time: Int) {
   }
 }
 
-proof fn later_shifts(shifts: Shifts, heat: Heat, at: Int) {
-  require 0 <= at < shifts.size
+proof fn later_shifts(shifts: [Shift], heat: Heat, at: Int) {
+  require are_in_order(shifts), 0 <= at < shifts.size
   claim shifts.sum(each => if each.start >= shifts[at].start {
     time_taken(each, shifts, heat)
   } else {
@@ -62,8 +79,8 @@ proof fn later_shifts(shifts: Shifts, heat: Heat, at: Int) {
   }) == 0
 }
 
-proof fn rested_once_free(shifts: Shifts, heat: Heat) {
-  require shifts.size > 0
+proof fn rested_once_free(shifts: [Shift], heat: Heat) {
+  require are_in_order(shifts), shifts.size > 0
   claim every moment: Moment {
     is_rested(shifts, heat, moment) == (moment.micros() >= free_at(shifts, heat, shifts.size - 1))
   } by {
@@ -78,6 +95,61 @@ proof fn rested_once_free(shifts: Shifts, heat: Heat) {
       later_shifts(shifts, heat, at)
     }
   }
+}
+
+pub proof fn ends_exactly(rested: Moment?, shifts: [Shift], heat: Heat) {
+  require are_in_order(shifts), ends_rest(rested, shifts, heat)
+  claim every moment: Moment {
+    if is_before_end_of_time(moment) and every shift in shifts { shift.end <= moment } {
+      is_rested(shifts, heat, moment) == (moment >= (rested else moment))
+    }
+  }
+
+  if shifts.size > 0 { rested_once_free(shifts, heat) }
+}
+
+// A later shift changes nothing about the earlier ones.
+proof fn later_is_unseen(shifts: [Shift], next: Shift, heat: Heat, last: Int) {
+  require are_in_order(shifts + [next]), 0 <= last < shifts.size
+  decreases last
+  claim free_at(shifts + [next], heat, last) == free_at(shifts, heat, last)
+
+  prove are_in_order(shifts)
+
+  due_in_order(shifts, last, heat)
+  due_in_order(shifts + [next], last, heat)
+  prove identical((shifts + [next])[..last], shifts[..last])
+  if last > 0 { later_is_unseen(shifts, next, heat, last - 1) }
+}
+
+proof fn free_after_one_more(shifts: [Shift], next: Shift, heat: Heat) {
+  require are_in_order(shifts + [next])
+  claim free_at(shifts + [next], heat, shifts.size)
+    == next.end.micros()
+      - next.start.micros()
+      + (if table_rest(next, heat.rows) is some(rest) {
+        rest.micros() + heat.repeat_adds.length.micros() * repeats(shifts, next, heat)
+      } else {
+        0
+      })
+      + if shifts.size == 0 {
+        next.start.micros()
+      } else {
+        max(next.start.micros(), free_at(shifts, heat, shifts.size - 1))
+      }
+
+  due_in_order(shifts + [next], shifts.size, heat)
+  prove identical((shifts + [next])[..shifts.size], shifts)
+  if shifts.size > 0 { later_is_unseen(shifts, next, heat, shifts.size - 1) }
+}
+
+proof fn hot_ends_rise(shifts: [Shift], heat: Heat) {
+  require are_in_order(shifts)
+  claim every i in 0..hot_ends_of(shifts, heat).size {
+    every j in 0..i { hot_ends_of(shifts, heat)[j] <= hot_ends_of(shifts, heat)[i] }
+  }
+
+  in_order(shifts)
 }
 
 pub proof fn order_is_ignored(a: [Shift], b: [Shift], heat: Heat, moment: Moment) {

@@ -18,20 +18,21 @@ spec fn begun_before(stints: [Stint], at: Int, within: Duration) -> [Shift] {
     .map(first => shift_from(first, stints, within))
 }
 
-proof fn in_order(stints: Stints) {
+proof fn in_order(stints: [Stint]) {
+  require are_in_order(stints)
   claim every i in 0..stints.size {
     every j in 0..i { stints[j].end <= stints[i].start }
   }
 }
 
-proof fn neighbors_decide(stints: Stints, at: Int, within: Duration) {
-  require 0 <= at < stints.size
+proof fn neighbors_decide(stints: [Stint], at: Int, within: Duration) {
+  require are_in_order(stints), 0 <= at < stints.size
   claim begins_shift(stints[at], stints, within) == has_break_before(stints, at, within)
   claim ends_shift(stints[at], stints, within) == has_break_before(stints, at + 1, within)
 }
 
-proof fn shift_between(stints: Stints, first: Int, last: Int, within: Duration) {
-  require 0 <= first <= last < stints.size
+proof fn shift_between(stints: [Stint], first: Int, last: Int, within: Duration) {
+  require are_in_order(stints), 0 <= first <= last < stints.size
   require is_under_way(stints, first, last, within), has_break_before(stints, last + 1, within)
   claim shift_from(stints[first], stints, within).start == stints[first].start
   claim shift_from(stints[first], stints, within).end == stints[last].end
@@ -59,8 +60,8 @@ proof fn shift_between(stints: Stints, first: Int, last: Int, within: Duration) 
   )
 }
 
-proof fn one_more_shift(stints: Stints, first: Int, last: Int, within: Duration) {
-  require 0 <= first <= last < stints.size
+proof fn one_more_shift(stints: [Stint], first: Int, last: Int, within: Duration) {
+  require are_in_order(stints), 0 <= first <= last < stints.size
   require is_under_way(stints, first, last, within), has_break_before(stints, last + 1, within)
   claim identical(
     begun_before(stints, last + 1, within),
@@ -74,6 +75,87 @@ proof fn one_more_shift(stints: Stints, first: Int, last: Int, within: Duration)
     stints[..last + 1].filter(stint => begins_shift(stint, stints, within)),
     stints[..first].filter(stint => begins_shift(stint, stints, within)) + [stints[first]],
   )
+}
+
+// One more stint either lengthens the last shift or begins another, and leaves the others alone.
+pub spec fn grows_by(before: [Shift], next: Stint, within: Duration, after: [Shift]) -> Bool {
+  added = after.last() else return false
+  added.end == next.end
+    and if before.last() is some(last) and next.start - last.end <= within {
+      identical(after, before[..before.size - 1] + [added])
+        and added.start == last.start
+        and added.celsius == max(last.celsius, next.celsius)
+    } else {
+      identical(after, before + [added])
+        and added.start == next.start
+        and added.celsius == next.celsius
+    }
+}
+
+pub proof fn one_more_stint(stints: [Stint], next: Stint, within: Duration) {
+  require stints.size < Size.max_items(), are_in_order(stints + [next])
+  claim grows_by(made_of(stints, within), next, within, made_of(stints + [next], within))
+
+  if stints.size > 0 {
+    grows_from(stints, next, within, 0, 0)
+  } else {
+    shift_between([next], 0, 0, within)
+    one_more_shift([next], 0, 0, within)
+  }
+}
+
+// This walks through the stints as `from_stints` does, both with `next` after them and without.
+proof fn grows_from(stints: [Stint], next: Stint, within: Duration, first: Int, at: Int) {
+  require stints.size < Size.max_items(),
+    are_in_order(stints + [next]),
+    0 <= first <= at < stints.size
+  require is_under_way(stints, first, at, within)
+  require identical(
+    begun_before(stints, first, within),
+    begun_before(stints + [next], first, within),
+  )
+  decreases stints.size - at
+  claim grows_by(made_of(stints, within), next, within, made_of(stints + [next], within))
+
+  all = stints + [next]
+  prove are_in_order(stints)
+  prove is_under_way(all, first, at, within)
+  if has_break_before(stints, at + 1, within) {
+    shift_between(stints, first, at, within)
+    one_more_shift(stints, first, at, within)
+  }
+
+  if has_break_before(all, at + 1, within) {
+    shift_between(all, first, at, within)
+    one_more_shift(all, first, at, within)
+    prove identical(all[first..at + 1], stints[first..at + 1])
+    prove identical(begun_before(stints, at + 1, within), begun_before(all, at + 1, within))
+  }
+
+  if at + 1 < stints.size {
+    grows_from(
+      stints,
+      next,
+      within,
+      if has_break_before(stints, at + 1, within) { at + 1 } else { first },
+      at + 1,
+    )
+    return
+  }
+
+  prove identical(made_of(stints, within), begun_before(stints, at + 1, within))
+  prove identical(made_of(all, within), begun_before(all, at + 2, within))
+  if has_break_before(all, at + 1, within) {
+    shift_between(all, at + 1, at + 1, within)
+    one_more_shift(all, at + 1, at + 1, within)
+    prove identical(all[at + 1..at + 2], [next])
+  } else {
+    shift_between(all, first, at + 1, within)
+    one_more_shift(all, first, at + 1, within)
+    prove identical(all[first..at + 2], stints[first..at + 1] + [next])
+    prove shift_from(all[first], all, within).celsius
+      == max(shift_from(stints[first], stints, within).celsius, next.celsius)
+  }
 }
 
 proof fn same_from(a: [Stint], b: [Stint], first: Stint, within: Duration) {
