@@ -123,6 +123,18 @@ pub spec fn Record.must_be_counted(self) -> Bool {
   not (self is :clearance(_) | :service(_) or (self is :check(check) and check.passed))
 }
 
+// None of these records begins or ends after `now`, so they say the same at any later time.
+pub spec fn are_settled(records: [Record], now: Moment) -> Bool {
+  every record in records {
+    record.at() <= now
+      and if record is :exercise(outing) | :call_out(outing) {
+        (outing.end else now) <= now
+      } else {
+        true
+      }
+  }
+}
+
 // Every rescuer and set in this record is in the tables, if only as retired.
 pub spec fn Record.names_no_stranger(self, brigade: Tables) -> Bool {
   @names_only(brigade.rescuers.keys() + brigade.retired, brigade.sets + brigade.retired)

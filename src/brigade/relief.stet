@@ -116,8 +116,7 @@ fn Pool.work(edit self, wear: Wear, brigade: Tables, incident: Incident, now: Mo
 fn Pool.next_start(self, brigade: Tables, length: Duration, from: Moment, limit: Moment) -> Moment {
   var moment = from
   loop {
-    moment =
-      min(@roster.next_rested(brigade.heat, moment, limit), @stock.next_service(moment, limit))
+    moment = min(@roster.next_rested(brigade, moment, limit), @stock.next_service(moment, limit))
     if moment == limit or @offer(brigade, moment, moment + length).is_enough(brigade) {
       return moment
     }

@@ -1,9 +1,9 @@
 // Replays each rescuer's records, to find when they're ready and what holds them back.
-part roster, proofs/rescuers
+part roster, proofs/rescuers, proofs/roster
 
 import ./fitness { Medical }
-import ./history { Outing, Record }
-import ./lineup { Candidate }
+import ./history { Outing, Record, are_settled }
+import ./lineup { Candidate, are_distinct }
 import ./practice { Sessions }
 import ./rest
 import ./shifts { Purpose, Shifts, Stint, Stints }

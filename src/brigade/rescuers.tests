@@ -124,10 +124,10 @@ test "a role that's listed twice is one role" {
 
 test "a wear earns its rest, and sends its crew to the back of the queue" {
   var roster = roster_at(5, [])
-  roster.add(outing(5, 7, "Bo:S1", 30), relaxed_brigade())
-  heat = relaxed_brigade().heat
+  brigade = relaxed_brigade()
+  roster.add(outing(5, 7, "Bo:S1", 30), brigade)
   expect roster.listed(18, 20) == "Cy Di Ann" and roster.listed(19, 21) == "Cy Di Ann Bo"
-  expect roster.next_rested(heat, hour(7), hour(30)) == hour(19)
-  expect roster.next_rested(heat, hour(7), hour(18)) == hour(18)
-  expect roster.next_rested(heat, hour(19), hour(30)) == hour(30)
+  expect roster.next_rested(brigade, hour(7), hour(30)) == hour(19)
+  expect roster.next_rested(brigade, hour(7), hour(18)) == hour(18)
+  expect roster.next_rested(brigade, hour(19), hour(30)) == hour(30)
 }

@@ -144,19 +144,21 @@ pub fn Strain.rested_after(self, shift: Shift, heat: Heat) -> Moment? {
 
 // How many hot shifts ended at most `repeat_within` before `start`.
 pub fn Strain.repeats_at(self, start: Moment, heat: Heat) -> Size {
-  proved require @is_sound(heat)
-  claim result == @shifts.count(
-    shift => (any row in heat.rows { falls_under(shift, row) })
-      and start - shift.end <= heat.repeat_within.length
-  )
+  claim if @is_sound(heat) {
+    result == @shifts.count(
+      shift => (any row in heat.rows { falls_under(shift, row) })
+        and start - shift.end <= heat.repeat_within.length
+    )
+  } by {
+    hot_ends_rise(@shifts, heat)
+    cut = @hot_ends.size - result
+    prove @hot_ends.is_partitioned(end => start - end > heat.repeat_within.length)
+    prove @hot_ends[..cut].count(end => start - end <= heat.repeat_within.length) == 0
+    prove @hot_ends[cut..].count(end => start - end <= heat.repeat_within.length) == result
+    prove @hot_ends.count(end => start - end <= heat.repeat_within.length) == result
+    hot_ends_count(@shifts, heat, start)
+  }
 
-  proof hot_ends_rise(@shifts, heat)
-  prove @hot_ends.is_partitioned(end => start - end > heat.repeat_within.length)
-  spec cut = @hot_ends.partition_point(end => start - end > heat.repeat_within.length)
-  prove @hot_ends[..cut].count(end => start - end <= heat.repeat_within.length) == 0
-  prove @hot_ends[cut..].count(end => start - end <= heat.repeat_within.length)
-    == @hot_ends.size - cut
-  prove @hot_ends.count(end => start - end <= heat.repeat_within.length) == @hot_ends.size - cut
   @hot_ends.size - @hot_ends.partition_point(end => start - end > heat.repeat_within.length)
 }
 

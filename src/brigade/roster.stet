@@ -2,15 +2,42 @@
 part of rescuers
 
 // Anyone who is still out, or has no clearance, is left off, since no wear can change that.
-pub type Roster { members: Map<Name, Member> }
+pub type Roster { members: Map<Name, Member>, pub readonly records: ProofOnly<List<Record>> }
 
 // Just enough of a rescuer's history that adding a wear takes no longer for a long one.
 type Member { cleared_until: Moment, sessions: Sessions, workload: Workload }
 
+// By the history up to `start`, the rescuer may work at every moment from then up to `end`.
+pub spec fn may_work_through(
+  name: Name,
+  records: [Record],
+  brigade: Tables,
+  start: Moment,
+  end: Moment,
+) -> Bool {
+  opaque
+  records.size <= Size.max_items() and every moment: Moment {
+    if start <= moment < end { may_work(name, records, brigade, start, moment) }
+  }
+}
+
 // The records have to have passed `history.check`.
 pub fn Roster.new(records: [Record], brigade: Tables, now: Moment) -> Roster {
+  proved require are_settled(records, now)
+  claim result.is_sound(brigade) and identical(result.records, records)
+
+  logs = replay(records, brigade, now)
   var members = Map<Name, Member>()
-  for name, log in replay(records, brigade, now) {
+  for name, log in logs {
+    invariant every key, member in members {
+      logs.has(key) and not _rest.has(key) and member.is_sound(brigade)
+    }
+
+    invariant every key, _ in logs {
+      _rest.has(key) or follows(members.get(key), key, records, brigade, now)
+    }
+
+    proof log_follows(log, name, records, brigade, now)
     if log.is_out { continue }
     :cleared(until) = fitness.assess(log.medicals, brigade.clearance_lasts.length) else continue
     worked = Stints(log.stints)
@@ -21,14 +48,39 @@ pub fn Roster.new(records: [Record], brigade: Tables, now: Moment) -> Roster {
     }
   }
 
-  Roster { members }
+  prove every later: Moment {
+    if are_settled(records, later) { all_follow(members, records, brigade, later) }
+  } by {
+    time_changes_nothing(members, records, brigade, now, later)
+  }
+
+  Roster { members, records: proof_only(records) }
 }
 
 // Adds a call-out, whose crew all came from this roster and were ready for it.
 pub fn Roster.add(edit self, outing: Outing, brigade: Tables) {
+  proved require @is_sound(brigade),
+    @records.size < Size.max_items(),
+    are_settled(@records, outing.start)
+  proved require outing.end is some(back) and outing.start < back
+  claim @is_sound(brigade) and identical(@records, old @records + [:call_out(outing)])
+
+  proof has_ended(self, brigade, outing.start)
   end = outing.end else panic("a wear has an end")
   celsius = outing.celsius else panic("a wear has a temperature")
   for name, wore in outing.crew {
+    invariant identical(@records, old @records)
+    invariant every key, _ in outing.crew { _rest.has(key) or @members.has(key) }
+    invariant every key, _ in old @members { @members.has(key) }
+    invariant every key, member in @members {
+      (old @members).get(key) is some(before)
+        and member.is_sound(brigade)
+        and member.adds(
+          before,
+          if _rest.has(key) { none } else { part_in(outing, :call_out, key, end) },
+        )
+    }
+
     stint = Stint {
       start: outing.start,
       end,
@@ -41,33 +93,103 @@ pub fn Roster.add(edit self, outing: Outing, brigade: Tables) {
     member.sessions.add(stint)
     member.workload.add(stint, brigade.heat)
   }
+
+  prove every now: Moment {
+    if are_settled(@records + [:call_out(outing)], now) {
+      all_follow(@members, @records + [:call_out(outing)], brigade, now)
+    }
+  } by {
+    prove are_settled(@records, now)
+    follow_one_more(old @members, @members, @records, outing, brigade, now)
+  }
+
+  @records = proof_only(@records + [:call_out(outing)])
 }
 
 // The rescuers who are ready from `start` up to `end`, in the order of their turns.
 pub fn Roster.lasting(self, brigade: Tables, start: Moment, end: Moment) -> List<Candidate> {
+  proved require @is_sound(brigade), are_settled(@records, start), start < end
+  claim are_distinct(result)
+  claim every person in result {
+    brigade.rescuers.get(person.name) == person.roles
+      and may_work_through(person.name, @records, brigade, start, end)
+  }
+
+  claim every name, _ in brigade.rescuers {
+    if may_work_through(name, @records, brigade, start, end) {
+      any person in result { person.name == name }
+    }
+  }
+
+  proof members_decide(self, brigade, start, end)
+  proof has_ended(self, brigade, start)
   var people = List<Candidate>()
   for name, member in @members {
+    invariant are_distinct(people)
+    invariant every person in people {
+      not _rest.has(person.name)
+        and brigade.rescuers.get(person.name) == person.roles
+        and may_work_through(person.name, @records, brigade, start, end)
+    }
+
+    invariant every key, known in @members {
+      if not _rest.has(key) and known.covers(brigade, start, end) {
+        any person in people { person.name == key }
+      }
+    }
+
     if member.lasts(brigade, start, end) {
       people.push(Candidate { name, roles: brigade.rescuers[name] })
     }
   }
 
   // The sort is stable, so the tables' order settles what's still tied.
+  spec unsorted = people
   people.sort_by(person => @members[person.name].rank(person.roles, brigade.heat, start))
+  proof permutation_distinct(people, unsorted, person => person.name)
   people
 }
 
 // The first end of a rest after `moment`, or `limit` if that comes sooner.
-pub fn Roster.next_rested(self, heat: Heat, moment: Moment, limit: Moment) -> Moment {
-  var next = limit
-  for _, member in @members {
-    if member.workload.rested_at(heat) is some(time) and moment < time < next { next = time }
+pub fn Roster.next_rested(self, brigade: Tables, moment: Moment, limit: Moment) -> Moment {
+  proved require @is_sound(brigade), are_settled(@records, moment), moment < limit
+  claim moment < result <= limit
+
+  // Until then, waiting makes nobody ready.
+  claim every name, _ in brigade.rescuers {
+    every start: Moment {
+      every end: Moment {
+        if moment <= start < min(result, end)
+            and may_work_through(name, @records, brigade, start, end) {
+          may_work_through(name, @records, brigade, moment, end)
+        }
+      }
+    }
   }
 
+  proof has_ended(self, brigade, moment)
+  var next = limit
+  for _, member in @members {
+    invariant moment < next <= limit
+    invariant every key, known in @members {
+      _rest.has(key) or known.waits(brigade.heat, moment, next)
+    }
+
+    if member.workload.rested_at(brigade.heat) is some(time) and moment < time < next {
+      next = time
+    }
+  }
+
+  proof waiting_helps_nobody(self, brigade, moment, next)
   next
 }
 
 fn Member.lasts(self, brigade: Tables, start: Moment, end: Moment) -> Bool {
+  proved require @is_sound(brigade),
+    start < end,
+    every stint in @workload.stints { stint.end <= start }
+  claim result == @covers(brigade, start, end)
+
   start >= (@workload.rested_at(brigade.heat) else start)
     and end <= @cleared_until
     and @sessions.last_until(brigade.practice, end)

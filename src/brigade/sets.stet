@@ -1,7 +1,7 @@
 // Decides which breathing sets may be issued.
-part stock, proofs/sets
+part stock, proofs/sets, proofs/stock
 
-import ./history { Outing, Record, Service }
+import ./history { Outing, Record, Service, are_settled }
 import ./tables { Name, Upkeep }
 
 pub type Status =

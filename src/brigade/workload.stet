@@ -73,8 +73,6 @@ pub fn Workload.rested_at(self, heat: Heat) -> Moment? {
 
 // How many hot shifts ended at most `repeat_within` before `start`.
 pub fn Workload.repeats_at(self, start: Moment, heat: Heat) -> Int {
-  proved require @is_sound(heat)
-
   last = @last else return 0
   counts = rest.is_hot(last, heat) and start - last.end <= heat.repeat_within.length
   @earlier.repeats_at(start, heat) + if counts { 1 } else { 0 }

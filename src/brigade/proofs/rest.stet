@@ -152,6 +152,14 @@ proof fn hot_ends_rise(shifts: [Shift], heat: Heat) {
   in_order(shifts)
 }
 
+proof fn hot_ends_count(shifts: [Shift], heat: Heat, start: Moment) {
+  claim hot_ends_of(shifts, heat).count(end => start - end <= heat.repeat_within.length)
+    == shifts.count(
+      shift => (any row in heat.rows { falls_under(shift, row) })
+        and start - shift.end <= heat.repeat_within.length
+    )
+}
+
 pub proof fn order_is_ignored(a: [Shift], b: [Shift], heat: Heat, moment: Moment) {
   require is_permutation(a, b)
   claim is_rested(a, heat, moment) == is_rested(b, heat, moment)
