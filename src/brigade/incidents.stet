@@ -30,6 +30,11 @@ pub fn IncidentError.text_with_prefix(self, prefix: Str) -> Text {
 }
 
 pub fn Incident.check(self) fails IncidentError {
+  claim succeeds
+    == (0 < @rota.micros() <= 1000 * @wear.micros()
+      and (@turnaround else 1us) > 0s
+      and @celsius >= -273.15)
+
   if @rota <= 0s { fail :not_above_zero(:rota) }
   if @wear <= 0s { fail :not_above_zero(:wear) }
   if @turnaround is some(length) and length <= 0s { fail :not_above_zero(:turnaround) }
@@ -42,11 +47,73 @@ pub fn Incident.call_out(self, start: Moment, take crew: Map<Name, Name?>) -> Ou
   Outing { start, end: start + @wear, celsius: @celsius, crew }
 }
 
+// The outing had begun by `now`, and hadn't ended.
+spec fn is_still_out(outing: Outing, now: Moment) -> Bool {
+  outing.start <= now and if outing.end is some(end) { end > now } else { true }
+}
+
+pub spec fn Incident.is_overdue(self, record: Record, now: Moment) -> Bool {
+  record is :call_out(outing) and is_still_out(outing, now) and outing.start + @wear <= now
+}
+
+// How a rota at `now` takes this record, or none if it leaves it out.
+pub spec fn Incident.as_supposed(self, record: Record, now: Moment) -> Record? {
+  match record {
+    :call_out(outing) if is_still_out(outing, now) => :call_out(Outing {
+      start: outing.start,
+      end: outing.start + @wear,
+      celsius: @celsius,
+      crew: outing.crew,
+    })
+    :exercise(outing) if is_still_out(outing, now) => :exercise(Outing { ..outing, end: none })
+    else => if record.at() <= now { record } else { none }
+  }
+}
+
+// Every service that a rota at `now` supposes, given the report's sets and the supposed records.
+pub spec fn Incident.services(
+  self,
+  statuses: Map<Name, Status>,
+  worked: [Record],
+  now: Moment,
+) -> [Service] {
+  @services_from_now(statuses, now) + worked.flat_map(record => @services_for(record, now))
+}
+
+pub spec fn Incident.services_from_now(
+  self,
+  statuses: Map<Name, Status>,
+  now: Moment,
+) -> [Service] {
+  turnaround = @turnaround else return []
+  statuses.entry_list()
+    .filter(entry => entry.value is :used)
+    .map(entry => Service { at: now + turnaround, set: entry.key })
+}
+
+pub spec fn Incident.services_for(self, record: Record, now: Moment) -> [Service] {
+  if @turnaround is some(turnaround)
+      and record is :call_out(outing)
+      and outing.end is some(end)
+      and end > now {
+    outing.crew.values().filter_map(wore => wore).map(set => Service { at: end + turnaround, set })
+  } else {
+    []
+  }
+}
+
 // The history up to `now`, in which each call-out that's still out ends as a wear does, and each
 // exercise that's still out stays out. Fails at the first call-out that should be back by now.
 pub fn Incident.history_at(self, records: [Record], now: Moment) -> List<Record> {
+  claim fails == any record in records { @is_overdue(record, now) }
+  claim if succeeds {
+    identical(result, records.filter_map(record => @as_supposed(record, now)))
+  }
+
   var worked = List<Record>()
   for index, record in records {
+    invariant identical(worked, records[..index].filter_map(done => @as_supposed(done, now)))
+
     if record.at() > now { continue }
     worked.push(match record {
       :call_out(outing) if outing.ended_by(now) is none => {
@@ -67,6 +134,8 @@ pub fn Incident.history_at(self, records: [Record], now: Moment) -> List<Record>
 
 // The services of the sets that the report at `now` calls used.
 pub fn Incident.services_of_used(self, statuses: Map<Name, Status>, now: Moment) -> List<Service> {
+  claim identical(result, @services_from_now(statuses, now))
+
   turnaround = @turnaround else return []
   statuses.filter_map((set, status) => if status is :used {
     Service { at: now + turnaround, set }
@@ -77,6 +146,8 @@ pub fn Incident.services_of_used(self, statuses: Map<Name, Status>, now: Moment)
 
 // The services that follow this record, if it's a call-out that ends after `now`.
 pub fn Incident.services_after(self, record: Record, now: Moment) -> List<Service> {
+  claim identical(result, @services_for(record, now))
+
   turnaround = @turnaround else return []
   :call_out(outing) = record else return []
   end = outing.end else return []

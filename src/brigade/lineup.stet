@@ -106,6 +106,9 @@ fn Lineup.find_chain(self, role: Name) -> Chain? {
 // Gives each seat, in order, to the first qualified person who leaves all the later seats fillable.
 // There has to be some way to fill them all.
 pub fn in_turn(people: [Candidate], seats: [Name]) -> List<Candidate> {
+  claim result.size == seats.size and fills(result, seats)
+  claim if are_distinct(people) { is_drawn_from(result, people) }
+
   // This always holds one way to fill the later seats, so that none has to be found from scratch.
   var later = Lineup.new(copy people)
   for role in seats {
@@ -113,7 +116,14 @@ pub fn in_turn(people: [Candidate], seats: [Name]) -> List<Candidate> {
   }
 
   var waiting = copy people, crew = List<Candidate>()
-  for role in seats {
+  for at, role in seats {
+    invariant crew.size == at and fills(crew, seats[..at])
+    invariant if are_distinct(people) {
+      is_drawn_from(crew, people) and is_drawn_from(waiting, people) and every chosen in crew {
+        every other in waiting { chosen.name != other.name }
+      }
+    }
+
     later.remove_seat(role)
     next = waiting.find_where(person => person.roles.has(role) and later.release(person.name))
       else panic("whoever held the seat can be spared")
