@@ -73,6 +73,14 @@ fn assess(options: Options) -> Report {
 }
 
 fn plan(options: Options, incident: Incident) -> Rota {
+  // A rota from the present never leaves out an outing, a stand-down or a failed check.
+  claim if succeeds and options.at is none {
+    last Clock.now returned now
+      and result.at == now
+      and last history.parse returned records
+      and every record in records { record.at() <= now or not record.must_be_counted() }
+  }
+
   brigade = tables.parse(io.read(options.tables.path()))
   records = history.parse(io.reader_or_stdin(options.history.path()).read_all())
   if options.at is some(at) {

@@ -1,13 +1,15 @@
 // The library's entry point for a long incident: plans a rota of crews that relieve one another.
+part proofs/relief
+
 import json { Json }
-import ./history { Record }
+import ./history { Outing, Record, Service, are_settled }
 import ./incidents { Incident }
-import ./lineup { Candidate }
+import ./lineup { Candidate, are_distinct }
 import ./readiness { Report }
 import ./rescuers { Roster }
-import ./sets { Issue, Stock }
+import ./sets { Issue, Status, Stock }
 import ./tables { Name, Tables }
-import ./teams { Shortage }
+import ./teams { Places, Shortage }
 
 pub data Rota {
   at: Moment,
@@ -24,10 +26,167 @@ pub data Gap { from: Moment, until: Moment, short_of: Shortage }
 pub Rota is Json { writes_null = true }
 pub Period is Json { tag = :member("type") }
 
+// The history up to `now`, as it would be recorded once these periods had been worked as planned.
+spec fn as_worked(
+  records: [Record],
+  now: Moment,
+  incident: Incident,
+  periods: [Period],
+) -> [Record] {
+  records.filter_map(record => incident.as_supposed(record, now))
+    + periods.filter_map(period => as_recorded(period, incident))
+}
+
+spec fn as_recorded(period: Period, incident: Incident) -> Record? {
+  :wear(wear) = period else return none
+  crew = wear.sets_worn()
+  :call_out(Outing { start: wear.from, end: wear.until, celsius: incident.celsius, crew })
+}
+
+// The crew and the backup are complete, and are ready with their sets from the start to the end.
+// Nobody, and no set, is named twice.
+spec fn Wear.is_workable(
+  self,
+  brigade: Tables,
+  roles: Places,
+  worked: [Record],
+  services: [Service],
+) -> Bool {
+  opaque
+  places = @crew + @backup
+  @crew.size == roles.size
+    and @backup.size == roles.size
+    and places.all_distinct(place => place.rescuer)
+    and places.all_distinct(place => place.set)
+    and every i, place in places {
+      place.role == (roles + roles)[i]
+        and (brigade.rescuers.get(place.rescuer) is some(own) and own.has(place.role))
+        and rescuers.may_work_through(place.rescuer, worked, brigade, @from, @until)
+        and brigade.sets.has(place.set)
+        and sets.may_be_issued_through(place.set, worked, services, brigade.upkeep, @from, @until)
+    }
+}
+
+// A set is marked just if it couldn't be issued were none of the supposed services done.
+spec fn Wear.marks_its_sets(self, brigade: Tables, worked: [Record]) -> Bool {
+  opaque
+  every place in @crew + @backup {
+    place.once_serviced
+      != sets.may_be_issued_through(place.set, worked, [], brigade.upkeep, @from, @until)
+  }
+}
+
+// No wear of this length, whoever it named, could start from `from` until just before `until`.
+spec fn none_can_start(
+  from: Moment,
+  until: Moment,
+  length: Duration,
+  brigade: Tables,
+  roles: Places,
+  worked: [Record],
+  services: [Service],
+) -> Bool {
+  opaque
+  every wear: Wear {
+    if from <= wear.from < until and wear.until == wear.from + length {
+      not wear.is_workable(brigade, roles, worked, services)
+    }
+  }
+}
+
+// The period is right for a history that has the earlier periods in it.
+spec fn Period.is_right(
+  self,
+  brigade: Tables,
+  roles: Places,
+  incident: Incident,
+  worked: [Record],
+  services: [Service],
+) -> Bool {
+  match self {
+    :wear(wear) =>
+      wear.is_workable(brigade, roles, worked, services) and wear.marks_its_sets(brigade, worked)
+    :gap(gap) =>
+      none_can_start(gap.from, gap.until, incident.wear, brigade, roles, worked, services)
+  }
+}
+
+spec fn are_right(
+  periods: [Period],
+  brigade: Tables,
+  roles: Places,
+  records: [Record],
+  statuses: Map<Name, Status>,
+  now: Moment,
+  incident: Incident,
+) -> Bool {
+  opaque
+  every i, period in periods {
+    worked = as_worked(records, now, incident, periods[..i])
+    period.is_right(brigade, roles, incident, worked, incident.services(statuses, worked, now))
+  }
+}
+
+// The periods follow on from `first` up to `last`. Each starts before `end`, and only a wear may
+// run past it.
+spec fn run_from(
+  periods: [Period],
+  first: Moment,
+  last: Moment,
+  end: Moment,
+  length: Duration,
+) -> Bool {
+  (periods.last()?.until() else first) == last and every i, period in periods {
+    from = if i == 0 { first } else { periods[i - 1].until() }
+    from < end and match period {
+      :wear(wear) => wear.from == from and wear.until == from + length
+      :gap(gap) => gap.from == from and from < gap.until <= end
+    }
+  }
+}
+
+spec fn Period.until(self) -> Moment {
+  match self {
+    :wear(wear) => wear.until
+    :gap(gap) => gap.until
+  }
+}
+
+// The periods leave no time out, from when the last call-out is back to the rota's end.
+spec fn Rota.fills_its_time(self, records: [Record], incident: Incident) -> Bool {
+  first = last_end(as_worked(records, @at, incident, []), @at)
+  last = @periods.last()?.until() else first
+  last >= @at + incident.rota
+    and run_from(@periods, first, last, @at + incident.rota, incident.wear)
+}
+
+spec fn last_end(worked: [Record], now: Moment) -> Moment {
+  claim result >= now and every record in worked { (end_of(record) else now) <= result }
+
+  record = worked.last() else return now
+  max(last_end(worked[..worked.size - 1], now), end_of(record) else now)
+}
+
+spec fn end_of(record: Record) -> Moment? {
+  if record is :exercise(outing) | :call_out(outing) { outing.end } else { none }
+}
+
+spec fn Rota.says_when_it_breaks(self) -> Bool {
+  @breaks_at
+    == @periods.filter_map(period => if period is :gap(gap) { gap.from } else { none }).first()
+}
+
 // Plans from the present, as `plan` does, but also refuses what `readiness.assess_present` does.
 // Read the clock after the records.
 pub fn plan_present(brigade: Tables, records: [Record], now: Moment, incident: Incident) -> Rota
     uses nothing {
+  claim if succeeds { identical(result, plan(brigade, records, now, incident)) }
+
+  // It refuses just the histories that have bad news dated ahead, of those that `plan` accepts.
+  claim if plan(brigade, records, now, incident) returns _ {
+    succeeds == every record in records { record.at() <= now or not record.must_be_counted() }
+  }
+
   incident.check()
   plan_from(readiness.assess_present(brigade, records, now), brigade, records, incident)
 }
@@ -37,35 +196,87 @@ pub fn plan_present(brigade: Tables, records: [Record], now: Moment, incident: I
 // `history.HistoryError` if a call-out is overdue.
 pub fn plan(brigade: Tables, records: [Record], now: Moment, incident: Incident) -> Rota
     uses nothing {
+  // Every wear can be worked, and marks the sets that await a service. None could start in a gap.
+  claim if succeeds {
+    statuses = readiness.assess(brigade, records, now).sets
+    are_right(result.periods, brigade, teams.places(brigade.team), records, statuses, now, incident)
+  }
+
+  // So cover is called unbroken only if there's a wear at every moment.
+  claim if succeeds {
+    result.at == now and result.fills_its_time(records, incident) and result.says_when_it_breaks()
+  }
+
+  // It refuses bad values, what the report refuses and overdue call-outs, and nothing else.
+  claim succeeds
+    == ((incident.check() returns _)
+      and (readiness.assess(brigade, records, now) returns _)
+      and not any record in records { incident.is_overdue(record, now) })
+
+  claim if succeeds {
+    result.later_lines == readiness.assess(brigade, records, now).later_lines
+  }
+
   incident.check()
   plan_from(readiness.assess(brigade, records, now), brigade, records, incident)
 }
 
 fn plan_from(report: Report, brigade: Tables, records: [Record], incident: Incident) -> Rota {
+  proved require incident.wear > 0s
+  claim if succeeds {
+    are_right(
+      result.periods,
+      brigade,
+      teams.places(brigade.team),
+      records,
+      report.sets,
+      report.at,
+      incident,
+    )
+  }
+
+  claim if succeeds {
+    result.at == report.at
+      and result.later_lines == report.later_lines
+      and result.fills_its_time(records, incident)
+      and result.says_when_it_breaks()
+  }
+
+  claim fails == any record in records { incident.is_overdue(record, report.at) }
+
   now = report.at
   worked = incident.history_at(records, now)
   var start = all_back_at(worked, now)
-  var pool = Pool {
-    roster: Roster(worked, brigade, start),
-    stock: Stock(brigade.sets, worked, start),
-  }
-
-  pool.stock.suppose(incident.services_of_used(report.sets, now))
-  pool.stock.suppose(worked.flat_map(record => incident.services_after(record, now)))
+  spec first = start
+  prove identical(worked, as_worked(records, now, incident, []))
+  prove every record in worked { record.at() <= now }
+  prove are_settled(worked, start)
+  var pool = Pool(worked, start, brigade, report, incident)
 
   end = now + incident.rota
+  roles = teams.places(brigade.team)
   var periods = List<Period>()
   while start < end {
+    invariant pool.is_sound(brigade) and are_settled(pool.worked, start)
+    invariant identical(pool.worked, as_worked(records, now, incident, periods))
+    invariant identical(pool.stock.services, incident.services(report.sets, pool.worked, now))
+    invariant are_right(periods, brigade, roles, records, report.sets, now, incident)
+    invariant run_from(periods, first, start, end, incident.wear)
+
     offer = pool.offer(brigade, start, start + incident.wear)
-    if offer.is_enough(brigade) {
-      wear = offer.to_wear(brigade)
+    if offer.is_enough(roles) {
+      wear = offer.to_wear(roles)
+      proof drawn_is_right(wear, offer, brigade, roles, pool.worked, pool.stock.services)
+      proof one_more(periods, :wear(wear), brigade, roles, records, report.sets, now, incident)
       pool.work(wear, brigade, incident, now)
       start = wear.until
       periods.push(:wear(wear))
     } else {
-      until = pool.next_start(brigade, incident.wear, start, end)
+      until = pool.next_start(brigade, roles, incident.wear, start, end)
       short_of = teams.shortage(offer.people, offer.issues.size, brigade.team, 2)
-      periods.push(:gap(Gap { from: start, until, short_of }))
+      gap = Gap { from: start, until, short_of }
+      proof one_more(periods, :gap(gap), brigade, roles, records, report.sets, now, incident)
+      periods.push(:gap(gap))
       start = until
     }
   }
@@ -73,10 +284,29 @@ fn plan_from(report: Report, brigade: Tables, records: [Record], incident: Incid
   Rota { at: now, breaks_at: first_gap(periods), periods, later_lines: report.later_lines }
 }
 
+// The crew and their sets, as the history would give them. Standing by isn't work.
+fn Wear.sets_worn(self) -> Map<Name, Name?> {
+  claim every name, wore in result {
+    any place in @crew { place.rescuer == name and wore == place.set }
+  }
+
+  claim if @crew.all_distinct(place => place.rescuer) {
+    every place in @crew {
+      result.get(place.rescuer) is some(wore) and wore == place.set
+    }
+  }
+
+  Map.of(@crew, place => (place.rescuer, some(place.set)))
+}
+
 // When the last outing ends, or `now` if none ends later.
 fn all_back_at(worked: [Record], now: Moment) -> Moment {
+  claim result == last_end(worked, now)
+
   var last = now
-  for record in worked {
+  for at, record in worked {
+    invariant last == last_end(worked[..at], now)
+
     if record.outing()?.end is some(end) { last = max(last, end) }
   }
 
@@ -84,6 +314,9 @@ fn all_back_at(worked: [Record], now: Moment) -> Moment {
 }
 
 fn first_gap(periods: [Period]) -> Moment? {
+  claim result
+    == periods.filter_map(period => if period is :gap(gap) { gap.from } else { none }).first()
+
   for period in periods {
     if period is :gap(gap) { return gap.from }
   }
@@ -92,9 +325,35 @@ fn first_gap(periods: [Period]) -> Moment? {
 }
 
 // The rescuers and sets, as they'll stand once the wears so far have been worked.
-type Pool { roster: Roster, stock: Stock }
+type Pool {
+  roster: Roster,
+  stock: Stock,
+  // Only proofs read this. It's a real list since they need it to fit in one.
+  worked: List<Record>,
+}
+
+fn Pool.new(
+  take worked: List<Record>,
+  start: Moment,
+  brigade: Tables,
+  report: Report,
+  incident: Incident,
+) -> Pool {
+  proved require are_settled(worked, start)
+  claim result.is_sound(brigade) and identical(result.worked, old worked)
+  claim identical(result.stock.services, incident.services(report.sets, old worked, report.at))
+
+  var stock = Stock(brigade.sets, worked, start)
+  stock.suppose(incident.services_of_used(report.sets, report.at))
+  stock.suppose(worked.flat_map(record => incident.services_after(record, report.at)))
+  Pool { roster: Roster(worked, brigade, start), stock, worked }
+}
 
 fn Pool.offer(self, brigade: Tables, from: Moment, until: Moment) -> Offer {
+  proved require @is_sound(brigade), are_settled(@worked, from), from < until
+  claim result.from == from and result.until == until and are_distinct(result.people)
+  claim result.is_exact(brigade, @worked, @stock.services)
+
   Offer {
     from,
     until,
@@ -104,34 +363,65 @@ fn Pool.offer(self, brigade: Tables, from: Moment, until: Moment) -> Offer {
 }
 
 fn Pool.work(edit self, wear: Wear, brigade: Tables, incident: Incident, now: Moment) {
-  outing =
-    incident.call_out(wear.from, Map.of(wear.crew, place => (place.rescuer, some(place.set))))
+  proved require @is_sound(brigade), are_settled(@worked, wear.from)
+  proved require wear.from < wear.until, wear.until == wear.from + incident.wear
+  claim @is_sound(brigade) and are_settled(@worked, wear.until)
+  claim as_recorded(:wear(wear), incident) is some(record)
+    and identical(@worked, old @worked + [record])
+    and identical(@stock.services, old @stock.services + incident.services_for(record, now))
+
+  outing = incident.call_out(wear.from, wear.sets_worn())
+  @worked.push(:call_out(outing))
   @roster.add(outing, brigade)
   @stock.add(:call_out(outing), wear.until)
   @stock.suppose(incident.services_after(:call_out(outing), now))
 }
 
-// The first moment after `from` when a wear can start, or `limit` if that comes sooner. Waiting
+// The first moment from `from` on when a wear can start, or `limit` if that comes sooner. Waiting
 // only helps when a rest ends or a set is serviced.
-fn Pool.next_start(self, brigade: Tables, length: Duration, from: Moment, limit: Moment) -> Moment {
+fn Pool.next_start(
+  self,
+  brigade: Tables,
+  roles: Places,
+  length: Duration,
+  from: Moment,
+  limit: Moment,
+) -> Moment {
+  proved require @is_sound(brigade), are_settled(@worked, from), from < limit, length > 0s
+  claim from <= result <= limit
+  claim result > from or @offer(brigade, from, from + length).is_enough(roles)
+  claim none_can_start(from, result, length, brigade, roles, @worked, @stock.services)
+
   var moment = from
-  loop {
-    moment = min(@roster.next_rested(brigade, moment, limit), @stock.next_service(moment, limit))
-    if moment == limit or @offer(brigade, moment, moment + length).is_enough(brigade) {
-      return moment
-    }
+  while moment < limit {
+    invariant from <= moment <= limit
+    invariant none_can_start(from, moment, length, brigade, roles, @worked, @stock.services)
+
+    offer = @offer(brigade, moment, moment + length)
+    if offer.is_enough(roles) { break }
+    next = min(@roster.next_rested(brigade, moment, limit), @stock.next_service(moment, limit))
+    proof gap_goes_on(offer, next, length, brigade, roles, @worked, @stock.services)
+    moment = next
   }
+
+  moment
 }
 
 // All that may be named for one wear, in the order that it's called on.
 type Offer { from: Moment, until: Moment, people: List<Candidate>, issues: List<Issue> }
 
-fn Offer.is_enough(self, brigade: Tables) -> Bool {
-  teams.count(@people, @issues.size, teams.places(brigade.team)) >= 2
+fn Offer.is_enough(self, roles: Places) -> Bool {
+  proved require are_distinct(@people)
+  claim result == teams.can_form(@people, @issues.size, roles, 2)
+
+  teams.count(@people, @issues.size, roles) >= 2
 }
 
-fn Offer.to_wear(self, brigade: Tables) -> Wear {
-  roles = teams.places(brigade.team)
+fn Offer.to_wear(self, roles: Places) -> Wear {
+  claim result.from == @from and result.until == @until
+  claim result.is_drawn_from(self, roles)
+  proved require are_distinct(@people)
+
   seats = roles + roles
   chosen = lineup.in_turn(@people, seats)
   places = List.filled_by(seats.size, at => Place {

@@ -21,6 +21,23 @@ pub spec fn may_work_through(
   }
 }
 
+// Waiting from `from` until before `until` doesn't make the rescuer ready.
+pub spec fn gains_nothing(
+  name: Name,
+  records: [Record],
+  brigade: Tables,
+  from: Moment,
+  until: Moment,
+) -> Bool {
+  every start: Moment {
+    every end: Moment {
+      if from <= start < min(until, end) and may_work_through(name, records, brigade, start, end) {
+        may_work_through(name, records, brigade, from, end)
+      }
+    }
+  }
+}
+
 // The records have to have passed `history.check`.
 pub fn Roster.new(records: [Record], brigade: Tables, now: Moment) -> Roster {
   proved require are_settled(records, now)
@@ -154,18 +171,7 @@ pub fn Roster.lasting(self, brigade: Tables, start: Moment, end: Moment) -> List
 pub fn Roster.next_rested(self, brigade: Tables, moment: Moment, limit: Moment) -> Moment {
   proved require @is_sound(brigade), are_settled(@records, moment), moment < limit
   claim moment < result <= limit
-
-  // Until then, waiting makes nobody ready.
-  claim every name, _ in brigade.rescuers {
-    every start: Moment {
-      every end: Moment {
-        if moment <= start < min(result, end)
-            and may_work_through(name, @records, brigade, start, end) {
-          may_work_through(name, @records, brigade, moment, end)
-        }
-      }
-    }
-  }
+  claim every name, _ in brigade.rescuers { gains_nothing(name, @records, brigade, moment, result) }
 
   proof has_ended(self, brigade, moment)
   var next = limit
