@@ -112,8 +112,6 @@ pub fn Incident.history_at(self, records: [Record], now: Moment) -> List<Record>
 
   var worked = List<Record>()
   for index, record in records {
-    invariant identical(worked, records[..index].filter_map(done => @as_supposed(done, now)))
-
     if record.at() > now { continue }
     worked.push(match record {
       :call_out(outing) if outing.ended_by(now) is none => {

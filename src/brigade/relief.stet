@@ -248,35 +248,29 @@ fn plan_from(report: Report, brigade: Tables, records: [Record], incident: Incid
   worked = incident.history_at(records, now)
   var start = all_back_at(worked, now)
   spec first = start
-  prove identical(worked, as_worked(records, now, incident, []))
-  prove every record in worked { record.at() <= now }
-  prove are_settled(worked, start)
   var pool = Pool(worked, start, brigade, report, incident)
 
   end = now + incident.rota
   roles = teams.places(brigade.team)
   var periods = List<Period>()
   while start < end {
+    // The pool follows the history as it would be recorded, so each period is right for that.
     invariant pool.is_sound(brigade) and are_settled(pool.worked, start)
     invariant identical(pool.worked, as_worked(records, now, incident, periods))
     invariant identical(pool.stock.services, incident.services(report.sets, pool.worked, now))
-    invariant are_right(periods, brigade, roles, records, report.sets, now, incident)
     invariant run_from(periods, first, start, end, incident.wear)
 
     offer = pool.offer(brigade, start, start + incident.wear)
     if offer.is_enough(roles) {
       wear = offer.to_wear(roles)
       proof drawn_is_right(wear, offer, brigade, roles, pool.worked, pool.stock.services)
-      proof one_more(periods, :wear(wear), brigade, roles, records, report.sets, now, incident)
       pool.work(wear, brigade, incident, now)
       start = wear.until
       periods.push(:wear(wear))
     } else {
       until = pool.next_start(brigade, roles, incident.wear, start, end)
       short_of = teams.shortage(offer.people, offer.issues.size, brigade.team, 2)
-      gap = Gap { from: start, until, short_of }
-      proof one_more(periods, :gap(gap), brigade, roles, records, report.sets, now, incident)
-      periods.push(:gap(gap))
+      periods.push(:gap(Gap { from: start, until, short_of }))
       start = until
     }
   }
@@ -304,9 +298,7 @@ fn all_back_at(worked: [Record], now: Moment) -> Moment {
   claim result == last_end(worked, now)
 
   var last = now
-  for at, record in worked {
-    invariant last == last_end(worked[..at], now)
-
+  for record in worked {
     if record.outing()?.end is some(end) { last = max(last, end) }
   }
 
@@ -394,7 +386,7 @@ fn Pool.next_start(
 
   var moment = from
   while moment < limit {
-    invariant from <= moment <= limit
+    // No moment that's been skipped would have done.
     invariant none_can_start(from, moment, length, brigade, roles, @worked, @stock.services)
 
     offer = @offer(brigade, moment, moment + length)

@@ -152,10 +152,8 @@ pub fn Strain.repeats_at(self, start: Moment, heat: Heat) -> Size {
   } by {
     hot_ends_rise(@shifts, heat)
     cut = @hot_ends.size - result
-    prove @hot_ends.is_partitioned(end => start - end > heat.repeat_within.length)
     prove @hot_ends[..cut].count(end => start - end <= heat.repeat_within.length) == 0
     prove @hot_ends[cut..].count(end => start - end <= heat.repeat_within.length) == result
-    prove @hot_ends.count(end => start - end <= heat.repeat_within.length) == result
     hot_ends_count(@shifts, heat, start)
   }
 

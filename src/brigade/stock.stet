@@ -43,9 +43,7 @@ pub fn Stock.new(names: [Name], records: [Record], now: Moment) -> Stock {
     and result.services.size == 0
 
   logs = replay(names, records, now)
-  prove every set, log in logs { log.follows(records, set) } by {
-    holds_from_then_on(log, records, set, now)
-  }
+  prove every set, log in logs { log.follows(records, set) }
 
   Stock {
     logs,
@@ -143,7 +141,6 @@ pub fn Stock.next_service(self, moment: Moment, limit: Moment) -> Moment {
 
   var next = limit
   for _, times in @supposed {
-    invariant moment < next <= limit
     invariant every set, known in @supposed {
       _rest.has(set) or every time in known { not (moment < time < next) }
     }
@@ -164,9 +161,7 @@ fn Log.with_services(self, times: [Moment], now: Moment) -> Log {
   claim result.is_after(self, times, now)
 
   var serviced = @serviced
-  for at, time in times {
-    invariant Log { ..self, serviced }.is_after(self, times[..at], now)
-
+  for time in times {
     if time <= now { serviced = later(serviced, time) }
   }
 

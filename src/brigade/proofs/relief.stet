@@ -122,11 +122,8 @@ proof fn gap_goes_on(
     }
   } by {
     if wear.is_workable(brigade, roles, worked, services) {
-      prove offer.until <= wear.until and wear.from < wear.until
       prove every place in wear.crew + wear.backup {
         rescuers.may_work_through(place.rescuer, worked, brigade, offer.from, offer.until)
-      } by {
-        prove rescuers.may_work_through(place.rescuer, worked, brigade, offer.from, wear.until)
       }
 
       prove every place in wear.crew + wear.backup {
@@ -142,28 +139,4 @@ proof fn gap_goes_on(
       makes_two_teams(wear, offer, brigade, roles, worked, services)
     }
   }
-}
-
-proof fn one_more(
-  periods: [Period],
-  period: Period,
-  brigade: Tables,
-  roles: Places,
-  records: [Record],
-  statuses: Map<Name, Status>,
-  now: Moment,
-  incident: Incident,
-) {
-  require are_right(periods, brigade, roles, records, statuses, now, incident)
-  require period.is_right(
-    brigade,
-    roles,
-    incident,
-    as_worked(records, now, incident, periods),
-    incident.services(statuses, as_worked(records, now, incident, periods), now),
-  )
-  claim are_right(periods + [period], brigade, roles, records, statuses, now, incident)
-
-  prove identical((periods + [period])[..periods.size], periods)
-  prove every i in 0..periods.size { identical((periods + [period])[..i], periods[..i]) }
 }

@@ -114,11 +114,8 @@ proof fn later_is_unseen(shifts: [Shift], next: Shift, heat: Heat, last: Int) {
   decreases last
   claim free_at(shifts + [next], heat, last) == free_at(shifts, heat, last)
 
-  prove are_in_order(shifts)
-
   due_in_order(shifts, last, heat)
   due_in_order(shifts + [next], last, heat)
-  prove identical((shifts + [next])[..last], shifts[..last])
   if last > 0 { later_is_unseen(shifts, next, heat, last - 1) }
 }
 
@@ -139,7 +136,6 @@ proof fn free_after_one_more(shifts: [Shift], next: Shift, heat: Heat) {
       }
 
   due_in_order(shifts + [next], shifts.size, heat)
-  prove identical((shifts + [next])[..shifts.size], shifts)
   if shifts.size > 0 { later_is_unseen(shifts, next, heat, shifts.size - 1) }
 }
 

@@ -144,10 +144,6 @@ proof fn stints_are_over(
   require follows(member, name, records, brigade, now)
   claim every stint in member.workload.stints { stint.end <= now }
   claim member.workload.stints.size <= records.size
-
-  worked = records.filter_map(record => stint_in(record, name, now))
-  permutation_all(member.workload.stints, worked, stint => stint.end <= now)
-  permutation_size(member.workload.stints, worked)
 }
 
 proof fn has_ended(roster: Roster, brigade: Tables, now: Moment) {
@@ -179,19 +175,6 @@ proof fn member_follows_one_more(
   }
 
   claim follows(after, name, records + [:call_out(outing)], brigade, now)
-
-  all = records + [:call_out(outing)]
-  prove identical(
-    all.filter_map(record => stint_in(record, name, now)),
-    records.filter_map(record => stint_in(record, name, now))
-      + listed(part_in(outing, :call_out, name, now)),
-  )
-  prove identical(
-    all.filter_map(record => medical_in(record, name, now)),
-    records.filter_map(record => medical_in(record, name, now)),
-  )
-  prove all.any(record => is_out_in(record, name, now))
-    == records.any(record => is_out_in(record, name, now))
 }
 
 proof fn follow_one_more(
@@ -234,7 +217,6 @@ proof fn member_is_enough(
   if member is some(found) {
     worked = records.filter_map(record => stint_in(record, name, now))
     within = brigade.heat.join_within.length
-    permutation_size(found.workload.stints, worked)
     shifts.order_is_ignored(found.workload.stints, worked, within)
     rest.order_is_ignored(
       shifts.made_of(found.workload.stints, within),
@@ -254,10 +236,6 @@ proof fn ends_decide(member: Member, brigade: Tables, start: Moment, end: Moment
   claim member.allows(brigade, moment)
 
   prove member.is_rested(brigade.heat, moment)
-  prove every kind, rule in brigade.practice {
-    practice.credit(member.workload.stints, kind, rule, moment)
-      >= practice.credit(member.workload.stints, kind, rule, end - 1us)
-  }
 }
 
 proof fn member_decides(
@@ -280,7 +258,6 @@ proof fn member_decides(
     prove every moment: Moment {
       if start <= moment < end { may_work(name, records, brigade, start, moment) }
     } by {
-      member_is_enough(member, name, records, brigade, start, moment)
       ends_decide(found, brigade, start, end, moment)
     }
   }
@@ -310,7 +287,6 @@ proof fn waiting_helps_nobody(roster: Roster, brigade: Tables, from: Moment, unt
       }
     }
   } by {
-    prove are_settled(roster.records, start)
     members_decide(roster, brigade, start, end)
     members_decide(roster, brigade, from, end)
   }

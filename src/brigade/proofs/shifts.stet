@@ -96,12 +96,7 @@ pub proof fn one_more_stint(stints: [Stint], next: Stint, within: Duration) {
   require stints.size < Size.max_items(), are_in_order(stints + [next])
   claim grows_by(made_of(stints, within), next, within, made_of(stints + [next], within))
 
-  if stints.size > 0 {
-    grows_from(stints, next, within, 0, 0)
-  } else {
-    shift_between([next], 0, 0, within)
-    one_more_shift([next], 0, 0, within)
-  }
+  if stints.size > 0 { grows_from(stints, next, within, 0, 0) }
 }
 
 // This walks through the stints as `from_stints` does, both with `next` after them and without.
@@ -118,8 +113,6 @@ proof fn grows_from(stints: [Stint], next: Stint, within: Duration, first: Int, 
   claim grows_by(made_of(stints, within), next, within, made_of(stints + [next], within))
 
   all = stints + [next]
-  prove are_in_order(stints)
-  prove is_under_way(all, first, at, within)
   if has_break_before(stints, at + 1, within) {
     shift_between(stints, first, at, within)
     one_more_shift(stints, first, at, within)
@@ -128,8 +121,6 @@ proof fn grows_from(stints: [Stint], next: Stint, within: Duration, first: Int, 
   if has_break_before(all, at + 1, within) {
     shift_between(all, first, at, within)
     one_more_shift(all, first, at, within)
-    prove identical(all[first..at + 1], stints[first..at + 1])
-    prove identical(begun_before(stints, at + 1, within), begun_before(all, at + 1, within))
   }
 
   if at + 1 < stints.size {
@@ -148,7 +139,6 @@ proof fn grows_from(stints: [Stint], next: Stint, within: Duration, first: Int, 
   if has_break_before(all, at + 1, within) {
     shift_between(all, at + 1, at + 1, within)
     one_more_shift(all, at + 1, at + 1, within)
-    prove identical(all[at + 1..at + 2], [next])
   } else {
     shift_between(all, first, at + 1, within)
     one_more_shift(all, first, at + 1, within)

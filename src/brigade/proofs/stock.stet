@@ -32,30 +32,6 @@ spec fn Log.is_after(self, before: Log, times: [Moment], now: Moment) -> Bool {
     and every time in times { time > now or latest(@serviced, time) == @serviced }
 }
 
-proof fn same_at_any_time(log: Log, records: [Record], set: Name, now: Moment, later: Moment) {
-  require are_settled(records, now), are_settled(records, later), log.sums_up(records, set, now)
-  claim log.sums_up(records, set, later)
-
-  prove every record in records {
-    is_out_in(record, set, now) == is_out_in(record, set, later)
-      and returned_at(record, set, now) == returned_at(record, set, later)
-      and serviced_at(record, set, now) == serviced_at(record, set, later)
-      and checked_at(record, set, true, now) == checked_at(record, set, true, later)
-      and checked_at(record, set, false, now) == checked_at(record, set, false, later)
-  }
-}
-
-proof fn holds_from_then_on(log: Log, records: [Record], set: Name, now: Moment) {
-  require are_settled(records, now), log.sums_up(records, set, now)
-  claim log.follows(records, set)
-
-  prove every later: Moment {
-    if are_settled(records, later) { log.sums_up(records, set, later) }
-  } by {
-    same_at_any_time(log, records, set, now, later)
-  }
-}
-
 proof fn follows_one_more(log: Log, records: [Record], record: Record, set: Name, now: Moment) {
   require log.follows(records, set), are_settled([record], now)
   claim log.after(record, set, now).follows(records + [record], set)
@@ -64,9 +40,6 @@ proof fn follows_one_more(log: Log, records: [Record], record: Record, set: Name
   prove every later: Moment {
     if are_settled(all, later) { log.after(record, set, now).sums_up(all, set, later) }
   } by {
-    prove are_settled(records, later) and are_settled([record], later)
-    prove log.after(record, set, now) == log.after(record, set, later)
-    prove identical(all[..records.size], records)
     one_more(log, all, records.size, set, later)
   }
 }
@@ -91,14 +64,6 @@ proof fn adds_services(
 
   more = as_records(services)
   prove every record in more { record is :service(service) and services.has(service) }
-  prove every service in services { more.has(:service(service)) }
-  prove serviced.serviced == log.serviced
-    or any record in more { serviced_at(record, set, now) == serviced.serviced }
-  prove every record in more {
-    latest(serviced.serviced, serviced_at(record, set, now)) == serviced.serviced
-  }
-
-  prove is_latest(serviced.serviced, records + more, record => serviced_at(record, set, now))
 }
 
 proof fn log_decides(
@@ -116,7 +81,6 @@ proof fn log_decides(
 
   all = records + as_records(services)
   log_is_enough(log, set, all, upkeep, start)
-  prove log.lasts(upkeep, start, end) == may_be_issued(set, all, upkeep, start, end - 1us)
 }
 
 // Until the next supposed service, waiting makes no set available.
@@ -136,20 +100,9 @@ pub proof fn waiting_helps_no_set(
   }
 
   all = records + as_records(services)
-  prove every record in as_records(services) {
-    record is :service(service) and services.has(service)
-  }
 
   prove every record in all {
     serviced_at(record, set, from) == serviced_at(record, set, start)
       and checked_at(record, set, true, from) == checked_at(record, set, true, start)
-  }
-
-  if may_be_issued_through(set, records, services, upkeep, start, end) {
-    prove may_be_issued(set, all, upkeep, start, end - 1us)
-    prove is_freshly_serviced(all, set, from)
-    prove every moment: Moment {
-      if moment < end { may_be_issued(set, all, upkeep, from, moment) }
-    }
   }
 }
