@@ -42,3 +42,4 @@
 - A rota takes an outing as still out if it hadn't ended by the report's time. Any end and temperature on its line are set aside, so a call-out ends `--wear` after it began, and an exercise never does.
 - A set that has failed a check, or has never been serviced, isn't one that the report calls used, so a rota doesn't service it. If it's being worn on a call-out, it's serviced afterward like any other.
 - For a rescuer's turn, an exercise is an outing too, and a role that's listed twice is one role.
+- Time stops about 18,000 years from now. A rota, a wear or a turnaround that would run past that ends there.

@@ -1,6 +1,6 @@
 # Rescue Brigade Readiness
 
-A Stet library, with a small command, that replays a mine rescue brigade's drills, call-outs, fitness clearances and equipment checks. It says who can go underground now, which roles are short, when the brigade could field another team, and when it will next fall below its minimum.
+A Stet library, with a small command, that replays a mine rescue brigade's drills, call-outs, fitness clearances and equipment checks. It says who can go underground now, which roles are short, when the brigade could field another team, and when it will next fall below its minimum. For a long incident, it plans a rota of relief crews.
 
 ## Run it
 
@@ -19,6 +19,47 @@ Without `--at` it reports on the present. It then refuses a history in which an 
 
 `--json` prints the report as JSON, and a history named `-` is read from standard input. It exits with 0 if the minimum is met, 1 if it isn't, 2 for bad input and 3 if the output was lost.
 
+## Plan a rota
+
+    tmp/main demo/tables.json demo/history.jsonl --at 2027-01-10T08:00:00Z \
+      --rota 8h --wear 2h --celsius 30 --turnaround 3h
+
+That prints a rota for the 8 hours from the report's time, in place of the report:
+
+    Rota at 2027-01-10T08:00:00Z
+    Cover: breaks at 2027-01-10T10:00:00Z
+    2027-01-10T08:00:00Z to 2027-01-10T10:00:00Z
+      crew: Elin (captain, BG1), Femi (medic, BG2), Gus (member, BG3), Hana (member, BG5)
+      backup: Ada (captain, BG6), Bram (medic, BG7), Ivo (member, BG8), Carys (member, BG9)
+    2027-01-10T10:00:00Z to 2027-01-10T16:00:00Z
+      gap: short of 1 x captain, 1 x medic, 1 x member, 4 sets
+
+With no gap it says `Cover: unbroken` and exits with 0, and otherwise it exits with 1. It refuses, with 2, whatever the report does. `--rota`, `--wear` and `--celsius` go together, and `--turnaround` is optional. Each length has to be above zero, and `--rota` can't be more than 1,000 times `--wear`.
+
+It applies the report's rules to the history up to the report's time, with these as if recorded:
+- Each planned wear is a call-out by its crew, lasting `--wear`, at `--celsius`. Standing by isn't work.
+- A call-out that's still out ends `--wear` after it began, at `--celsius`. If that isn't after the report's time, its line is refused as overdue. An exercise that's still out stays out.
+- With `--turnaround`, each set that's worn in those call-outs gets a full service that long after its call-out ends, and each set that the report calls used gets one that long after the report's time. Nothing else is serviced. A set that relies on such a service is written `BG1 once serviced`.
+
+It's filled like this:
+- It begins when the last call-out that's still out ends, or else at the report's time. **It doesn't say whether a crew that's already underground has a backup,** so see the report for that.
+- Each wear starts as the previous one ends. None starts at or after the rota's end, but the last may run past it.
+- A wear needs one complete crew and a separate complete backup, whatever `minimum_teams` is. It names only rescuers and sets that are ready at its start and wouldn't lapse before its end.
+- When both can't be formed, there's one gap until they can, or until the rota's end. It gives the shortage for two teams at its start, counting only what may be named.
+- Rescuers take turns. First come those with the fewest hot shifts that ended at most `repeat_within` before the wear starts. Ties go to the earliest end of their last outing (none is earliest), then the fewest different roles, then the tables' order.
+- The crew's places are filled and then the backup's, in `team`'s order. Each goes to the first qualified rescuer who leaves all the remaining places fillable. The places take sets in the tables' order.
+
+With `--json`, it prints one object:
+
+| Field | Meaning |
+|-|-|
+| `at` | The report's time. |
+| `breaks_at` | When the first gap begins, or null if cover is unbroken. |
+| `periods` | The wears and gaps, in order. Each has a `type`, which is `"wear"` or `"gap"`, and the times `from` and `until`. |
+| a wear's `crew` and `backup` | Lists of places, such as `{"rescuer": "Ada", "role": "captain", "set": "BG1", "once_serviced": false}`. |
+| a gap's `short_of` | The shortage, such as `{"roles": {"medic": 1}, "sets": 2}`. |
+| `later_lines` | The lines of the history that were left out for their dates. |
+
 ## Use the library
 
 The library is the folder src/brigade, and it reads no files and no clock. Copy it beside your code:
@@ -35,6 +76,8 @@ pub fn deployable_teams(tables_json: Str, history_lines: Str, now: Moment) -> In
 ```
 
 `assess_present` refuses records that are dated ahead, as the command does without `--at`. To replay another time, call `assess`, which leaves them out. You can also build the `Tables` and `Record` values in code. `Report` is in [readiness.stet](src/brigade/readiness.stet).
+
+For a rota, call `relief.plan_present(tables, records, now, incident)`, or `relief.plan` to replay another time. The incident is written as in `incidents.Incident { rota: 48h, wear: 2h, celsius: 30, turnaround: 3h }`, and values that the command would refuse fail with an `incidents.IncidentError`. The result is a `Rota`, in [relief.stet](src/brigade/relief.stet), which has the same fields as the JSON.
 
 ## The tables
 
@@ -88,10 +131,19 @@ These are proved of every report that the library returns, from its tables and i
 - **The history.** There's no report if a record names a rescuer or a set that isn't in the tables, or if an outing has ended and its temperature is missing or below absolute zero. `later_lines` lists every record that's left out for its date.
 - **The present.** A report from `assess_present`, or from the command without `--at`, never leaves out an outing, a stand-down or a failed check. Otherwise `assess_present` gives just the report that `assess` does.
 
-Checked on every call: everyone who is given a place is qualified for it, and none of a rescuer's finished outings overlap. If either check failed, the program would stop with no report.
+These are proved of every rota, by the same rules, from the history with what's supposed and the earlier wears as if recorded. The claims are at the top of `plan` and `plan_present` in [relief.stet](src/brigade/relief.stet).
+
+- **Wears.** Every wear has a complete crew and backup, each in a role of their own, who are ready with their sets from its start to its end. Nobody, and no set, is named twice in one wear.
+- **Gaps.** No gap covers a moment when any choice of rescuers and sets could start a wear.
+- **Services.** A set is marked `once serviced` exactly when it couldn't be issued for that wear without the supposed services. Which sets the report calls used, and so are supposed to be serviced, is only tested.
+- **Cover.** The wears and gaps follow one another from the rota's beginning to its end with no time left out, and cover is said to break at the first gap.
+- **Refusals.** The library refuses bad values, what the report refuses and overdue call-outs, and nothing else. A rota from `plan_present`, or from the command without `--at`, never leaves out an outing, a stand-down or a failed check.
+
+Checked on every call: everyone who is given a place in the report is qualified for it, none of a rescuer's finished outings overlap, and a wear that can be filled is filled. If a check failed, the program would stop with no report or rota.
 
 Only tested:
 - Against examples and a separate hour-by-hour model: which roles are short and by how many, when there would be another team given enough sets, and which reason is given for a rescuer or a set that isn't ready, including the time shown for the end of a rest. The model's brigades have up to three roles, two kinds of practice, 20 rescuers and a minimum of three.
+- Against examples and the same model: whose turn it is in a rota, which sets they take, a gap's shortage, and that one gap isn't followed by another.
 - That sound tables and histories get a report, and that the other impossible ones are refused. The proofs tell people and sets apart by their exact names, so that includes refusing two spellings of one name.
 - Which line and times a refusal names.
-- Reading the files, printing the report as text or JSON, and the exit code, by examples and damaged input.
+- Reading the files and the options, printing the report or the rota as text or JSON, and the exit code, by examples and damaged input.
