@@ -1,0 +1,44 @@
+// Joins a rescuer's leaves, and says when they're away.
+
+// The rescuer is away at `from`, and back at `until`.
+pub data Absence { from: Moment, until: Moment } where from < until
+
+pub spec fn is_away(absences: [Absence], moment: Moment) -> Bool {
+  any absence in absences { absence.from <= moment < absence.until }
+}
+
+// One rescuer's time away, from the earliest to the latest. They're back between any two absences.
+pub type Calendar { pub readonly absences: List<Absence> }
+  claim are_apart(@absences)
+
+spec fn are_apart(absences: [Absence]) -> Bool {
+  every i in 0..absences.size {
+    every j in 0..i { absences[j].until < absences[i].from }
+  }
+}
+
+// The leaves may be in any order. Those that overlap or touch become one absence.
+pub fn Calendar.new(leaves: [Absence]) -> Calendar {
+  var sorted = copy leaves, absences = List<Absence>()
+  sorted.sort_by_int(leave => leave.from.micros())
+  for leave in sorted {
+    if edit absences.last() is some(last) and leave.from <= last.until {
+      last.until = max(last.until, leave.until)
+    } else {
+      absences.push(leave)
+    }
+  }
+
+  Calendar { absences }
+}
+
+// The absence that's under way at `moment`, or else the next one.
+pub fn Calendar.next(self, moment: Moment) -> Absence? {
+  @absences.get(@absences.partition_point(absence => absence.until <= moment))
+}
+
+// When the rescuer is back, or none if they aren't away at `moment`.
+pub fn Calendar.away_until(self, moment: Moment) -> Moment? {
+  absence = try @next(moment)
+  if absence.from <= moment { absence.until } else { none }
+}
