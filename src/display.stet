@@ -108,6 +108,7 @@ fn hold_text(hold: Hold) -> Text {
     :clearance_expired => "clearance has expired"
     :needs_practice(name) => "needs {name} practice"
     :resting(until) => "resting until {when(until)}"
+    :away(until) => "away until {when(until)}"
   }
 }
 

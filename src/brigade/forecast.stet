@@ -1,6 +1,7 @@
 // Follows the number of deployable teams into the future, supposing that nothing more is recorded.
 part proofs/forecast
 
+import ./absence { Absence }
 import ./lineup { Candidate, are_distinct }
 import ./rescuers { Standing }
 import ./tables { Count }
@@ -89,22 +90,29 @@ pub fn Strength.timeline(self, now: Moment) -> List<Step> {
 pub fn Strength.first_crewed(self, wanted: Int, now: Moment) -> Moment? {
   proved require @lists_nobody_twice()
 
-  for moment in from_now_on(@rest_ends(), now) {
+  for moment in from_now_on(@returns(), now) {
     if @deployable(moment, @people.size) >= wanted { return moment }
   }
 
   none
 }
 
-// `now`, and each later moment when a rest ends or something lapses.
+// `now`, and each later moment when someone returns or goes away, or something lapses.
 fn Strength.changes(self, now: Moment) -> List<Moment> {
   claim rises_from(result, now) and @only_changes_at(result, now)
 
   lapses = @people.map(((_, standing)) => standing.until) + @sets_until
-  from_now_on(@rest_ends() + lapses, now)
+  from_now_on(@returns() + @absences().map(absence => absence.from) + lapses, now)
 }
 
-fn Strength.rest_ends(self) -> List<Moment> { @people.map(((_, standing)) => standing.from) }
+// When each rest and each absence ends.
+fn Strength.returns(self) -> List<Moment> {
+  @people.map(((_, standing)) => standing.from) + @absences().map(absence => absence.until)
+}
+
+fn Strength.absences(self) -> List<Absence> {
+  @people.flat_map(((_, standing)) => standing.calendar.absences)
+}
 
 fn Strength.deployable(self, moment: Moment, sets: Size) -> Size {
   proved require @lists_nobody_twice()

@@ -1,3 +1,4 @@
+import ./absence { Calendar }
 import ./samples { hour }
 
 // Teams of one, so two people and two sets make a deployable team.
@@ -6,7 +7,7 @@ fn strength(windows: [(Int, Int)], sets_until: [Int]) -> Strength {
     people: windows.map(
       ((from, until)) => (
         Candidate { name: "P{from}-{until}", roles: ["member"] },
-        Standing { from: hour(from), until: hour(until), holds: [] },
+        Standing { from: hour(from), until: hour(until), calendar: Calendar([]), holds: [] },
       )
     ),
     sets_until: sets_until.map(until => hour(until)),

@@ -19,6 +19,7 @@ pub fn Outing.ended_by(self, now: Moment) -> Moment? {
 
 pub data Clearance { at: Moment, rescuer: Name, until: Moment? = none }
 pub data StandDown { at: Moment, rescuer: Name }
+pub data Leave { rescuer: Name, from: Moment, until: Moment }
 pub data Service { at: Moment, set: Name }
 pub data Check { at: Moment, set: Name, passed: Bool }
 
@@ -27,6 +28,7 @@ pub type Record =
   | call_out(Outing)
   | clearance(Clearance)
   | stand_down(StandDown)
+  | leave(Leave)
   | service(Service)
   | check(Check)
 
@@ -35,20 +37,25 @@ pub Record is Json { tag = :member("type") }
 pub fn Record.outing(self) -> read Outing? {
   match self {
     :exercise(outing) | :call_out(outing) => outing
-    :clearance(_) | :stand_down(_) | :service(_) | :check(_) => none
+    :clearance(_) | :stand_down(_) | :leave(_) | :service(_) | :check(_) => none
   }
 }
 
-// When it happened, or for an outing, when it began.
+// When it happened, or for an outing or a leave, when it begins.
 pub fn Record.at(self) -> Moment {
   match self {
     :exercise(outing) | :call_out(outing) => outing.start
     :clearance(clearance) => clearance.at
     :stand_down(stand_down) => stand_down.at
+    :leave(leave) => leave.from
     :service(service) => service.at
     :check(check) => check.at
   }
 }
+
+// Whether a report at `now` leaves this out for its date. Leave is booked ahead, so it always
+// counts.
+pub fn Record.is_left_out(self, now: Moment) -> Bool { @at() > now and self is not :leave(_) }
 
 pub type Problem =
   | malformed(Text)
@@ -118,15 +125,17 @@ spec fn Outing.was_measured(self) -> Bool {
   @end is none or (@celsius is some(celsius) and celsius >= -273.15)
 }
 
-// A report that left this out could call a rescuer or a set ready that isn't.
+// A report that left this out could call a rescuer or a set ready that isn't, so it can't be dated
+// ahead. Leave can, since it's never left out.
 pub spec fn Record.must_be_counted(self) -> Bool {
-  not (self is :clearance(_) | :service(_) or (self is :check(check) and check.passed))
+  not (self is :clearance(_) | :leave(_) | :service(_) or (self is :check(check) and check.passed))
 }
 
-// None of these records begins or ends after `now`, so they say the same at any later time.
+// None of these records but a leave begins or ends after `now`, so they say the same at any later
+// time.
 pub spec fn are_settled(records: [Record], now: Moment) -> Bool {
   every record in records {
-    record.at() <= now
+    not record.is_left_out(now)
       and if record is :exercise(outing) | :call_out(outing) {
         (outing.end else now) <= now
       } else {
@@ -145,6 +154,7 @@ spec fn Record.names_only(self, rescuers: [Name], sets: [Name]) -> Bool {
     :exercise(outing) | :call_out(outing) => outing.names_only(rescuers, sets)
     :clearance(clearance) => rescuers.has(clearance.rescuer)
     :stand_down(stand_down) => rescuers.has(stand_down.rescuer)
+    :leave(leave) => rescuers.has(leave.rescuer)
     :service(service) => sets.has(service.set)
     :check(check) => sets.has(check.set)
   }
@@ -185,7 +195,7 @@ pub fn check_not_ahead(records: [Record], present: Moment) {
     is_bad_news = match record {
       :exercise(_) | :call_out(_) | :stand_down(_) => true
       :check(check) => not check.passed
-      :clearance(_) | :service(_) => false
+      :clearance(_) | :leave(_) | :service(_) => false
     }
 
     if is_bad_news and record.at() > present {
@@ -218,6 +228,10 @@ fn Known.check(self, record: Record) fails Problem {
       if clearance.until is some(until) and until <= clearance.at { fail :ends_too_early }
     }
     :stand_down(stand_down) => @check_rescuer(stand_down.rescuer)
+    :leave(leave) => {
+      @check_rescuer(leave.rescuer)
+      if leave.until <= leave.from { fail :ends_too_early }
+    }
     :service(service) => @check_set(service.set)
     :check(check) => @check_set(check.set)
   }

@@ -1,4 +1,6 @@
-import ./samples { call_out, checked, cleared, drill, outing, serviced, small_brigade, stood_down }
+import ./samples {
+  call_out, checked, cleared, drill, on_leave, outing, serviced, small_brigade, stood_down,
+}
 
 fn complaint(records: [Record]) -> Text {
   check(records, small_brigade()) catch e { return "{e}" }
@@ -19,6 +21,7 @@ test "each kind of record is read, with any offset from UTC" {
     `{"type":"stand_down","at":"1970-01-01T06:00:00Z","rescuer":"Di"}`,
     `{"type":"service","at":"1970-01-01T07:00:00Z","set":"S1"}`,
     `{"type":"check","at":"1970-01-01T08:00:00Z","set":"S1","passed":false}`,
+    `{"type":"leave","rescuer":"Bo","from":"1970-01-01T09:00:00Z","until":"1970-01-02T00:00:00Z"}`,
   ]
 
   expect parse(lines.join("\r\n") + "\n\n") == [
@@ -28,6 +31,7 @@ test "each kind of record is read, with any offset from UTC" {
     stood_down(6, "Di"),
     serviced(7, "S1"),
     checked(8, "S1", false),
+    on_leave(9, 24, "Bo"),
   ]
   expect parse("").is_empty()
 }
@@ -41,6 +45,9 @@ test "a line that can't be read is refused, and not skipped" {
     `{"type":"call_out","start":"1970-01-01T07:00:00Z","crew":{"Bo":"S1","Bo":"S2"}}`,
     `{"type":"exercise","start":"1970-01-01T07:00:00Z","crew":{"Bo":"S1","Bo":"S2"},"practice":[]}`,
     `{"type":"exercise","start":"1970-01-01T07:00:00Z","crew":{"Bo":"S1"},"practice":[],"ned":1}`,
+    `{"type":"leave","rescuer":"Bo","from":"1970-01-01T07:00:00Z"}`,
+    `{"type":"leave","rescuer":"Bo","from":"1970-01-01T07:00:00Z","until":null}`,
+    `{"type":"leave","rescuer":"Bo","until":"1970-01-01T07:00:00Z"}`,
   )
 
   expect parse("{good}\n{bad}\n{good}") fails HistoryError { line: 2, problem: :malformed(_) }
@@ -86,6 +93,13 @@ test "a record that contradicts itself is refused" {
     == "line 1: an outing that has ended needs its celsius"
   expect complaint([:call_out(Outing { ..outing(1, 2, "Ann"), practice: ["smoke"] })])
     == "line 1: a call-out can't name its practice, since the tables decide that"
+}
+
+test "a leave needs a known rescuer and a later end, and may overlap anything" {
+  expect complaint([on_leave(1, 2, "Zed")]) == "line 1: the tables have no rescuer named Zed"
+  expect complaint([on_leave(2, each(1, 2), "Ann")]) == "line 1: it has to end later than it begins"
+  expect complaint([on_leave(1, 2, "Old Tom")]) == "nothing"
+  expect complaint([on_leave(1, 9, "Ann"), drill(2, 3, "Ann"), on_leave(1, 9, "Ann")]) == "nothing"
 }
 
 test "a logger's -999 for no reading isn't taken as a cool shift" {

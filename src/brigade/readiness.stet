@@ -86,9 +86,9 @@ pub fn assess_present(brigade: Tables, records: [Record], now: Moment) -> Report
   report
 }
 
-// Reports on the brigade as it stood at `now`, and leaves out every later record, so use
-// `assess_present` to decide who goes underground. The records may be in any order. Fails with a
-// `tables.TablesError` or a `history.HistoryError` if what it's given can't be true.
+// Reports on the brigade as it stood at `now`, and leaves out every later record but a leave, so
+// use `assess_present` to decide who goes underground. The records may be in any order. Fails with
+// a `tables.TablesError` or a `history.HistoryError` if what it's given can't be true.
 pub fn assess(brigade: Tables, records: [Record], now: Moment) -> Report uses nothing {
   // No person or breathing set is counted twice.
   claim if succeeds {
@@ -419,7 +419,7 @@ fn ready_until(standings: Map<Name, Standing>, now: Moment) -> Map<Name, Moment>
 
   var found = Map<Name, Moment>()
   for name, standing in standings {
-    if standing.is_ready(now) { found[name] = standing.until }
+    if standing.is_ready(now) { found[name] = standing.ready_until(now) }
   }
 
   found
@@ -443,7 +443,7 @@ fn later_lines(records: [Record], now: Moment) -> List<Int> {
 
   var lines = List<Int>()
   for index, record in records {
-    if record.at() > now { lines.push(index + 1) }
+    if record.is_left_out(now) { lines.push(index + 1) }
   }
 
   lines

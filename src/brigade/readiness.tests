@@ -1,7 +1,9 @@
 import ./forecast { Recovery }
 import ./history { Outing }
 import ./tables { Celsius, HeatRow, Span }
-import ./samples { call_out, checked, cleared, drill, hour, serviced, small_brigade, stood_down }
+import ./samples {
+  call_out, checked, cleared, drill, hour, on_leave, serviced, small_brigade, stood_down,
+}
 
 // Everyone is cleared and drills in the first hours, and then all four sets are serviced.
 fn prepared() -> List<Record> {
@@ -52,7 +54,7 @@ test "after a hot call-out, another team needs both the rest and the services" {
   expect after.minimum == :recovers(Recovery { from: hour(24), until: hour(504) })
 }
 
-test "every kind of record is warned of until its time comes" {
+test "every kind of record but a leave is warned of until its time comes" {
   later = each(
     drill(9, 10, "Ann"),
     call_out(9, none, "Ann"),
@@ -89,6 +91,30 @@ test "a report on the present refuses bad news from even a microsecond ahead" {
 test "an outing whose end is still ahead is out at present" {
   report = assess_present(small_brigade(), prepared() + [call_out(9, 12, "Ann:S1")], hour(10))
   expect report.not_ready.get("Ann") == [:out] and report.sets.get("S1") == :in_use
+}
+
+test "someone who is away takes no set, and the minimum recovers when they're back" {
+  report = report_at(10, [on_leave(10, 20, "Bo"), on_leave(20, 30, "Bo"), on_leave(40, 50, "Bo")])
+  expect report.not_ready.get("Bo") == [:away(hour(30))] and not report.ready_until.has("Bo")
+  expect report.muster.ready.map(wearer => wearer.set) == ["S1", "S2", "S3"]
+  expect report.minimum == :recovers(Recovery { from: hour(30), until: hour(40) })
+  expect report.another_team_at == hour(30) and report.another_crewed_at == hour(30)
+}
+
+test "booked leave brings no refusal or warning, and counts in the forecast" {
+  records = prepared() + [on_leave(20, 30, "Bo"), on_leave(600, 700, "Ann"), on_leave(6, 8, "Cy")]
+  report = assess_present(small_brigade(), records, hour(10))
+  expect report == assess(small_brigade(), records, hour(10))
+  expect report.later_lines.is_empty() and report.not_ready.is_empty()
+  expect report.ready_until.values() == [502, 20, 502, 504].map(count => hour(count))
+  expect report.minimum == :met(hour(20))
+  expect report.timeline.map(step => (step.from, step.deployable))
+    == [(hour(10), 1), (hour(20), 0), (hour(30), 1), (hour(502), 0)]
+}
+
+test "a return from leave doesn't cut a rest short" {
+  report = report_at(13, [call_out(10, 12, "Bo", 30), on_leave(14, each(20, 24), "Bo")])
+  expect report.not_ready.get("Bo") == [:resting(hour(24))] and report.another_team_at == hour(24)
 }
 
 test "tables and records that were built in code are checked too" {

@@ -1,6 +1,7 @@
 // Replays each rescuer's records, to find when they're ready and what holds them back.
 part roster, proofs/rescuers, proofs/roster
 
+import ./absence { Absence, Calendar }
 import ./fitness { Medical }
 import ./history { Outing, Record, are_settled }
 import ./lineup { Candidate, are_distinct }
@@ -18,19 +19,27 @@ pub type Hold =
   | clearance_expired
   | needs_practice(Name)
   | resting(until: Moment)
+  | away(until: Moment)
 
-// If nothing more is recorded, the rescuer is ready from `from` until just before `until`. That may
-// be no time at all. They'll still need a breathing set.
-pub data Standing { from: Moment, until: Moment, holds: List<Hold> }
+// If nothing more is recorded, the rescuer is ready from `from` until just before `until`, except
+// while they're away. That may be no time at all. They'll still need a breathing set.
+pub data Standing { from: Moment, until: Moment, calendar: Calendar, holds: List<Hold> }
 
-pub fn Standing.is_ready(self, moment: Moment) -> Bool { @from <= moment < @until }
+pub fn Standing.is_ready(self, moment: Moment) -> Bool {
+  @from <= moment < @until and @calendar.away_until(moment) is none
+}
+
+// When a rescuer who is ready at `moment` next stops being so.
+pub fn Standing.ready_until(self, moment: Moment) -> Moment {
+  min(@until, @calendar.next(moment)?.from else @until)
+}
 
 // The rescuer's stint in this record, if it's an outing that they were back from by `now`.
 spec fn stint_in(record: Record, name: Name, now: Moment) -> Stint? {
   match record {
     :exercise(outing) => part_in(outing, :exercise(outing.practice), name, now)
     :call_out(outing) => part_in(outing, :call_out, name, now)
-    :clearance(_) | :stand_down(_) | :service(_) | :check(_) => none
+    :clearance(_) | :stand_down(_) | :leave(_) | :service(_) | :check(_) => none
   }
 }
 
@@ -136,13 +145,18 @@ pub fn standings(records: [Record], brigade: Tables, now: Moment) -> Map<Name, S
     }
 
     joined = shifts.from_stints(worked, brigade.heat.join_within.length)
-    found[name] = standing(worked, joined, log.medicals, log.is_out, brigade, now)
+    found[name] = standing(worked, joined, log.medicals, log.leaves, log.is_out, brigade, now)
   }
 
   found
 }
 
-type Log { stints: List<Stint> = [], medicals: List<Medical> = [], is_out: Bool = false }
+type Log {
+  stints: List<Stint> = [],
+  medicals: List<Medical> = [],
+  leaves: List<Absence> = [],
+  is_out: Bool = false,
+}
 
 fn replay(records: [Record], brigade: Tables, now: Moment) -> Map<Name, Log> {
   claim every name, _ in brigade.rescuers { result.has(name) }
@@ -159,7 +173,7 @@ fn replay(records: [Record], brigade: Tables, now: Moment) -> Map<Name, Log> {
     }
 
     spec before = logs
-    if records[index].at() <= now { note(edit logs, records[index], now) }
+    if not records[index].is_left_out(now) { note(edit logs, records[index], now) }
     prove every name, log in logs {
       before.get(name) is some(earlier) and log.adds(earlier, records[index], name, now)
     }
@@ -182,7 +196,7 @@ fn replay(records: [Record], brigade: Tables, now: Moment) -> Map<Name, Log> {
 
 // A retired rescuer has no log, so what happened to them is passed over.
 fn note(edit logs: Map<Name, Log>, record: Record, now: Moment) {
-  proved require record.at() <= now
+  proved require not record.is_left_out(now)
   claim every name, _ in old logs { logs.has(name) }
   claim every name, log in logs {
     (old logs).get(name) is some(before) and log.adds(before, record, name, now)
@@ -198,6 +212,10 @@ fn note(edit logs: Map<Name, Log>, record: Record, now: Moment) {
     :stand_down(stand_down) => {
       edit log = logs.get(stand_down.rescuer) else return
       log.medicals.push(Medical { at: stand_down.at, verdict: :unfit })
+    }
+    :leave(leave) => {
+      edit log = logs.get(leave.rescuer) else return
+      log.leaves.push(Absence { from: leave.from, until: leave.until })
     }
     :service(_) | :check(_) => {}
   }
@@ -239,6 +257,7 @@ fn standing(
   worked: Stints,
   joined: Shifts,
   medicals: [Medical],
+  leaves: [Absence],
   is_out: Bool,
   brigade: Tables,
   now: Moment,
@@ -282,12 +301,17 @@ fn standing(
     until = min(until, lapse)
   }
 
-  // The rest that's due isn't known until they're back, so no end can be forecast.
+  var from = now
   if is_out {
-    return Standing { from: now, until: now, holds: [:out] + holds }
+    // The rest that's due isn't known until they're back, so no end can be forecast.
+    holds.insert(0, :out)
+    until = now
+  } else if rest.rested_at(joined, brigade.heat) is some(rested) and rested > now {
+    holds.push(:resting(rested))
+    from = rested
   }
 
-  from = max(now, rest.rested_at(joined, brigade.heat) else now)
-  if from > now { holds.push(:resting(from)) }
-  Standing { from, until, holds }
+  calendar = Calendar(leaves)
+  if calendar.away_until(now) is some(back) { holds.push(:away(back)) }
+  Standing { from, until, calendar, holds }
 }

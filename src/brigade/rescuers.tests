@@ -1,4 +1,4 @@
-import ./samples { call_out, cleared, drill, hour, outing, small_brigade, stood_down }
+import ./samples { call_out, cleared, drill, hour, on_leave, outing, small_brigade, stood_down }
 
 // A clearance lasts 1,000 hours, and a session 500.
 fn ann_at(now: Int, records: [Record]) -> Standing {
@@ -6,7 +6,7 @@ fn ann_at(now: Int, records: [Record]) -> Standing {
 }
 
 fn ready(from: Int, until: Int) -> Standing {
-  Standing { from: hour(from), until: hour(until), holds: [] }
+  Standing { from: hour(from), until: hour(until), calendar: Calendar([]), holds: [] }
 }
 
 test "a rescuer with no records is given every reason" {
@@ -81,6 +81,20 @@ test "a retired rescuer's records change nothing for the rest of the crew" {
   expect standings(records, brigade, hour(12)).get("Ann")
     == Standing { ..ready(24, 512), holds: [:resting(hour(24))] }
   expect standings(records, brigade, hour(12)).keys() == ["Ann", "Bo", "Cy", "Di"]
+}
+
+test "being away is the last reason, and an outing doesn't end it" {
+  records = [on_leave(5, 30, "Ann"), call_out(10, 12, "Ann", 30)]
+  unfit: List<Hold> = [:never_cleared, :needs_practice("smoke")]
+  expect ann_at(4, records).holds == unfit
+  expect ann_at(11, records).holds == [:out] + unfit + [:away(hour(30))]
+  expect ann_at(12, records).holds == unfit + [:resting(hour(24)), :away(hour(30))]
+}
+
+test "time away is rest, and practice runs out as usual" {
+  records = [cleared(0, "Ann"), call_out(1, 2, "Ann:S1", 30)]
+  expect ann_at(14, records + [on_leave(2, 14, "Ann")]).holds.is_empty()
+  expect ann_at(600, records + [on_leave(20, 600, "Ann")]).holds == [:needs_practice("smoke")]
 }
 
 // No practice is needed, and everyone is cleared at first. Ann has two roles, and the others one.

@@ -1,5 +1,5 @@
 // A small brigade, and shorthand for the tests.
-import ./history { Check, Clearance, Outing, Record, Service, StandDown }
+import ./history { Check, Clearance, Leave, Outing, Record, Service, StandDown }
 import ./tables { Celsius, Name, Tables }
 
 pub const tables_json = """
@@ -53,6 +53,10 @@ pub fn cleared(at: Int, rescuer: Name, until: Int? = none) -> Record {
 
 pub fn stood_down(at: Int, rescuer: Name) -> Record {
   :stand_down(StandDown { at: hour(at), rescuer })
+}
+
+pub fn on_leave(from: Int, until: Int, rescuer: Name) -> Record {
+  :leave(Leave { rescuer, from: hour(from), until: hour(until) })
 }
 
 pub fn serviced(at: Int, set: Name) -> Record { :service(Service { at: hour(at), set }) }

@@ -36,7 +36,7 @@ spec fn is_put_right(record: Record, set: Name, serviced: Moment, now: Moment) -
     :exercise(outing) | :call_out(outing) =>
       outing.start > now or not wears(outing, set) or (outing.end is some(end) and end < serviced)
     :check(check) => check.at > now or check.set != set or check.passed or check.at < serviced
-    :clearance(_) | :stand_down(_) | :service(_) => true
+    :clearance(_) | :stand_down(_) | :leave(_) | :service(_) => true
   }
 }
 
@@ -127,7 +127,7 @@ fn replay(names: [Name], records: [Record], now: Moment) -> Map<Name, Log> {
     invariant every set, log in logs { names.has(set) and log.sums_up(records[..at], set, now) }
 
     spec before = logs
-    if record.at() <= now { note(edit logs, record, now) }
+    if not record.is_left_out(now) { note(edit logs, record, now) }
     prove every set, log in logs { log.sums_up(records[..at + 1], set, now) } by {
       if before.get(set) is some(earlier) { one_more(earlier, records, at, set, now) }
     }
@@ -138,7 +138,7 @@ fn replay(names: [Name], records: [Record], now: Moment) -> Map<Name, Log> {
 
 // A retired set has no log, so what happened to it is passed over.
 fn note(edit logs: Map<Name, Log>, record: Record, now: Moment) {
-  proved require record.at() <= now
+  proved require not record.is_left_out(now)
   claim every set, _ in old logs { logs.has(set) }
   claim every set, log in logs {
     (old logs).get(set) is some(before) and log == before.after(record, set, now)
@@ -177,7 +177,7 @@ fn note(edit logs: Map<Name, Log>, record: Record, now: Moment) {
         log.failed = later(log.failed, check.at)
       }
     }
-    :clearance(_) | :stand_down(_) => {}
+    :clearance(_) | :stand_down(_) | :leave(_) => {}
   }
 }
 
