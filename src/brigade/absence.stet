@@ -42,3 +42,8 @@ pub fn Calendar.away_until(self, moment: Moment) -> Moment? {
   absence = try @next(moment)
   if absence.from <= moment { absence.until } else { none }
 }
+
+// Whether the rescuer is away at any time from `start` up to `end`.
+pub fn Calendar.overlaps(self, start: Moment, end: Moment) -> Bool {
+  @next(start) is some(absence) and absence.from < end
+}

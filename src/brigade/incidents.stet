@@ -102,8 +102,9 @@ pub spec fn Incident.services_for(self, record: Record, now: Moment) -> [Service
   }
 }
 
-// The history up to `now`, in which each call-out that's still out ends as a wear does, and each
-// exercise that's still out stays out. Fails at the first call-out that should be back by now.
+// The history up to `now`, with every leave, in which each call-out that's still out ends as a wear
+// does, and each exercise that's still out stays out. Fails at the first call-out that should be
+// back by now.
 pub fn Incident.history_at(self, records: [Record], now: Moment) -> List<Record> {
   claim fails == any record in records { @is_overdue(record, now) }
   claim if succeeds {
@@ -112,7 +113,7 @@ pub fn Incident.history_at(self, records: [Record], now: Moment) -> List<Record>
 
   var worked = List<Record>()
   for index, record in records {
-    if record.at() > now { continue }
+    if record.is_left_out(now) { continue }
     worked.push(match record {
       :call_out(outing) if outing.ended_by(now) is none => {
         due = outing.start + @wear

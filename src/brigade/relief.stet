@@ -191,9 +191,9 @@ pub fn plan_present(brigade: Tables, records: [Record], now: Moment, incident: I
   plan_from(readiness.assess_present(brigade, records, now), brigade, records, incident)
 }
 
-// Plans from `now`, and leaves out every later record, so use `plan_present` in a real incident.
-// Fails with an `incidents.IncidentError`, with whatever `readiness.assess` does, or with a
-// `history.HistoryError` if a call-out is overdue.
+// Plans from `now`, and leaves out every later record but a leave, so use `plan_present` in a real
+// incident. Fails with an `incidents.IncidentError`, with whatever `readiness.assess` does, or with
+// a `history.HistoryError` if a call-out is overdue.
 pub fn plan(brigade: Tables, records: [Record], now: Moment, incident: Incident) -> Rota
     uses nothing {
   // Every wear can be worked, and marks the sets that await a service. None could start in a gap.
@@ -370,7 +370,7 @@ fn Pool.work(edit self, wear: Wear, brigade: Tables, incident: Incident, now: Mo
 }
 
 // The first moment from `from` on when a wear can start, or `limit` if that comes sooner. Waiting
-// only helps when a rest ends or a set is serviced.
+// only helps when a rest or an absence ends, or a set is serviced.
 fn Pool.next_start(
   self,
   brigade: Tables,
@@ -391,7 +391,7 @@ fn Pool.next_start(
 
     offer = @offer(brigade, moment, moment + length)
     if offer.is_enough(roles) { break }
-    next = min(@roster.next_rested(brigade, moment, limit), @stock.next_service(moment, limit))
+    next = min(@roster.next_return(brigade, moment, limit), @stock.next_service(moment, limit))
     proof gap_goes_on(offer, next, length, brigade, roles, @worked, @stock.services)
     moment = next
   }

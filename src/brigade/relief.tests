@@ -1,5 +1,5 @@
 import ./history { HistoryError }
-import ./samples { call_out, cleared, drill, hour, serviced, small_brigade, stood_down }
+import ./samples { call_out, cleared, drill, hour, on_leave, serviced, small_brigade, stood_down }
 
 const cool = Incident { rota: 4h, wear: 2h, celsius: 20, turnaround: 1h }
 
@@ -52,6 +52,18 @@ test "one gap covers the wait for both the sets and the rest" {
 test "a gap goes on if someone would lapse by the time the others are ready" {
   expect rota_at(10, cool, [cleared(9, "Di", 14)]).outline()[1..] == ["12-14 gap"]
   expect rota_at(10, cool, [cleared(9, "Di", 15)]).periods.size == 3
+}
+
+test "booked leave keeps a rescuer from a crew and from a backup, until they're back" {
+  leave = on_leave(11, 12, each("Cy", "Di"))
+  rota = plan_present(small_brigade(), prepared() + [leave], hour(10), cool)
+  expect rota.outline() == ["10-12 gap", "12-14 Ann:S1 Cy:S2 / Bo:S3 Di:S4"]
+  expect rota.later_lines.is_empty() and rota == rota_at(10, cool, [leave])
+}
+
+test "a gap goes on if the time between two leaves is too short for a wear" {
+  expect rota_at(10, cool, [on_leave(9, 11, "Bo"), on_leave(12, 13, "Bo")]).outline()
+    == ["10-13 gap", "13-15 Ann:S1 Cy:S2 / Bo:S3 Di:S4"]
 }
 
 test "the rota begins when the last call-out is back, even if that's after its end" {

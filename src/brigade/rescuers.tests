@@ -141,7 +141,15 @@ test "a wear earns its rest, and sends its crew to the back of the queue" {
   brigade = relaxed_brigade()
   roster.add(outing(5, 7, "Bo:S1", 30), brigade)
   expect roster.listed(18, 20) == "Cy Di Ann" and roster.listed(19, 21) == "Cy Di Ann Bo"
-  expect roster.next_rested(brigade, hour(7), hour(30)) == hour(19)
-  expect roster.next_rested(brigade, hour(7), hour(18)) == hour(18)
-  expect roster.next_rested(brigade, hour(19), hour(30)) == hour(30)
+  expect roster.next_return(brigade, hour(7), hour(30)) == hour(19)
+  expect roster.next_return(brigade, hour(7), hour(18)) == hour(18)
+  expect roster.next_return(brigade, hour(19), hour(30)) == hour(30)
+}
+
+test "a wear may end as a leave begins or start as it ends, but not overlap it" {
+  roster = roster_at(5, [on_leave(10, 12, "Bo")])
+  expect roster.listed(8, 10) == "Bo Cy Di Ann" and roster.listed(12, 14) == "Bo Cy Di Ann"
+  expect roster.listed(each(9, 10), each(11, 12, 13)) == "Cy Di Ann"
+  expect roster.next_return(relaxed_brigade(), hour(each(5, 10)), hour(30)) == hour(12)
+  expect roster.next_return(relaxed_brigade(), hour(12), hour(30)) == hour(30)
 }

@@ -5,7 +5,7 @@ part of rescuers
 pub type Roster { members: Map<Name, Member>, pub readonly records: ProofOnly<List<Record>> }
 
 // Just enough of a rescuer's history that adding a wear takes no longer for a long one.
-type Member { cleared_until: Moment, sessions: Sessions, workload: Workload }
+type Member { cleared_until: Moment, calendar: Calendar, sessions: Sessions, workload: Workload }
 
 // By the history up to `start`, the rescuer may work at every moment from then up to `end`.
 pub spec fn may_work_through(
@@ -60,6 +60,7 @@ pub fn Roster.new(records: [Record], brigade: Tables, now: Moment) -> Roster {
     worked = Stints(log.stints)
     members[name] = Member {
       cleared_until: until,
+      calendar: Calendar(log.leaves),
       sessions: Sessions(worked, brigade.practice),
       workload: Workload(worked, brigade.heat),
     }
@@ -167,8 +168,8 @@ pub fn Roster.lasting(self, brigade: Tables, start: Moment, end: Moment) -> List
   people
 }
 
-// The first end of a rest after `moment`, or `limit` if that comes sooner.
-pub fn Roster.next_rested(self, brigade: Tables, moment: Moment, limit: Moment) -> Moment {
+// The first end of a rest or an absence after `moment`, or `limit` if that comes sooner.
+pub fn Roster.next_return(self, brigade: Tables, moment: Moment, limit: Moment) -> Moment {
   proved require @is_sound(brigade), are_settled(@records, moment), moment < limit
   claim moment < result <= limit
   claim every name, _ in brigade.rescuers { gains_nothing(name, @records, brigade, moment, result) }
@@ -184,6 +185,8 @@ pub fn Roster.next_rested(self, brigade: Tables, moment: Moment, limit: Moment) 
     if member.workload.rested_at(brigade.heat) is some(time) and moment < time < next {
       next = time
     }
+
+    if member.calendar.next(moment) is some(absence) { next = min(next, absence.until) }
   }
 
   proof waiting_helps_nobody(self, brigade, moment, next)
@@ -198,6 +201,7 @@ fn Member.lasts(self, brigade: Tables, start: Moment, end: Moment) -> Bool {
 
   start >= (@workload.rested_at(brigade.heat) else start)
     and end <= @cleared_until
+    and not @calendar.overlaps(start, end)
     and @sessions.last_until(brigade.practice, end)
 }
 
