@@ -7,7 +7,7 @@ import ./incidents { Incident }
 import ./readiness { Report }
 import ./relief { Gap, Period, Place, Rota, Wear }
 import ./rescuers { Hold }
-import ./samples { checked, cleared, hour, outing, serviced, stood_down }
+import ./samples { checked, cleared, hour, on_leave, outing, serviced, stood_down }
 import ./sets { Status }
 import ./tables { Celsius, Name, Span, Tables }
 import ./teams { Shortage }
@@ -41,6 +41,7 @@ type Event =
   | trip(Trip)
   | fit(at: Int, who: Int, until: Int?)
   | unfit(at: Int, who: Int)
+  | leave(from: Int, who: Int, until: Int)
   | service(at: Int, set: Int)
   | check(at: Int, set: Int, passed: Bool)
 
@@ -140,6 +141,22 @@ fn generate_trip(edit rng: random.Rng, start: Int, people: [Int], sets: Int) -> 
   }
 }
 
+// Adds leaves from before now to long after, which often overlap or touch.
+fn World.with_leave(self, seed: u64) -> World {
+  var rng = random.new(seed ^ 0x1eaf), events = copy @events
+  for _ in 0..1 + rng.below(@roles.size) {
+    who = rng.between(-1, @roles.size - 1)
+    var from = @now + rng.between(-12, 25)
+    for _ in 0..1 + rng.below(3) {
+      until = from + 1 + rng.below(10)
+      events.insert(rng.below(events.size + 1), :leave(from, who, until))
+      from = until + rng.between(-3, 3)
+    }
+  }
+
+  World { ..self, events }
+}
+
 fn World.brigade(self) -> Tables {
   fixed = """
     \{
@@ -196,6 +213,7 @@ fn record(event: Event) -> Record {
     }
     :fit(at, who, until) => cleared(at, Name("P{who}"), until)
     :unfit(at, who) => stood_down(at, Name("P{who}"))
+    :leave(from, who, until) => on_leave(from, until, Name("P{who}"))
     :service(at, set) => serviced(at, Name("S{set}"))
     :check(at, set, passed) => checked(at, Name("S{set}"), passed)
   }
@@ -229,6 +247,18 @@ fn World.fit_hours(self, who: Int) -> List<Bool> {
   List.filled(last_hour, false)
 }
 
+// Whether the rescuer is away in each hour.
+fn World.away_hours(self, who: Int) -> List<Bool> {
+  var hours = List.filled(last_hour, false)
+  for event in @events {
+    if event is :leave(from, whom, until) and whom == who {
+      for time in max(from, 0)..until { hours[time] = true }  // It may begin before hour 0.
+    }
+  }
+
+  hours
+}
+
 fn Rule.is_met(self, trips: [Trip], who: Int, time: Int) -> Bool {
   var drills = 0, real = 0
   for trip in trips {
@@ -248,11 +278,13 @@ fn World.rescuer_hours(self, who: Int) -> List<Bool> {
   if trips.any(trip => trip.end is none) { return List.filled(last_hour, false) }
 
   fit = @fit_hours(who)
+  away = @away_hours(who)
   owed = rest_owed(@shifts(trips))
   List.filled_by(
     last_hour,
     time => time >= @now
       and fit[time]
+      and not away[time]
       and owed[time] == 0
       and @rules.all(rule => rule.is_met(trips, who, time)),
   )
@@ -311,6 +343,11 @@ fn World.holds(self, who: Int) -> List<Hold> {
 
   owed = rest_owed(@shifts(trips))[@now]
   if not is_out and owed > 0 { holds.push(:resting(hour(@now + owed))) }
+  away = @away_hours(who)
+  if first_hour(@now, time => not away[time]) is some(back) and back > @now {
+    holds.push(:away(hour(back)))
+  }
+
   holds
 }
 
@@ -483,6 +520,26 @@ test "the generated histories reach every kind of answer" {
   expect reports.count(report => not report.muster.without_set.is_empty()) >= 10
 }
 
+test "a report with leave matches the model" (seed: u64) {
+  _ = compare(generate(seed).with_leave(seed))
+}
+
+test "the generated leaves reach every kind of answer" {
+  set_time_limit(120s)
+  pairs = List.filled_by(500, seed => {
+    world = generate(u64(seed))
+    (world.report(), compare(world.with_leave(u64(seed))))
+  })
+
+  expect pairs.count(((plain, it)) => it.deployable.size < plain.deployable.size) >= 10
+  expect pairs.count(((plain, it)) => it.minimum is :met(_) and it.minimum != plain.minimum) >= 10
+  expect pairs.count(((plain, it)) => it.another_crewed_at != plain.another_crewed_at) >= 10
+  holds = pairs.flat_map(((_, report)) => report.not_ready.values())
+  expect holds.count(it => it is [:away(_)]) >= 10
+  expect holds.count(it => it is [:resting(_), :away(_)]) >= 10
+  expect holds.count(it => it is [:out, :away(_)]) >= 10
+}
+
 data Fire { length: Int, wear: Int, celsius: Int, turnaround: Int? }
 
 fn generate_fire(seed: u64) -> Fire {
@@ -507,10 +564,11 @@ fn generate_for_rota(seed: u64) -> World {
   if seed % 2 == 0 { World { ..world, now: starts.max() else world.now } } else { world }
 }
 
-fn Event.at(self) -> Int {
+fn Event.is_known_at(self, now: Int) -> Bool {
   match self {
-    :trip(trip) => trip.start
-    :fit(at, _, _) | :unfit(at, _) | :service(at, _) | :check(at, _, _) => at
+    :trip(trip) => trip.start <= now
+    :fit(at, _, _) | :unfit(at, _) | :service(at, _) | :check(at, _, _) => at <= now
+    :leave(_, _, _) => true
   }
 }
 
@@ -540,7 +598,8 @@ fn Fire.events(self, start: Int, crew: Map<Int, Int?>) -> List<Event> {
 
 // The history up to now, with all that's supposed before the first wear.
 fn World.supposing(self, fire: Fire) -> World {
-  var events = @events.filter(event => event is not :trip(_) and event.at() <= @now), start = @now
+  var events = @events.filter(event => event is not :trip(_) and event.is_known_at(@now))
+  var start = @now
   for trip in @trips() {
     if trip.is_real and trip.end is none {
       events += fire.events(trip.start, trip.crew)
@@ -652,8 +711,8 @@ fn compare_rota(world: World, fire: Fire) -> Rota? {
   expect world.overdue_line(fire) is none
   periods = world.periods(fire)
   gaps = periods.filter_map(period => if period is :gap(gap) { gap.from } else { none })
-  later_lines =
-    numbers(1, world.events.size + 1).filter(line => world.events[line - 1].at() > world.now)
+  later_lines = numbers(1, world.events.size + 1)
+    .filter(line => not world.events[line - 1].is_known_at(world.now))
   expect rota == Rota { at: hour(world.now), breaks_at: gaps.min(), periods, later_lines }
   rota
 }
@@ -676,4 +735,19 @@ test "the generated incidents reach every kind of rota" {
   expect periods.count(period => period is :wear(it) and it.backup[0].once_serviced) >= 50
   expect periods.count(period => period is :gap(it) and it.short_of.roles.is_empty()) >= 10
   expect periods.count(period => period is :gap(it) and it.short_of.sets == 0) >= 10
+}
+
+test "a rota with leave matches the model" (seed: u64) {
+  _ = compare_rota(generate_for_rota(seed).with_leave(seed), generate_fire(seed))
+}
+
+test "the generated leaves change rotas in every way" {
+  set_time_limit(120s)
+  pairs = numbers(0, 500).filter_map(seed => {
+    (world, fire) = (generate_for_rota(u64(seed)), generate_fire(u64(seed)))
+    (try compare_rota(world, fire), try compare_rota(world.with_leave(u64(seed)), fire))
+  })
+
+  expect pairs.count(((plain, it)) => plain.breaks_at is none and it.breaks_at is not none) >= 10
+  expect pairs.count(((plain, it)) => it.breaks_at is none and it.periods != plain.periods) >= 10
 }
