@@ -1,7 +1,7 @@
 // Writes a report or a rota for people to read.
 import time
 import unicode
-import ./brigade/readiness { Report }
+import ./brigade/readiness { Backups, Report }
 import ./brigade/relief { Place, Rota }
 import ./brigade/rescuers { Hold }
 import ./brigade/sets { Status }
@@ -24,12 +24,7 @@ fn summary(report: Report) -> Text {
   var lines: List<Text> = ["Readiness at {when(report.at)}"]
   if later_warning(report.later_lines) is some(warning) { lines.push(warning) }
   lines.push("Deployable teams: {report.deployable.size} (the minimum is {report.minimum_teams})")
-  if report.teams_underground > 0 {
-    backups = min(report.muster.teams, report.teams_underground)
-    warning = if backups < report.teams_underground { " (BACKUP MISSING)" } else { "" }
-    lines.push("Teams underground: {report.teams_underground}, with {backups} standing by{warning}")
-  }
-
+  if report.teams_underground > 0 { lines.push(backups_text(report.backups())) }
   lines.push(match report.minimum {
     :met(until) => "Minimum: met until {when(until)}"
     :recovers(period) =>
@@ -44,6 +39,11 @@ fn summary(report: Report) -> Text {
   lines.push("One more team: {another_team(report)}")
   lines.push("Short of one more: {shortage_text(report.short_of_another)}")
   lines.join("\n") + "\n"
+}
+
+fn backups_text(backups: Backups) -> Text {
+  warning = if backups.are_missing() { " (BACKUP MISSING)" } else { "" }
+  "Teams underground: {backups.teams_underground}, with {backups.standing_by} standing by{warning}"
 }
 
 fn later_warning(later_lines: [Int]) -> Text? {
@@ -128,6 +128,7 @@ pub fn rota_text(rota: Rota) -> Text {
   var lines: List<Text> = ["Rota at {when(rota.at)}"]
   if later_warning(rota.later_lines) is some(warning) { lines.push(warning) }
   lines.push(rota.breaks_at.map(at => "Cover: breaks at {when(at)}") else "Cover: unbroken")
+  if rota.missing_backup is some(backups) { lines.push(backups_text(backups)) }
   for period in rota.periods {
     match period {
       :wear(wear) => {

@@ -16,7 +16,7 @@ import ./display
 
 // Says which mine rescuers can go underground, and when the brigade could field another team.
 // Exits with 0 if the brigade has its minimum of teams, and with 1 if it doesn't.
-// With --rota, it plans relief crews instead, and exits with 1 if their cover has a gap.
+// With --rota, it plans relief crews instead, and exits with 1 if their cover breaks.
 data Options {
   tables: cli.File,
   history: cli.FileOrDash,

@@ -447,7 +447,8 @@ test "a rota refuses what the report does, and then an overdue call-out" with sc
 }
 
 test "a rota's JSON has the form that README.md gives" with scenarios {
-  expected = `{"at":"2027-01-05T08:00:00.000Z","breaks_at":"2027-01-05T10:00:00.000Z","periods":[`
+  expected = `{"at":"2027-01-05T08:00:00.000Z","breaks_at":"2027-01-05T10:00:00.000Z",`
+    + `"missing_backup":null,"periods":[`
     + `{"type":"wear","from":"2027-01-05T08:00:00.000Z","until":"2027-01-05T10:00:00.000Z",`
     + `"crew":[{"rescuer":"Ada","role":"member","set":"BG1","once_serviced":false}],`
     + `"backup":[{"rescuer":"Bram","role":"member","set":"BG2","once_serviced":false}]},`
@@ -726,5 +727,34 @@ test "an overdue call-out, or a missing temperature, gives no rota" with scenari
     expect run_rota("--rota 6h --wear 2h --celsius 30", brigade, lines + [overdue])
       == refusal("-: line 7: the call-out is overdue, since its wear ended at 2027-01-05T08:00:00Z")
     expect run_rota("--rota 6h --wear 2h", brigade, lines) == refusal("--rota needs --celsius")
+  })
+}
+
+test "a rota shows a missing backup, as text and as JSON" with scenarios {
+  brigade = relief_brigade("Ada Bram", 3)
+  lines = new_year_lines(brigade) + [
+    worked("05T03:00", "05T05:00", 30, `"Bram":null`),
+    `{"type":"call_out","start":"2027-01-05T07:00:00Z","crew":{"Ada":"BG1"}}`,
+  ]
+
+  expected = CommandResult {
+    exit_code: 1,
+    stdout: """
+      Rota at 2027-01-05T08:00:00Z
+      Cover: breaks at 2027-01-05T08:00:00Z
+      Teams underground: 1, with 0 standing by (BACKUP MISSING)
+      2027-01-05T09:00:00Z to 2027-01-05T11:00:00Z
+        crew: Ada (member, BG2)
+        backup: Bram (member, BG3)
+
+      """,
+  }
+
+  with_no_periods = `{"at":"2027-01-05T08:00:00.000Z","breaks_at":"2027-01-05T08:00:00.000Z",`
+    + `"missing_backup":{"teams_underground":1,"standing_by":0},"periods":[],"later_lines":[]}`
+  with_tool(() => {
+    expect run_rota("--rota 3h --wear 2h --celsius 20 --turnaround 1h", brigade, lines) == expected
+    expect run_rota("--rota 1h --wear 2h --celsius 20 --json", brigade, lines)
+      == CommandResult { exit_code: 1, stdout: json.pretty(with_no_periods) + "\n" }
   })
 }

@@ -4,7 +4,7 @@ import random
 import ./forecast { Recovery }
 import ./history { HistoryError, Outing, Record }
 import ./incidents { Incident }
-import ./readiness { Report }
+import ./readiness { Backups, Report }
 import ./relief { Gap, Period, Place, Rota, Wear }
 import ./rescuers { Hold }
 import ./samples { checked, cleared, hour, on_leave, outing, serviced, stood_down }
@@ -408,6 +408,12 @@ fn World.unfilled(self, ready: [Int], roles: [Role], teams: Int) -> Int {
 
 fn World.team_size(self) -> Int { @team.values().sum() }
 
+fn World.underground(self) -> Int {
+  @trips()
+    .filter(trip => trip.is_real and trip.end is none)
+    .sum(trip => (trip.crew.size + @team_size() - 1) / @team_size())
+}
+
 fn World.most_teams(self, ready: [Int], sets: Int) -> Int {
   var count = min(ready.size, sets) / @team_size()
   while @unfilled(ready, @team.keys(), count) > 0 { count -= 1 }
@@ -443,9 +449,7 @@ fn compare(world: World) -> Report {
   ready =
     List.filled_by(last_hour, time => numbers(0, rescuers.size).filter(who => rescuers[who][time]))
   free_sets = List.filled_by(last_hour, time => sets.count(hours => hours[time]))
-  underground = world.trips()
-    .filter(trip => trip.is_real and trip.end is none)
-    .sum(trip => (trip.crew.size + world.team_size() - 1) / world.team_size())
+  underground = world.underground()
   deployable = List.filled_by(
     last_hour,
     time => max(0, world.most_teams(ready[time], free_sets[time]) - underground) / 2,
@@ -691,6 +695,13 @@ fn World.periods(self, fire: Fire) -> List<Period> {
   periods
 }
 
+fn World.missing_backup(self) -> Backups? {
+  ready = numbers(0, @roles.size).filter(who => @rescuer_hours(who)[@now])
+  teams = @most_teams(ready, numbers(0, @sets).count(set => @set_hours(set)[@now]))
+  if teams >= @underground() { return none }
+  Backups { teams_underground: @underground(), standing_by: teams }
+}
+
 // Checks the rota against the model, and returns it, or none if a call-out is overdue.
 fn compare_rota(world: World, fire: Fire) -> Rota? {
   rota = relief.plan(
@@ -713,7 +724,9 @@ fn compare_rota(world: World, fire: Fire) -> Rota? {
   gaps = periods.filter_map(period => if period is :gap(gap) { gap.from } else { none })
   later_lines = numbers(1, world.events.size + 1)
     .filter(line => not world.events[line - 1].is_known_at(world.now))
-  expect rota == Rota { at: hour(world.now), breaks_at: gaps.min(), periods, later_lines }
+  missing_backup = world.missing_backup()
+  breaks_at = if missing_backup is none { gaps.min() } else { hour(world.now) }
+  expect rota == Rota { at: hour(world.now), breaks_at, missing_backup, periods, later_lines }
   rota
 }
 
@@ -729,6 +742,8 @@ test "the generated incidents reach every kind of rota" {
   expect rotas.count(rota => rota.breaks_at is none and rota.periods.size > 5) >= 10
   expect rotas.count(rota => rota.periods.count(period => period is :gap(_)) > 2) >= 10
   expect rotas.count(rota => rota.periods.first() is some(:wear(it)) and it.from > rota.at) >= 10
+  expect rotas.count(rota => rota.missing_backup?.standing_by == 0) >= 10
+  expect rotas.count(rota => rota.missing_backup is some(it) and it.standing_by > 0) >= 10
 
   periods = rotas.flat_map(rota => rota.periods)
   expect periods.count(period => period is :wear(it) and it.crew.size > 2) >= 50
@@ -743,7 +758,7 @@ test "a rota with leave matches the model" (seed: u64) {
 
 test "the generated leaves change rotas in every way" {
   set_time_limit(120s)
-  pairs = numbers(0, 500).filter_map(seed => {
+  pairs = numbers(0, 1000).filter_map(seed => {
     (world, fire) = (generate_for_rota(u64(seed)), generate_fire(u64(seed)))
     (try compare_rota(world, fire), try compare_rota(world.with_leave(u64(seed)), fire))
   })

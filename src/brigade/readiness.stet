@@ -32,6 +32,18 @@ pub data Report {
 
 pub Report is Json { writes_null = true }
 
+// The teams that are on call-outs, and how many of them have a complete team standing by.
+pub data Backups { teams_underground: Size, standing_by: Size }
+
+pub fn Backups.are_missing(self) -> Bool { @standing_by < @teams_underground }
+
+pub fn Report.backups(self) -> Backups {
+  Backups {
+    teams_underground: @teams_underground,
+    standing_by: min(@muster.teams, @teams_underground),
+  }
+}
+
 // Everyone in the tables who, by the history up to `now`, may work at `moment`.
 spec fn able_people(
   brigade: Tables,

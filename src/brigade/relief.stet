@@ -5,7 +5,7 @@ import json { Json }
 import ./history { Outing, Record, Service, are_settled }
 import ./incidents { Incident }
 import ./lineup { Candidate, are_distinct }
-import ./readiness { Report }
+import ./readiness { Backups, Report }
 import ./rescuers { Roster }
 import ./sets { Issue, Status, Stock }
 import ./tables { Name, Tables }
@@ -13,9 +13,10 @@ import ./teams { Places, Shortage }
 
 pub data Rota {
   at: Moment,
-  breaks_at: Moment?,      // When the first gap begins.
-  periods: List<Period>,   // Each begins as the one before it ends.
-  later_lines: List<Int>,  // The records that were left out because they're dated after `at`.
+  breaks_at: Moment?,        // `at` if a backup is missing, or else when the first gap begins.
+  missing_backup: Backups?,  // The report's counts, if it says that a backup is missing.
+  periods: List<Period>,     // Each begins as the one before it ends.
+  later_lines: List<Int>,    // The records that were left out because they're dated after `at`.
 }
 
 pub type Period = wear(Wear) | gap(Gap)
@@ -275,7 +276,14 @@ fn plan_from(report: Report, brigade: Tables, records: [Record], incident: Incid
     }
   }
 
-  Rota { at: now, breaks_at: first_gap(periods), periods, later_lines: report.later_lines }
+  backups = report.backups()
+  Rota {
+    at: now,
+    breaks_at: if backups.are_missing() { now } else { first_gap(periods) },
+    missing_backup: if backups.are_missing() { backups } else { none },
+    periods,
+    later_lines: report.later_lines,
+  }
 }
 
 // The crew and their sets, as the history would give them. Standing by isn't work.

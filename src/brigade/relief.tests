@@ -72,6 +72,19 @@ test "the rota begins when the last call-out is back, even if that's after its e
   expect rota_at(10, Incident { ..cool, rota: 2h }, out).periods.is_empty()
 }
 
+test "cover breaks at once if a backup is missing, even in a rota with no periods" {
+  rota = rota_at(10, Incident { ..cool, rota: each(1h, 3h) }, [call_out(9, none, "Ann Cy Di")])
+  expect rota.breaks_at == hour(10) and not rota.periods.any(period => period is :gap(_))
+  expect rota.missing_backup == Backups { teams_underground: 2, standing_by: 0 }
+}
+
+test "the backup for a crew that's underground is judged at the report's time alone" {
+  short = Incident { ..cool, rota: 1h, wear: 4h }
+  records = [call_out(9, none, "Ann Cy"), on_leave(11, 12, "Bo")]
+  expect rota_at(10, short, records) is Rota { breaks_at: none, missing_backup: none, .. }
+  expect rota_at(11, short, records).breaks_at == hour(11)
+}
+
 test "the library refuses bad values, bad histories and overdue call-outs" {
   expect rota_at(10, Incident { ..cool, wear: 0s }) fails incidents.IncidentError.not_above_zero(_)
   expect rota_at(10, cool, [cleared(20, "Eve")]) fails HistoryError {
