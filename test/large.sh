@@ -43,3 +43,16 @@ grep -qxF 'Minimum: NOT MET, then met from 2026-12-16T12:16:39Z until 2027-09-15
 sed 's/"repeat_within"/"join_within": "31d", &/' tables.json > joined.json
 "$PROGRAM" joined.json history.jsonl --at 2026-12-15T20:00:00Z > out || [ $? = 1 ]
 grep -qxF 'Minimum: NOT MET, then met from 2026-12-16T11:16:39Z until 2027-09-15T11:00:00Z' out
+
+# Everyone books two short leaves, no two at once. There's nobody to spare, so each costs a team.
+awk 'BEGIN {
+  for (i = 0; i < 1000; i++) for (month = 2; month <= 3; month++) {
+    clock = sprintf("2027-%02d-01T%02d:%02d", month, i / 60, i % 60)
+    printf "{\"type\": \"leave\", \"rescuer\": \"P%d\", \"from\": \"%s:00Z\", \"until\": \"%s:30Z\"}\n", i, clock, clock
+  }
+}' >> history.jsonl
+
+"$PROGRAM" tables.json history.jsonl --at 2027-01-01T00:00:00Z > out
+grep -qxF 'Minimum: met until 2027-02-01T00:00:00Z' out
+[ "$(grep -c '^  from 2027-0[23]-01T.*:00Z  99 deployable$' out)" = 2000 ]
+[ "$(grep -c '^  from 2027-0[23]-01T.*:30Z  100 deployable$' out)" = 2000 ]

@@ -45,3 +45,16 @@ grep -qxF 'Cover: unbroken' out
 plan --turnaround 2h > out || [ $? = 1 ]
 grep -qxF 'Cover: breaks at 2027-01-01T01:30:43.2Z' out
 grep -qxF '2027-01-01T01:30:43.2Z to 2027-01-01T02:10:04.8Z' out
+
+# For 500 minutes, everyone is away for part of each. They come back a tenth of a second apart, and
+# the first 20 make a crew and a backup.
+awk 'BEGIN {
+  for (i = 0; i < 100; i++) for (n = 0; n < 500; n++) {
+    clock = sprintf("2027-01-01T%02d:%02d", n / 60, n % 60)
+    printf "{\"type\": \"leave\", \"rescuer\": \"P%d\", \"from\": \"%s:00Z\", ", i, clock
+    printf "\"until\": \"%s:3%d.%dZ\"}\n", clock, i / 10, i % 10
+  }
+}' >> history.jsonl
+
+plan --turnaround 30m > out || [ $? = 1 ]
+grep -qxF '2027-01-01T00:00:00Z to 2027-01-01T08:19:31.9Z' out
