@@ -25,7 +25,10 @@ pub fn Calendar.new(leaves: [Absence]) -> Calendar {
   sorted.sort_by_int(leave => leave.from.micros())
   for at, leave in sorted {
     invariant are_apart(absences)
-    invariant every absence in absences { every later in sorted[at..] { absence.from <= later.from } }
+    invariant every absence in absences {
+      every later in sorted[at..] { absence.from <= later.from }
+    }
+
     invariant every moment: Moment { is_away(absences, moment) == is_away(sorted[..at], moment) }
 
     if edit absences.last() is some(last) and leave.from <= last.until {
@@ -71,4 +74,9 @@ pub fn Calendar.overlaps(self, start: Moment, end: Moment) -> Bool {
   claim result == any absence in @absences { absence.from < end and start < absence.until }
 
   @next(start) is some(absence) and absence.from < end
+}
+
+pub proof fn order_is_ignored(a: [Absence], b: [Absence], moment: Moment) {
+  require is_permutation(a, b)
+  claim is_away(a, moment) == is_away(b, moment)
 }

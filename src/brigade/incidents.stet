@@ -66,6 +66,7 @@ pub spec fn Incident.as_supposed(self, record: Record, now: Moment) -> Record? {
       crew: outing.crew,
     })
     :exercise(outing) if is_still_out(outing, now) => :exercise(Outing { ..outing, end: none })
+    :leave(_) => record
     else => if record.at() <= now { record } else { none }
   }
 }

@@ -129,7 +129,16 @@ pub fn assess(brigade: Tables, records: [Record], now: Moment) -> Report uses no
     }
   }
 
-  // Nor is a set issued that's due a service or a check, or that isn't the brigade's.
+  // Nobody who is away is called ready, with a set or without one.
+  claim if succeeds {
+    every record in records {
+      if record is :leave(leave) and leave.from <= now < leave.until {
+        not result.muster.lists(leave.rescuer)
+      }
+    }
+  }
+
+  // No set is issued that's due a service or a check, or that isn't the brigade's.
   claim if succeeds {
     every wearer in result.muster.ready {
       brigade.sets.has(wearer.set)
@@ -137,7 +146,8 @@ pub fn assess(brigade: Tables, records: [Record], now: Moment) -> Report uses no
     }
   }
 
-  // Everyone in the tables is either in the muster, until just when they lapse, or given a reason.
+  // Everyone in the tables is either in the muster, until just when they next lapse or go away, or
+  // given a reason.
   claim if succeeds {
     every name, _ in brigade.rescuers {
       may_work = rescuers.may_work(name, records, brigade, now, now)
@@ -145,7 +155,9 @@ pub fn assess(brigade: Tables, records: [Record], now: Moment) -> Report uses no
         and (result.not_ready.get(name) is some(holds) and not holds.is_empty()) != may_work
         and if may_work {
           result.ready_until.get(name) is some(until) and every moment: Moment {
-            rescuers.may_work(name, records, brigade, now, moment) == (now <= moment < until)
+            if moment <= until or not rescuers.is_on_leave(name, records, until) {
+              rescuers.may_work(name, records, brigade, now, moment) == (now <= moment < until)
+            }
           }
         } else {
           not result.ready_until.has(name)
@@ -248,10 +260,10 @@ pub fn assess(brigade: Tables, records: [Record], now: Moment) -> Report uses no
     every record in records { record.names_no_stranger(brigade) }
   }
 
-  // Nor is one left out for its date without a warning.
+  // Nor is one left out for its date without a warning. A leave is never warned of.
   claim if succeeds {
     result.at == now and every index, record in records {
-      result.later_lines.has(index + 1) == (record.at() > now)
+      result.later_lines.has(index + 1) == (record.at() > now and record is not :leave(_))
     }
   }
 
@@ -426,7 +438,11 @@ fn count_underground(records: [Record], team_size: Size, now: Moment) -> Size {
 
 fn ready_until(standings: Map<Name, Standing>, now: Moment) -> Map<Name, Moment> {
   claim every name, standing in standings {
-    if standing.is_ready(now) { result.get(name) == standing.until } else { not result.has(name) }
+    if standing.is_ready(now) {
+      result.get(name) == standing.ready_until(now)
+    } else {
+      not result.has(name)
+    }
   }
 
   var found = Map<Name, Moment>()
@@ -451,7 +467,7 @@ fn not_ready(standings: Map<Name, Standing>, now: Moment) -> Map<Name, List<Hold
 }
 
 fn later_lines(records: [Record], now: Moment) -> List<Int> {
-  claim every index, record in records { result.has(index + 1) == (record.at() > now) }
+  claim every index, record in records { result.has(index + 1) == record.is_left_out(now) }
 
   var lines = List<Int>()
   for index, record in records {

@@ -172,9 +172,17 @@ spec fn end_of(record: Record) -> Moment? {
   if record is :exercise(outing) | :call_out(outing) { outing.end } else { none }
 }
 
-spec fn Rota.says_when_it_breaks(self) -> Bool {
-  @breaks_at
-    == @periods.filter_map(period => if period is :gap(gap) { gap.from } else { none }).first()
+// Cover breaks at once if the report has fewer teams than there are underground, and the rota then
+// gives both numbers. Otherwise it breaks at the first gap.
+spec fn Rota.says_when_it_breaks(self, report: Report) -> Bool {
+  if report.muster.teams < report.teams_underground {
+    @breaks_at == report.at
+      and @missing_backup
+        == Backups { teams_underground: report.teams_underground, standing_by: report.muster.teams }
+  } else {
+    gaps = @periods.filter_map(period => if period is :gap(gap) { gap.from } else { none })
+    @breaks_at == gaps.first() and @missing_backup is none
+  }
 }
 
 // Plans from the present, as `plan` does, but also refuses what `readiness.assess_present` does.
@@ -203,9 +211,16 @@ pub fn plan(brigade: Tables, records: [Record], now: Moment, incident: Incident)
     are_right(result.periods, brigade, teams.places(brigade.team), records, statuses, now, incident)
   }
 
-  // So cover is called unbroken only if there's a wear at every moment.
+  // So cover is called unbroken only if no backup is missing, and there's a wear at every moment.
   claim if succeeds {
-    result.at == now and result.fills_its_time(records, incident) and result.says_when_it_breaks()
+    result.at == now
+      and result.fills_its_time(records, incident)
+      and result.says_when_it_breaks(readiness.assess(brigade, records, now))
+  }
+
+  // It's never called unbroken while the report warns of a missing backup.
+  claim if succeeds and readiness.assess(brigade, records, now).backups().are_missing() {
+    result.breaks_at is not none
   }
 
   // It refuses bad values, what the report refuses and overdue call-outs, and nothing else.
@@ -240,7 +255,7 @@ fn plan_from(report: Report, brigade: Tables, records: [Record], incident: Incid
     result.at == report.at
       and result.later_lines == report.later_lines
       and result.fills_its_time(records, incident)
-      and result.says_when_it_breaks()
+      and result.says_when_it_breaks(report)
   }
 
   claim fails == any record in records { incident.is_overdue(record, report.at) }

@@ -26,11 +26,21 @@ pub type Hold =
 pub data Standing { from: Moment, until: Moment, calendar: Calendar, holds: List<Hold> }
 
 pub fn Standing.is_ready(self, moment: Moment) -> Bool {
+  claim result == (@from <= moment < @until and not absence.is_away(@calendar.absences, moment))
+
   @from <= moment < @until and @calendar.away_until(moment) is none
 }
 
 // When a rescuer who is ready at `moment` next stops being so.
 pub fn Standing.ready_until(self, moment: Moment) -> Moment {
+  claim if @is_ready(moment) {
+    moment < result and every time: Moment {
+      if moment <= time and (time <= result or not absence.is_away(@calendar.absences, result)) {
+        @is_ready(time) == (time < result)
+      }
+    }
+  }
+
   min(@until, @calendar.next(moment)?.from else @until)
 }
 
@@ -66,6 +76,20 @@ spec fn medical_in(record: Record, name: Name, now: Moment) -> Medical? {
   }
 }
 
+// The rescuer's leave in this record, whenever it is.
+spec fn leave_in(record: Record, name: Name) -> Absence? {
+  :leave(leave) = record else return none
+  if leave.rescuer != name or leave.until <= leave.from { return none }
+  Absence { from: leave.from, until: leave.until }
+}
+
+// One of the rescuer's leaves covers `moment`.
+pub spec fn is_on_leave(name: Name, records: [Record], moment: Moment) -> Bool {
+  any record in records {
+    record is :leave(leave) and leave.rescuer == name and leave.from <= moment < leave.until
+  }
+}
+
 // The rescuer had gone on this outing by `now`, and hadn't come back.
 spec fn is_out_in(record: Record, name: Name, now: Moment) -> Bool {
   record is :exercise(outing) | :call_out(outing)
@@ -87,8 +111,8 @@ spec fn meets_rules(worked: [Stint], medicals: [Medical], brigade: Tables, momen
     }
 }
 
-// By the history up to `now`, the rescuer is back, and at `moment` is cleared, rested and in
-// practice.
+// By the history up to `now`, the rescuer is back, and at `moment` is cleared, rested, in
+// practice and not on leave.
 pub spec fn may_work(
   name: Name,
   records: [Record],
@@ -101,6 +125,7 @@ pub spec fn may_work(
   medicals = records.filter_map(record => medical_in(record, name, now))
   moment >= now
     and not records.any(record => is_out_in(record, name, now))
+    and not is_on_leave(name, records, moment)
     and meets_rules(worked, medicals, brigade, moment)
 }
 
@@ -111,6 +136,12 @@ pub fn standings(records: [Record], brigade: Tables, now: Moment) -> Map<Name, S
   claim every name, found in result {
     brigade.rescuers.has(name) and every moment: Moment {
       found.is_ready(moment) == may_work(name, records, brigade, now, moment)
+    }
+  }
+
+  claim every name, found in result {
+    every moment: Moment {
+      absence.is_away(found.calendar.absences, moment) == is_on_leave(name, records, moment)
     }
   }
 
@@ -128,6 +159,12 @@ pub fn standings(records: [Record], brigade: Tables, now: Moment) -> Map<Name, S
       }
     }
 
+    invariant every key, known in found {
+      every moment: Moment {
+        absence.is_away(known.calendar.absences, moment) == is_on_leave(key, records, moment)
+      }
+    }
+
     invariant every _, known in found {
       known.from >= now and known.holds.is_empty() == known.is_ready(now)
     }
@@ -135,9 +172,18 @@ pub fn standings(records: [Record], brigade: Tables, now: Moment) -> Map<Name, S
     worked = Stints(log.stints)
     prove every moment: Moment {
       may_work(name, records, brigade, now, moment)
-        == (moment >= now and not log.is_out and meets_rules(worked, log.medicals, brigade, moment))
+        == (moment >= now
+          and not log.is_out
+          and not absence.is_away(log.leaves, moment)
+          and meets_rules(worked, log.medicals, brigade, moment))
     } by {
       log_is_enough(log, name, records, brigade, now, moment)
+    }
+
+    prove every moment: Moment {
+      absence.is_away(log.leaves, moment) == is_on_leave(name, records, moment)
+    } by {
+      has_every_leave(log, name, records, now, moment)
     }
 
     prove every stint in worked { stint.end <= now } by {
@@ -265,11 +311,12 @@ fn standing(
   proved require identical(joined, shifts.made_of(worked, brigade.heat.join_within.length))
   proved require every shift in joined { shift.end <= now }
 
-  // A rescuer is ready exactly when they're back, cleared, in practice and rested.
+  // A rescuer is ready exactly when they're back, not away, cleared, in practice and rested.
   claim every moment: Moment {
     result.is_ready(moment)
       == (moment >= now
         and not is_out
+        and not absence.is_away(leaves, moment)
         and (fitness.assess(medicals, brigade.clearance_lasts.length) is :cleared(end)
           and moment < end)
         and (every name, rule in brigade.practice {
@@ -280,7 +327,14 @@ fn standing(
 
   claim every moment: Moment {
     result.is_ready(moment)
-      == (moment >= now and not is_out and meets_rules(worked, medicals, brigade, moment))
+      == (moment >= now
+        and not is_out
+        and not absence.is_away(leaves, moment)
+        and meets_rules(worked, medicals, brigade, moment))
+  }
+
+  claim every moment: Moment {
+    absence.is_away(result.calendar.absences, moment) == absence.is_away(leaves, moment)
   }
 
   claim result.from >= now
@@ -295,7 +349,19 @@ fn standing(
     :never_cleared => holds.push(:never_cleared)
   }
 
+  spec cleared_until = until
   for name, rule in brigade.practice {
+    invariant holds.is_empty() == (now < until)
+    invariant every moment: Moment {
+      if moment >= now {
+        (moment < until)
+          == (moment < cleared_until and every kind, each in brigade.practice {
+            _rest.has(kind)
+              or (practice.lapses_at(worked, kind, each) is some(end) and moment < end)
+          })
+      }
+    }
+
     lapse = practice.lapses_at(worked, name, rule) else now
     if lapse <= now { holds.push(:needs_practice(name)) }
     until = min(until, lapse)

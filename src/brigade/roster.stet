@@ -186,7 +186,7 @@ pub fn Roster.next_return(self, brigade: Tables, moment: Moment, limit: Moment) 
       next = time
     }
 
-    if member.calendar.next(moment) is some(absence) { next = min(next, absence.until) }
+    if member.calendar.next(moment) is some(away) { next = min(next, away.until) }
   }
 
   proof waiting_helps_nobody(self, brigade, moment, next)

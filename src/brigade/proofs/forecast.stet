@@ -1,4 +1,4 @@
-// Why it's enough to count the teams whenever a rest ends or something lapses.
+// Why it's enough to count the teams whenever someone returns or goes away, or something lapses.
 part of forecast
 
 spec fn rises_from(moments: [Moment], now: Moment) -> Bool {
@@ -12,6 +12,10 @@ spec fn Strength.only_changes_at(self, moments: [Moment], now: Moment) -> Bool {
     and every (_, standing) in @people {
       (standing.from <= now or moments.has(standing.from))
         and (standing.until <= now or moments.has(standing.until))
+        and every away in standing.calendar.absences {
+          (away.from <= now or moments.has(away.from))
+            and (away.until <= now or moments.has(away.until))
+        }
     }
 }
 

@@ -17,6 +17,7 @@ spec fn Log.adds_part(
   stint = part_in(outing, purpose, name, now)
   identical(@stints, before.stints + listed(stint))
     and identical(@medicals, before.medicals)
+    and identical(@leaves, before.leaves)
     and @is_out == (before.is_out or (outing.crew.has(name) and stint is none))
 }
 
@@ -24,6 +25,7 @@ spec fn Log.adds_part(
 spec fn Log.adds(self, before: Log, record: Record, name: Name, now: Moment) -> Bool {
   identical(@stints, before.stints + listed(stint_in(record, name, now)))
     and identical(@medicals, before.medicals + listed(medical_in(record, name, now)))
+    and identical(@leaves, before.leaves + listed(leave_in(record, name)))
     and @is_out == (before.is_out or is_out_in(record, name, now))
 }
 
@@ -31,6 +33,7 @@ spec fn Log.adds(self, before: Log, record: Record, name: Name, now: Moment) -> 
 spec fn Log.lists(self, records: [Record], name: Name, now: Moment) -> Bool {
   identical(@stints, records.filter_map(record => stint_in(record, name, now)))
     and identical(@medicals, records.filter_map(record => medical_in(record, name, now)))
+    and identical(@leaves, records.filter_map(record => leave_in(record, name)))
     and @is_out == records.any(record => is_out_in(record, name, now))
 }
 
@@ -39,6 +42,7 @@ spec fn Log.matches(self, records: [Record], name: Name, now: Moment) -> Bool {
   opaque
   is_permutation(@stints, records.filter_map(record => stint_in(record, name, now)))
     and is_permutation(@medicals, records.filter_map(record => medical_in(record, name, now)))
+    and is_permutation(@leaves, records.filter_map(record => leave_in(record, name)))
     and @is_out == records.any(record => is_out_in(record, name, now))
 }
 
@@ -70,6 +74,7 @@ proof fn order_is_ignored(log: Log, sorted: [Record], records: [Record], name: N
 
   permutation_filter_map(sorted, records, record => stint_in(record, name, now))
   permutation_filter_map(sorted, records, record => medical_in(record, name, now))
+  permutation_filter_map(sorted, records, record => leave_in(record, name))
 }
 
 proof fn stints_have_ended(log: Log, name: Name, records: [Record], now: Moment) {
@@ -83,6 +88,13 @@ proof fn stints_have_ended(log: Log, name: Name, records: [Record], now: Moment)
   )
 }
 
+proof fn has_every_leave(log: Log, name: Name, records: [Record], now: Moment, moment: Moment) {
+  require log.matches(records, name, now)
+  claim absence.is_away(log.leaves, moment) == is_on_leave(name, records, moment)
+
+  absence.order_is_ignored(log.leaves, records.filter_map(record => leave_in(record, name)), moment)
+}
+
 proof fn log_is_enough(
   log: Log,
   name: Name,
@@ -93,8 +105,12 @@ proof fn log_is_enough(
 ) {
   require log.matches(records, name, now)
   claim may_work(name, records, brigade, now, moment)
-    == (moment >= now and not log.is_out and meets_rules(log.stints, log.medicals, brigade, moment))
+    == (moment >= now
+      and not log.is_out
+      and not absence.is_away(log.leaves, moment)
+      and meets_rules(log.stints, log.medicals, brigade, moment))
 
+  has_every_leave(log, name, records, now, moment)
   worked = records.filter_map(record => stint_in(record, name, now))
   medicals = records.filter_map(record => medical_in(record, name, now))
   fitness.order_is_ignored(log.medicals, medicals, brigade.clearance_lasts.length, moment)

@@ -25,7 +25,8 @@ spec fn all_follow(
   every name, _ in brigade.rescuers { follows(members.get(name), name, records, brigade, now) }
 }
 
-// The member has the rescuer's stints and clearance. With no member, the rescuer can never work.
+// The member has the rescuer's stints, clearance and leave. With no member, the rescuer can never
+// work.
 spec fn follows(
   member: Member?,
   name: Name,
@@ -42,11 +43,13 @@ spec fn follows(
     else return is_out or every moment: Moment { not fitness.is_cleared(medicals, lasts, moment) }
   not is_out and is_permutation(found.workload.stints, worked) and every moment: Moment {
     fitness.is_cleared(medicals, lasts, moment) == (moment < found.cleared_until)
+      and absence.is_away(found.calendar.absences, moment) == is_on_leave(name, records, moment)
   }
 }
 
 spec fn Member.adds(self, before: Member, stint: Stint?) -> Bool {
   @cleared_until == before.cleared_until
+    and identical(@calendar, before.calendar)
     and identical(@workload.stints, before.workload.stints + listed(stint))
 }
 
@@ -57,6 +60,7 @@ spec fn Member.is_rested(self, heat: Heat, moment: Moment) -> Bool {
 
 spec fn Member.allows(self, brigade: Tables, moment: Moment) -> Bool {
   moment < @cleared_until
+    and not absence.is_away(@calendar.absences, moment)
     and @is_rested(brigade.heat, moment)
     and every kind, rule in brigade.practice {
       practice.credit(@workload.stints, kind, rule, moment) >= rule.sessions
@@ -64,17 +68,19 @@ spec fn Member.allows(self, brigade: Tables, moment: Moment) -> Bool {
 }
 
 // Rest only ends as time goes on, and clearances and practice only lapse, so the two ends decide.
+// Only an absence can come in between.
 spec fn Member.covers(self, brigade: Tables, start: Moment, end: Moment) -> Bool {
   end <= @cleared_until
+    and (every away in @calendar.absences { away.until <= start or end <= away.from })
     and @is_rested(brigade.heat, start)
     and every kind, rule in brigade.practice {
       practice.credit(@workload.stints, kind, rule, end - 1us) >= rule.sessions
     }
 }
 
-// The member's rest doesn't end after `from` and before `until`.
+// Neither the member's rest nor an absence ends after `from` and before `until`.
 spec fn Member.waits(self, heat: Heat, from: Moment, until: Moment) -> Bool {
-  every moment: Moment {
+  (every away in @calendar.absences { not (from < away.until < until) }) and every moment: Moment {
     if from <= moment < until and @is_rested(heat, moment) { @is_rested(heat, from) }
   }
 }
@@ -83,6 +89,12 @@ proof fn log_follows(log: Log, name: Name, records: [Record], brigade: Tables, n
   require log.matches(records, name, now)
   claim is_permutation(log.stints, records.filter_map(record => stint_in(record, name, now)))
   claim log.is_out == records.any(record => is_out_in(record, name, now))
+  claim every moment: Moment {
+    absence.is_away(log.leaves, moment) == is_on_leave(name, records, moment)
+  } by {
+    has_every_leave(log, name, records, now, moment)
+  }
+
   claim every moment: Moment {
     fitness.is_cleared(
       records.filter_map(record => medical_in(record, name, now)),
@@ -254,6 +266,12 @@ proof fn member_decides(
 
   member_is_enough(member, name, records, brigade, start, start)
   member_is_enough(member, name, records, brigade, start, end - 1us)
+  if member is some(found) and may_work_through(name, records, brigade, start, end) {
+    prove every away in found.calendar.absences { away.until <= start or end <= away.from } by {
+      member_is_enough(member, name, records, brigade, start, max(start, away.from))
+    }
+  }
+
   if member is some(found) and found.covers(brigade, start, end) {
     prove every moment: Moment {
       if start <= moment < end { may_work(name, records, brigade, start, moment) }
