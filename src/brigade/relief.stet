@@ -68,6 +68,15 @@ spec fn Wear.is_workable(
     }
 }
 
+spec fn Wear.respects_leave(self, records: [Record]) -> Bool {
+  opaque
+  every place in @crew + @backup {
+    every moment: Moment {
+      if @from <= moment < @until { not rescuers.is_on_leave(place.rescuer, records, moment) }
+    }
+  }
+}
+
 // A set is marked just if it couldn't be issued were none of the supposed services done.
 spec fn Wear.marks_its_sets(self, brigade: Tables, worked: [Record]) -> Bool {
   opaque
@@ -211,7 +220,14 @@ pub fn plan(brigade: Tables, records: [Record], now: Moment, incident: Incident)
     are_right(result.periods, brigade, teams.places(brigade.team), records, statuses, now, incident)
   }
 
-  // So cover is called unbroken only if no backup is missing, and there's a wear at every moment.
+  // Nobody is named for a wear, even as its backup, if they're away for any of it.
+  claim if succeeds {
+    every period in result.periods {
+      if period is :wear(wear) { wear.respects_leave(records) }
+    }
+  }
+
+  // Cover is called unbroken only if no backup is missing, and there's a wear at every moment.
   claim if succeeds {
     result.at == now
       and result.fills_its_time(records, incident)
@@ -258,6 +274,12 @@ fn plan_from(report: Report, brigade: Tables, records: [Record], incident: Incid
       and result.says_when_it_breaks(report)
   }
 
+  claim if succeeds {
+    every period in result.periods {
+      if period is :wear(wear) { wear.respects_leave(records) }
+    }
+  }
+
   claim fails == any record in records { incident.is_overdue(record, report.at) }
 
   now = report.at
@@ -275,11 +297,17 @@ fn plan_from(report: Report, brigade: Tables, records: [Record], incident: Incid
     invariant identical(pool.worked, as_worked(records, now, incident, periods))
     invariant identical(pool.stock.services, incident.services(report.sets, pool.worked, now))
     invariant run_from(periods, first, start, end, incident.wear)
+    invariant every period in periods {
+      if period is :wear(earlier) { earlier.respects_leave(records) }
+    }
 
     offer = pool.offer(brigade, start, start + incident.wear)
     if offer.is_enough(roles) {
       wear = offer.to_wear(roles)
       proof drawn_is_right(wear, offer, brigade, roles, pool.worked, pool.stock.services)
+      proof leave_is_kept(
+        wear, brigade, roles, records, now, incident, periods, pool.stock.services,
+      )
       pool.work(wear, brigade, incident, now)
       start = wear.until
       periods.push(:wear(wear))

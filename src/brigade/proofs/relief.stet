@@ -64,6 +64,27 @@ proof fn drawn_is_right(
   claim wear.is_workable(brigade, roles, worked, services) and wear.marks_its_sets(brigade, worked)
 }
 
+// The history as it would be recorded has every leave in it, whatever its date.
+proof fn leave_is_kept(
+  wear: Wear,
+  brigade: Tables,
+  roles: Places,
+  records: [Record],
+  now: Moment,
+  incident: Incident,
+  periods: [Period],
+  services: [Service],
+) {
+  require wear.is_workable(brigade, roles, as_worked(records, now, incident, periods), services)
+  claim wear.respects_leave(records)
+
+  worked = as_worked(records, now, incident, periods)
+  prove every record in records { record is not :leave(_) or worked.has(record) }
+  prove every place in wear.crew + wear.backup {
+    rescuers.may_work_through(place.rescuer, worked, brigade, wear.from, wear.until)
+  }
+}
+
 // Whoever could fill a wear would make two teams from an offer that has them and their sets.
 proof fn makes_two_teams(
   wear: Wear,
