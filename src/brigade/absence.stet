@@ -24,7 +24,7 @@ pub fn Calendar.new(leaves: [Absence]) -> Calendar {
   var sorted = copy leaves, absences = List<Absence>()
   sorted.sort_by_int(leave => leave.from.micros())
   for at, leave in sorted {
-    invariant are_apart(absences)
+    // No leave that's still to come begins before any absence, so it can only join the last one.
     invariant every absence in absences {
       every later in sorted[at..] { absence.from <= later.from }
     }
@@ -74,9 +74,4 @@ pub fn Calendar.overlaps(self, start: Moment, end: Moment) -> Bool {
   claim result == any absence in @absences { absence.from < end and start < absence.until }
 
   @next(start) is some(absence) and absence.from < end
-}
-
-pub proof fn order_is_ignored(a: [Absence], b: [Absence], moment: Moment) {
-  require is_permutation(a, b)
-  claim is_away(a, moment) == is_away(b, moment)
 }

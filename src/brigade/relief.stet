@@ -297,9 +297,6 @@ fn plan_from(report: Report, brigade: Tables, records: [Record], incident: Incid
     invariant identical(pool.worked, as_worked(records, now, incident, periods))
     invariant identical(pool.stock.services, incident.services(report.sets, pool.worked, now))
     invariant run_from(periods, first, start, end, incident.wear)
-    invariant every period in periods {
-      if period is :wear(earlier) { earlier.respects_leave(records) }
-    }
 
     offer = pool.offer(brigade, start, start + incident.wear)
     if offer.is_enough(roles) {

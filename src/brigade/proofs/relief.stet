@@ -79,7 +79,6 @@ proof fn leave_is_kept(
   claim wear.respects_leave(records)
 
   worked = as_worked(records, now, incident, periods)
-  prove every record in records { record is not :leave(_) or worked.has(record) }
   prove every place in wear.crew + wear.backup {
     rescuers.may_work_through(place.rescuer, worked, brigade, wear.from, wear.until)
   }

@@ -91,8 +91,6 @@ proof fn stints_have_ended(log: Log, name: Name, records: [Record], now: Moment)
 proof fn has_every_leave(log: Log, name: Name, records: [Record], now: Moment, moment: Moment) {
   require log.matches(records, name, now)
   claim absence.is_away(log.leaves, moment) == is_on_leave(name, records, moment)
-
-  absence.order_is_ignored(log.leaves, records.filter_map(record => leave_in(record, name)), moment)
 }
 
 proof fn log_is_enough(

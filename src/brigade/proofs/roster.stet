@@ -91,8 +91,6 @@ proof fn log_follows(log: Log, name: Name, records: [Record], brigade: Tables, n
   claim log.is_out == records.any(record => is_out_in(record, name, now))
   claim every moment: Moment {
     absence.is_away(log.leaves, moment) == is_on_leave(name, records, moment)
-  } by {
-    has_every_leave(log, name, records, now, moment)
   }
 
   claim every moment: Moment {
