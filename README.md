@@ -129,27 +129,29 @@ Check what you type, since a mistyped temperature, or a time that's too early, c
 
 These are proved of every report that the library returns, from its tables, its history up to the report's time and all its leave. Most of the claims are at the top of `assess` and `assess_present` in [readiness.stet](src/brigade/readiness.stet).
 
-- **Rescuers.** A rescuer is listed as ready, or as lacking only a set, exactly when they're back, not on leave, cleared, in practice and rested, and until just when that next stops being so. Everyone else in the tables is given a reason.
+- **Rescuers.** A rescuer is listed as ready, or as lacking only a set, exactly when they're back, not on leave, cleared, in practice and rested. Their "until" is the first moment when that stops being so, and their set may lapse sooner. Everyone else in the tables is given a reason.
   - Nobody who is away at the report's time is called ready, with a set or without one.
   - A clearance never outlasts its limits, or overrules a newer verdict or a stricter one from the same moment.
   - Practice needs enough recent sessions that were long enough, hot enough and in a set, as the tables ask. Call-outs are credited only as the tables allow.
   - Rest goes by shifts, which are joined from each rescuer's finished outings as `join_within` says. It's as long as the heat table says, plus the extra for each repeat. Time in a shift never counts toward it, and any that was cut short is still owed.
-  - Cutting a rescuer's outing in two, with a break of at most `join_within` and the same highest temperature, changes none of their shifts, and so none of their rests. That's `parts_change_nothing` in [shifts.stet](src/brigade/shifts.stet).
+  - An outing earns the same rest whether it's recorded whole or in two parts, once both have ended. The break has to be at most `join_within`, and the highest temperature the same. That's `parts_change_nothing` in [shifts.stet](src/brigade/shifts.stet).
 - **Sets.** A set is available exactly when it has had a full service after every use and every failed check, and isn't due another service or a check. No other set is issued, and nobody goes without one while one is left.
 - **Counting.** No rescuer and no set appears twice among the ready, and nobody is both ready and lacking a set.
 - **Teams.** Every team has all its places filled, and nobody is given a place in an unfinished one. A deployable team and its backup are two different teams, neither of which has another duty. Each team that's on a call-out ties up a backup first. No arrangement of the ready rescuers and sets would make more teams, or more deployable ones.
 - **The forecast.** If nothing more is recorded, it gives the most teams that could be deployed at every later moment. So the minimum is said to hold for exactly as long as it will, and one more team is promised for the first moment that there can be one.
-- **Shortages.** Each asks for just the number of sets that's lacking.
+- **Shortages.** Each gives the exact number of sets that are lacking.
 - **The history.** There's no report if a record names a rescuer or a set that isn't in the tables, or if an outing has ended and its temperature is missing or below absolute zero. `later_lines` lists every record that's left out for its date, and never a leave.
-- **The present.** A report from `assess_present`, or from the command without `--at`, never leaves out an outing, a stand-down, a failed check or a leave. Otherwise `assess_present` gives just the report that `assess` does.
+- **The present.** A report from `assess_present` never leaves out an outing, a stand-down, a failed check or a leave. It refuses a history in which any of the first three is dated ahead, and otherwise gives the same report as `assess`.
 
-These are proved of every rota, by the same rules, from the history with what's supposed and the earlier wears as if recorded. The claims are at the top of `plan` and `plan_present` in [relief.stet](src/brigade/relief.stet).
+These are proved of every rota that the library returns. They go by the same rules, as if the rota's earlier wears and all that it supposes had been recorded. The claims are at the top of `plan` and `plan_present` in [relief.stet](src/brigade/relief.stet).
 
-- **Wears.** Every wear has a complete crew and backup, each in a role of their own, who are ready with their sets from its start to its end. Nobody, and no set, is named twice in one wear, and nobody is named for one that their leave overlaps.
-- **Gaps.** No gap covers a moment when any choice of rescuers and sets could start a wear.
+- **Wears.** Every wear has a complete crew and backup. They're qualified for their places, and are ready with their sets from its start to its end. Nobody, and no set, is named twice in one wear, and nobody is named for one that their leave overlaps.
+- **Gaps.** No gap covers a moment when any choice of rescuers and sets could start a wear. That takes the earlier wears as given, so other crews for those might have avoided the gap.
 - **Services.** A set is marked `once serviced` exactly when it couldn't be issued for that wear without the supposed services. Which sets the report calls used, and so are supposed to be serviced, is only tested.
-- **Cover.** The wears and gaps follow one another from the rota's beginning to its end with no time left out, and cover is said to break at the report's time if a backup is missing then, or else at the first gap. So it's never called unbroken while the report says that a backup is missing.
-- **Refusals.** The library refuses bad values, what the report refuses and overdue call-outs, and nothing else. A rota from `plan_present`, or from the command without `--at`, never leaves out an outing, a stand-down, a failed check or a leave.
+- **Cover.** The wears and gaps leave no time out, from when the last call-out is due back to the rota's end. Cover is said to break at the report's time if a backup is missing then, or else at the first gap. So it's never called unbroken while the report says that a backup is missing. A crew that's already underground may still lose its backup later.
+- **Refusals.** The library refuses bad values, what the report refuses and overdue call-outs, and nothing else. A rota from `plan_present` never leaves out an outing, a stand-down, a failed check or a leave.
+
+One thing is proved of the command: without `--at`, it gives no report or rota if it has read an outing, a stand-down or a failed check that's dated ahead.
 
 Checked on every call: everyone who is given a place in the report is qualified for it, none of a rescuer's finished outings overlap, and a wear that can be filled is filled. If a check failed, the program would stop with no report or rota.
 
@@ -159,4 +161,4 @@ Only tested:
 - That a history with no leave gets the same report as before, by the earlier examples and the model.
 - That sound tables and histories get a report, and that the other impossible ones are refused. The proofs tell people and sets apart by their exact names, so that includes refusing two spellings of one name.
 - Which line and times a refusal names.
-- Reading the files and the options, printing the report or the rota as text or JSON, and the exit code, by examples and damaged input.
+- Reading the files and the options, passing every record on to the library, printing the report or the rota as text or JSON, and the exit code, by examples and damaged input.
