@@ -1015,3 +1015,94 @@ test "booked leave is no mistake at present, and the JSON gives it as a reason" 
     expect report.at("not_ready").at("Ada").item(0).at("away").text() == "2027-01-12T00:00:00.000Z"
   })
 }
+
+// A team is one member, and any work from 27 degrees earns 24 hours of rest.
+fn brigade_of(rescuers: Str, sets: Str) -> Tables {
+  brigade = tables.parse(pair_tables.replace(`"from_length": "2h", `, "")) catch e { panic("{e}") }
+  Tables {
+    ..brigade,
+    rescuers: Map.of(rescuers.words().list(), name => (Name(name), [Name("member")])),
+    sets: sets.words().map(name => Name(name)),
+    retired: [],
+  }
+}
+
+test "cover breaks when leave takes the backup from a crew underground" with scenarios {
+  brigade = brigade_of("Ada Bram Carys", "S1 S2 S3")
+  lines = new_year_lines(brigade) + [
+    `{"type":"call_out","start":"2027-01-05T07:30:00Z","crew":{"Ada":"S1"}}`,
+    leave("Bram", "05T08:01", "05T09:30"),
+    leave("Carys", "05T08:01", "05T09:30"),
+  ]
+
+  expected = CommandResult {
+    exit_code: 1,
+    stdout: """
+      Rota at 2027-01-05T08:00:00Z
+      Cover: breaks at 2027-01-05T08:01:00Z
+      Teams underground: 1, with 0 standing by (BACKUP MISSING)
+      2027-01-05T09:30:00Z to 2027-01-05T11:30:00Z
+        crew: Bram (member, S2)
+        backup: Carys (member, S3)
+
+      """,
+  }
+
+  with_no_periods = `{"at":"2027-01-05T08:00:00.000Z","breaks_at":"2027-01-05T08:01:00.000Z",`
+    + `"missing_backup":{"teams_underground":1,"standing_by":0},"periods":[],"later_lines":[]}`
+  with_tool(() => {
+    expect run_rota("--rota 3h --wear 2h --celsius 30", brigade, lines) == expected
+    expect run_rota("--rota 1s --wear 2h --celsius 30 --json", brigade, lines)
+      == CommandResult { exit_code: 1, stdout: json.pretty(with_no_periods) + "\n" }
+  })
+}
+
+test "a backup may change hands, and a replay sets a call-out's end aside" with scenarios {
+  brigade = brigade_of("Ada Bram Carys", "S1 S2 S3")
+  lines = new_year_lines(brigade) + [
+    worked("05T07:30", "05T18:00", 40, `"Ada":"S1"`),
+    leave("Bram", "05T08:30", "05T09:30"),
+    leave("Carys", "05T06:00", "05T08:30"),
+  ]
+
+  expected = CommandResult {
+    exit_code: 0,
+    stdout: """
+      Rota at 2027-01-05T08:00:00Z
+      Cover: unbroken
+      2027-01-05T09:30:00Z to 2027-01-05T11:30:00Z
+        crew: Bram (member, S2)
+        backup: Carys (member, S3)
+
+      """,
+  }
+
+  with_tool(() => {
+    expect run_rota("--rota 3h --wear 2h --celsius 30", brigade, lines) == expected
+  })
+}
+
+// S3 lapses just as Ada is due back, so she needs it no longer. S4 lapses while Bram is still out.
+test "cover breaks when the last spare set lapses, even past the rota's end" with scenarios {
+  brigade = brigade_of("Ada Bram Carys Dai", "S1 S2 S3 S4")
+  lines = new_year_lines(brigade)[..6] + [
+    `{"type":"service","at":"2026-12-05T08:30:00Z","set":"S3"}`,
+    `{"type":"service","at":"2026-12-05T09:00:00Z","set":"S4"}`,
+    `{"type":"call_out","start":"2027-01-05T06:30:00Z","crew":{"Ada":"S1"}}`,
+    `{"type":"call_out","start":"2027-01-05T07:30:00Z","crew":{"Bram":"S2"}}`,
+  ]
+
+  expected = CommandResult {
+    exit_code: 1,
+    stdout: """
+      Rota at 2027-01-05T08:00:00Z
+      Cover: breaks at 2027-01-05T09:00:00Z
+      Teams underground: 1, with 0 standing by (BACKUP MISSING)
+
+      """,
+  }
+
+  with_tool(() => {
+    expect run_rota("--rota 15m --wear 2h --celsius 30", brigade, lines) == expected
+  })
+}

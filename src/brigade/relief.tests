@@ -78,11 +78,14 @@ test "cover breaks at once if a backup is missing, even in a rota with no period
   expect rota.missing_backup == Backups { teams_underground: 2, standing_by: 0 }
 }
 
-test "the backup for a crew that's underground is judged at the report's time alone" {
+test "a crew that's underground needs its backup until it's due back" {
   short = Incident { ..cool, rota: 1h, wear: 4h }
-  records = [call_out(9, none, "Ann Cy"), on_leave(11, 12, "Bo")]
-  expect rota_at(10, short, records) is Rota { breaks_at: none, missing_backup: none, .. }
-  expect rota_at(11, short, records).breaks_at == hour(11)
+  out = call_out(9, none, "Ann Cy")
+  rota = rota_at(each(10, 11), short, [out, on_leave(11, 12, "Bo")])
+  expect rota.breaks_at == hour(11)
+  expect rota.missing_backup == Backups { teams_underground: 1, standing_by: 0 }
+  expect rota_at(10, short, [out, on_leave(13, 14, "Bo")])
+    is Rota { breaks_at: none, missing_backup: none, .. }
 }
 
 test "the library refuses bad values, bad histories and overdue call-outs" {
