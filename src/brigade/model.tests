@@ -702,6 +702,17 @@ fn World.missing_backup(self) -> Backups? {
   Backups { teams_underground: @underground(), standing_by: teams }
 }
 
+// The first hour before the last call-out is back when a backup is missing.
+fn World.first_without_backup(self, fire: Fire) -> World? {
+  supposed = @supposing(fire)
+  for now in @now..supposed.now {
+    then = World { ..supposed, now }
+    if then.missing_backup() is not none { return then }
+  }
+
+  none
+}
+
 // Checks the rota against the model, and returns it, or none if a call-out is overdue.
 fn compare_rota(world: World, fire: Fire) -> Rota? {
   rota = relief.plan(
@@ -724,8 +735,9 @@ fn compare_rota(world: World, fire: Fire) -> Rota? {
   gaps = periods.filter_map(period => if period is :gap(gap) { gap.from } else { none })
   later_lines = numbers(1, world.events.size + 1)
     .filter(line => not world.events[line - 1].is_known_at(world.now))
-  missing_backup = world.missing_backup()
-  breaks_at = if missing_backup is none { gaps.min() } else { hour(world.now) }
+  unbacked = world.first_without_backup(fire)
+  missing_backup = unbacked?.missing_backup()
+  breaks_at = if unbacked is some(then) { hour(then.now) } else { gaps.min() }
   expect rota == Rota { at: hour(world.now), breaks_at, missing_backup, periods, later_lines }
   rota
 }
@@ -765,4 +777,135 @@ test "the generated leaves change rotas in every way" {
 
   expect pairs.count(((plain, it)) => plain.breaks_at is none and it.breaks_at is not none) >= 10
   expect pairs.count(((plain, it)) => it.breaks_at is none and it.periods != plain.periods) >= 10
+}
+
+// A small brigade with up to three call-outs still out. Before they're back, its clearances,
+// practice and sets often lapse, and its rests and leaves often begin or end.
+fn generate_mid_incident(seed: u64) -> (World, Fire) {
+  var rng = random.new(seed), events = List<Event>(), team = Map<Role, Int>()
+  for role in Role.all[..[1, 1, 2][rng.below(3)]] { team[role] = 1 }
+  fire = Fire {
+    length: rng.between(1, 8),
+    wear: rng.between(3, 8),
+    celsius: [20, 20, 27][rng.below(3)],
+    turnaround: if rng.below(4) > 0 { rng.between(1, 2) } else { none },
+  }
+
+  // Each call-out has a backup to begin with, if the roles suit, and there are few to spare.
+  now = 36
+  trip = Trip { start: 0, end: none, celsius: 27, is_real: true, skills: [], crew: Map() }
+  var people = rng.between(1, 2)
+  for _ in 0..rng.between(1, 3) {
+    size = if rng.below(6) == 0 { team.size + 1 } else { rng.between(1, team.size) }
+    crew = Map.of(numbers(people, people + size), who => (who, some(who)))
+    events.push(:trip(Trip { ..trip, start: now - rng.below(fire.wear), crew }))
+    people += size + size.round_up(team.size)
+  }
+
+  drill = Trip { ..trip, celsius: 20, is_real: false, skills: [:smoke] }
+  for who in 0..people {
+    events.push(:fit(0, who, if rng.below(8) == 0 { now + rng.between(1, 8) } else { none }))
+    events.push(:service(rng.between(2, 25), who))
+    start = rng.below(25)
+    events.push(:trip(Trip { ..drill, start, end: start + 1, crew: Map.of_pairs([(who, none)]) }))
+  }
+
+  // The first rescuer is resting after a hot exercise, in a set that hasn't been serviced since.
+  end = now - rng.below(3)
+  crew = Map.of_pairs([(0, some(0))])
+  events.push(:trip(Trip { ..drill, start: end - 1, end, celsius: 27, crew }))
+  for _ in 0..rng.below(people) {
+    from = now + rng.between(0, 8)
+    events.push(:leave(from, rng.below(people), from + rng.between(1, 4)))
+  }
+
+  rng.shuffle(edit events)
+  rule = Rule {
+    skill: :smoke,
+    sessions: 1,
+    within: 36,
+    call_outs: rng.below(2),
+    from_length: 0,
+    from_celsius: none,
+    needs_set: false,
+  }
+
+  world = World {
+    team,
+    minimum: 1,
+    rules: [rule],
+    roles: List.filled_by(people, _ => rng.sample(team.keys(), rng.between(1, team.size))),
+    sets: people,
+    events,
+    now,
+    join_within: [0, 2][rng.below(2)],
+  }
+
+  (world, fire)
+}
+
+// Works the rota and records it as planned. Returns the first of the library's own reports, one
+// for each hour of it, that says that a backup is missing.
+fn World.first_warning(self, fire: Fire, rota: Rota) -> Report? {
+  var worked = @supposing(fire)
+  for period in rota.periods {
+    :wear(wear) = period else continue
+    start = (wear.from - hour(0)) / 1h
+    crew = Map.of(wear.crew, place => (number_in(place.rescuer), some(number_in(place.set))))
+    worked.events += fire.events(start, crew)
+    worked.now = start + fire.wear
+  }
+
+  for now in @now..=worked.now {
+    report = World { ..worked, now }.report()
+    if report.backups().are_missing() { return report }
+  }
+
+  none
+}
+
+fn number_in(name: Str) -> Int {
+  name[1..].to_int() else panic("a name is a letter and a number")
+}
+
+fn expect_no_surprise(world: World, fire: Fire, rota: Rota) {
+  warning = world.first_warning(fire, rota)
+  expect warning?.backups() == rota.missing_backup
+  if warning is some(report) { expect rota.breaks_at == report.at }
+}
+
+test "when a rota is worked, no report misses a backup unless the rota said so" (seed: u64) {
+  (world, fire) = each(
+    generate_mid_incident(seed),
+    (generate_for_rota(seed).with_leave(seed), generate_fire(seed)),
+  )
+
+  if compare_rota(world, fire) is some(rota) { expect_no_surprise(world, fire, rota) }
+}
+
+test "the generated crews keep and lose their backups in every way" {
+  set_time_limit(120s)
+  var kept = 0, lost_later = 0, lost_past_the_end = 0, kept_by_a_return = 0, kept_by_a_service = 0
+  for seed in 0..1000 {
+    (world, fire) = generate_mid_incident(u64(seed))
+    rota = compare_rota(world, fire) else panic("no call-out is overdue")
+    expect_no_surprise(world, fire, rota)
+    if rota.missing_backup is not none {
+      if rota.breaks_at != rota.at { lost_later += 1 }
+      if (rota.breaks_at else rota.at) >= hour(world.now + fire.length) { lost_past_the_end += 1 }
+      continue
+    }
+
+    if world.underground() > 0 and rota.breaks_at is none { kept += 1 }
+    if world.first_without_backup(Fire { ..fire, celsius: 33 }) is not none {
+      kept_by_a_return += 1
+    }
+
+    if world.first_without_backup(Fire { ..fire, turnaround: none }) is not none {
+      kept_by_a_service += 1
+    }
+  }
+
+  expect kept >= 50 and lost_later >= 50 and lost_past_the_end >= 10
+  expect kept_by_a_return >= 3 and kept_by_a_service >= 10
 }
