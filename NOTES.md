@@ -17,6 +17,7 @@ None.
 11. Nobody who is away at the report's time is called ready.
 12. A history with no leave gets the same report as it did before leave could be recorded.
 13. A rota never calls cover unbroken while the report says that a backup is missing.
+14. If a rota with unbroken cover is worked and recorded as planned, no report during it says `BACKUP MISSING`.
 
 ## Other rules
 - Each deployable team has its own backup, so three complete teams make one deployable team. A call-out that's underground ties up a backup, which is set aside before any other team is counted. An exercise doesn't.

@@ -36,14 +36,12 @@ That prints a rota for the 8 hours from the report's time, in place of the repor
 
 With no gap and no missing backup it says `Cover: unbroken` and exits with 0, and otherwise it exits with 1. It refuses, with 2, whatever the report does. `--rota`, `--wear` and `--celsius` go together, and `--turnaround` is optional. Each length has to be above zero, and `--rota` can't be more than 1,000 times `--wear`.
 
-If the report would say `BACKUP MISSING`, cover breaks at the report's time, and the report's line follows. The wears and gaps, if there are any, are the same:
+A crew that's already underground needs a backup at every moment until it's due back, even past the rota's end. The backup may change hands. Cover breaks at the first moment when the report would say `BACKUP MISSING`, if all that the rota supposes were recorded, and that moment's line follows. The wears and gaps, if there are any, are the same:
 
-    Cover: breaks at 2027-01-05T08:00:00Z
+    Cover: breaks at 2027-01-05T08:01:00Z
     Teams underground: 1, with 0 standing by (BACKUP MISSING)
 
-**The backup for a crew that's already underground is judged at the report's time alone.** If it lapses or goes on leave before that crew is back, the rota doesn't say so, and may still call cover unbroken.
-
-It applies the report's rules to the history up to the report's time and to all leave, with these as if recorded:
+A rota applies the report's rules to the history up to the report's time and to all leave, with these as if recorded:
 - Each planned wear is a call-out by its crew, lasting `--wear`, at `--celsius`. Standing by isn't work.
 - A call-out that's still out ends `--wear` after it began, at `--celsius`. If that isn't after the report's time, its line is refused as overdue. An exercise that's still out stays out.
 - With `--turnaround`, each set that's worn in those call-outs gets a full service that long after its call-out ends, and each set that the report calls used gets one that long after the report's time. Nothing else is serviced. A set that relies on such a service is written `BG1 once serviced`.
@@ -61,8 +59,8 @@ With `--json`, it prints one object:
 | Field | Meaning |
 |-|-|
 | `at` | The report's time. |
-| `breaks_at` | The report's time if a backup is missing, or else when the first gap begins, or null if cover is unbroken. |
-| `missing_backup` | Null, unless the report would say `BACKUP MISSING`. Then it's that line's numbers, such as `{"teams_underground": 1, "standing_by": 0}`. |
+| `breaks_at` | When a backup is first missing, or else when the first gap begins, or null if cover is unbroken. |
+| `missing_backup` | Null, unless the report would say `BACKUP MISSING` at `breaks_at`. Then it's that line's numbers, such as `{"teams_underground": 1, "standing_by": 0}`. |
 | `periods` | The wears and gaps, in order. Each has a `type`, which is `"wear"` or `"gap"`, and the times `from` and `until`. |
 | a wear's `crew` and `backup` | Lists of places, such as `{"rescuer": "Ada", "role": "captain", "set": "BG1", "once_serviced": false}`. |
 | a gap's `short_of` | The shortage, such as `{"roles": {"medic": 1}, "sets": 2}`. |

@@ -56,3 +56,24 @@ awk 'BEGIN {
 grep -qxF 'Minimum: met until 2027-02-01T00:00:00Z' out
 [ "$(grep -c '^  from 2027-0[23]-01T.*:00Z  99 deployable$' out)" = 2000 ]
 [ "$(grep -c '^  from 2027-0[23]-01T.*:30Z  100 deployable$' out)" = 2000 ]
+
+# 99 crews are underground through all those leaves, with one team to spare. With a 100th, the first
+# leave costs a backup.
+awk 'BEGIN {
+  for (n = 99; n >= 0; n--) {
+    printf "{\"type\": \"call_out\", \"start\": \"2026-12-31T%02d:%02d:00Z\", \"crew\": {", n / 60, n % 60
+    for (i = 100 + n * 5; i < 105 + n * 5; i++) printf "%s\"P%d\": \"S%d\"", (i % 5 ? "," : ""), i, i
+    print "}}"
+  }
+}' >> history.jsonl
+
+plan() {
+  "$PROGRAM" tables.json - --at 2027-01-01T00:00:00Z --rota 1h --wear 70d --celsius 30 --turnaround 1h
+}
+
+sed '$d' history.jsonl | plan > out
+grep -qxF 'Cover: unbroken' out
+
+plan < history.jsonl > out || [ $? = 1 ]
+grep -qxF 'Cover: breaks at 2027-02-01T00:00:00Z' out
+grep -qxF 'Teams underground: 100, with 99 standing by (BACKUP MISSING)' out

@@ -131,6 +131,11 @@ pub spec fn Record.must_be_counted(self) -> Bool {
   not (self is :clearance(_) | :leave(_) | :service(_) or (self is :check(check) and check.passed))
 }
 
+// None of these records but a leave begins after `now`, though an outing may end later.
+pub spec fn have_begun(records: [Record], now: Moment) -> Bool {
+  every record in records { not record.is_left_out(now) }
+}
+
 // None of these records but a leave begins or ends after `now`, so they say the same at any later
 // time.
 pub spec fn are_settled(records: [Record], now: Moment) -> Bool {

@@ -123,6 +123,21 @@ pub fn Sessions.last_until(self, rules: Map<Name, Practice>, end: Moment) -> Boo
   rules.all((name, rule) => lapses_at(@kept[name], name, rule) is some(lapse) and end <= lapse)
 }
 
+// The first lapse of a kind of practice after `moment`, or `limit` if that comes sooner.
+pub fn Sessions.next_lapse(
+  self,
+  rules: Map<Name, Practice>,
+  moment: Moment,
+  limit: Moment,
+) -> Moment {
+  var next = limit
+  for name, rule in rules {
+    if lapses_at(@kept[name], name, rule) is some(lapse) and moment < lapse < next { next = lapse }
+  }
+
+  next
+}
+
 // Drops the stints that can't count toward this practice, whatever comes after them.
 fn worth_keeping(stints: Stints, name: Name, rule: Practice) -> List<Stint> {
   claim stands_for(result, stints, name, rule)

@@ -422,7 +422,7 @@ fn sets_until(statuses: Map<Name, sets.Status>) -> List<Moment> {
 }
 
 // A crew that's larger than a team counts as several teams.
-fn count_underground(records: [Record], team_size: Size, now: Moment) -> Size {
+pub fn count_underground(records: [Record], team_size: Size, now: Moment) -> Size {
   require team_size > 0
   claim result == records.sum(record => backups_for(record, team_size, now))
 

@@ -2,7 +2,7 @@
 part proofs/relief
 
 import json { Json }
-import ./history { Outing, Record, Service, are_settled }
+import ./history { Outing, Record, Service, are_settled, have_begun }
 import ./incidents { Incident }
 import ./lineup { Candidate, are_distinct }
 import ./readiness { Backups, Report }
@@ -13,8 +13,8 @@ import ./teams { Places, Shortage }
 
 pub data Rota {
   at: Moment,
-  breaks_at: Moment?,        // `at` if a backup is missing, or else when the first gap begins.
-  missing_backup: Backups?,  // The report's counts, if it says that a backup is missing.
+  breaks_at: Moment?,        // When a backup is first missing, or else when the first gap begins.
+  missing_backup: Backups?,  // The report's counts at `breaks_at`, if a backup is missing then.
   periods: List<Period>,     // Each begins as the one before it ends.
   later_lines: List<Int>,    // The records that were left out because they're dated after `at`.
 }
@@ -290,6 +290,7 @@ fn plan_from(report: Report, brigade: Tables, records: [Record], incident: Incid
 
   end = now + incident.rota
   roles = teams.places(brigade.team)
+  unbacked = pool.first_unbacked(brigade, roles, now, start)
   var periods = List<Period>()
   while start < end {
     // The pool follows the history as it would be recorded, so each period is right for that.
@@ -316,11 +317,10 @@ fn plan_from(report: Report, brigade: Tables, records: [Record], incident: Incid
     }
   }
 
-  backups = report.backups()
   Rota {
     at: now,
-    breaks_at: if backups.are_missing() { now } else { first_gap(periods) },
-    missing_backup: if backups.are_missing() { backups } else { none },
+    breaks_at: unbacked?.at else first_gap(periods),
+    missing_backup: unbacked?.backups,
     periods,
     later_lines: report.later_lines,
   }
@@ -365,12 +365,7 @@ fn first_gap(periods: [Period]) -> Moment? {
 }
 
 // The rescuers and sets, as they'll stand once the wears so far have been worked.
-type Pool {
-  roster: Roster,
-  stock: Stock,
-  // Only proofs read this. It's a real list since they need it to fit in one.
-  worked: List<Record>,
-}
+type Pool { roster: Roster, stock: Stock, worked: List<Record> }
 
 fn Pool.new(
   take worked: List<Record>,
@@ -390,7 +385,7 @@ fn Pool.new(
 }
 
 fn Pool.offer(self, brigade: Tables, from: Moment, until: Moment) -> Offer {
-  proved require @is_sound(brigade), are_settled(@worked, from), from < until
+  proved require @is_sound(brigade), have_begun(@worked, from), from < until
   claim result.from == from and result.until == until and are_distinct(result.people)
   claim result.is_exact(brigade, @worked, @stock.services)
 
@@ -445,6 +440,37 @@ fn Pool.next_start(
   }
 
   moment
+}
+
+// A moment when the report would say that a backup is missing, and its counts then.
+type Unbacked { at: Moment, backups: Backups }
+
+// The first such moment from `from` until before `limit`. No crew goes out in that time, so a
+// backup can only be lost when someone goes away or something lapses.
+fn Pool.first_unbacked(
+  self,
+  brigade: Tables,
+  roles: Places,
+  from: Moment,
+  limit: Moment,
+) -> Unbacked? {
+  out = @worked.filter(record => record is :call_out(outing) and outing.ended_by(from) is none)
+  var moment = from
+  while moment < limit {
+    offer = @offer(brigade, moment, moment + 1us)
+    backups = Backups {
+      teams_underground: readiness.count_underground(out, roles.size, moment),
+      standing_by: teams.count(offer.people, offer.issues.size, roles),
+    }
+
+    if backups.are_missing() { return Unbacked { at: moment, backups } }
+    moment = min(
+      @roster.next_lapse(brigade, moment, limit),
+      @stock.next_lapse(brigade.upkeep, moment, limit),
+    )
+  }
+
+  none
 }
 
 // All that may be named for one wear, in the order that it's called on.

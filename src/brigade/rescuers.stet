@@ -3,7 +3,7 @@ part roster, proofs/rescuers, proofs/roster
 
 import ./absence { Absence, Calendar }
 import ./fitness { Medical }
-import ./history { Outing, Record, are_settled }
+import ./history { Outing, Record, are_settled, have_begun }
 import ./lineup { Candidate, are_distinct }
 import ./practice { Sessions }
 import ./rest

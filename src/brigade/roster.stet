@@ -126,7 +126,7 @@ pub fn Roster.add(edit self, outing: Outing, brigade: Tables) {
 
 // The rescuers who are ready from `start` up to `end`, in the order of their turns.
 pub fn Roster.lasting(self, brigade: Tables, start: Moment, end: Moment) -> List<Candidate> {
-  proved require @is_sound(brigade), are_settled(@records, start), start < end
+  proved require @is_sound(brigade), have_begun(@records, start), start < end
   claim are_distinct(result)
   claim every person in result {
     brigade.rescuers.get(person.name) == person.roles
@@ -193,13 +193,26 @@ pub fn Roster.next_return(self, brigade: Tables, moment: Moment, limit: Moment) 
   next
 }
 
+// When someone next lapses or goes away after `moment`, or `limit` if that comes sooner.
+pub fn Roster.next_lapse(self, brigade: Tables, moment: Moment, limit: Moment) -> Moment {
+  var next = limit
+  for _, member in @members { next = member.next_lapse(brigade, moment, next) }
+  next
+}
+
+fn Member.next_lapse(self, brigade: Tables, moment: Moment, limit: Moment) -> Moment {
+  var next = @sessions.next_lapse(brigade.practice, moment, limit)
+  if moment < @cleared_until < next { next = @cleared_until }
+  if @calendar.next(moment) is some(away) and moment < away.from < next { next = away.from }
+  next
+}
+
 fn Member.lasts(self, brigade: Tables, start: Moment, end: Moment) -> Bool {
-  proved require @is_sound(brigade),
-    start < end,
-    every stint in @workload.stints { stint.end <= start }
+  proved require @is_sound(brigade), start < end
   claim result == @covers(brigade, start, end)
 
-  start >= (@workload.rested_at(brigade.heat) else start)
+  start >= (@workload.last_end() else start)
+    and start >= (@workload.rested_at(brigade.heat) else start)
     and end <= @cleared_until
     and not @calendar.overlaps(start, end)
     and @sessions.last_until(brigade.practice, end)

@@ -1,7 +1,7 @@
 // Decides which breathing sets may be issued.
 part stock, proofs/sets, proofs/stock
 
-import ./history { Outing, Record, Service, are_settled }
+import ./history { Outing, Record, Service, are_settled, have_begun }
 import ./tables { Name, Upkeep }
 
 pub type Status =

@@ -97,7 +97,7 @@ pub spec fn Stock.may_issue(
 
 // The sets that are available from `start` up to `end`, in the tables' order.
 pub fn Stock.lasting(self, upkeep: Upkeep, start: Moment, end: Moment) -> List<Issue> {
-  proved require @is_sound(), are_settled(@records, start), start < end
+  proved require @is_sound(), have_begun(@records, start), start < end
   claim result.all_distinct(issue => issue.set)
   claim every issue in result { @may_issue(issue, upkeep, start, end) }
   claim every set in @names {
@@ -120,7 +120,7 @@ pub fn Stock.lasting(self, upkeep: Upkeep, start: Moment, end: Moment) -> List<I
       }
     }
 
-    serviced = if @supposed.get(set) is some(times) { log.with_services(times, start) } else { log }
+    serviced = @as_serviced(set, log, start)
     proof adds_services(log, serviced, @supposed, @records, @services, set, start)
     proof log_decides(serviced, set, @records, @services, upkeep, start, end)
     prove identical(@records + as_records([]), @records)
@@ -154,6 +154,22 @@ pub fn Stock.next_service(self, moment: Moment, limit: Moment) -> Moment {
   }
 
   next
+}
+
+// When a set that's available at `moment` next lapses, or `limit` if that comes sooner.
+pub fn Stock.next_lapse(self, upkeep: Upkeep, moment: Moment, limit: Moment) -> Moment {
+  var next = limit
+  for set, log in @logs {
+    if @as_serviced(set, log, moment).status(upkeep, moment) is :available(until) {
+      next = min(next, until)
+    }
+  }
+
+  next
+}
+
+fn Stock.as_serviced(self, set: Name, log: Log, now: Moment) -> Log {
+  if @supposed.get(set) is some(times) { log.with_services(times, now) } else { log }
 }
 
 // This log, with the services at these times that are done by `now`.
