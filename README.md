@@ -146,7 +146,8 @@ These are proved of every rota that the library returns. They go by the same rul
 - **Wears.** Every wear has a complete crew and backup. They're qualified for their places, and are ready with their sets from its start to its end. Nobody, and no set, is named twice in one wear, and nobody is named for one that their leave overlaps.
 - **Gaps.** No gap covers a moment when any choice of rescuers and sets could start a wear. That takes the earlier wears as given, so other crews for those might have avoided the gap.
 - **Services.** A set is marked `once serviced` exactly when it couldn't be issued for that wear without the supposed services. Which sets the report calls used, and so are supposed to be serviced, is only tested.
-- **Cover.** The wears and gaps leave no time out, from when the last call-out is due back to the rota's end. Cover is said to break at the report's time if a backup is missing then, or else at the first gap. So it's never called unbroken while the report says that a backup is missing. A crew that's already underground may still lose its backup later.
+- **Cover.** The wears and gaps leave no time out, from when the last call-out is due back to the rota's end. Cover is said to break at the first moment when the crews that are already underground outnumber the teams that could stand by, and both numbers are exact. If there's no such moment, it breaks at the first gap. If the report says that a backup is missing, it breaks at once, with the report's numbers.
+- **Backups.** If a rota shows no missing backup, and is worked and recorded as planned, every crew underground has a backup at every moment. That leaves out any record that was left out for its date.
 - **Refusals.** The library refuses bad values, what the report refuses and overdue call-outs, and nothing else. A rota from `plan_present` never leaves out an outing, a stand-down, a failed check or a leave.
 
 One thing is proved of the command: without `--at`, it gives no report or rota if it has read an outing, a stand-down or a failed check that's dated ahead.
@@ -156,6 +157,7 @@ Checked on every call: everyone who is given a place in the report is qualified 
 Only tested:
 - Against examples and a separate hour-by-hour model: which roles are short and by how many, when there would be another team given enough sets, and which reason is given for a rescuer or a set that isn't ready, including the time shown for the end of a rest or a leave. The model's brigades have up to three roles, two kinds of practice, 20 rescuers and a minimum of three.
 - Against examples and the same model: whose turn it is in a rota, which sets they take, a gap's shortage, and that one gap isn't followed by another.
+- By recording drawn rotas, and asking for a report at each hour: that the reports themselves first say `BACKUP MISSING` just when the rota did, or never.
 - That a history with no leave gets the same report as before, by the earlier examples and the model.
 - That sound tables and histories get a report, and that the other impossible ones are refused. The proofs tell people and sets apart by their exact names, so that includes refusing two spellings of one name.
 - Which line and times a refusal names.

@@ -149,6 +149,19 @@ pub spec fn are_settled(records: [Record], now: Moment) -> Bool {
   }
 }
 
+// All that a report at `now` can tell of its rescuers and sets from this record.
+pub spec fn Record.as_seen_at(self, now: Moment) -> Record? {
+  if @is_left_out(now) { return none }
+  match self {
+    :exercise(outing) | :call_out(outing) if outing.ended_by(now) is none =>
+      :call_out(Outing { start: outing.start, crew: outing.crew })
+    else => self
+  }
+}
+
+// Every history is settled by then.
+pub spec fn end_of_time() -> Moment { Moment.epoch() + Duration.from_ms(Int.max_value()) }
+
 // Every rescuer and set in this record is in the tables, if only as retired.
 pub spec fn Record.names_no_stranger(self, brigade: Tables) -> Bool {
   @names_only(brigade.rescuers.keys() + brigade.retired, brigade.sets + brigade.retired)

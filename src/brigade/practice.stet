@@ -123,6 +123,19 @@ pub fn Sessions.last_until(self, rules: Map<Name, Practice>, end: Moment) -> Boo
   rules.all((name, rule) => lapses_at(@kept[name], name, rule) is some(lapse) and end <= lapse)
 }
 
+// If this practice is current at `from`, it stays so until `until`.
+pub spec fn keeps_up(
+  stints: [Stint],
+  name: Name,
+  rule: Practice,
+  from: Moment,
+  until: Moment,
+) -> Bool {
+  credit(stints, name, rule, from) < rule.sessions or every moment: Moment {
+    if moment < until { credit(stints, name, rule, moment) >= rule.sessions }
+  }
+}
+
 // The first lapse of a kind of practice after `moment`, or `limit` if that comes sooner.
 pub fn Sessions.next_lapse(
   self,
@@ -130,8 +143,17 @@ pub fn Sessions.next_lapse(
   moment: Moment,
   limit: Moment,
 ) -> Moment {
+  proved require @is_sound(rules), moment < limit
+  claim moment < result <= limit
+  claim every name, rule in rules { keeps_up(@stints, name, rule, moment, result) }
+
   var next = limit
   for name, rule in rules {
+    invariant moment < next <= limit
+    invariant every kind, each in rules {
+      _rest.has(kind) or keeps_up(@stints, kind, each, moment, next)
+    }
+
     if lapses_at(@kept[name], name, rule) is some(lapse) and moment < lapse < next { next = lapse }
   }
 

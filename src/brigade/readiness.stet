@@ -45,7 +45,7 @@ pub fn Report.backups(self) -> Backups {
 }
 
 // Everyone in the tables who, by the history up to `now`, may work at `moment`.
-spec fn able_people(
+pub spec fn able_people(
   brigade: Tables,
   records: [Record],
   now: Moment,
@@ -57,12 +57,12 @@ spec fn able_people(
 }
 
 // How many sets in the tables may, by the history up to `now`, be issued at `moment`.
-spec fn usable_sets(brigade: Tables, records: [Record], now: Moment, moment: Moment) -> Int {
+pub spec fn usable_sets(brigade: Tables, records: [Record], now: Moment, moment: Moment) -> Int {
   brigade.sets.count(set => sets.may_be_issued(set, records, brigade.upkeep, now, moment))
 }
 
 // Those people and sets can be arranged into this many complete teams.
-spec fn can_field(
+pub spec fn can_field(
   brigade: Tables,
   records: [Record],
   now: Moment,
@@ -75,7 +75,7 @@ spec fn can_field(
 }
 
 // How many backups this record ties up: one for each team, or part of one, that's on a call-out.
-spec fn backups_for(record: Record, team_size: Int, now: Moment) -> Int {
+pub spec fn backups_for(record: Record, team_size: Int, now: Moment) -> Int {
   :call_out(outing) = record else return 0
   is_back = outing.end is some(end) and end <= now
   if outing.start > now or is_back or team_size < 1 { return 0 }
@@ -249,6 +249,9 @@ pub fn assess(brigade: Tables, records: [Record], now: Moment) -> Report uses no
       and result.short_of_another.sets
         == max(2 * (result.deployable.size + 1) * team_size - spare, 0)
   }
+
+  // There's no report if the tables list a set twice.
+  claim if succeeds { brigade.sets.all_distinct(set => set) }
 
   // Nobody's rest is worked out from a temperature that's missing or impossible.
   claim if succeeds {

@@ -1,5 +1,5 @@
 // The library's entry point for a long incident: plans a rota of crews that relieve one another.
-part proofs/relief
+part proofs/relief, proofs/backups
 
 import json { Json }
 import ./history { Outing, Record, Service, are_settled, have_begun }
@@ -181,16 +181,85 @@ spec fn end_of(record: Record) -> Moment? {
   if record is :exercise(outing) | :call_out(outing) { outing.end } else { none }
 }
 
-// Cover breaks at once if the report has fewer teams than there are underground, and the rota then
-// gives both numbers. Otherwise it breaks at the first gap.
-spec fn Rota.says_when_it_breaks(self, report: Report) -> Bool {
-  if report.muster.teams < report.teams_underground {
-    @breaks_at == report.at
-      and @missing_backup
-        == Backups { teams_underground: report.teams_underground, standing_by: report.muster.teams }
+// By these records and services up to `now`, this many complete teams could be formed then.
+spec fn can_stand_by(
+  brigade: Tables,
+  roles: Places,
+  worked: [Record],
+  services: [Service],
+  now: Moment,
+  count: Int,
+) -> Bool {
+  if worked.size > Size.max_items() { return false }
+  people = readiness.able_people(brigade, worked, now, now)
+  free_sets = readiness.usable_sets(brigade, worked + sets.as_records(services), now, now)
+  teams.can_form(people, free_sets, roles, count)
+}
+
+spec fn teams_out(worked: [Record], roles: Places, now: Moment) -> Int {
+  worked.sum(record => readiness.backups_for(record, roles.size, now))
+}
+
+// By the report's rules, no backup is missing at `now`.
+spec fn is_backed(
+  brigade: Tables,
+  roles: Places,
+  worked: [Record],
+  services: [Service],
+  now: Moment,
+) -> Bool {
+  can_stand_by(brigade, roles, worked, services, now, teams_out(worked, roles, now))
+}
+
+// These are the teams that are underground at `now`, and the most that could stand by, which are
+// too few.
+spec fn are_too_few(
+  backups: Backups,
+  brigade: Tables,
+  roles: Places,
+  worked: [Record],
+  services: [Service],
+  now: Moment,
+) -> Bool {
+  backups.standing_by < backups.teams_underground
+    and backups.teams_underground == teams_out(worked, roles, now)
+    and every count: Int {
+      can_stand_by(brigade, roles, worked, services, now, count) == (count <= backups.standing_by)
+    }
+}
+
+// Cover breaks at the first moment when a crew that's already out lacks a backup, and the rota then
+// gives that moment's numbers. Otherwise it breaks at the first gap.
+spec fn Rota.says_when_it_breaks(
+  self,
+  brigade: Tables,
+  roles: Places,
+  worked: [Record],
+  services: [Service],
+) -> Bool {
+  if @missing_backup is some(backups) {
+    @breaks_at is some(first)
+      and @at <= first < last_end(worked, @at)
+      and are_too_few(backups, brigade, roles, worked, services, first)
+      and every moment: Moment {
+        if @at <= moment < first { is_backed(brigade, roles, worked, services, moment) }
+      }
   } else {
     gaps = @periods.filter_map(period => if period is :gap(gap) { gap.from } else { none })
-    @breaks_at == gaps.first() and @missing_backup is none
+    @breaks_at == gaps.first() and is_always_backed(brigade, roles, worked, services, @at)
+  }
+}
+
+spec fn is_always_backed(
+  brigade: Tables,
+  roles: Places,
+  worked: [Record],
+  services: [Service],
+  from: Moment,
+) -> Bool {
+  opaque
+  every moment: Moment {
+    if moment >= from { is_backed(brigade, roles, worked, services, moment) }
   }
 }
 
@@ -229,14 +298,33 @@ pub fn plan(brigade: Tables, records: [Record], now: Moment, incident: Incident)
 
   // Cover is called unbroken only if no backup is missing, and there's a wear at every moment.
   claim if succeeds {
+    worked = as_worked(records, now, incident, [])
+    services = incident.services(readiness.assess(brigade, records, now).sets, worked, now)
     result.at == now
       and result.fills_its_time(records, incident)
-      and result.says_when_it_breaks(readiness.assess(brigade, records, now))
+      and result.says_when_it_breaks(brigade, teams.places(brigade.team), worked, services)
   }
 
-  // It's never called unbroken while the report warns of a missing backup.
-  claim if succeeds and readiness.assess(brigade, records, now).backups().are_missing() {
-    result.breaks_at is not none
+  // If it says that no backup is missing, none ever is, once it's been worked and recorded.
+  claim if succeeds and result.missing_backup is none {
+    worked = as_worked(records, now, incident, result.periods)
+    services = incident.services(readiness.assess(brigade, records, now).sets, worked, now)
+    is_always_backed(brigade, teams.places(brigade.team), worked, services, now)
+  }
+
+  // If the report warns of a missing backup, it breaks at once, with the report's numbers.
+  claim if succeeds {
+    backups = readiness.assess(brigade, records, now).backups()
+    if backups.are_missing() { result.breaks_at == now and result.missing_backup == backups }
+  } by {
+    breaks_at_once(
+      result,
+      readiness.assess(brigade, records, now),
+      brigade,
+      teams.places(brigade.team),
+      records,
+      incident,
+    )
   }
 
   // It refuses bad values, what the report refuses and overdue call-outs, and nothing else.
@@ -254,7 +342,7 @@ pub fn plan(brigade: Tables, records: [Record], now: Moment, incident: Incident)
 }
 
 fn plan_from(report: Report, brigade: Tables, records: [Record], incident: Incident) -> Rota {
-  proved require incident.wear > 0s
+  proved require incident.wear > 0s, brigade.sets.all_distinct(set => set)
   claim if succeeds {
     are_right(
       result.periods,
@@ -271,7 +359,18 @@ fn plan_from(report: Report, brigade: Tables, records: [Record], incident: Incid
     result.at == report.at
       and result.later_lines == report.later_lines
       and result.fills_its_time(records, incident)
-      and result.says_when_it_breaks(report)
+  }
+
+  claim if succeeds {
+    supposed = as_worked(records, report.at, incident, [])
+    services = incident.services(report.sets, supposed, report.at)
+    result.says_when_it_breaks(brigade, teams.places(brigade.team), supposed, services)
+  }
+
+  claim if succeeds and result.missing_backup is none {
+    recorded = as_worked(records, report.at, incident, result.periods)
+    services = incident.services(report.sets, recorded, report.at)
+    is_always_backed(brigade, teams.places(brigade.team), recorded, services, report.at)
   }
 
   claim if succeeds {
@@ -291,13 +390,17 @@ fn plan_from(report: Report, brigade: Tables, records: [Record], incident: Incid
   end = now + incident.rota
   roles = teams.places(brigade.team)
   unbacked = pool.first_unbacked(brigade, roles, now, start)
+  proof all_come_back(brigade, roles, pool.worked, pool.stock.services, start)
   var periods = List<Period>()
   while start < end {
     // The pool follows the history as it would be recorded, so each period is right for that.
     invariant pool.is_sound(brigade) and are_settled(pool.worked, start)
+    invariant all_calls_end(pool.worked)
     invariant identical(pool.worked, as_worked(records, now, incident, periods))
     invariant identical(pool.stock.services, incident.services(report.sets, pool.worked, now))
     invariant run_from(periods, first, start, end, incident.wear)
+    invariant unbacked is not none
+      or is_always_backed(brigade, roles, pool.worked, pool.stock.services, now)
 
     offer = pool.offer(brigade, start, start + incident.wear)
     if offer.is_enough(roles) {
@@ -328,7 +431,7 @@ fn plan_from(report: Report, brigade: Tables, records: [Record], incident: Incid
 
 // The crew and their sets, as the history would give them. Standing by isn't work.
 fn Wear.sets_worn(self) -> Map<Name, Name?> {
-  claim every name, wore in result {
+  claim result.size <= @crew.size and every name, wore in result {
     any place in @crew { place.rescuer == name and wore == place.set }
   }
 
@@ -405,6 +508,19 @@ fn Pool.work(edit self, wear: Wear, brigade: Tables, incident: Incident, now: Mo
     and identical(@worked, old @worked + [record])
     and identical(@stock.services, old @stock.services + incident.services_for(record, now))
 
+  claim every roles: Places {
+    if all_calls_end(old @worked)
+        and wear.is_workable(brigade, roles, old @worked, old @stock.services)
+        and is_always_backed(brigade, roles, old @worked, old @stock.services, now) {
+      is_always_backed(brigade, roles, @worked, @stock.services, now)
+    }
+  } by {
+    if @worked.last() is some(:call_out(added)) {
+      more = incident.services_for(:call_out(added), now)
+      wear_is_backed(wear, added, brigade, roles, old @worked, old @stock.services, more, now)
+    }
+  }
+
   outing = incident.call_out(wear.from, wear.sets_worn())
   @worked.push(:call_out(outing))
   @roster.add(outing, brigade)
@@ -454,20 +570,42 @@ fn Pool.first_unbacked(
   from: Moment,
   limit: Moment,
 ) -> Unbacked? {
+  proved require @is_sound(brigade),
+    have_begun(@worked, from),
+    brigade.sets.all_distinct(set => set)
+  claim every moment: Moment {
+    if from <= moment < (result?.at else limit) {
+      is_backed(brigade, roles, @worked, @stock.services, moment)
+    }
+  }
+
+  claim if result is some(found) {
+    from <= found.at < limit
+      and are_too_few(found.backups, brigade, roles, @worked, @stock.services, found.at)
+  }
+
   out = @worked.filter(record => record is :call_out(outing) and outing.ended_by(from) is none)
   var moment = from
   while moment < limit {
+    invariant from <= moment and every earlier: Moment {
+      if from <= earlier < moment { is_backed(brigade, roles, @worked, @stock.services, earlier) }
+    }
+
     offer = @offer(brigade, moment, moment + 1us)
+    proof offer_is_all(offer, brigade, roles, @worked, @stock.services)
     backups = Backups {
       teams_underground: readiness.count_underground(out, roles.size, moment),
       standing_by: teams.count(offer.people, offer.issues.size, roles),
     }
 
+    proof others_are_back(@worked, roles, from, moment)
     if backups.are_missing() { return Unbacked { at: moment, backups } }
-    moment = min(
+    next = min(
       @roster.next_lapse(brigade, moment, limit),
       @stock.next_lapse(brigade.upkeep, moment, limit),
     )
+    proof stays_backed(brigade, roles, @worked, @stock.services, moment, next)
+    moment = next
   }
 
   none

@@ -140,7 +140,6 @@ pub fn Roster.lasting(self, brigade: Tables, start: Moment, end: Moment) -> List
   }
 
   proof members_decide(self, brigade, start, end)
-  proof has_ended(self, brigade, start)
   var people = List<Candidate>()
   for name, member in @members {
     invariant are_distinct(people)
@@ -195,12 +194,33 @@ pub fn Roster.next_return(self, brigade: Tables, moment: Moment, limit: Moment) 
 
 // When someone next lapses or goes away after `moment`, or `limit` if that comes sooner.
 pub fn Roster.next_lapse(self, brigade: Tables, moment: Moment, limit: Moment) -> Moment {
+  proved require @is_sound(brigade), have_begun(@records, moment), moment < limit
+  claim moment < result <= limit
+  claim every name, _ in brigade.rescuers {
+    if may_work_through(name, @records, brigade, moment, moment + 1us) {
+      may_work_through(name, @records, brigade, moment, result)
+    }
+  }
+
   var next = limit
-  for _, member in @members { next = member.next_lapse(brigade, moment, next) }
+  for _, member in @members {
+    invariant moment < next <= limit
+    invariant every key, known in @members {
+      _rest.has(key) or known.keeps_on(brigade, moment, next)
+    }
+
+    next = member.next_lapse(brigade, moment, next)
+  }
+
+  proof members_decide(self, brigade, moment, moment + 1us)
+  proof members_decide(self, brigade, moment, next)
   next
 }
 
 fn Member.next_lapse(self, brigade: Tables, moment: Moment, limit: Moment) -> Moment {
+  proved require @is_sound(brigade), moment < limit
+  claim moment < result <= limit and @keeps_on(brigade, moment, result)
+
   var next = @sessions.next_lapse(brigade.practice, moment, limit)
   if moment < @cleared_until < next { next = @cleared_until }
   if @calendar.next(moment) is some(away) and moment < away.from < next { next = away.from }

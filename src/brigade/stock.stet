@@ -31,7 +31,7 @@ pub spec fn may_be_issued_through(
   }
 }
 
-spec fn as_records(services: [Service]) -> [Record] {
+pub spec fn as_records(services: [Service]) -> [Record] {
   services.map(service => Record.service(service))
 }
 
@@ -121,10 +121,8 @@ pub fn Stock.lasting(self, upkeep: Upkeep, start: Moment, end: Moment) -> List<I
     }
 
     serviced = @as_serviced(set, log, start)
-    proof adds_services(log, serviced, @supposed, @records, @services, set, start)
-    proof log_decides(serviced, set, @records, @services, upkeep, start, end)
-    prove identical(@records + as_records([]), @records)
-    proof log_decides(log, set, @records, [], upkeep, start, end)
+    proof log_decides(log, serviced, @supposed, set, @records, @services, upkeep, start, end)
+    proof log_decides(log, log, Map(), set, @records, [], upkeep, start, end)
     if serviced.lasts(upkeep, start, end) {
       issues.push(Issue { set, once_serviced: not log.lasts(upkeep, start, end) })
     }
@@ -158,11 +156,38 @@ pub fn Stock.next_service(self, moment: Moment, limit: Moment) -> Moment {
 
 // When a set that's available at `moment` next lapses, or `limit` if that comes sooner.
 pub fn Stock.next_lapse(self, upkeep: Upkeep, moment: Moment, limit: Moment) -> Moment {
+  proved require @is_sound(), have_begun(@records, moment), moment < limit
+  claim moment < result <= limit
+  claim every set in @names {
+    if may_be_issued_through(set, @records, @services, upkeep, moment, moment + 1us) {
+      may_be_issued_through(set, @records, @services, upkeep, moment, result)
+    }
+  }
+
   var next = limit
   for set, log in @logs {
-    if @as_serviced(set, log, moment).status(upkeep, moment) is :available(until) {
-      next = min(next, until)
+    invariant moment < next <= limit
+    invariant every key, _ in @logs {
+      if not _rest.has(key)
+          and may_be_issued_through(key, @records, @services, upkeep, moment, moment + 1us) {
+        may_be_issued_through(key, @records, @services, upkeep, moment, next)
+      }
     }
+
+    serviced = @as_serviced(set, log, moment)
+    if serviced.status(upkeep, moment) is :available(until) { next = min(next, until) }
+    proof log_decides(
+      log,
+      serviced,
+      @supposed,
+      set,
+      @records,
+      @services,
+      upkeep,
+      moment,
+      moment + 1us,
+    )
+    proof log_decides(log, serviced, @supposed, set, @records, @services, upkeep, moment, next)
   }
 
   next

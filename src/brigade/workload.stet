@@ -54,7 +54,16 @@ pub fn Workload.add(edit self, stint: Stint, heat: Heat) {
   @last = Shift { start: stint.start, end: stint.end, celsius: stint.celsius }
 }
 
-pub fn Workload.last_end(self) -> Moment? { @last?.end }
+pub fn Workload.last_end(self) -> Moment? {
+  claim every heat: Heat {
+    if @is_sound(heat) {
+      result == @stints.last()?.end
+        and every stint in @stints { stint.end <= (result else stint.end) }
+    }
+  }
+
+  @last?.end
+}
 
 // When the rescuer's rest is over, or none if they've done no hot work.
 pub fn Workload.rested_at(self, heat: Heat) -> Moment? {

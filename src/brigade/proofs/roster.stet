@@ -58,6 +58,10 @@ spec fn Member.is_rested(self, heat: Heat, moment: Moment) -> Bool {
     and rest.is_rested(shifts.made_of(@workload.stints, heat.join_within.length), heat, moment)
 }
 
+spec fn Member.is_back(self, moment: Moment) -> Bool {
+  every stint in @workload.stints { stint.end <= moment }
+}
+
 spec fn Member.allows(self, brigade: Tables, moment: Moment) -> Bool {
   moment < @cleared_until
     and not absence.is_away(@calendar.absences, moment)
@@ -70,12 +74,20 @@ spec fn Member.allows(self, brigade: Tables, moment: Moment) -> Bool {
 // Rest only ends as time goes on, and clearances and practice only lapse, so the two ends decide.
 // Only an absence can come in between.
 spec fn Member.covers(self, brigade: Tables, start: Moment, end: Moment) -> Bool {
-  end <= @cleared_until
+  @is_back(start)
+    and end <= @cleared_until
     and (every away in @calendar.absences { away.until <= start or end <= away.from })
     and @is_rested(brigade.heat, start)
     and every kind, rule in brigade.practice {
       practice.credit(@workload.stints, kind, rule, end - 1us) >= rule.sessions
     }
+}
+
+// If the member is ready at `from`, they stay so until `until`.
+spec fn Member.keeps_on(self, brigade: Tables, from: Moment, until: Moment) -> Bool {
+  every end: Moment {
+    if from < end <= until and @covers(brigade, from, from + 1us) { @covers(brigade, from, end) }
+  }
 }
 
 // Neither the member's rest nor an absence ends after `from` and before `until`.
@@ -262,6 +274,7 @@ proof fn member_decides(
   claim may_work_through(name, records, brigade, start, end)
     == (member is some(found) and found.covers(brigade, start, end))
 
+  if member is some(found) { stints_are_over(found, name, records, brigade, start) }
   member_is_enough(member, name, records, brigade, start, start)
   member_is_enough(member, name, records, brigade, start, end - 1us)
   if member is some(found) and may_work_through(name, records, brigade, start, end) {
@@ -279,13 +292,59 @@ proof fn member_decides(
   }
 }
 
+// A rescuer who is back by `now` has nothing more to come in the history, and any other is out.
+proof fn back_or_out(
+  member: Member?,
+  name: Name,
+  records: [Record],
+  brigade: Tables,
+  now: Moment,
+  later: Moment,
+) {
+  require follows(member, name, records, brigade, later)
+  require have_begun(records, now), now <= later
+  claim if member is some(found) and not found.is_back(now) {
+    not may_work(name, records, brigade, now, now)
+  } else {
+    follows(member, name, records, brigade, now)
+  }
+
+  prove every record in records {
+    identical(medical_in(record, name, now), medical_in(record, name, later))
+  }
+
+  prove identical(
+    records.filter_map(record => medical_in(record, name, now)),
+    records.filter_map(record => medical_in(record, name, later)),
+  )
+
+  if member is some(found) {
+    worked = records.filter_map(record => stint_in(record, name, later))
+    permutation_all(found.workload.stints, worked, stint => stint.end <= now)
+    if found.is_back(now) {
+      prove every record in records {
+        identical(stint_in(record, name, now), stint_in(record, name, later))
+      }
+
+      prove identical(records.filter_map(record => stint_in(record, name, now)), worked)
+    } else {
+      prove any record in records { is_out_in(record, name, now) }
+    }
+  }
+}
+
 proof fn members_decide(roster: Roster, brigade: Tables, start: Moment, end: Moment) {
-  require roster.is_sound(brigade), are_settled(roster.records, start), start < end
+  require roster.is_sound(brigade), have_begun(roster.records, start), start < end
   claim every name, _ in brigade.rescuers {
     may_work_through(name, roster.records, brigade, start, end)
       == (roster.members.get(name) is some(member) and member.covers(brigade, start, end))
   } by {
-    member_decides(roster.members.get(name), name, roster.records, brigade, start, end)
+    member = roster.members.get(name)
+    prove are_settled(roster.records, history.end_of_time())
+    back_or_out(member, name, roster.records, brigade, start, history.end_of_time())
+    if member is not some(_) or (member is some(found) and found.is_back(start)) {
+      member_decides(member, name, roster.records, brigade, start, end)
+    }
   }
 }
 
@@ -303,7 +362,63 @@ proof fn waiting_helps_nobody(roster: Roster, brigade: Tables, from: Moment, unt
       }
     }
   } by {
+    has_ended(roster, brigade, from)
     members_decide(roster, brigade, start, end)
     members_decide(roster, brigade, from, end)
   }
+}
+
+// With no outing since `now`, a rescuer who was to be ready at `later` is, by the history up to
+// then.
+pub proof fn is_ready_when_due(
+  name: Name,
+  records: [Record],
+  brigade: Tables,
+  now: Moment,
+  later: Moment,
+) {
+  require have_begun(records, now), may_work(name, records, brigade, now, later)
+  claim may_work(name, records, brigade, later, later)
+
+  prove every record in records {
+    identical(stint_in(record, name, now), stint_in(record, name, later))
+  }
+
+  prove every record in records {
+    identical(medical_in(record, name, now), medical_in(record, name, later))
+  }
+}
+
+pub proof fn only_the_past_counts(name: Name, records: [Record], brigade: Tables, now: Moment) {
+  require records.size <= Size.max_items()
+  claim may_work(name, records.filter_map(record => record.as_seen_at(now)), brigade, now, now)
+    == may_work(name, records, brigade, now, now)
+
+  seen = records.filter_map(record => record.as_seen_at(now))
+  prove identical(
+    seen.filter_map(record => stint_in(record, name, now)),
+    records.filter_map(record => stint_in(record, name, now)),
+  )
+  prove identical(
+    seen.filter_map(record => medical_in(record, name, now)),
+    records.filter_map(record => medical_in(record, name, now)),
+  )
+  prove seen.any(record => is_out_in(record, name, now))
+    == records.any(record => is_out_in(record, name, now))
+  prove is_on_leave(name, seen, now) == is_on_leave(name, records, now)
+}
+
+// A call-out means nothing to a rescuer who hasn't gone on it.
+pub proof fn stays_behind(
+  name: Name,
+  records: [Record],
+  outing: Outing,
+  brigade: Tables,
+  now: Moment,
+) {
+  require records.size < Size.max_items(), outing.start > now or not outing.crew.has(name)
+  claim may_work(name, records + [:call_out(outing)], brigade, now, now)
+    == may_work(name, records, brigade, now, now)
+
+  prove stint_in(:call_out(outing), name, now) is none
 }

@@ -32,6 +32,16 @@ spec fn Log.is_after(self, before: Log, times: [Moment], now: Moment) -> Bool {
     and every time in times { time > now or latest(@serviced, time) == @serviced }
 }
 
+spec fn Log.adds(
+  self,
+  before: Log,
+  supposed: Map<Name, List<Moment>>,
+  set: Name,
+  now: Moment,
+) -> Bool {
+  if supposed.get(set) is some(times) { @is_after(before, times, now) } else { self == before }
+}
+
 proof fn follows_one_more(log: Log, records: [Record], record: Record, set: Name, now: Moment) {
   require log.follows(records, set), are_settled([record], now)
   claim log.after(record, set, now).follows(records + [record], set)
@@ -54,20 +64,38 @@ proof fn adds_services(
   now: Moment,
 ) {
   require log.sums_up(records, set, now), lists(supposed, services)
-  require if supposed.get(set) is some(times) {
-    serviced.is_after(log, times, now)
-  } else {
-    serviced == log
-  }
-
+  require serviced.adds(log, supposed, set, now)
   claim serviced.sums_up(records + as_records(services), set, now)
 
   more = as_records(services)
   prove every record in more { record is :service(service) and services.has(service) }
 }
 
+// A set that's back by `now` has nothing more to come in the history. Any other is used or in use.
+proof fn back_or_out(log: Log, set: Name, records: [Record], now: Moment) {
+  require log.follows(records, set), have_begun(records, now)
+  claim if any record in records { is_out_in(record, set, now) } {
+    (log.is_out or (log.used is some(end) and end > now)) and (log.serviced else now) <= now
+  } else {
+    log.sums_up(records, set, now)
+  }
+
+  later = history.end_of_time()
+  prove are_settled(records, later)
+  prove log.sums_up(records, set, later)
+  prove every record in records {
+    serviced_at(record, set, now) == serviced_at(record, set, later)
+      and checked_at(record, set, true, now) == checked_at(record, set, true, later)
+      and checked_at(record, set, false, now) == checked_at(record, set, false, later)
+      and (is_out_in(record, set, now)
+        or returned_at(record, set, now) == returned_at(record, set, later))
+  }
+}
+
 proof fn log_decides(
   log: Log,
+  serviced: Log,
+  supposed: Map<Name, List<Moment>>,
   set: Name,
   records: [Record],
   services: [Service],
@@ -75,12 +103,19 @@ proof fn log_decides(
   start: Moment,
   end: Moment,
 ) {
-  require log.sums_up(records + as_records(services), set, start), start < end
-  claim log.lasts(upkeep, start, end)
+  require log.follows(records, set), have_begun(records, start), start < end
+  require lists(supposed, services), serviced.adds(log, supposed, set, start)
+  claim serviced.lasts(upkeep, start, end)
     == may_be_issued_through(set, records, services, upkeep, start, end)
 
   all = records + as_records(services)
-  log_is_enough(log, set, all, upkeep, start)
+  back_or_out(log, set, records, start)
+  if any record in records { is_out_in(record, set, start) } {
+    prove not may_be_issued(set, all, upkeep, start, start)
+  } else {
+    adds_services(log, serviced, supposed, records, services, set, start)
+    log_is_enough(serviced, set, all, upkeep, start)
+  }
 }
 
 // Until the next supposed service, waiting makes no set available.
@@ -105,4 +140,63 @@ pub proof fn waiting_helps_no_set(
     serviced_at(record, set, from) == serviced_at(record, set, start)
       and checked_at(record, set, true, from) == checked_at(record, set, true, start)
   }
+}
+
+// With nothing but services since `now`, a set that was to last until `later` has.
+pub proof fn is_available_when_due(
+  set: Name,
+  records: [Record],
+  services: [Service],
+  upkeep: Upkeep,
+  now: Moment,
+  later: Moment,
+) {
+  require have_begun(records, now), now <= later
+  require may_be_issued(set, records + as_records(services), upkeep, now, later)
+  claim may_be_issued(set, records + as_records(services), upkeep, later, later)
+
+  all = records + as_records(services)
+  prove every record in all { record is :service(_) or not record.is_left_out(now) }
+  prove is_freshly_serviced(all, set, later)
+}
+
+pub proof fn only_the_past_counts(
+  set: Name,
+  records: [Record],
+  services: [Service],
+  upkeep: Upkeep,
+  now: Moment,
+) {
+  require every service in services { service.at > now }
+  claim may_be_issued(set, records.filter_map(record => record.as_seen_at(now)), upkeep, now, now)
+    == may_be_issued(set, records + as_records(services), upkeep, now, now)
+
+  seen = records.filter_map(record => record.as_seen_at(now))
+  all = records + as_records(services)
+  prove is_freshly_serviced(all, set, now) == is_freshly_serviced(records, set, now)
+  prove is_freshly_serviced(seen, set, now) == is_freshly_serviced(records, set, now)
+}
+
+// A call-out that a set hasn't gone on doesn't keep it from being issued, and nor do more services.
+pub proof fn stays_behind(
+  set: Name,
+  records: [Record],
+  outing: Outing,
+  services: [Service],
+  more: [Service],
+  upkeep: Upkeep,
+  now: Moment,
+) {
+  require outing.start > now or every _, wore in outing.crew { wore != set }
+  claim if may_be_issued(set, records + as_records(services), upkeep, now, now) {
+    may_be_issued(
+      set,
+      records + [:call_out(outing)] + as_records(services + more),
+      upkeep,
+      now,
+      now,
+    )
+  }
+
+  prove identical(as_records(services + more), as_records(services) + as_records(more))
 }
