@@ -395,7 +395,6 @@ fn plan_from(report: Report, brigade: Tables, records: [Record], incident: Incid
   while start < end {
     // The pool follows the history as it would be recorded, so each period is right for that.
     invariant pool.is_sound(brigade) and are_settled(pool.worked, start)
-    invariant all_calls_end(pool.worked)
     invariant identical(pool.worked, as_worked(records, now, incident, periods))
     invariant identical(pool.stock.services, incident.services(report.sets, pool.worked, now))
     invariant run_from(periods, first, start, end, incident.wear)

@@ -204,7 +204,6 @@ pub fn Roster.next_lapse(self, brigade: Tables, moment: Moment, limit: Moment) -
 
   var next = limit
   for _, member in @members {
-    invariant moment < next <= limit
     invariant every key, known in @members {
       _rest.has(key) or known.keeps_on(brigade, moment, next)
     }

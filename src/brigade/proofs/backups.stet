@@ -158,7 +158,6 @@ proof fn all_come_back(
       teams_out(worked, roles, now) == 0 and is_backed(brigade, roles, worked, services, now)
     }
   } by {
-    prove teams_out(worked, roles, now) == 0
     prove lineup.is_drawn_from([], readiness.able_people(brigade, worked, now, now))
       and teams.staffs([], roles, 0)
   }
@@ -245,13 +244,6 @@ proof fn wear_is_backed(
     if from <= now < wear.until { is_backed(brigade, roles, after, services + more, now) }
   } by {
     if now < wear.from {
-      prove every name, _ in brigade.rescuers {
-        rescuers.may_work(name, worked, brigade, now, now)
-          == rescuers.may_work(name, after, brigade, now, now)
-      } by {
-        rescuers.stays_behind(name, worked, outing, brigade, now)
-      }
-
       prove every set in brigade.sets {
         if sets.may_be_issued(set, worked + sets.as_records(services), brigade.upkeep, now, now) {
           sets.may_be_issued(
@@ -267,15 +259,13 @@ proof fn wear_is_backed(
       }
 
       no_fewer_teams(brigade, roles, worked, services, now, after, services + more, now)
-      prove teams_out(after, roles, now) == teams_out(worked, roles, now)
     } else {
       backup_stands_by(wear, outing, brigade, roles, worked, services, more, now)
-      prove readiness.backups_for(:call_out(outing), roles.size, now) <= 1
-      prove teams_out(after, roles, now) <= 1
     }
   }
 }
 
+// A crew that's still out looks the same from `now`, whenever it's supposed to come back.
 proof fn supposing_comes_later(records: [Record], roles: Places, now: Moment, incident: Incident) {
   require not any record in records { incident.is_overdue(record, now) }
   decreases records.size
@@ -328,15 +318,18 @@ proof fn breaks_at_once(
       == rescuers.may_work(name, records, brigade, now, now)
   } by {
     rescuers.only_the_past_counts(name, records, brigade, now)
+
+    // Both histories look the same from now.
     rescuers.only_the_past_counts(name, worked, brigade, now)
   }
 
-  prove identical(records + sets.as_records([]), records)
   prove every set in brigade.sets {
     sets.may_be_issued(set, worked + sets.as_records(services), brigade.upkeep, now, now)
       == sets.may_be_issued(set, records, brigade.upkeep, now, now)
   } by {
     sets.only_the_past_counts(set, records, [], brigade.upkeep, now)
+
+    // The supposed services all come later.
     sets.only_the_past_counts(set, worked, services, brigade.upkeep, now)
   }
 
@@ -347,7 +340,6 @@ proof fn breaks_at_once(
       == readiness.can_field(brigade, records, now, now, roles, count)
   }
 
-  prove are_too_few(report.backups(), brigade, roles, worked, services, now)
   prove not is_backed(brigade, roles, worked, services, now)
 }
 

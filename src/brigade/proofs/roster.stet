@@ -274,7 +274,6 @@ proof fn member_decides(
   claim may_work_through(name, records, brigade, start, end)
     == (member is some(found) and found.covers(brigade, start, end))
 
-  if member is some(found) { stints_are_over(found, name, records, brigade, start) }
   member_is_enough(member, name, records, brigade, start, start)
   member_is_enough(member, name, records, brigade, start, end - 1us)
   if member is some(found) and may_work_through(name, records, brigade, start, end) {
@@ -325,8 +324,6 @@ proof fn back_or_out(
       prove every record in records {
         identical(stint_in(record, name, now), stint_in(record, name, later))
       }
-
-      prove identical(records.filter_map(record => stint_in(record, name, now)), worked)
     } else {
       prove any record in records { is_out_in(record, name, now) }
     }
@@ -340,7 +337,6 @@ proof fn members_decide(roster: Roster, brigade: Tables, start: Moment, end: Mom
       == (roster.members.get(name) is some(member) and member.covers(brigade, start, end))
   } by {
     member = roster.members.get(name)
-    prove are_settled(roster.records, history.end_of_time())
     back_or_out(member, name, roster.records, brigade, start, history.end_of_time())
     if member is not some(_) or (member is some(found) and found.is_back(start)) {
       member_decides(member, name, roster.records, brigade, start, end)

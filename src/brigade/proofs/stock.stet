@@ -82,14 +82,6 @@ proof fn back_or_out(log: Log, set: Name, records: [Record], now: Moment) {
 
   later = history.end_of_time()
   prove are_settled(records, later)
-  prove log.sums_up(records, set, later)
-  prove every record in records {
-    serviced_at(record, set, now) == serviced_at(record, set, later)
-      and checked_at(record, set, true, now) == checked_at(record, set, true, later)
-      and checked_at(record, set, false, now) == checked_at(record, set, false, later)
-      and (is_out_in(record, set, now)
-        or returned_at(record, set, now) == returned_at(record, set, later))
-  }
 }
 
 proof fn log_decides(
@@ -110,9 +102,7 @@ proof fn log_decides(
 
   all = records + as_records(services)
   back_or_out(log, set, records, start)
-  if any record in records { is_out_in(record, set, start) } {
-    prove not may_be_issued(set, all, upkeep, start, start)
-  } else {
+  if not any record in records { is_out_in(record, set, start) } {
     adds_services(log, serviced, supposed, records, services, set, start)
     log_is_enough(serviced, set, all, upkeep, start)
   }
@@ -154,10 +144,6 @@ pub proof fn is_available_when_due(
   require have_begun(records, now), now <= later
   require may_be_issued(set, records + as_records(services), upkeep, now, later)
   claim may_be_issued(set, records + as_records(services), upkeep, later, later)
-
-  all = records + as_records(services)
-  prove every record in all { record is :service(_) or not record.is_left_out(now) }
-  prove is_freshly_serviced(all, set, later)
 }
 
 pub proof fn only_the_past_counts(
@@ -172,8 +158,6 @@ pub proof fn only_the_past_counts(
     == may_be_issued(set, records + as_records(services), upkeep, now, now)
 
   seen = records.filter_map(record => record.as_seen_at(now))
-  all = records + as_records(services)
-  prove is_freshly_serviced(all, set, now) == is_freshly_serviced(records, set, now)
   prove is_freshly_serviced(seen, set, now) == is_freshly_serviced(records, set, now)
 }
 
