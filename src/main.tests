@@ -1106,3 +1106,55 @@ test "cover breaks when the last spare set lapses, even past the rota's end" wit
     expect run_rota("--rota 15m --wear 2h --celsius 30", brigade, lines) == expected
   })
 }
+
+// A call-out from 07:00 on the present day, with these further fields.
+fn still_out(fields: Str, crew: Str = `"Ada":"BG1"`) -> Text {
+  `{"type":"call_out","start":"2027-01-09T07:00:00Z",` + fields + `,"crew":{` + crew + `}}`
+}
+
+const too_long =
+  "its end, 2027-01-09T13:00:00Z, is after the rota has it back, at 2027-01-09T09:00:00Z"
+
+test "a rota on the present refuses a call-out that's longer or hotter than a wear" with scenarios {
+  (fields, reason) = each(
+    (`"end":"2027-01-09T13:00:00Z","celsius":20`, Text(too_long)),
+    (`"end":"2027-01-09T09:00:00Z","celsius":40`, Text("its celsius, 40, is above the rota's, 20")),
+    (`"celsius":20.01`, Text("its celsius, 20.01, is above the rota's, 20")),
+    (
+      `"end":"2027-01-09T13:00:00Z","celsius":40`,
+      "{too_long}, and its celsius, 40, is above the rota's, 20",
+    ),
+  )
+
+  options = "--rota 6h --wear 2h --celsius 20 --turnaround 1h"
+  with_tool(() => {
+    expect run_pair(options, [still_out(fields)]) == refusal("-: line 5: {reason}")
+    expect run_pair("", [still_out(fields)]).exit_code == 1
+    expect run_pair("{options} --at {present}", [still_out(fields)]).exit_code == 1
+  })
+}
+
+test "a call-out may be just as long and as hot as a wear" with scenarios {
+  equal = still_out(`"end":"2027-01-09T09:00:00Z","celsius":20`)
+  with_tool(() => {
+    expect run_pair("--rota 30m --wear 2h --celsius 20", [equal]).exit_code == 0
+  })
+}
+
+test "the first call-out that disagrees is named, after every other refusal" with scenarios {
+  since_2020 = `{"type":"call_out","start":"2020-01-01T00:00:00Z",`
+  endless = since_2020 + `"crew":{"Ada":"BG1"},"end":"2999-01-01T00:00:00Z","celsius":20}`
+  cool = since_2020 + `"crew":{"Ada":"BG1"},"celsius":20}`
+  warm = since_2020 + `"crew":{"Bram":"BG2"},"celsius":20.01}`
+  options = "--rota 1h --wear 100y --celsius 20"
+  with_tool(() => {
+    expect run_pair(options, [endless, warm]) == refusal(
+      "-: line 5: its end, 2999-01-01T00:00:00Z, is after the rota has it back, at 2119-12-08T00:00:00Z"
+    )
+    expect run_pair(options, [cool, warm])
+      == refusal("-: line 6: its celsius, 20.01, is above the rota's, 20")
+    expect_dated_ahead(run_pair(options, [endless, later_records[4]]), 6, "2999-01-05T08:00:00Z")
+    expect run_pair("--rota 1h --wear 2h --celsius 20", [still_out(`"celsius":40`), warm])
+      == refusal("-: line 6: the call-out is overdue, since its wear ended at 2020-01-01T02:00:00Z")
+  })
+}
