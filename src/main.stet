@@ -73,12 +73,16 @@ fn assess(options: Options) -> Report {
 }
 
 fn plan(options: Options, incident: Incident) -> Rota {
-  // A rota from the present never leaves out an outing, a stand-down or a failed check.
+  // A rota from the present never leaves out an outing, a stand-down or a failed check, and never
+  // supposes that a call-out is shorter or cooler than its line says.
   claim if succeeds and options.at is none {
     last Clock.now returned now
       and result.at == now
       and last history.parse returned records
-      and every record in records { record.at() <= now or not record.must_be_counted() }
+      and every record in records {
+        (record.at() <= now or not record.must_be_counted())
+          and incident.does_justice_to(record, now)
+      }
   }
 
   brigade = tables.parse(io.read(options.tables.path()))

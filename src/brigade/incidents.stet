@@ -71,6 +71,16 @@ pub spec fn Incident.as_supposed(self, record: Record, now: Moment) -> Record? {
   }
 }
 
+// If this is a call-out, a rota at `now` has it, and takes it as no shorter and no cooler than its
+// line says.
+pub spec fn Incident.does_justice_to(self, record: Record, now: Moment) -> Bool {
+  :call_out(given) = record else return true
+  some(:call_out(taken)) = @as_supposed(record, now) else return false
+  taken.start == given.start
+    and (taken.end is some(end) and end >= (given.end else end))
+    and (taken.celsius is some(celsius) and celsius >= (given.celsius else celsius))
+}
+
 // Every service that a rota at `now` supposes, given the report's sets and the supposed records.
 pub spec fn Incident.services(
   self,

@@ -269,6 +269,11 @@ pub fn plan_present(brigade: Tables, records: [Record], now: Moment, incident: I
     uses nothing {
   claim if succeeds { identical(result, plan(brigade, records, now, incident)) }
 
+  // It never supposes that a call-out is shorter or cooler than its line says.
+  claim if succeeds {
+    every record in records { incident.does_justice_to(record, now) }
+  }
+
   // It refuses just the histories that have bad news dated ahead, of those that `plan` accepts.
   claim if plan(brigade, records, now, incident) returns _ {
     succeeds == every record in records { record.at() <= now or not record.must_be_counted() }
