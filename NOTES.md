@@ -18,6 +18,7 @@ None.
 12. A history with no leave gets the same report as it did before leave could be recorded.
 13. A rota never calls cover unbroken while the report says that a backup is missing.
 14. If a rota with unbroken cover is worked and recorded as planned, no report during it says `BACKUP MISSING`.
+15. A rota on the present never supposes that a call-out is shorter or cooler than its line says.
 
 ## Other rules
 - Each deployable team has its own backup, so three complete teams make one deployable team. A call-out that's underground ties up a backup, which is set aside before any other team is counted. An exercise doesn't.
@@ -45,8 +46,8 @@ None.
 - Booked leave counts in all that's said of the future. A ready rescuer is ready until their next leave begins, if nothing lapses sooner. The forecast, the minimum and one more team go without them while they're away, and a rota names nobody for a wear that their leave overlaps, even as its backup.
 - A leave doesn't say when it was booked, so a replay with `--at` counts every leave in the history.
 - `away until` gives the end of the leave, even if something else will hold the rescuer back for longer. Someone who is still out during their leave is given both reasons.
-- A rota's options are refused before the files are read, and whatever the report refuses comes before an overdue call-out.
-- A rota takes an outing as still out if it hadn't ended by the report's time. Any end and temperature on its line are set aside, so a call-out ends `--wear` after it began, and an exercise never does.
+- A rota's options are refused before the files are read, and whatever the report refuses comes before an overdue call-out. Last comes the first call-out that's longer or hotter than a wear. If it's both, the error gives both values.
+- A rota takes an outing as still out if it hadn't ended by the report's time. Unless the line is refused for them, any end and temperature on it are set aside, so a call-out ends `--wear` after it began, and an exercise never does.
 - A set that has failed a check, or has never been serviced, isn't one that the report calls used, so a rota doesn't service it. If it's being worn on a call-out, it's serviced afterward like any other.
 - For a rescuer's turn, an exercise is an outing too, and a role that's listed twice is one role.
 - Time stops about 18,000 years from now. A rota, a wear or a turnaround that would run past that ends there.

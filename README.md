@@ -43,7 +43,7 @@ A crew that's already underground needs a backup at every moment until it's due 
 
 A rota applies the report's rules to the history up to the report's time and to all leave, with these as if recorded:
 - Each planned wear is a call-out by its crew, lasting `--wear`, at `--celsius`. Standing by isn't work.
-- A call-out that's still out ends `--wear` after it began, at `--celsius`. If that isn't after the report's time, its line is refused as overdue. An exercise that's still out stays out.
+- A call-out that's still out ends `--wear` after it began, at `--celsius`. If that isn't after the report's time, its line is refused as overdue. Without `--at`, its line is also refused if it gives a later `end` than that, or a higher `celsius`. An exercise that's still out stays out.
 - With `--turnaround`, each set that's worn in those call-outs gets a full service that long after its call-out ends, and each set that the report calls used gets one that long after the report's time. Nothing else is serviced. A set that relies on such a service is written `BG1 once serviced`.
 
 It's filled like this:
@@ -83,7 +83,7 @@ pub fn deployable_teams(tables_json: Str, history_lines: Str, now: Moment) -> In
 
 `assess_present` refuses records that are dated ahead, as the command does without `--at`. To replay another time, call `assess`, which leaves them out. Both count every leave. You can also build the `Tables` and `Record` values in code. `Report` is in [readiness.stet](src/brigade/readiness.stet).
 
-For a rota, call `relief.plan_present(tables, records, now, incident)`, or `relief.plan` to replay another time. The incident is written as in `incidents.Incident { rota: 48h, wear: 2h, celsius: 30, turnaround: 3h }`, and values that the command would refuse fail with an `incidents.IncidentError`. The result is a `Rota`, in [relief.stet](src/brigade/relief.stet), which has the same fields as the JSON.
+For a rota, call `relief.plan_present(tables, records, now, incident)`, which refuses what the command does without `--at`, or `relief.plan` to replay another time. The incident is written as in `incidents.Incident { rota: 48h, wear: 2h, celsius: 30, turnaround: 3h }`, and values that the command would refuse fail with an `incidents.IncidentError`. The result is a `Rota`, in [relief.stet](src/brigade/relief.stet), which has the same fields as the JSON.
 
 ## The tables
 
@@ -148,9 +148,9 @@ These are proved of every rota that the library returns. They go by the same rul
 - **Services.** A set is marked `once serviced` exactly when it couldn't be issued for that wear without the supposed services. Which sets the report calls used, and so are supposed to be serviced, is only tested.
 - **Cover.** The wears and gaps leave no time out, from when the last call-out is due back to the rota's end. Cover is said to break at the first moment when the crews that are already underground outnumber the teams that could stand by, and both numbers are exact. If there's no such moment, it breaks at the first gap. If the report says that a backup is missing, it breaks at once, with the report's numbers.
 - **Backups.** If a rota shows no missing backup, and is worked and recorded as planned, every crew underground has a backup at every moment. That leaves out any record that was left out for its date.
-- **Refusals.** The library refuses bad values, what the report refuses and overdue call-outs, and nothing else. A rota from `plan_present` never leaves out an outing, a stand-down, a failed check or a leave.
+- **Refusals.** The library refuses bad values, what the report refuses and overdue call-outs, and nothing else, except that `plan_present` also refuses a call-out that's still out and is longer or hotter than a wear. A rota from `plan_present` never leaves out an outing, a stand-down, a failed check or a leave, and never supposes that a call-out is shorter or cooler than its line says.
 
-One thing is proved of the command: without `--at`, it gives no report or rota if it has read an outing, a stand-down or a failed check that's dated ahead.
+Two things are proved of the command, without `--at`. It gives no report or rota if it has read an outing, a stand-down or a failed check that's dated ahead. And it gives no rota if it has read a call-out that the rota would take as shorter or cooler.
 
 Checked on every call: everyone who is given a place in the report is qualified for it, none of a rescuer's finished outings overlap, and a wear that can be filled is filled. If a check failed, the program would stop with no report or rota.
 
@@ -160,5 +160,5 @@ Only tested:
 - By recording drawn rotas, and asking for a report at each hour: that the reports themselves first say `BACKUP MISSING` just when the rota did, or never.
 - That a history with no leave gets the same report as before, by the earlier examples and the model.
 - That sound tables and histories get a report, and that the other impossible ones are refused. The proofs tell people and sets apart by their exact names, so that includes refusing two spellings of one name.
-- Which line and times a refusal names.
+- Which refusal comes first, and the line and values that it names.
 - Reading the files and the options, passing every record on to the library, printing the report or the rota as text or JSON, and the exit code, by examples and damaged input.

@@ -71,6 +71,21 @@ pub type Problem =
   | overlap(Name, other_line: Int)
   | dated_ahead(at: Moment, present: Moment)
   | overdue(due: Moment)
+  | outdoes_wear(List<Excess>)
+
+// A value on a call-out's line that's above what a rota would suppose.
+pub type Excess = end(given: Moment, supposed: Moment) | celsius(given: Celsius, supposed: Celsius)
+
+fn Excess.text(self) -> Text {
+  match self {
+    :end(given, supposed) => "its end, {time.Timestamp.of(given)}, "
+      + "is after the rota has it back, at {time.Timestamp.of(supposed)}"
+    :celsius(given, supposed) =>
+      "its celsius, {degrees(given)}, is above the rota's, {degrees(supposed)}"
+  }
+}
+
+fn degrees(celsius: Celsius) -> Text { celsius.text().without_trailing_zeros() }
 
 // A record's line is its place in the history, counted from 1.
 pub data HistoryError { line: Int, problem: Problem }
@@ -92,6 +107,7 @@ pub HistoryError is Shown {
       :dated_ahead(at, present) =>
         "its time, {time.Timestamp.of(at)}, is later than the present, {time.Timestamp.of(present)}"
       :overdue(due) => "the call-out is overdue, since its wear ended at {time.Timestamp.of(due)}"
+      :outdoes_wear(excesses) => excesses.map(excess => excess.text()).join(", and ")
     }
 
     "line {@line}: {reason}"

@@ -1,5 +1,5 @@
 // A long incident that needs a rota, and the records that the rota supposes.
-import ./history { HistoryError, Outing, Record, Service }
+import ./history { Excess, HistoryError, Outing, Record, Service }
 import ./sets { Status }
 import ./tables { Celsius, Name }
 
@@ -54,6 +54,13 @@ spec fn is_still_out(outing: Outing, now: Moment) -> Bool {
 
 pub spec fn Incident.is_overdue(self, record: Record, now: Moment) -> Bool {
   record is :call_out(outing) and is_still_out(outing, now) and outing.start + @wear <= now
+}
+
+pub spec fn Incident.is_outdone_by(self, record: Record, now: Moment) -> Bool {
+  record is :call_out(outing)
+    and is_still_out(outing, now)
+    and ((outing.end is some(end) and end > outing.start + @wear)
+      or (outing.celsius is some(celsius) and celsius > @celsius))
 }
 
 // How a rota at `now` takes this record, or none if it leaves it out.
@@ -140,6 +147,27 @@ pub fn Incident.history_at(self, records: [Record], now: Moment) -> List<Record>
   }
 
   worked
+}
+
+// Fails at the first call-out that's still out, and whose line makes it longer or hotter than a
+// wear.
+pub fn Incident.check_call_outs(self, records: [Record], now: Moment) {
+  claim fails == any record in records { @is_outdone_by(record, now) }
+
+  for index, record in records {
+    :call_out(outing) = record else continue
+    if outing.start > now or outing.ended_by(now) is not none { continue }
+    var excesses = List<Excess>()
+    due = outing.start + @wear
+    if outing.end is some(end) and end > due { excesses.push(:end(end, due)) }
+    if outing.celsius is some(celsius) and celsius > @celsius {
+      excesses.push(:celsius(celsius, @celsius))
+    }
+
+    if not excesses.is_empty() {
+      fail HistoryError { line: index + 1, problem: :outdoes_wear(excesses) }
+    }
+  }
 }
 
 // The services of the sets that the report at `now` calls used.

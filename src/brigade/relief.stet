@@ -263,8 +263,9 @@ spec fn is_always_backed(
   }
 }
 
-// Plans from the present, as `plan` does, but also refuses what `readiness.assess_present` does.
-// Read the clock after the records.
+// Plans from the present, as `plan` does, but also refuses what `readiness.assess_present` does,
+// and a call-out that's still out and is longer or hotter than a wear. Read the clock after the
+// records.
 pub fn plan_present(brigade: Tables, records: [Record], now: Moment, incident: Incident) -> Rota
     uses nothing {
   claim if succeeds { identical(result, plan(brigade, records, now, incident)) }
@@ -274,13 +275,21 @@ pub fn plan_present(brigade: Tables, records: [Record], now: Moment, incident: I
     every record in records { incident.does_justice_to(record, now) }
   }
 
-  // It refuses just the histories that have bad news dated ahead, of those that `plan` accepts.
+  // It refuses just the histories that have bad news dated ahead, or a call-out that's longer or
+  // hotter than a wear, of those that `plan` accepts.
   claim if plan(brigade, records, now, incident) returns _ {
-    succeeds == every record in records { record.at() <= now or not record.must_be_counted() }
+    succeeds == every record in records {
+      (record.at() <= now or not record.must_be_counted())
+        and not incident.is_outdone_by(record, now)
+    }
   }
 
   incident.check()
-  plan_from(readiness.assess_present(brigade, records, now), brigade, records, incident)
+  rota = plan_from(readiness.assess_present(brigade, records, now), brigade, records, incident)
+
+  // This comes last, so that an overdue call-out is refused for that, whichever line it's on.
+  incident.check_call_outs(records, now)
+  rota
 }
 
 // Plans from `now`, and leaves out every later record but a leave, so use `plan_present` in a real

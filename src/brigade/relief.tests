@@ -1,5 +1,6 @@
 import ./history { HistoryError }
 import ./samples { call_out, cleared, drill, hour, on_leave, serviced, small_brigade, stood_down }
+import ./tables { Celsius }
 
 const cool = Incident { rota: 4h, wear: 2h, celsius: 20, turnaround: 1h }
 
@@ -118,4 +119,18 @@ test "a rota from the present leaves out no bad news" {
     == Rota { ..rota_at(10, cool), later_lines: [11] }
   expect plan_present(brigade, prepared() + [serviced(12, "S1")], hour(10), cool)
     == Rota { ..rota_at(10, cool), later_lines: [11] }
+}
+
+test "a rota from the present refuses only a call-out that's still out and outdoes a wear" {
+  (end, celsius) = (each(none, 10, 11, 12), each(Celsius(19), Celsius(20), Celsius(21)))
+  records = prepared() + [drill(9, 20, "Bo", 40), call_out(9, end, "Ann", celsius)]
+  replay = plan(small_brigade(), records, hour(10), cool)
+  if end == 12 or (end != 10 and celsius == 21) {
+    expect plan_present(small_brigade(), records, hour(10), cool) fails HistoryError {
+      line: 12,
+      problem: :outdoes_wear(_),
+    }
+  } else {
+    expect plan_present(small_brigade(), records, hour(10), cool) == replay
+  }
 }
