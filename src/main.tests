@@ -1158,3 +1158,17 @@ test "the first call-out that disagrees is named, after every other refusal" wit
       == refusal("-: line 6: the call-out is overdue, since its wear ended at 2020-01-01T02:00:00Z")
   })
 }
+
+// Reports on a brigade in which everyone is cleared and every set is serviced.
+fn run_names(rescuers: Str, sets: Str) -> CommandResult {
+  brigade = brigade_of(rescuers, sets)
+  run_report(brigade, new_year_lines(brigade))
+}
+
+test "a Turkish name can't be listed in small letters and again in capitals" with scenarios {
+  (first, again) = each(("Yılmaz", "YILMAZ"), ("Ali", "ALİ"), ("İpek", "ipek"), ("Kır", "Kir"))
+  with_tool(() => {
+    expect run_names("{first} {again}", "S1 S2") == refusal("relief: {again} is listed twice")
+    expect run_names("{first} Ada", "S1 S2").stdout.contains("  {first}  ")
+  })
+}
