@@ -65,7 +65,7 @@ table Mark           | text: Str {
   byte_order_mark    | "\u{feff}"
 }
 
-// Each piece of the name "Zoé L1", in the ways that it can be typed.
+// Each piece of the name "Zoé Lií1", in the ways that it can be typed.
 const pieces: List<List<Text>> = [
   ["", " ", "\u{a0}"],
   ["Z", "z", "\u{ff3a}"],
@@ -73,12 +73,14 @@ const pieces: List<List<Text>> = [
   ["\u{e9}", "\u{c9}", "e\u{301}", "e\u{200b}\u{301}"],
   [" ", "  ", "\u{a0}", "\u{202f}", "\u{3000}", " \u{200b} "],
   ["L", "l", "\u{ff4c}"],
+  ["i", "I", "ı", "İ", "I\u{307}", "i\u{307}", "\u{ff49}", "\u{1d6a4}"],
+  ["í", "Í", "ı\u{301}", "İ\u{301}", "i\u{307}\u{301}"],
   ["1", "\u{ff11}"],
   ["", " ", "\u{2003}"],
 ]
 
 // Which way each piece is typed, and what's hidden after it.
-type Spelling = [(u8, Mark); 8]
+type Spelling = [(u8, Mark); 10]
 
 fn spell(spelling: Spelling) -> Name {
   var name = ""
@@ -103,11 +105,35 @@ fn Tables.list(edit self, kind: Kind, name: Name) {
 
 test "no list takes a name twice, however it's typed" (a: Spelling, b: Spelling, kind: Kind) {
   var brigade = small_brigade()
-  for other in ["Zoe L1", "Zo\u{e9}L1", "Zo\u{e9} L2"] { brigade.list(kind, Name(other)) }
+  for other in ["Zoe Lií1", "ZoéLií1", "Zoé Lií2", "Zoé Lii1", "Żoé Lií1"] {
+    brigade.list(kind, Name(other))
+  }
+
   brigade.list(kind, spell(a))
   expect brigade.check() succeeds
 
   if spell(a) == spell(b) { return }
   brigade.list(kind, spell(b))
   expect brigade.check() fails TablesError.listed_twice(_)
+}
+
+test "no name is listed beside itself in capitals or in small letters, in any alphabet" {
+  for code in 0..0x20000 {
+    letter = Char.of(u32(code)) else continue
+    if not unicode.is_upper(letter) and not unicode.is_lower(letter) { continue }
+    name = "a{letter}z"
+    for other in [unicode.upper(name), unicode.lower(name), unicode.lower_simple(name)] {
+      expect check_distinct([Name(name), Name(other)]) fails TablesError.listed_twice(_)
+    }
+  }
+}
+
+test "any of the four i's may stand for another, whatever accents it has" {
+  accents = each("", "\u{307}", "\u{323}", "\u{328}\u{301}", "\u{308}", "\u{323}\u{302}")
+  (first, again) = (each("i", "I", "ı", "İ"), each("i", "I", "ı", "İ"))
+  expect check_distinct([
+    Name("K{first}{accents}r"),
+    Name(unicode.nfc("K{again}{accents}r")),
+  ]) fails TablesError.listed_twice(_)
+  check_distinct([Name("K{first}{accents}z"), Name("K{again}{accents}ż")])
 }
