@@ -7,7 +7,7 @@ None.
 1. Nobody is called ready without a current fitness clearance and enough recent practice. A call-out counts as practice only as far as the tables allow.
 2. Nobody is called ready while they're still out, or before their rest after hot work is over. Repeated hot work makes the rest longer.
 3. A used breathing set stays unavailable until a full service has been recorded. A rota may suppose one, but never names a set that's awaiting a service without saying so.
-4. No person and no breathing set is counted twice.
+4. No person and no breathing set is counted twice, even if it's spelled in two of the ways that the tables take as one.
 5. A team is deployable only when it's complete, and a separate complete team is ready to back it up.
 6. The brigade is never told it has fewer teams than it could form, or that its minimum will hold for longer than it will.
 7. A report or a rota on the present never leaves out an outing, a stand-down, a failed check or a leave.

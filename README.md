@@ -103,6 +103,8 @@ One JSON object, as in [demo/tables.json](demo/tables.json). The demo's numbers 
 
 Give rescuers and sets different names. `retired` is one list for both, so set 7 can't be retired while there's a rescuer 7.
 
+A list can't have two spellings of one name, such as `Ada` and `ADA`. For that, `i`, `I`, `ı` and `İ` count as one letter. So two different Turkish names such as `Kır` and `Kir` are refused too, and you have to add something to tell them apart, such as a first name.
+
 ## The history
 
 One JSON record on each line, in any order, as in [demo/history.jsonl](demo/history.jsonl). Every time needs its offset from UTC, or a `Z`.

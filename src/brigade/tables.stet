@@ -136,5 +136,21 @@ fn spelling_key(name: Str) -> Text {
     if not unicode.is_default_ignorable(char) { visible.push_char(char) }
   }
 
-  unicode.name_key(unicode.words(unicode.nfkc(visible)).join(" "))
+  with_one_i(unicode.name_key(unicode.words(unicode.nfkc(visible)).join(" ")))
+}
+
+// Turkish pairs i with İ and ı with I, so all four count as i. By now İ is an i with a separate
+// dot, which may come after another accent.
+fn with_one_i(key: Str) -> Text {
+  var plain = "", is_on_i = false
+  for char in unicode.nfd(key).chars {
+    if unicode.category(char) is not :nonspacing_mark | :spacing_mark {
+      is_on_i = char is 'i' | 'ı'
+    }
+
+    if is_on_i and char == '\u{307}' { continue }
+    plain.push_char(if char == 'ı' { 'i' } else { char })
+  }
+
+  plain
 }
