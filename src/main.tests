@@ -1172,3 +1172,22 @@ test "a Turkish name can't be listed in small letters and again in capitals" wit
     expect run_names("{first} Ada", "S1 S2").stdout.contains("  {first}  ")
   })
 }
+
+test "a name can't be listed again with its punctuation restyled" with scenarios {
+  with_tool(() => {
+    expect run_names("O'Neil O’Neil", "S1 S2") == refusal("relief: O’Neil is listed twice")
+    expect run_names("Ada Bram", "BG-1 BG\u{2011}1")
+      == refusal("relief: BG\u{2011}1 is listed twice")
+    expect run_names("Ada Bram", "BG-1 BG1").exit_code == 0
+  })
+}
+
+test "a name is printed as it's given, and the history has to spell it so" with scenarios {
+  brigade = brigade_of("O’Neil Bram", "S1 S2")
+  restyled = new_year_lines(brigade).map(line => line.replace("’", "'"))
+  with_tool(() => {
+    expect run_names("O’Neil Bram", "S1 S2").stdout.contains("  O’Neil  until ")
+    expect run_report(brigade, restyled)
+      == refusal("-: line 1: the tables have no rescuer named O'Neil")
+  })
+}
