@@ -65,7 +65,7 @@ table Mark           | text: Str {
   byte_order_mark    | "\u{feff}"
 }
 
-// Each piece of the name "Zoé Lií1", in the ways that it can be typed.
+// Each piece of the name `Zoé Lií'-"1`, in the ways that it can be typed.
 const pieces: List<List<Text>> = [
   ["", " ", "\u{a0}"],
   ["Z", "z", "\u{ff3a}"],
@@ -75,12 +75,15 @@ const pieces: List<List<Text>> = [
   ["L", "l", "\u{ff4c}"],
   ["i", "I", "ı", "İ", "I\u{307}", "i\u{307}", "\u{ff49}", "\u{1d6a4}"],
   ["í", "Í", "ı\u{301}", "İ\u{301}", "i\u{307}\u{301}"],
+  ["'", "\u{2018}", "\u{2019}", "\u{2bc}", "\u{ff07}"],
+  ["-", "\u{2010}", "\u{2011}", "\u{2013}", "\u{2212}", "\u{fe58}", "\u{207b}"],
+  ["\"", "\u{201c}", "\u{201d}", "\u{ff02}"],
   ["1", "\u{ff11}"],
   ["", " ", "\u{2003}"],
 ]
 
 // Which way each piece is typed, and what's hidden after it.
-type Spelling = [(u8, Mark); 10]
+type Spelling = [(u8, Mark); 13]
 
 fn spell(spelling: Spelling) -> Name {
   var name = ""
@@ -105,10 +108,11 @@ fn Tables.list(edit self, kind: Kind, name: Name) {
 
 test "no list takes a name twice, however it's typed" (a: Spelling, b: Spelling, kind: Kind) {
   var brigade = small_brigade()
-  for other in ["Zoe Lií1", "ZoéLií1", "Zoé Lií2", "Zoé Lii1", "Żoé Lií1"] {
-    brigade.list(kind, Name(other))
+  for other in ["Zoe Lií", "ZoéLií", "Zoé Lii", "Żoé Lií"] {
+    brigade.list(kind, Name(other + `'-"1`))
   }
 
+  for other in [`'-"2`, `'"1`, `"-'1`] { brigade.list(kind, Name("Zoé Lií" + other)) }
   brigade.list(kind, spell(a))
   expect brigade.check() succeeds
 
@@ -136,4 +140,32 @@ test "any of the four i's may stand for another, whatever accents it has" {
     Name(unicode.nfc("K{again}{accents}r")),
   ]) fails TablesError.listed_twice(_)
   check_distinct([Name("K{first}{accents}z"), Name("K{again}{accents}ż")])
+}
+
+// Each group is one mark. The last ones are no mark at all, and some that only look like the
+// others.
+const mark_groups: List<List<Text>> = [
+  ["\u{27}", "\u{2018}", "\u{2019}", "\u{2bc}"],
+  ["\u{22}", "\u{201c}", "\u{201d}"],
+  ["\u{2d}", "\u{2010}", "\u{2011}", "\u{2012}", "\u{2013}", "\u{2014}", "\u{2015}", "\u{2212}"],
+  [""],
+  [" "],
+  ["_"],
+  ["`"],
+  ["''"],
+  ["--"],
+  ["\u{2016}"],
+  ["\u{201a}"],
+  ["\u{201e}"],
+]
+
+test "two names that differ in one mark are one name just if the marks are in one group" {
+  marks = mark_groups.flat_map(group => group)
+  (first, again) = (each(marks), each(marks))
+  names = [Name("BG{first}1"), Name("BG{again}1")]
+  if mark_groups.any(group => group.has(first) and group.has(again)) {
+    expect check_distinct(names) fails TablesError.listed_twice(_)
+  } else {
+    expect check_distinct(names) succeeds
+  }
 }
