@@ -103,7 +103,10 @@ One JSON object, as in [demo/tables.json](demo/tables.json). The demo's numbers 
 
 Give rescuers and sets different names. `retired` is one list for both, so set 7 can't be retired while there's a rescuer 7.
 
-A list can't have two spellings of one name, such as `Ada` and `ADA`. For that, `i`, `I`, `ı` and `İ` count as one letter. So two different Turkish names such as `Kır` and `Kir` are refused too, and you have to add something to tell them apart, such as a first name.
+A list can't have two spellings of one name, such as `Ada` and `ADA`. For that, `i`, `I`, `ı` and `İ` count as one letter. So two different Turkish names such as `Kır` and `Kir` are refused too, and you have to add something to tell them apart, such as a first name. Each of these groups counts as one mark too, though `BG-1` and `BG1` are different:
+- Apostrophes: U+0027, U+2018, U+2019 and U+02BC.
+- Double quotes: U+0022, U+201C and U+201D.
+- Hyphens and dashes: U+002D, U+2010 to U+2015, and U+2212.
 
 ## The history
 

@@ -129,14 +129,29 @@ fn check_distinct(names: [Name]) {
 }
 
 // What's left of a name without its case, its invisible characters, and the differences between
-// kinds of space or between wide and narrow letters.
+// kinds of space, styles of punctuation, or wide and narrow letters.
 fn spelling_key(name: Str) -> Text {
   var visible = ""
   for char in name.chars {
     if not unicode.is_default_ignorable(char) { visible.push_char(char) }
   }
 
-  with_one_i(unicode.name_key(unicode.words(unicode.nfkc(visible)).join(" ")))
+  var key = ""
+  for char in with_one_i(unicode.name_key(unicode.words(unicode.nfkc(visible)).join(" "))).chars {
+    key.push_char(plain_mark(char))
+  }
+
+  key
+}
+
+// Word processors restyle apostrophes, double quotes and hyphens unasked.
+fn plain_mark(char: Char) -> Char {
+  match char {
+    '\u{2018}' | '\u{2019}' | '\u{2bc}' => '\''
+    '\u{201c}' | '\u{201d}' => '"'
+    '\u{2010}'..='\u{2015}' | '\u{2212}' => '-'
+    else => char
+  }
 }
 
 // Turkish pairs i with İ and ı with I, so all four count as i. By now İ is an i with a separate
