@@ -158,3 +158,19 @@ test "a history is refused exactly when two outings clash, in any order" (trips:
     }
   }
 }
+
+table Piece | text: Str {
+  record    | `{"type":"service","at":"1970-01-01T07:00:00Z","set":"S1"}`
+  typo      | `{"type":"service","at":"1970-01-01T07:00:00Z","ste":"S1"}`
+  cut_short | `{"type":`
+  nothing   | ""
+  space     | " "
+  lf        | "\n"
+  cr_lf     | "\r\n"
+}
+
+test "a byte-order mark at the start changes no history's answer" {
+  source = each(Piece.all).text + each(Piece.all).text + each(Piece.all).text
+  expect misreading("\u{feff}{source}") == misreading(source)
+  if misreading(source) == "nothing" { expect parse("\u{feff}{source}") == parse(source) }
+}
