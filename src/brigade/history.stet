@@ -118,7 +118,9 @@ pub HistoryError is Shown {
 // place in the list is also its line.
 pub fn parse(source: [u8]) -> List<Record> {
   var records = List<Record>()
-  if source.trim_end().is_empty() { return records }
+
+  // The decoder skips a byte-order mark that comes before a record.
+  if (source.strip_prefix("\u{feff}") else source).trim_end().is_empty() { return records }
   for line in source.trim_end().split('\n') {
     record = json.decode_strict<Record>(line) catch e {
       // The decoder is given just this line, and so calls it line 1.
