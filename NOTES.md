@@ -1,7 +1,7 @@
 # Notes
 
 ## Open questions
-None.
+- Should a rota count a later record that would cost a crew its backup? It leaves such records out with a warning, as the report does, so rule 14 is kept only for the records that it counts. On the present, that matters just for a clearance that's dated ahead and ends sooner than the one it replaces (question 11 in REVIEWS.md). With `--at`, it goes for any later record but a leave.
 
 ## Rules that must always hold
 1. Nobody is called ready without a current fitness clearance and enough recent practice. A call-out counts as practice only as far as the tables allow.

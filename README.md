@@ -34,7 +34,7 @@ That prints a rota for the 8 hours from the report's time, in place of the repor
     2027-01-10T10:00:00Z to 2027-01-10T16:00:00Z
       gap: short of 1 x captain, 1 x medic, 1 x member, 4 sets
 
-With no gap and no missing backup it says `Cover: unbroken` and exits with 0, and otherwise it exits with 1. It refuses, with 2, whatever the report does. `--rota`, `--wear` and `--celsius` go together, and `--turnaround` is optional. Each length has to be above zero, and `--rota` can't be more than 1,000 times `--wear`.
+With no gap and no missing backup it says `Cover: unbroken` and exits with 0, and otherwise it exits with 1. It refuses, with 2, whatever the report does, and a call-out that doesn't fit its options, as below. `--rota`, `--wear` and `--celsius` go together, and `--turnaround` is optional. Each length has to be above zero, and `--rota` can't be more than 1,000 times `--wear`.
 
 A crew that's already underground needs a backup at every moment until it's due back, even past the rota's end. The backup may change hands. Cover breaks at the first moment when the report would say `BACKUP MISSING`, if all that the rota supposes were recorded, and that moment's line follows. The wears and gaps, if there are any, are the same:
 
@@ -152,7 +152,7 @@ These are proved of every rota that the library returns. They go by the same rul
 - **Gaps.** No gap covers a moment when any choice of rescuers and sets could start a wear. That takes the earlier wears as given, so other crews for those might have avoided the gap.
 - **Services.** A set is marked `once serviced` exactly when it couldn't be issued for that wear without the supposed services. Which sets the report calls used, and so are supposed to be serviced, is only tested.
 - **Cover.** The wears and gaps leave no time out, from when the last call-out is due back to the rota's end. Cover is said to break at the first moment when the crews that are already underground outnumber the teams that could stand by, and both numbers are exact. If there's no such moment, it breaks at the first gap. If the report says that a backup is missing, it breaks at once, with the report's numbers.
-- **Backups.** If a rota shows no missing backup, and is worked and recorded as planned, every crew underground has a backup at every moment. That leaves out any record that was left out for its date.
+- **Backups.** If a rota shows no missing backup, and is worked and recorded as planned, every crew underground has a backup at every moment. That takes no account of the records in `later_lines`, such as a clearance that's dated ahead and ends early.
 - **Refusals.** The library refuses bad values, what the report refuses and overdue call-outs, and nothing else, except that `plan_present` also refuses a call-out that's still out and is longer or hotter than a wear. A rota from `plan_present` never leaves out an outing, a stand-down, a failed check or a leave, and never supposes that a call-out is shorter or cooler than its line says.
 
 Two things are proved of the command, without `--at`. It gives no report or rota if it has read an outing, a stand-down or a failed check that's dated ahead. And it gives no rota if it has read a call-out that the rota would take as shorter or cooler.
