@@ -1,29 +1,20 @@
 # Notes
 
-## Open questions
-- Should a rota count a later record that would cost a crew its backup? It leaves such records out with a warning, as the report does, so rule 14 is kept only for the records that it counts. On the present, that matters just for a clearance that's dated ahead and ends sooner than the one it replaces (question 11 in REVIEWS.md). With `--at`, it goes for any later record but a leave.
-
 ## Rules that must always hold
-1. Nobody is called ready without a current fitness clearance and enough recent practice. A call-out counts as practice only as far as the tables allow.
-2. Nobody is called ready while they're still out, or before their rest after hot work is over. Repeated hot work makes the rest longer.
+1. Nobody is called ready while they're still out, resting after hot work or away on leave, or without a current fitness clearance and enough recent practice. A call-out counts as practice only as far as the tables allow, and repeated hot work makes the rest longer.
+2. A shift earns the same rest, and adds the same to later rests, whether it's recorded whole or in parts.
 3. A used breathing set stays unavailable until a full service has been recorded. A rota may suppose one, but never names a set that's awaiting a service without saying so.
 4. No person and no breathing set is counted twice, even if it's spelled in two of the ways that the tables take as one.
 5. A team is deployable only when it's complete, and a separate complete team is ready to back it up.
 6. The brigade is never told it has fewer teams than it could form, or that its minimum will hold for longer than it will.
-7. A report or a rota on the present never leaves out an outing, a stand-down, a failed check or a leave.
-8. A shift earns the same rest, and adds the same to later rests, whether it's recorded whole or in parts.
-9. If a rota is worked and recorded as planned, every wear has a complete crew and backup, who are ready with their sets from its start to its end. Nobody, and no set, is named twice in one wear.
-10. No gap in a rota covers a moment when, after the earlier wears, another could start.
-11. Nobody who is away at the report's time is called ready.
-12. A history with no leave gets the same report as it did before leave could be recorded.
-13. A rota never calls cover unbroken while the report says that a backup is missing.
-14. If a rota with unbroken cover is worked and recorded as planned, no report during it says `BACKUP MISSING`.
-15. A rota on the present never supposes that a call-out is shorter or cooler than its line says.
+7. A report or a rota on the present never leaves out an outing, a stand-down, a failed check or a leave. Nor does such a rota suppose that a call-out is shorter or cooler than its line says.
+8. If a rota is worked and recorded as planned, every wear has a complete crew and backup, who are ready with their sets from its start to its end. Nobody, and no set, is named twice in one wear.
+9. No gap in a rota covers a moment when, after the earlier wears, another could start.
+10. A rota never calls cover unbroken if the report says `BACKUP MISSING`, or if any report during the rota would once it's worked and recorded as planned. This goes by the records that the rota counts. It leaves a later record out with the usual warning, even if that would cost a crew its backup. On the present, only a clearance that's dated ahead and ends sooner than the one it replaces can do that. With `--at`, the limit applies to any later record but a leave.
 
 ## Other rules
-- Each deployable team has its own backup, so three complete teams make one deployable team. A call-out that's underground ties up a backup, which is set aside before any other team is counted. An exercise doesn't.
-- Sets are a pool: any serviced set suits any rescuer. They're issued in the tables' order, and not by how long they'll last.
-- Each repeat adds a fixed time to a hot shift's rest, and unfinished rest is still owed afterward.
+- A call-out that's underground ties up a backup for each team, or part of a team, in its crew. Those are set aside before any other team is counted. An exercise ties up none.
+- Sets are a pool: any serviced set suits any rescuer. They're issued in the tables' order, and not by how long they'll last. They go to teams first and then to reserves, and anyone who is left without one isn't ready.
 - Deployable means ready at the report's time, even if a set or a clearance lapses, or a leave begins, a minute later.
 - Any temperature from absolute zero up is believed.
 - `retired` is one list for every kind of name, so a record may use a retired rescuer's name as a set.
@@ -35,16 +26,12 @@
 - A new set needs a full service before its first use.
 - The forecast supposes that nothing more is recorded. So nobody who is still out comes back in it, and no used set is serviced. The report also says when there would be one more team if there were enough serviced sets.
 - "One more team" is one more deployable team than there are now, along with its backup.
-- A call-out's crew that's larger than a team ties up one backup for each team or part of a team.
-- Sets go to teams first, and then to reserves. Anyone who is left without one isn't ready.
 - A shortage is the fewest further rescuers that would do. Someone with several roles is counted in the earliest of them that needs people, so the gap shows in the later role.
 - A history that can't be true gives no report, even if the bad record is dated later: an unknown name, a rescuer or set in two outings at once, an outing that ends no later than it starts or has no crew, an ended one with no temperature, a temperature below absolute zero, a call-out that names its own practice, a clearance that ends no later than it's given, a leave that ends no later than it begins, an unknown field, or a blank line between records. An outing that broke the brigade's rules did happen, so it's accepted.
 - An outing, a stand-down or a failed check that's dated ahead is refused even if it names only what's retired. The error gives the first such line in the file, and any other fault in the history is reported before it. A record that's dated at the present itself counts.
 - The tables can't list two names that differ only in case, invisible characters, the kind or number of spaces in a gap or at the ends, or the form of a character, such as a full-width `Ａ`. Letters of different alphabets are different, even if they look alike. The history has to spell each name exactly.
 - Places, sessions and the minimum go from 1 to 65,535, and a temperature has up to two decimal places.
 - Times are kept to the microsecond, and printed in UTC with any fraction of a second. A day is 24 hours, and a year is 365 days. The text report and the errors print a time after the year 9999 as the end of that year, and the JSON gives it in full, as in `+011021-01-19T02:00:00.000Z`.
-- Booked leave counts in all that's said of the future. A ready rescuer is ready until their next leave begins, if nothing lapses sooner. The forecast, the minimum and one more team go without them while they're away, and a rota names nobody for a wear that their leave overlaps, even as its backup.
-- A leave doesn't say when it was booked, so a replay with `--at` counts every leave in the history.
 - `away until` gives the end of the leave, even if something else will hold the rescuer back for longer. Someone who is still out during their leave is given both reasons.
 - A rota's options are refused before the files are read, and whatever the report refuses comes before an overdue call-out. Last comes the first call-out that's longer or hotter than a wear. If it's both, the error gives both values.
 - A rota takes an outing as still out if it hadn't ended by the report's time. Unless the line is refused for them, any end and temperature on it are set aside, so a call-out ends `--wear` after it began, and an exercise never does.
