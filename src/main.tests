@@ -7,18 +7,19 @@ const demo_tables: Str = embed "../demo/tables.json"
 const demo_history: Str = embed "../demo/history.jsonl"
 const demo_report: Str = embed "../demo/report.txt"
 
-const present = "2027-01-09T08:00:00Z"
+pub const present = "2027-01-09T08:00:00Z"
 
-fn present_moment() -> Moment { time.parse(present) else panic("that's a time") }
+pub fn present_moment() -> Moment { time.parse(present) else panic("that's a time") }
 
-fn with_tool(scene: fn()) {
+// Runs the scene at `present`, on a machine that has the demo's tables in t and its history in h.
+pub fn with_tool(scene: fn()) {
   scenarios.run(main, autostart: false, files: [("t", demo_tables), ("h", demo_history)], () => {
     move_clock(present_moment() - Clock.now())
     scene()
   })
 }
 
-fn refusal(message: Str) -> CommandResult {
+pub fn refusal(message: Str) -> CommandResult {
   CommandResult { exit_code: 2, stderr: "brigade: {message}\n" }
 }
 
@@ -270,137 +271,6 @@ fn worked(start: Str, end: Str, celsius: Int, crew: Str) -> Text {
 
 fn as_exercise(call_out: Str, practice: Str) -> Text {
   call_out.replace(`"call_out"`, `"exercise","practice":[` + practice + `]`)
-}
-
-fn joining_within(span: Str) -> Text {
-  pair_tables.replace(`"repeat_adds"`, `"join_within": "` + span + `", "repeat_adds"`)
-}
-
-// All that's printed when Bram is ready, and Ada is resting.
-fn ada_rests(at: Str, until: Str) -> CommandResult {
-  CommandResult {
-    exit_code: 1,
-    stdout: """
-      Readiness at {at}
-      Deployable teams: 0 (the minimum is 1)
-      Minimum: NOT MET, then met from {until} until 2027-02-01T00:00:00Z
-      Short of the minimum: 1 x member
-      One more team: from {until}
-      Short of one more: 1 x member
-
-      Teams
-        team 1  has no backup
-
-      Ready
-        Bram  until 2028-01-01T00:00:00Z  team 1 member  BG1
-
-      Not ready
-        Ada  resting until {until}
-
-      Sets
-        BG1  available until 2027-02-01T00:00:00Z
-        BG2  available until 2027-02-01T00:00:00Z
-
-      Forecast, if nothing more is recorded
-        from {at}  0 deployable
-        from {until}  1 deployable
-        from 2027-02-01T00:00:00Z  0 deployable
-
-      """,
-  }
-}
-
-test "three hours in heat earn their rest, though the set was changed halfway" with scenarios {
-  halves = [
-    worked("05T08:00", "05T09:30", 30, `"Ada":"BG3"`),
-    worked("05T09:30", "05T11:00", 30, `"Ada":"BG4"`),
-  ]
-
-  with_tool(() => {
-    expect run_pair("--at 2027-01-05T11:00:00Z", halves)
-      == ada_rests("2027-01-05T11:00:00Z", "2027-01-06T11:00:00Z")
-  })
-}
-
-test "outings join across a break of up to join_within, at their highest temperature"
-    with scenarios {
-  outings = [
-    worked("05T09:30", "05T10:00", 20, `"Ada":"BG4"`),
-    as_exercise(worked("05T08:00", "05T08:30", 18, `"Ada":"BG3"`), ""),
-    worked("05T08:45", "05T09:15", 27, `"Ada":"BG3"`),
-    worked("05T08:00", "05T09:30", 30, `"Bram":null`),
-    worked("05T09:46", "05T11:00", 30, `"Bram":null`),
-  ]
-
-  with_tool(() => {
-    expect run_pair("--at 2027-01-05T11:00:00Z", outings, joining_within("15m"))
-      == ada_rests("2027-01-05T11:00:00Z", "2027-01-06T10:00:00Z")
-  })
-}
-
-test "a shift in two parts is one repeat for a later shift" with scenarios {
-  brigade = pair_tables.replace(`"rows": [`, `"rows": [{"from_celsius": 27, "rest": "12h"}, `)
-  outings = [
-    worked("05T08:00", "05T09:30", 28, `"Ada":"BG3"`),
-    worked("05T09:30", "05T11:00", 28, `"Ada":"BG4"`),
-    worked("07T08:00", "07T09:00", 28, `"Ada":"BG3"`),
-  ]
-
-  with_tool(() => {
-    expect run_pair("--at 2027-01-07T12:00:00Z", outings, brigade)
-      == ada_rests("2027-01-07T12:00:00Z", "2027-01-08T09:00:00Z")
-  })
-}
-
-test "practice is still judged outing by outing" with scenarios {
-  brigade = joining_within("15m").replace(
-    `"practice": {}`,
-    `"practice": {"apparatus": {"sessions": 1, "within": "90d", "from_length": "2h"}}`,
-  )
-
-  outings = [
-    worked("05T08:00", "05T09:00", 15, `"Ada":"BG3"`),
-    worked("05T09:00", "05T10:00", 15, `"Ada":"BG3"`),
-    worked("05T08:00", "05T10:00", 15, `"Bram":"BG4"`),
-  ].map(line => as_exercise(line, `"apparatus"`))
-
-  with_tool(() => {
-    expect run_pair("--at 2027-01-05T11:00:00Z", outings, brigade) == CommandResult {
-      exit_code: 1,
-      stdout: """
-        Readiness at 2027-01-05T11:00:00Z
-        Deployable teams: 0 (the minimum is 1)
-        Minimum: NOT MET, and waiting won't restore it
-        Short of the minimum: 1 x member
-        One more team: not by waiting alone
-        Short of one more: 1 x member
-
-        Teams
-          team 1  has no backup
-
-        Ready
-          Bram  until 2027-04-05T10:00:00Z  team 1 member  BG1
-
-        Not ready
-          Ada  needs apparatus practice
-
-        Sets
-          BG1  available until 2027-02-01T00:00:00Z
-          BG2  available until 2027-02-01T00:00:00Z
-
-        Forecast, if nothing more is recorded
-          from 2027-01-05T11:00:00Z  0 deployable
-
-        """,
-    }
-  })
-}
-
-test "join_within has to be a length of time" with scenarios {
-  with_tool(() => {
-    expect run_pair("--at 2027-01-05T11:00:00Z", [], joining_within("-15m"))
-      == refusal(`pair: "heat.join_within": must be a length of time, such as 90d or 1h30m`)
-  })
 }
 
 const rota_at = "--at 2027-01-05T08:00:00Z"
