@@ -1,6 +1,5 @@
 // These tests run the real main on a simulated machine, with the brigade in demo/.
 import server/scenarios { CommandResult, move_clock, run_command, start_command, write_file }
-import ./brigade/history { Check, Clearance, Outing, Record, Service, StandDown }
 import ./brigade/tables { Name, Practice, Span, Tables }
 
 const demo_tables: Str = embed "../demo/tables.json"
@@ -135,21 +134,12 @@ fn run_pair(options: Str, more: [Text], brigade: Str = pair_tables) -> CommandRe
 }
 
 // The clock runs on while the command starts, so the present is only known to the second.
-fn expect_dated_ahead(run: CommandResult, line: Int, at: Str) {
+pub fn expect_dated_ahead(run: CommandResult, line: Int, at: Str) {
   expect run.exit_code == 2 and run.stdout.is_empty()
   expect run.stderr.starts_with(
     "brigade: -: line {line}: its time, {at}, is later than the present, {present.trim_suffix("Z")}"
   )
   expect run.stderr.ends_with("Z. Mend it, or use --at to report on another time.\n")
-}
-
-test "a call-out that's dated ahead gives no report on the present" with scenarios {
-  start = each("2027-01-09T09:30:00Z", "2999-01-05T08:00:00Z")
-  call_out = `{"type":"call_out","start":"` + start + `","crew":{"Ada":"BG1"}}`
-  with_tool(() => {
-    expect_dated_ahead(run_pair("", [call_out]), 5, start)
-    expect_dated_ahead(run_pair("--json", [call_out]), 5, start)
-  })
 }
 
 const later_records: List<Text> = [
@@ -159,109 +149,6 @@ const later_records: List<Text> = [
   `{"type":"check","at":"2999-06-01T08:00:00Z","set":"BG2","passed":false}`,
   `{"type":"stand_down","at":"2999-01-05T08:00:00Z","rescuer":"Bram"}`,
 ]
-
-test "the refusal names the first line that can't be left out, and not the earliest"
-    with scenarios {
-  with_tool(() => {
-    expect_dated_ahead(run_pair("", later_records), 8, "2999-06-01T08:00:00Z")
-
-    harmless = run_pair("", later_records[..3])
-    expect harmless.exit_code == 0
-    expect harmless.stdout.contains(
-      "WARNING: this leaves out 3 later records, starting on line 5\n"
-    )
-  })
-}
-
-test "with --at, every later record is left out with a warning" with scenarios {
-  with_tool(() => {
-    expect run_pair("--at {present}", later_records).exit_code == 0
-    expect run_pair("--at 2027-01-05T11:00:00Z", later_records) == CommandResult {
-      exit_code: 0,
-      stdout: """
-        Readiness at 2027-01-05T11:00:00Z
-        WARNING: this leaves out 5 later records, starting on line 5
-        Deployable teams: 1 (the minimum is 1)
-        Minimum: met until 2027-02-01T00:00:00Z
-        One more team: not by waiting alone
-        Short of one more: 2 x member, 2 sets
-
-        Teams
-          team 1  deployable
-          team 2  backs up team 1
-
-        Ready
-          Ada   until 2028-01-01T00:00:00Z  team 1 member  BG1
-          Bram  until 2028-01-01T00:00:00Z  team 2 member  BG2
-
-        Sets
-          BG1  available until 2027-02-01T00:00:00Z
-          BG2  available until 2027-02-01T00:00:00Z
-
-        Forecast, if nothing more is recorded
-          from 2027-01-05T11:00:00Z  1 deployable
-          from 2027-02-01T00:00:00Z  0 deployable
-
-        """,
-    }
-  })
-}
-
-test "a history that can't be true is refused for that, and not for a date" with scenarios {
-  misspelled = `{"type":"stand_down","at":"2027-01-02T00:00:00Z","rescuer":"Brom"}`
-  again = `{"type":"call_out","start":"2999-01-05T08:00:00Z","crew":{"Ada":null}}`
-  with_tool(() => {
-    expect run_pair("", [later_records[4], misspelled])
-      == refusal("-: line 6: the tables have no rescuer named Brom")
-    expect run_pair("", [again, again]) == refusal("-: line 6: Ada is still out on line 5")
-  })
-}
-
-table Kind     | may_be_left_out: Bool {
-  exercise     | false
-  call_out     | false
-  stand_down   | false
-  failed_check | false
-  clearance    | true
-  service      | true
-  passed_check | true
-}
-
-data Entry { kind: Kind, minutes_ahead: i8, has_end: Bool }
-
-fn Entry.at(self) -> Moment { present_moment() + 1m * Int(@minutes_ahead) }
-
-fn Entry.record(self, rescuer: Name, set: Name) -> Record {
-  at = @at()
-  end = if @has_end { at + 1h } else { none }
-  outing = Outing { start: at, end, celsius: 20, crew: Map.of_pairs([(rescuer, some(set))]) }
-  match @kind {
-    :exercise => :exercise(outing)
-    :call_out => :call_out(outing)
-    :stand_down => :stand_down(StandDown { at, rescuer })
-    :failed_check => :check(Check { at, set, passed: false })
-    :clearance => :clearance(Clearance { at, rescuer })
-    :service => :service(Service { at, set })
-    :passed_check => :check(Check { at, set, passed: true })
-  }
-}
-
-// Each entry has names of its own, so that no outings overlap. Two of the pairs are retired.
-test "the present is refused just when it would leave out bad news" (entries: [Entry; 4])
-    with scenarios {
-  names: List<(Name, Name)> = [("Ada", "BG1"), ("BG3", "BG3"), ("Bram", "BG2"), ("BG4", "BG4")]
-  lines = List.filled_by(4, at => json.encode(entries[at].record(names[at].0, names[at].1)))
-  with_tool(() => {
-    run = run_pair("--json", lines)
-    if entries.find_where(entry => entry.minutes_ahead > 0 and not entry.kind.may_be_left_out)
-        is some(first) {
-      expect_dated_ahead(run, 5 + first, "{time.Timestamp.of(entries[first].at())}")
-    } else {
-      later_lines = [5, 6, 7, 8].filter(line => entries[line - 5].minutes_ahead > 0)
-      expect json.decode<Report>(run.stdout).later_lines == later_lines
-    }
-  })
-}
 
 // A call-out in January 2027, from and to a day and time such as "05T08:00".
 fn worked(start: Str, end: Str, celsius: Int, crew: Str) -> Text {
@@ -308,11 +195,6 @@ test "a rota refuses what the report does, and then an overdue call-out" with sc
     expect run_pair("{rota_at} {options}", [overdue, overdue])
       == refusal("-: line 6: Ada is still out on line 5")
     expect_dated_ahead(run_pair(options, [overdue, later_records[4]]), 6, "2999-01-05T08:00:00Z")
-
-    harmless = run_pair(options, later_records[..3])
-    expect harmless.exit_code == 0
-    expect harmless.stdout.lines()[1..3]
-      == ["WARNING: this leaves out 3 later records, starting on line 5", "Cover: unbroken"]
   })
 }
 
