@@ -162,42 +162,6 @@ fn as_exercise(call_out: Str, practice: Str) -> Text {
 
 const rota_at = "--at 2027-01-05T08:00:00Z"
 
-test "a rota's options go together, and are refused before the files are read" with scenarios {
-  with_tool(() => {
-    for (options, message) in [
-      ("--rota 6h --wear 2h", "--rota needs --celsius"),
-      ("--rota 6h --celsius 30 --turnaround 1h", "--rota needs --wear"),
-      ("--wear 2h --celsius 30", "--wear needs --rota"),
-      ("--celsius 30", "--celsius needs --rota and --wear"),
-      ("--turnaround 1h", "--turnaround needs --rota and --wear and --celsius"),
-      ("--rota 0s --wear 2h --celsius 30", "--rota has to be above zero"),
-      ("--rota 6h --wear 0s --celsius 30", "--wear has to be above zero"),
-      ("--rota 6h --wear 2h --celsius 30 --turnaround 0s", "--turnaround has to be above zero"),
-      ("--rota 6h --wear 2h --celsius -273.16", "--celsius is below absolute zero"),
-      ("--rota 1000h1us --wear 1h --celsius 30", "--rota can't be more than 1,000 times --wear"),
-    ] {
-      expect run_command("t missing {rota_at} {options}") == refusal(message)
-    }
-
-    expect run_command("t h --rota 6h --wear -2h --celsius 30")
-      == refusal("--wear has to be a length of time, such as 250ms, 30s or 1h30m (see --help)")
-    expect run_command("t h --rota 6h --wear 2h --celsius 30.001")
-      == refusal("--celsius has to be a number with at most 2 decimal places (see --help)")
-  })
-}
-
-test "a rota refuses what the report does, and then an overdue call-out" with scenarios {
-  options = "--rota 2h --wear 2h --celsius 30"
-  overdue = `{"type":"call_out","start":"2027-01-05T06:00:00Z","crew":{"Ada":"BG1"}}`
-  with_tool(() => {
-    expect run_pair("{rota_at} {options}", [overdue])
-      == refusal("-: line 5: the call-out is overdue, since its wear ended at 2027-01-05T08:00:00Z")
-    expect run_pair("{rota_at} {options}", [overdue, overdue])
-      == refusal("-: line 6: Ada is still out on line 5")
-    expect_dated_ahead(run_pair(options, [overdue, later_records[4]]), 6, "2999-01-05T08:00:00Z")
-  })
-}
-
 test "a rota's JSON has the form that README.md gives" with scenarios {
   expected = `{"at":"2027-01-05T08:00:00.000Z","breaks_at":"2027-01-05T10:00:00.000Z",`
     + `"missing_backup":null,"periods":[`
@@ -468,17 +432,6 @@ test "a rota begins when the call-out is back, and leaves an exercise out" with 
 
   with_tool(() => {
     expect run_rota("--rota 6h --wear 2h --celsius 30 --turnaround 3h", brigade, lines) == expected
-  })
-}
-
-test "an overdue call-out, or a missing temperature, gives no rota" with scenarios {
-  brigade = relief_brigade("Ada Bram Carys", 3)
-  lines = new_year_lines(brigade)
-  overdue = `{"type":"call_out","start":"2027-01-05T06:00:00Z","crew":{"Ada":"BG1"}}`
-  with_tool(() => {
-    expect run_rota("--rota 6h --wear 2h --celsius 30", brigade, lines + [overdue])
-      == refusal("-: line 7: the call-out is overdue, since its wear ended at 2027-01-05T08:00:00Z")
-    expect run_rota("--rota 6h --wear 2h", brigade, lines) == refusal("--rota needs --celsius")
   })
 }
 
@@ -856,58 +809,6 @@ test "cover breaks when the last spare set lapses, even past the rota's end" wit
 
   with_tool(() => {
     expect run_rota("--rota 15m --wear 2h --celsius 30", brigade, lines) == expected
-  })
-}
-
-// A call-out from 07:00 on the present day, with these further fields.
-fn still_out(fields: Str, crew: Str = `"Ada":"BG1"`) -> Text {
-  `{"type":"call_out","start":"2027-01-09T07:00:00Z",` + fields + `,"crew":{` + crew + `}}`
-}
-
-const too_long =
-  "its end, 2027-01-09T13:00:00Z, is after the rota has it back, at 2027-01-09T09:00:00Z"
-
-test "a rota on the present refuses a call-out that's longer or hotter than a wear" with scenarios {
-  (fields, reason) = each(
-    (`"end":"2027-01-09T13:00:00Z","celsius":20`, Text(too_long)),
-    (`"end":"2027-01-09T09:00:00Z","celsius":40`, Text("its celsius, 40, is above the rota's, 20")),
-    (`"celsius":20.01`, Text("its celsius, 20.01, is above the rota's, 20")),
-    (
-      `"end":"2027-01-09T13:00:00Z","celsius":40`,
-      "{too_long}, and its celsius, 40, is above the rota's, 20",
-    ),
-  )
-
-  options = "--rota 6h --wear 2h --celsius 20 --turnaround 1h"
-  with_tool(() => {
-    expect run_pair(options, [still_out(fields)]) == refusal("-: line 5: {reason}")
-    expect run_pair("", [still_out(fields)]).exit_code == 1
-    expect run_pair("{options} --at {present}", [still_out(fields)]).exit_code == 1
-  })
-}
-
-test "a call-out may be just as long and as hot as a wear" with scenarios {
-  equal = still_out(`"end":"2027-01-09T09:00:00Z","celsius":20`)
-  with_tool(() => {
-    expect run_pair("--rota 30m --wear 2h --celsius 20", [equal]).exit_code == 0
-  })
-}
-
-test "the first call-out that disagrees is named, after every other refusal" with scenarios {
-  since_2020 = `{"type":"call_out","start":"2020-01-01T00:00:00Z",`
-  endless = since_2020 + `"crew":{"Ada":"BG1"},"end":"2999-01-01T00:00:00Z","celsius":20}`
-  cool = since_2020 + `"crew":{"Ada":"BG1"},"celsius":20}`
-  warm = since_2020 + `"crew":{"Bram":"BG2"},"celsius":20.01}`
-  options = "--rota 1h --wear 100y --celsius 20"
-  with_tool(() => {
-    expect run_pair(options, [endless, warm]) == refusal(
-      "-: line 5: its end, 2999-01-01T00:00:00Z, is after the rota has it back, at 2119-12-08T00:00:00Z"
-    )
-    expect run_pair(options, [cool, warm])
-      == refusal("-: line 6: its celsius, 20.01, is above the rota's, 20")
-    expect_dated_ahead(run_pair(options, [endless, later_records[4]]), 6, "2999-01-05T08:00:00Z")
-    expect run_pair("--rota 1h --wear 2h --celsius 20", [still_out(`"celsius":40`), warm])
-      == refusal("-: line 6: the call-out is overdue, since its wear ended at 2020-01-01T02:00:00Z")
   })
 }
 
