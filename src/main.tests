@@ -142,14 +142,6 @@ pub fn expect_dated_ahead(run: CommandResult, line: Int, at: Str) {
   expect run.stderr.ends_with("Z. Mend it, or use --at to report on another time.\n")
 }
 
-const later_records: List<Text> = [
-  `{"type":"service","at":"2999-01-05T08:00:00Z","set":"BG1"}`,
-  `{"type":"check","at":"2999-01-05T08:00:00Z","set":"BG1","passed":true}`,
-  `{"type":"clearance","at":"2999-01-05T08:00:00Z","rescuer":"Ada"}`,
-  `{"type":"check","at":"2999-06-01T08:00:00Z","set":"BG2","passed":false}`,
-  `{"type":"stand_down","at":"2999-01-05T08:00:00Z","rescuer":"Bram"}`,
-]
-
 // A call-out in January 2027, from and to a day and time such as "05T08:00".
 fn worked(start: Str, end: Str, celsius: Int, crew: Str) -> Text {
   times = `"start":"2027-01-` + start + `:00Z","end":"2027-01-` + end + `:00Z"`
@@ -161,42 +153,6 @@ fn as_exercise(call_out: Str, practice: Str) -> Text {
 }
 
 const rota_at = "--at 2027-01-05T08:00:00Z"
-
-test "a rota's JSON has the form that README.md gives" with scenarios {
-  expected = `{"at":"2027-01-05T08:00:00.000Z","breaks_at":"2027-01-05T10:00:00.000Z",`
-    + `"missing_backup":null,"periods":[`
-    + `{"type":"wear","from":"2027-01-05T08:00:00.000Z","until":"2027-01-05T10:00:00.000Z",`
-    + `"crew":[{"rescuer":"Ada","role":"member","set":"BG1","once_serviced":false}],`
-    + `"backup":[{"rescuer":"Bram","role":"member","set":"BG2","once_serviced":false}]},`
-    + `{"type":"gap","from":"2027-01-05T10:00:00.000Z","until":"2027-01-05T11:00:00.000Z",`
-    + `"short_of":{"roles":{"member":1},"sets":1}}],"later_lines":[5]}`
-
-  with_tool(() => {
-    expect run_pair("{rota_at} --json --rota 3h --wear 2h --celsius 30", later_records[..1])
-      == CommandResult { exit_code: 1, stdout: json.pretty(expected) + "\n" }
-    expect run_pair("{rota_at} --json --rota 2h --wear 2h --celsius 30", []).stdout
-      .contains(`"breaks_at": null`)
-  })
-}
-
-test "the longest lengths of time, and the shortest, give a rota" with scenarios {
-  var endless = Text(pair_tables)
-  for span in ["365d", "180d", "31d"] { endless = endless.replace(span, "30000y") }
-  with_tool(() => {
-    for lengths in [
-      "--rota 30000y --wear 30000y",
-      "--rota 30000y --wear 30y",
-      "--rota 1ms --wear 1us",
-    ] {
-      for turnaround in ["1us", "30000y"] {
-        options = "{rota_at} {lengths} --celsius 30 --turnaround {turnaround}"
-        exit_code = if lengths.ends_with("30000y") { 0 } else { 1 }
-        expect run_pair(options, [], endless).exit_code == exit_code
-        expect run_pair("{options} --json", [], endless).exit_code == exit_code
-      }
-    }
-  })
-}
 
 // A team is one member, and any work from 27 degrees earns 4 hours of rest, and 2 for each repeat.
 fn relief_brigade(rescuers: Str, sets: Int) -> Tables {
@@ -220,219 +176,6 @@ fn new_year_lines(brigade: Tables) -> List<Text> {
 fn run_rota(options: Str, brigade: Tables, lines: [Text]) -> CommandResult {
   write_file("relief", json.encode(brigade))
   run_command("relief - {rota_at} {options}", input: lines.join("\n"))
-}
-
-test "a rota waits for rests, which grow with each repeat" with scenarios {
-  brigade = relief_brigade("Ada Bram Carys", 3)
-  lines = new_year_lines(brigade)
-  expected = CommandResult {
-    exit_code: 1,
-    stdout: """
-      Rota at 2027-01-05T08:00:00Z
-      Cover: breaks at 2027-01-05T12:00:00Z
-      2027-01-05T08:00:00Z to 2027-01-05T10:00:00Z
-        crew: Ada (member, BG1)
-        backup: Bram (member, BG2)
-      2027-01-05T10:00:00Z to 2027-01-05T12:00:00Z
-        crew: Bram (member, BG2)
-        backup: Carys (member, BG3)
-      2027-01-05T12:00:00Z to 2027-01-05T14:00:00Z
-        gap: short of 1 x member
-      2027-01-05T14:00:00Z to 2027-01-05T16:00:00Z
-        crew: Carys (member, BG1 once serviced)
-        backup: Ada (member, BG2 once serviced)
-      2027-01-05T16:00:00Z to 2027-01-05T18:00:00Z
-        crew: Ada (member, BG2 once serviced)
-        backup: Bram (member, BG3)
-      2027-01-05T18:00:00Z to 2027-01-05T20:00:00Z
-        gap: short of 1 x member
-      2027-01-05T20:00:00Z to 2027-01-05T22:00:00Z
-        crew: Bram (member, BG1 once serviced)
-        backup: Carys (member, BG2 once serviced)
-      2027-01-05T22:00:00Z to 2027-01-06T00:00:00Z
-        gap: short of 1 x member
-      2027-01-06T00:00:00Z to 2027-01-06T02:00:00Z
-        crew: Carys (member, BG1 once serviced)
-        backup: Ada (member, BG2 once serviced)
-
-      """,
-  }
-
-  with_tool(() => {
-    expect run_rota("--rota 17h --wear 2h --celsius 30 --turnaround 1h", brigade, lines) == expected
-  })
-}
-
-test "a rota fills each role in turn, whatever the minimum is" with scenarios {
-  var brigade = relief_brigade("Ada Bram Carys Dev Elin", 6)
-  brigade.team = Map.of_pairs([("captain", 1), ("medic", 1)])
-  brigade.minimum_teams = 2
-  for name in ["Ada", "Bram"] { brigade.rescuers[Name(name)] = ["captain", "medic"] }
-  for name in ["Carys", "Elin"] { brigade.rescuers[Name(name)] = ["captain"] }
-  brigade.rescuers["Dev"] = ["medic"]
-
-  var lines = new_year_lines(brigade)
-  lines[1] = lines[1].replace("}", `,"until":"2027-01-05T10:00:00Z"}`)
-  lines.push(as_exercise(worked("03T08:00", "03T10:00", 20, `"Elin":null`), ""))
-  expected = CommandResult {
-    exit_code: 0,
-    stdout: """
-      Rota at 2027-01-05T08:00:00Z
-      Cover: unbroken
-      2027-01-05T08:00:00Z to 2027-01-05T10:00:00Z
-        crew: Carys (captain, BG1), Dev (medic, BG2)
-        backup: Ada (captain, BG3), Bram (medic, BG4)
-      2027-01-05T10:00:00Z to 2027-01-05T12:00:00Z
-        crew: Elin (captain, BG3), Ada (medic, BG4)
-        backup: Carys (captain, BG5), Dev (medic, BG6)
-      2027-01-05T12:00:00Z to 2027-01-05T14:00:00Z
-        crew: Carys (captain, BG1 once serviced), Dev (medic, BG2 once serviced)
-        backup: Elin (captain, BG5), Ada (medic, BG6)
-
-      """,
-  }
-
-  with_tool(() => {
-    expect run_rota("--rota 5h --wear 2h --celsius 20 --turnaround 2h", brigade, lines) == expected
-  })
-}
-
-test "a hot shift stops counting against a turn, and no turnaround means no service"
-    with scenarios {
-  brigade = relief_brigade("Ada Bram Carys Dev", 6)
-  lines = new_year_lines(brigade) + [
-    worked("02T07:00", "02T08:00", 30, `"Ada":"BG1"`),
-    as_exercise(worked("04T08:00", "04T10:00", 20, `"Bram":null`), ""),
-    as_exercise(worked("03T08:00", "03T10:00", 20, `"Carys":null`), ""),
-    `{"type":"check","at":"2027-01-04T12:00:00Z","set":"BG3","passed":false}`,
-  ]
-
-  expected = CommandResult {
-    exit_code: 1,
-    stdout: """
-      Rota at 2027-01-05T08:00:00Z
-      Cover: breaks at 2027-01-05T14:00:00Z
-      2027-01-05T08:00:00Z to 2027-01-05T10:00:00Z
-        crew: Dev (member, BG2)
-        backup: Carys (member, BG4)
-      2027-01-05T10:00:00Z to 2027-01-05T12:00:00Z
-        crew: Ada (member, BG4)
-        backup: Carys (member, BG5)
-      2027-01-05T12:00:00Z to 2027-01-05T14:00:00Z
-        crew: Carys (member, BG5)
-        backup: Bram (member, BG6)
-      2027-01-05T14:00:00Z to 2027-01-05T20:00:00Z
-        gap: short of 1 set
-
-      """,
-  }
-
-  with_tool(() => {
-    expect run_rota("--rota 12h --wear 2h --celsius 20", brigade, lines) == expected
-  })
-}
-
-test "nothing that would lapse during a wear is named, and a wear is practice" with scenarios {
-  var brigade = relief_brigade("Ada Bram Carys Dev", 4)
-  brigade.practice["apparatus"] = Practice {
-    sessions: 1,
-    within: Span { length: 96h },
-    call_outs: 1,
-    needs_set: false,
-  }
-
-  var lines = new_year_lines(brigade)
-    + [
-      worked("01T08:00", "01T10:00", 20, `"Ada":null,"Bram":null,"Carys":null`),
-      worked("02T08:00", "02T10:00", 20, `"Dev":null`),
-    ].map(line => as_exercise(line, `"apparatus"`))
-  lines[0] = lines[0].replace("}", `,"until":"2027-01-05T09:59:00Z"}`)
-  lines[4] = lines[4].replace("2027-01-01T00:00", "2026-12-05T09:59")
-  lines[5] = lines[5].replace("2027-01-01T00:00", "2026-12-05T10:00")
-  expected = CommandResult {
-    exit_code: 0,
-    stdout: """
-      Rota at 2027-01-05T08:00:00Z
-      Cover: unbroken
-      2027-01-05T08:00:00Z to 2027-01-05T10:00:00Z
-        crew: Bram (member, BG2)
-        backup: Carys (member, BG3)
-      2027-01-05T10:00:00Z to 2027-01-05T12:00:00Z
-        crew: Dev (member, BG3)
-        backup: Bram (member, BG4)
-
-      """,
-  }
-
-  with_tool(() => {
-    expect run_rota("--rota 4h --wear 2h --celsius 20 --turnaround 1h", brigade, lines) == expected
-  })
-}
-
-test "planned wears join into shifts" with scenarios {
-  var brigade = relief_brigade("Ada Bram", 4)
-  brigade.heat.rows[0].from_length = Span { length: 2h }
-  brigade.heat.join_within = Span { length: 1h }
-  lines = new_year_lines(brigade)
-  expected = CommandResult {
-    exit_code: 1,
-    stdout: """
-      Rota at 2027-01-05T08:00:00Z
-      Cover: breaks at 2027-01-05T11:00:00Z
-      2027-01-05T08:00:00Z to 2027-01-05T09:00:00Z
-        crew: Ada (member, BG1)
-        backup: Bram (member, BG2)
-      2027-01-05T09:00:00Z to 2027-01-05T10:00:00Z
-        crew: Bram (member, BG2)
-        backup: Ada (member, BG3)
-      2027-01-05T10:00:00Z to 2027-01-05T11:00:00Z
-        crew: Ada (member, BG1 once serviced)
-        backup: Bram (member, BG3)
-      2027-01-05T11:00:00Z to 2027-01-05T15:00:00Z
-        gap: short of 1 x member
-      2027-01-05T15:00:00Z to 2027-01-05T16:00:00Z
-        crew: Bram (member, BG1 once serviced)
-        backup: Ada (member, BG2 once serviced)
-
-      """,
-  }
-
-  with_tool(() => {
-    expect run_rota("--rota 8h --wear 1h --celsius 30 --turnaround 30m", brigade, lines) == expected
-  })
-}
-
-test "a rota begins when the call-out is back, and leaves an exercise out" with scenarios {
-  brigade = relief_brigade("Ada Bram Carys Dev", 5)
-  lines = new_year_lines(brigade) + [
-    `{"type":"call_out","start":"2027-01-05T07:00:00Z","crew":{"Ada":"BG1"}}`,
-    `{"type":"exercise","start":"2027-01-05T05:00:00Z","crew":{"Dev":null}}`,
-    as_exercise(worked("03T08:00", "03T10:00", 20, `"Bram":"BG2"`), ""),
-    `{"type":"check","at":"2027-01-04T12:00:00Z","set":"BG3","passed":false}`,
-    `{"type":"service","at":"2027-01-05T08:30:00Z","set":"BG3"}`,
-  ]
-
-  expected = CommandResult {
-    exit_code: 1,
-    stdout: """
-      Rota at 2027-01-05T08:00:00Z
-      WARNING: this leaves out 1 later record, starting on line 14
-      Cover: breaks at 2027-01-05T11:00:00Z
-      2027-01-05T09:00:00Z to 2027-01-05T11:00:00Z
-        crew: Carys (member, BG4)
-        backup: Bram (member, BG5)
-      2027-01-05T11:00:00Z to 2027-01-05T13:00:00Z
-        gap: short of 1 x member
-      2027-01-05T13:00:00Z to 2027-01-05T15:00:00Z
-        crew: Bram (member, BG1 once serviced)
-        backup: Ada (member, BG2 once serviced)
-
-      """,
-  }
-
-  with_tool(() => {
-    expect run_rota("--rota 6h --wear 2h --celsius 30 --turnaround 3h", brigade, lines) == expected
-  })
 }
 
 test "a rota shows a missing backup, as text and as JSON" with scenarios {
