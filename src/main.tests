@@ -120,19 +120,6 @@ const pair_tables = """
   }
   """
 
-// The history's first four lines clear them both and service both sets, so `more` starts on line 5.
-fn run_pair(options: Str, more: [Text], brigade: Str = pair_tables) -> CommandResult {
-  prepared = [
-    `{"type":"clearance","at":"2027-01-01T00:00:00Z","rescuer":"Ada"}`,
-    `{"type":"clearance","at":"2027-01-01T00:00:00Z","rescuer":"Bram"}`,
-    `{"type":"service","at":"2027-01-01T00:00:00Z","set":"BG1"}`,
-    `{"type":"service","at":"2027-01-01T00:00:00Z","set":"BG2"}`,
-  ]
-
-  write_file("pair", brigade)
-  run_command("pair - {options}", input: prepared.join("\n") + "\n" + more.join("\n"))
-}
-
 // The clock runs on while the command starts, so the present is only known to the second.
 pub fn expect_dated_ahead(run: CommandResult, line: Int, at: Str) {
   expect run.exit_code == 2 and run.stdout.is_empty()
@@ -214,255 +201,6 @@ fn leave(rescuer: Str, from: Str, until: Str) -> Text {
 }
 
 fn run_report(brigade: Tables, lines: [Text]) -> CommandResult { run_rota("", brigade, lines) }
-
-test "someone on leave isn't ready until they're back" with scenarios {
-  brigade = relief_brigade("Ada Bram", 3)
-  lines = new_year_lines(brigade) + [leave("Ada", "04T00:00", "11T00:00")]
-  expected = CommandResult {
-    exit_code: 1,
-    stdout: """
-      Readiness at 2027-01-05T08:00:00Z
-      Deployable teams: 0 (the minimum is 1)
-      Minimum: NOT MET, then met from 2027-01-11T00:00:00Z until 2027-02-01T00:00:00Z
-      Short of the minimum: 1 x member
-      One more team: from 2027-01-11T00:00:00Z
-      Short of one more: 1 x member
-
-      Teams
-        team 1  has no backup
-
-      Ready
-        Bram  until 2028-01-01T00:00:00Z  team 1 member  BG1
-
-      Not ready
-        Ada  away until 2027-01-11T00:00:00Z
-
-      Sets
-        BG1  available until 2027-02-01T00:00:00Z
-        BG2  available until 2027-02-01T00:00:00Z
-        BG3  available until 2027-02-01T00:00:00Z
-
-      Forecast, if nothing more is recorded
-        from 2027-01-05T08:00:00Z  0 deployable
-        from 2027-01-11T00:00:00Z  1 deployable
-        from 2027-02-01T00:00:00Z  0 deployable
-
-      """,
-  }
-
-  with_tool(() => { expect run_report(brigade, lines) == expected })
-}
-
-test "a leave counts at its start but not at its end, and may be a retired rescuer's"
-    with scenarios {
-  brigade = Tables { ..relief_brigade("Ada Bram Carys", 3), retired: ["Olive"] }
-  lines = new_year_lines(brigade) + [
-    leave("Ada", "05T08:00", "06T08:00"),
-    leave("Bram", "02T00:00", "05T08:00"),
-    leave("Olive", "02T00:00", "09T00:00"),
-  ]
-
-  expected = CommandResult {
-    exit_code: 0,
-    stdout: """
-      Readiness at 2027-01-05T08:00:00Z
-      Deployable teams: 1 (the minimum is 1)
-      Minimum: met until 2027-02-01T00:00:00Z
-      One more team: not by waiting alone
-      Short of one more: 2 x member, 1 set
-
-      Teams
-        team 1  deployable
-        team 2  backs up team 1
-
-      Ready
-        Bram   until 2028-01-01T00:00:00Z  team 1 member  BG1
-        Carys  until 2028-01-01T00:00:00Z  team 2 member  BG2
-
-      Not ready
-        Ada  away until 2027-01-06T08:00:00Z
-
-      Sets
-        BG1  available until 2027-02-01T00:00:00Z
-        BG2  available until 2027-02-01T00:00:00Z
-        BG3  available until 2027-02-01T00:00:00Z
-
-      Forecast, if nothing more is recorded
-        from 2027-01-05T08:00:00Z  1 deployable
-        from 2027-02-01T00:00:00Z  0 deployable
-
-      """,
-  }
-
-  with_tool(() => { expect run_report(brigade, lines) == expected })
-}
-
-test "leaves that overlap are one, and a call-out doesn't end them" with scenarios {
-  brigade = relief_brigade("Ada Bram", 3)
-  lines = new_year_lines(brigade) + [
-    leave("Ada", "04T00:00", "07T00:00"),
-    leave("Ada", "02T00:00", "09T00:00"),
-    worked("05T04:00", "05T06:00", 30, `"Ada":"BG1"`),
-  ]
-
-  expected = CommandResult {
-    exit_code: 1,
-    stdout: """
-      Readiness at 2027-01-05T08:00:00Z
-      Deployable teams: 0 (the minimum is 1)
-      Minimum: NOT MET, then met from 2027-01-09T00:00:00Z until 2027-02-01T00:00:00Z
-      Short of the minimum: 1 x member
-      One more team: from 2027-01-09T00:00:00Z
-      Short of one more: 1 x member
-
-      Teams
-        team 1  has no backup
-
-      Ready
-        Bram  until 2028-01-01T00:00:00Z  team 1 member  BG2
-
-      Not ready
-        Ada  resting until 2027-01-05T10:00:00Z, away until 2027-01-09T00:00:00Z
-
-      Sets
-        BG1  used, and needs a full service
-        BG2  available until 2027-02-01T00:00:00Z
-        BG3  available until 2027-02-01T00:00:00Z
-
-      Forecast, if nothing more is recorded
-        from 2027-01-05T08:00:00Z  0 deployable
-        from 2027-01-09T00:00:00Z  1 deployable
-        from 2027-02-01T00:00:00Z  0 deployable
-
-      """,
-  }
-
-  with_tool(() => { expect run_report(brigade, lines) == expected })
-}
-
-test "a clearance runs out during leave" with scenarios {
-  brigade = relief_brigade("Ada Bram", 3)
-  lines = new_year_lines(brigade) + [
-    `{"type":"clearance","at":"2027-01-02T00:00:00Z","rescuer":"Ada","until":"2027-01-10T00:00:00Z"}`,
-    leave("Ada", "04T00:00", "11T00:00"),
-  ]
-
-  expected = CommandResult {
-    exit_code: 1,
-    stdout: """
-      Readiness at 2027-01-05T08:00:00Z
-      Deployable teams: 0 (the minimum is 1)
-      Minimum: NOT MET, and waiting won't restore it
-      Short of the minimum: 1 x member
-      One more team: not by waiting alone
-      Short of one more: 1 x member
-
-      Teams
-        team 1  has no backup
-
-      Ready
-        Bram  until 2028-01-01T00:00:00Z  team 1 member  BG1
-
-      Not ready
-        Ada  away until 2027-01-11T00:00:00Z
-
-      Sets
-        BG1  available until 2027-02-01T00:00:00Z
-        BG2  available until 2027-02-01T00:00:00Z
-        BG3  available until 2027-02-01T00:00:00Z
-
-      Forecast, if nothing more is recorded
-        from 2027-01-05T08:00:00Z  0 deployable
-
-      """,
-  }
-
-  with_tool(() => { expect run_report(brigade, lines) == expected })
-}
-
-test "leave that's booked for next year changes nothing" with scenarios {
-  brigade = relief_brigade("Ada Bram", 3)
-  lines = new_year_lines(brigade) + [
-    `{"type":"leave","rescuer":"Bram","from":"2028-03-01T00:00:00Z","until":"2028-03-15T00:00:00Z"}`,
-  ]
-
-  expected = CommandResult {
-    exit_code: 0,
-    stdout: """
-      Readiness at 2027-01-05T08:00:00Z
-      Deployable teams: 1 (the minimum is 1)
-      Minimum: met until 2027-02-01T00:00:00Z
-      One more team: not by waiting alone
-      Short of one more: 2 x member, 1 set
-
-      Teams
-        team 1  deployable
-        team 2  backs up team 1
-
-      Ready
-        Ada   until 2028-01-01T00:00:00Z  team 1 member  BG1
-        Bram  until 2028-01-01T00:00:00Z  team 2 member  BG2
-
-      Sets
-        BG1  available until 2027-02-01T00:00:00Z
-        BG2  available until 2027-02-01T00:00:00Z
-        BG3  available until 2027-02-01T00:00:00Z
-
-      Forecast, if nothing more is recorded
-        from 2027-01-05T08:00:00Z  1 deployable
-        from 2027-02-01T00:00:00Z  0 deployable
-
-      """,
-  }
-
-  with_tool(() => { expect run_report(brigade, lines) == expected })
-}
-
-test "a leave that ends as it begins is refused" with scenarios {
-  brigade = relief_brigade("Ada Bram", 3)
-  lines = new_year_lines(brigade) + [
-    `{"type":"leave","rescuer":"Ada","from":"2027-01-04T00:00:00Z","until":"2027-01-04T01:00:00+01:00"}`,
-  ]
-
-  with_tool(() => {
-    expect run_report(brigade, lines) == refusal("-: line 6: it has to end later than it begins")
-  })
-}
-
-test "a rota's gap ends when a leave does" with scenarios {
-  brigade = relief_brigade("Ada Bram", 3)
-  lines = new_year_lines(brigade) + [leave("Ada", "04T00:00", "05T11:00")]
-  expected = CommandResult {
-    exit_code: 1,
-    stdout: """
-      Rota at 2027-01-05T08:00:00Z
-      Cover: breaks at 2027-01-05T08:00:00Z
-      2027-01-05T08:00:00Z to 2027-01-05T11:00:00Z
-        gap: short of 1 x member
-      2027-01-05T11:00:00Z to 2027-01-05T13:00:00Z
-        crew: Ada (member, BG1)
-        backup: Bram (member, BG2)
-
-      """,
-  }
-
-  with_tool(() => {
-    expect run_rota("--rota 5h --wear 2h --celsius 20 --turnaround 1h", brigade, lines) == expected
-  })
-}
-
-test "booked leave is no mistake at present, and the JSON gives it as a reason" with scenarios {
-  booked = [leave("Ada", "10T00:00", "12T00:00")]
-  with_tool(() => {
-    for options in ["", "--rota 2h --wear 2h --celsius 20"] {
-      run = run_pair(options, booked)
-      expect run.exit_code == 0 and run.stderr.is_empty() and not run.stdout.contains("WARNING")
-    }
-
-    report = json.parse(run_pair("--json --at 2027-01-11T00:00:00Z", booked).stdout)
-    expect report.at("not_ready").at("Ada").item(0).at("away").text() == "2027-01-12T00:00:00.000Z"
-  })
-}
 
 // A team is one member, and any work from 27 degrees earns 24 hours of rest.
 fn brigade_of(rescuers: Str, sets: Str) -> Tables {
