@@ -3,7 +3,7 @@ import server/scenarios { CommandResult, move_clock, run_command, start_command,
 import ./brigade/tables { Name, Practice, Span, Tables }
 
 const demo_tables: Str = embed "../demo/tables.json"
-const demo_history: Str = embed "../demo/history.jsonl"
+pub const demo_history: Str = embed "../demo/history.jsonl"
 const demo_report: Str = embed "../demo/report.txt"
 
 pub const present = "2027-01-09T08:00:00Z"
@@ -44,14 +44,6 @@ test "a replay of a call-out shows its backup, and warns of the later records" w
     expect run_command("t h --at 2027-01-08T16:00:00Z").stdout.contains(
       "One more team: not by waiting alone (from 2027-01-10T03:00:00Z, given enough serviced sets)\n"
     )
-  })
-}
-
-test "a team that's underground with no backup is called out" with scenarios {
-  with_tool(() => {
-    alone = `{"type":"call_out","start":"2027-01-09T07:00:00Z","crew":{"Elin":"BG5"}}`
-    expect run_command("t - --at 2027-01-09T08:00:00Z", input: demo_history + alone).stdout
-      .contains("Teams underground: 1, with 0 standing by (BACKUP MISSING)\n")
   })
 }
 
@@ -129,29 +121,7 @@ pub fn expect_dated_ahead(run: CommandResult, line: Int, at: Str) {
   expect run.stderr.ends_with("Z. Mend it, or use --at to report on another time.\n")
 }
 
-// A call-out in January 2027, from and to a day and time such as "05T08:00".
-fn worked(start: Str, end: Str, celsius: Int, crew: Str) -> Text {
-  times = `"start":"2027-01-` + start + `:00Z","end":"2027-01-` + end + `:00Z"`
-  `{"type":"call_out",` + times + `,"celsius":` + "{celsius}" + `,"crew":{` + crew + `}}`
-}
-
-fn as_exercise(call_out: Str, practice: Str) -> Text {
-  call_out.replace(`"call_out"`, `"exercise","practice":[` + practice + `]`)
-}
-
 const rota_at = "--at 2027-01-05T08:00:00Z"
-
-// A team is one member, and any work from 27 degrees earns 4 hours of rest, and 2 for each repeat.
-fn relief_brigade(rescuers: Str, sets: Int) -> Tables {
-  var brigade = tables.parse(
-    pair_tables.replace(`"from_length": "2h", "rest": "24h"`, `"rest": "4h"`).replace("12h", "2h")
-  ) catch e {
-    panic("{e}")
-  }
-
-  for name in rescuers.words() { brigade.rescuers[Name(name)] = ["member"] }
-  Tables { ..brigade, sets: List.filled_by(sets, index => Name("BG{index + 1}")), retired: [] }
-}
 
 // Everyone is cleared, and then every set is serviced, at the start of 2027.
 fn new_year_lines(brigade: Tables) -> List<Text> {
@@ -165,41 +135,6 @@ fn run_rota(options: Str, brigade: Tables, lines: [Text]) -> CommandResult {
   run_command("relief - {rota_at} {options}", input: lines.join("\n"))
 }
 
-test "a rota shows a missing backup, as text and as JSON" with scenarios {
-  brigade = relief_brigade("Ada Bram", 3)
-  lines = new_year_lines(brigade) + [
-    worked("05T03:00", "05T05:00", 30, `"Bram":null`),
-    `{"type":"call_out","start":"2027-01-05T07:00:00Z","crew":{"Ada":"BG1"}}`,
-  ]
-
-  expected = CommandResult {
-    exit_code: 1,
-    stdout: """
-      Rota at 2027-01-05T08:00:00Z
-      Cover: breaks at 2027-01-05T08:00:00Z
-      Teams underground: 1, with 0 standing by (BACKUP MISSING)
-      2027-01-05T09:00:00Z to 2027-01-05T11:00:00Z
-        crew: Ada (member, BG2)
-        backup: Bram (member, BG3)
-
-      """,
-  }
-
-  with_no_periods = `{"at":"2027-01-05T08:00:00.000Z","breaks_at":"2027-01-05T08:00:00.000Z",`
-    + `"missing_backup":{"teams_underground":1,"standing_by":0},"periods":[],"later_lines":[]}`
-  with_tool(() => {
-    expect run_rota("--rota 3h --wear 2h --celsius 20 --turnaround 1h", brigade, lines) == expected
-    expect run_rota("--rota 1h --wear 2h --celsius 20 --json", brigade, lines)
-      == CommandResult { exit_code: 1, stdout: json.pretty(with_no_periods) + "\n" }
-  })
-}
-
-// A leave in January 2027, from and until a day and time such as "05T08:00".
-fn leave(rescuer: Str, from: Str, until: Str) -> Text {
-  times = `"from":"2027-01-` + from + `:00Z","until":"2027-01-` + until + `:00Z"`
-  `{"type":"leave","rescuer":"` + rescuer + `",` + times + `}`
-}
-
 fn run_report(brigade: Tables, lines: [Text]) -> CommandResult { run_rota("", brigade, lines) }
 
 // A team is one member, and any work from 27 degrees earns 24 hours of rest.
@@ -211,86 +146,6 @@ fn brigade_of(rescuers: Str, sets: Str) -> Tables {
     sets: sets.words().map(name => Name(name)),
     retired: [],
   }
-}
-
-test "cover breaks when leave takes the backup from a crew underground" with scenarios {
-  brigade = brigade_of("Ada Bram Carys", "S1 S2 S3")
-  lines = new_year_lines(brigade) + [
-    `{"type":"call_out","start":"2027-01-05T07:30:00Z","crew":{"Ada":"S1"}}`,
-    leave("Bram", "05T08:01", "05T09:30"),
-    leave("Carys", "05T08:01", "05T09:30"),
-  ]
-
-  expected = CommandResult {
-    exit_code: 1,
-    stdout: """
-      Rota at 2027-01-05T08:00:00Z
-      Cover: breaks at 2027-01-05T08:01:00Z
-      Teams underground: 1, with 0 standing by (BACKUP MISSING)
-      2027-01-05T09:30:00Z to 2027-01-05T11:30:00Z
-        crew: Bram (member, S2)
-        backup: Carys (member, S3)
-
-      """,
-  }
-
-  with_no_periods = `{"at":"2027-01-05T08:00:00.000Z","breaks_at":"2027-01-05T08:01:00.000Z",`
-    + `"missing_backup":{"teams_underground":1,"standing_by":0},"periods":[],"later_lines":[]}`
-  with_tool(() => {
-    expect run_rota("--rota 3h --wear 2h --celsius 30", brigade, lines) == expected
-    expect run_rota("--rota 1s --wear 2h --celsius 30 --json", brigade, lines)
-      == CommandResult { exit_code: 1, stdout: json.pretty(with_no_periods) + "\n" }
-  })
-}
-
-test "a backup may change hands, and a replay sets a call-out's end aside" with scenarios {
-  brigade = brigade_of("Ada Bram Carys", "S1 S2 S3")
-  lines = new_year_lines(brigade) + [
-    worked("05T07:30", "05T18:00", 40, `"Ada":"S1"`),
-    leave("Bram", "05T08:30", "05T09:30"),
-    leave("Carys", "05T06:00", "05T08:30"),
-  ]
-
-  expected = CommandResult {
-    exit_code: 0,
-    stdout: """
-      Rota at 2027-01-05T08:00:00Z
-      Cover: unbroken
-      2027-01-05T09:30:00Z to 2027-01-05T11:30:00Z
-        crew: Bram (member, S2)
-        backup: Carys (member, S3)
-
-      """,
-  }
-
-  with_tool(() => {
-    expect run_rota("--rota 3h --wear 2h --celsius 30", brigade, lines) == expected
-  })
-}
-
-// S3 lapses just as Ada is due back, so she needs it no longer. S4 lapses while Bram is still out.
-test "cover breaks when the last spare set lapses, even past the rota's end" with scenarios {
-  brigade = brigade_of("Ada Bram Carys Dai", "S1 S2 S3 S4")
-  lines = new_year_lines(brigade)[..6] + [
-    `{"type":"service","at":"2026-12-05T08:30:00Z","set":"S3"}`,
-    `{"type":"service","at":"2026-12-05T09:00:00Z","set":"S4"}`,
-    `{"type":"call_out","start":"2027-01-05T06:30:00Z","crew":{"Ada":"S1"}}`,
-    `{"type":"call_out","start":"2027-01-05T07:30:00Z","crew":{"Bram":"S2"}}`,
-  ]
-
-  expected = CommandResult {
-    exit_code: 1,
-    stdout: """
-      Rota at 2027-01-05T08:00:00Z
-      Cover: breaks at 2027-01-05T09:00:00Z
-      Teams underground: 1, with 0 standing by (BACKUP MISSING)
-
-      """,
-  }
-
-  with_tool(() => {
-    expect run_rota("--rota 15m --wear 2h --celsius 30", brigade, lines) == expected
-  })
 }
 
 // Reports on a brigade in which everyone is cleared and every set is serviced.

@@ -54,10 +54,12 @@ fn Brigade.as_json(self) -> Text {
 }
 
 // The start of most histories: a line that clears each rescuer, and then one that services each
-// set.
-pub fn Brigade.prepared(self) -> List<Text> {
+// set, apart from any that the test leaves `unserviced`.
+pub fn Brigade.prepared(self, unserviced: Str = "") -> List<Text> {
   entries(@rescuers).map(entry => cleared("01T00:00", entry.cut(':').0))
-    + entries(@sets).map(set => serviced("01T00:00", set))
+    + entries(@sets)
+      .filter(set => not entries(unserviced).has(set))
+      .map(set => serviced("01T00:00", set))
 }
 
 pub fn cleared(at: Str, rescuer: Str, until: Str? = none) -> Text {

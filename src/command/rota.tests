@@ -132,15 +132,10 @@ test "nothing that would lapse during a wear is named, and a wear is practice" w
   }
 
   // Ada and BG1 lapse a minute before the first wear ends, and BG2 just as it does.
-  history = [
+  history = brigade.prepared(unserviced: "BG1, BG2") + [
     cleared("01T00:00", "Ada", until: "05T09:59"),
-    cleared("01T00:00", "Bram"),
-    cleared("01T00:00", "Carys"),
-    cleared("01T00:00", "Dev"),
     serviced("2026-12-05T09:59:00Z", "BG1"),
     serviced("2026-12-05T10:00:00Z", "BG2"),
-    serviced("01T00:00", "BG3"),
-    serviced("01T00:00", "BG4"),
     exercise("01T08:00", "01T10:00", "Ada, Bram, Carys", 20, "apparatus"),
     exercise("02T08:00", "02T10:00", "Dev", 20, "apparatus"),
   ]
