@@ -1,6 +1,7 @@
-// These tests run the real main on a simulated machine, with the brigade in demo/.
+// These tests run the real main on a simulated machine, and try its files, output and exit codes
+// with the brigade in demo/. The tests in command/ use the same machine, and have a file for each
+// subject.
 import server/scenarios { CommandResult, move_clock, run_command, start_command, write_file }
-import ./brigade/tables { Name, Practice, Span, Tables }
 
 const demo_tables: Str = embed "../demo/tables.json"
 pub const demo_history: Str = embed "../demo/history.jsonl"
@@ -20,6 +21,15 @@ pub fn with_tool(scene: fn()) {
 
 pub fn refusal(message: Str) -> CommandResult {
   CommandResult { exit_code: 2, stderr: "brigade: {message}\n" }
+}
+
+// The clock runs on while the command starts, so the present is only known to the second.
+pub fn expect_dated_ahead(run: CommandResult, line: Int, at: Str) {
+  expect run.exit_code == 2 and run.stdout.is_empty()
+  expect run.stderr.starts_with(
+    "brigade: -: line {line}: its time, {at}, is later than the present, {present.trim_suffix("Z")}"
+  )
+  expect run.stderr.ends_with("Z. Mend it, or use --at to report on another time.\n")
 }
 
 test "the exit code says whether the minimum is met" with scenarios {
@@ -95,119 +105,5 @@ test "damaged input is refused or reported on" (position: u16, new_byte: u8?, in
     write_file(if in_tables { "t" } else { "h" }, input)
     run = run_command("t h --at 2027-01-09T08:00:00Z")
     expect run.exit_code <= 2 and run.stdout.is_empty() == (run.exit_code == 2)
-  })
-}
-
-// Ada and Bram each make a team, so the minimum is met while both are ready.
-const pair_tables = """
-  \{
-    "team": \{"member": 1}, "minimum_teams": 1, "clearance_lasts": "365d", "practice": \{},
-    "heat": \{
-      "rows": [\{"from_celsius": 27, "from_length": "2h", "rest": "24h"}],
-      "repeat_within": "72h", "repeat_adds": "12h"
-    },
-    "upkeep": \{"service_lasts": "180d", "check_lasts": "31d"},
-    "rescuers": \{"Ada": ["member"], "Bram": ["member"]},
-    "sets": ["BG1", "BG2"], "retired": ["BG3", "BG4"]
-  }
-  """
-
-// The clock runs on while the command starts, so the present is only known to the second.
-pub fn expect_dated_ahead(run: CommandResult, line: Int, at: Str) {
-  expect run.exit_code == 2 and run.stdout.is_empty()
-  expect run.stderr.starts_with(
-    "brigade: -: line {line}: its time, {at}, is later than the present, {present.trim_suffix("Z")}"
-  )
-  expect run.stderr.ends_with("Z. Mend it, or use --at to report on another time.\n")
-}
-
-const rota_at = "--at 2027-01-05T08:00:00Z"
-
-// Everyone is cleared, and then every set is serviced, at the start of 2027.
-fn new_year_lines(brigade: Tables) -> List<Text> {
-  at = `"at":"2027-01-01T00:00:00Z",`
-  brigade.rescuers.keys().map(name => `{"type":"clearance",` + at + `"rescuer":"` + name + `"}`)
-    + brigade.sets.map(name => `{"type":"service",` + at + `"set":"` + name + `"}`)
-}
-
-fn run_rota(options: Str, brigade: Tables, lines: [Text]) -> CommandResult {
-  write_file("relief", json.encode(brigade))
-  run_command("relief - {rota_at} {options}", input: lines.join("\n"))
-}
-
-fn run_report(brigade: Tables, lines: [Text]) -> CommandResult { run_rota("", brigade, lines) }
-
-// A team is one member, and any work from 27 degrees earns 24 hours of rest.
-fn brigade_of(rescuers: Str, sets: Str) -> Tables {
-  brigade = tables.parse(pair_tables.replace(`"from_length": "2h", `, "")) catch e { panic("{e}") }
-  Tables {
-    ..brigade,
-    rescuers: Map.of(rescuers.words().list(), name => (Name(name), [Name("member")])),
-    sets: sets.words().map(name => Name(name)),
-    retired: [],
-  }
-}
-
-// Reports on a brigade in which everyone is cleared and every set is serviced.
-fn run_names(rescuers: Str, sets: Str) -> CommandResult {
-  brigade = brigade_of(rescuers, sets)
-  run_report(brigade, new_year_lines(brigade))
-}
-
-test "a Turkish name can't be listed in small letters and again in capitals" with scenarios {
-  (first, again) = each(("Yılmaz", "YILMAZ"), ("Ali", "ALİ"), ("İpek", "ipek"), ("Kır", "Kir"))
-  with_tool(() => {
-    expect run_names("{first} {again}", "S1 S2") == refusal("relief: {again} is listed twice")
-    expect run_names("{first} Ada", "S1 S2").stdout.contains("  {first}  ")
-  })
-}
-
-test "a name can't be listed again with its punctuation restyled" with scenarios {
-  with_tool(() => {
-    expect run_names("O'Neil O’Neil", "S1 S2") == refusal("relief: O’Neil is listed twice")
-    expect run_names("Ada Bram", "BG-1 BG\u{2011}1")
-      == refusal("relief: BG\u{2011}1 is listed twice")
-    expect run_names("Ada Bram", "BG-1 BG1").exit_code == 0
-  })
-}
-
-test "a name is printed as it's given, and the history has to spell it so" with scenarios {
-  brigade = brigade_of("O’Neil Bram", "S1 S2")
-  restyled = new_year_lines(brigade).map(line => line.replace("’", "'"))
-  with_tool(() => {
-    expect run_names("O’Neil Bram", "S1 S2").stdout.contains("  O’Neil  until ")
-    expect run_report(brigade, restyled)
-      == refusal("-: line 1: the tables have no rescuer named O'Neil")
-  })
-}
-
-test "a history that holds only a byte-order mark is an empty one" with scenarios {
-  marked = "\u{feff}" + each("", "\n", "\r\n")
-  expected = CommandResult {
-    exit_code: 1,
-    stdout: """
-      Readiness at 2027-01-05T08:00:00Z
-      Deployable teams: 0 (the minimum is 1)
-      Minimum: NOT MET, and waiting won't restore it
-      Short of the minimum: 2 x member, 2 sets
-      One more team: not by waiting alone
-      Short of one more: 2 x member, 2 sets
-
-      Not ready
-        Ada   never cleared as fit
-        Bram  never cleared as fit
-
-      Sets
-        BG-1  needs its first full service
-        BG1   needs its first full service
-
-      Forecast, if nothing more is recorded
-        from 2027-01-05T08:00:00Z  0 deployable
-
-      """,
-  }
-
-  with_tool(() => {
-    expect run_report(brigade_of("Ada Bram", "BG-1 BG1"), [marked]) == expected
   })
 }
