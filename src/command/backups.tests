@@ -2,7 +2,7 @@
 import json
 import server/scenarios { CommandResult, run_command }
 import ../main { demo_history, with_tool }
-import ./fixtures { Brigade, call_out, on_leave, replay, serviced }
+import ./fixtures { Brigade, call_out, cleared, on_leave, replay, serviced }
 
 const trio = Brigade { rescuers: "Ada, Bram, Carys", sets: "S1, S2, S3" }
 
@@ -117,5 +117,44 @@ test "cover breaks when the last spare set lapses, even past the rota's end" wit
 
   with_tool(() => {
     expect brigade.run("{replay} --rota 15m --wear 2h --celsius 30", history) == expected
+  })
+}
+
+test "cover breaks when the backup's clearance ends, even before a gap" with scenarios {
+  brigade = Brigade { sets: "S1, S2" }
+  history = brigade.prepared()
+    + [cleared("02T00:00", "Bram", until: "05T08:30"), call_out("05T07:00", none, "Ada:S1")]
+
+  expected = CommandResult {
+    exit_code: 1,
+    stdout: """
+      \{
+        "at": "2027-01-05T08:00:00.000Z",
+        "breaks_at": "2027-01-05T08:30:00.000Z",
+        "missing_backup": \{
+          "teams_underground": 1,
+          "standing_by": 0
+        },
+        "periods": [
+          \{
+            "type": "gap",
+            "from": "2027-01-05T09:00:00.000Z",
+            "until": "2027-01-05T10:00:00.000Z",
+            "short_of": \{
+              "roles": \{
+                "member": 1
+              },
+              "sets": 1
+            }
+          }
+        ],
+        "later_lines": []
+      }
+
+      """,
+  }
+
+  with_tool(() => {
+    expect brigade.run("{replay} --rota 2h --wear 2h --celsius 20 --json", history) == expected
   })
 }

@@ -5,7 +5,7 @@ import time
 import server/scenarios { CommandResult }
 import ../brigade/readiness { Report }
 import ../main { expect_dated_ahead, present, present_moment, refusal, with_tool }
-import ./fixtures { Brigade, call_out, checked, cleared, exercise, serviced, stood_down }
+import ./fixtures { Brigade, call_out, checked, cleared, exercise, replay, serviced, stood_down }
 
 // The prepared history has four lines, so whatever is added to it starts on line 5.
 const pair = Brigade { retired: "BG3, BG4" }
@@ -140,5 +140,26 @@ test "a rota on the present leaves out what the report does, with the same warni
     expect harmless.exit_code == 0
     expect harmless.stdout.lines()[1..3]
       == ["WARNING: this leaves out 3 later records, starting on line 5", "Cover: unbroken"]
+  })
+}
+
+test "a rota leaves out a later clearance, even if that would cost a crew its backup"
+    with scenarios {
+  brigade = Brigade { sets: "S1, S2" }
+  history = brigade.prepared()
+    + [cleared("05T08:10", "Bram", until: "05T08:30"), call_out("05T07:00", none, "Ada:S1")]
+
+  expected = CommandResult {
+    exit_code: 0,
+    stdout: """
+      Rota at 2027-01-05T08:00:00Z
+      WARNING: this leaves out 1 later record, starting on line 5
+      Cover: unbroken
+
+      """,
+  }
+
+  with_tool(() => {
+    expect brigade.run("{replay} --rota 1h --wear 2h --celsius 20", history) == expected
   })
 }

@@ -25,6 +25,14 @@ test "a name can't be listed again with its punctuation restyled" with scenarios
   })
 }
 
+test "a name can't be listed again when it's restyled in several ways at once" with scenarios {
+  restyled = "ZOE\u{200b}\u{301}\u{2011}ılker\u{a0} \u{ff2f}’neil"
+  brigade = Brigade { rescuers: "Zoé-İlker O'Neil, Bram", sets: "S1, S2", retired: restyled }
+  with_tool(() => {
+    expect brigade.run(replay, brigade.prepared()) == refusal("tables: {restyled} is listed twice")
+  })
+}
+
 test "a name is printed as it's given, and the history has to spell it so" with scenarios {
   brigade = Brigade { rescuers: "O’Neil, Bram", sets: "S1, S2" }
   with_tool(() => {

@@ -199,6 +199,36 @@ test "planned wears join into shifts" with scenarios {
   })
 }
 
+test "a planned wear joins a recorded outing" with scenarios {
+  brigade = Brigade {
+    sets: "S1, S2, S3",
+    heat_rows: `[{"from_celsius": 27, "from_length": "3h", "rest": "4h"}]`,
+    join_within: "15m",
+  }
+
+  history = brigade.prepared() + [exercise("05T06:00", "05T07:50", "Ada, Bram", 30)]
+  expected = CommandResult {
+    exit_code: 1,
+    stdout: """
+      Rota at 2027-01-05T08:00:00Z
+      Cover: breaks at 2027-01-05T10:00:00Z
+      2027-01-05T08:00:00Z to 2027-01-05T10:00:00Z
+        crew: Ada (member, S1)
+        backup: Bram (member, S2)
+      2027-01-05T10:00:00Z to 2027-01-05T14:00:00Z
+        gap: short of 1 x member
+      2027-01-05T14:00:00Z to 2027-01-05T16:00:00Z
+        crew: Bram (member, S2)
+        backup: Ada (member, S3)
+
+      """,
+  }
+
+  with_tool(() => {
+    expect brigade.run("{replay} --rota 7h --wear 2h --celsius 20", history) == expected
+  })
+}
+
 test "a rota begins when the call-out is back, and leaves an exercise out" with scenarios {
   brigade = Brigade {
     ..short_rests,

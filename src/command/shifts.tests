@@ -92,6 +92,51 @@ test "a shift in two parts is one repeat for a later shift" with scenarios {
   })
 }
 
+test "rest that's cut short by more work is still owed" with scenarios {
+  brigade = Brigade { rescuers: "Ada, Bram, Carys", sets: "S1, S2", join_within: "15m" }
+  history = brigade.prepared() + [
+    call_out("03T08:00", "03T10:00", "Ada, Bram", 30),
+    call_out("04T04:00", "04T05:00", "Ada, Bram", 20),
+    call_out("04T05:10", "04T06:00", "Ada", 28),
+  ]
+
+  expected = CommandResult {
+    exit_code: 1,
+    stdout: """
+      Readiness at 2027-01-04T08:00:00Z
+      Deployable teams: 0 (the minimum is 1)
+      Minimum: NOT MET, then met from 2027-01-04T11:00:00Z until 2027-02-01T00:00:00Z
+      Short of the minimum: 1 x member
+      One more team: from 2027-01-04T11:00:00Z
+      Short of one more: 1 x member
+
+      Teams
+        team 1  has no backup
+
+      Ready
+        Carys  until 2028-01-01T00:00:00Z  team 1 member  S1
+
+      Not ready
+        Ada   resting until 2027-01-06T00:00:00Z
+        Bram  resting until 2027-01-04T11:00:00Z
+
+      Sets
+        S1  available until 2027-02-01T00:00:00Z
+        S2  available until 2027-02-01T00:00:00Z
+
+      Forecast, if nothing more is recorded
+        from 2027-01-04T08:00:00Z  0 deployable
+        from 2027-01-04T11:00:00Z  1 deployable
+        from 2027-02-01T00:00:00Z  0 deployable
+
+      """,
+  }
+
+  with_tool(() => {
+    expect brigade.run("--at 2027-01-04T08:00:00Z", history) == expected
+  })
+}
+
 test "practice is judged outing by outing" with scenarios {
   brigade = Brigade {
     ..pair,
