@@ -2,14 +2,7 @@ import ./forecast { Recovery }
 import ./history { Outing }
 import ./tables { Celsius, HeatRow, Span }
 import ./samples {
-  call_out, checked, cleared, drill, hour, on_leave, serviced, small_brigade, stood_down,
-}
-
-// Everyone is cleared and drills in the first hours, and then all four sets are serviced.
-fn prepared() -> List<Record> {
-  ["Ann", "Bo", "Cy", "Di"].map(name => cleared(0, Name(name)))
-    + [drill(1, 2, "Ann:S1 Cy:S2"), drill(3, 4, "Bo:S3 Di:S4")]
-    + ["S1", "S2", "S3", "S4"].map(name => serviced(5, Name(name)))
+  call_out, checked, cleared, drill, hour, on_leave, prepared, serviced, small_brigade, stood_down,
 }
 
 fn report_at(now: Int, more: [Record]) -> Report {

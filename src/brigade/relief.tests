@@ -1,15 +1,10 @@
 import ./history { HistoryError }
-import ./samples { call_out, cleared, drill, hour, on_leave, serviced, small_brigade, stood_down }
+import ./samples {
+  call_out, cleared, drill, hour, on_leave, prepared, serviced, small_brigade, stood_down,
+}
 import ./tables { Celsius }
 
 const cool = Incident { rota: 4h, wear: 2h, celsius: 20, turnaround: 1h }
-
-// Everyone is cleared and drills in the first hours, and then all four sets are serviced.
-fn prepared() -> List<Record> {
-  ["Ann", "Bo", "Cy", "Di"].map(name => cleared(0, Name(name)))
-    + [drill(1, 2, "Ann:S1 Cy:S2"), drill(3, 4, "Bo:S3 Di:S4")]
-    + ["S1", "S2", "S3", "S4"].map(name => serviced(5, Name(name)))
-}
 
 fn rota_at(now: Int, incident: Incident, more: [Record] = []) -> Rota {
   plan(small_brigade(), prepared() + more, hour(now), incident)

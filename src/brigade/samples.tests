@@ -26,6 +26,13 @@ pub fn small_brigade() -> Tables {
   tables.parse(tables_json) catch e { panic("{e}") }
 }
 
+// Everyone is cleared and drills in the first hours, and then all four sets are serviced.
+pub fn prepared() -> List<Record> {
+  ["Ann", "Bo", "Cy", "Di"].map(name => cleared(0, Name(name)))
+    + [drill(1, 2, "Ann:S1 Cy:S2"), drill(3, 4, "Bo:S3 Di:S4")]
+    + ["S1", "S2", "S3", "S4"].map(name => serviced(5, Name(name)))
+}
+
 pub fn hour(count: Int) -> Moment { Moment.epoch() + 1h * count }
 
 // The crew is written as in "Ann:S1 Bo", where Bo wears no set.
