@@ -34,11 +34,9 @@ fn Pool.first_unbacked(
       if from <= earlier < moment { is_backed(brigade, roles, @worked, @stock.services, earlier) }
     }
 
-    offer = @offer(brigade, moment, moment + 1us)
-    proof offer_is_all(offer, brigade, roles, @worked, @stock.services)
     backups = Backups {
       teams_underground: readiness.count_underground(out, roles.size, moment),
-      standing_by: teams.count(offer.people, offer.issues.size, roles),
+      standing_by: @teams_at(brigade, roles, moment),
     }
 
     proof others_are_back(@worked, roles, from, moment)
@@ -52,4 +50,19 @@ fn Pool.first_unbacked(
   }
 
   none
+}
+
+// How many complete teams a report at `moment` would form.
+fn Pool.teams_at(self, brigade: Tables, roles: Places, moment: Moment) -> Size {
+  proved require @is_sound(brigade), have_begun(@worked, moment), moment < history.end_of_time()
+  proved require brigade.sets.all_distinct(set => set)
+  claim every count: Int {
+    can_stand_by(brigade, roles, @worked, @stock.services, moment, count) == (count <= result)
+  }
+
+  // A team that stands by needn't last for a whole wear. It only has to be ready at this moment,
+  // and times are kept to the microsecond.
+  offer = @offer(brigade, moment, moment + 1us)
+  proof offer_is_all(offer, brigade, roles, @worked, @stock.services)
+  teams.count(offer.people, offer.issues.size, roles)
 }

@@ -107,9 +107,11 @@ fn Pool.next_start(
   moment
 }
 
-// All that may be named for one wear, in the order that it's called on.
+// The rescuers and sets that stay ready from `from` up to `until`, in the order that they're called
+// on.
 type Offer { from: Moment, until: Moment, people: List<Candidate>, issues: List<Issue> }
 
+// Whether there's both a crew and a backup.
 fn Offer.is_enough(self, roles: Places) -> Bool {
   proved require are_distinct(@people)
   claim result == teams.can_form(@people, @issues.size, roles, 2)
