@@ -5,13 +5,13 @@ import ./absence { Absence }
 import ./lineup { Candidate, are_distinct }
 import ./rescuers { Standing }
 import ./tables { Count }
-import ./teams { Places }
+import ./teams { Roles }
 
 // All that the number of deployable teams depends on.
 pub data Strength {
   people: List<(Candidate, Standing)>,
   sets_until: List<Moment>,  // When each set that's available now stops being so.
-  places: Places,
+  roles: Roles,
   underground: Size,
 }
 
@@ -31,7 +31,7 @@ pub spec fn Strength.sets_at(self, moment: Moment) -> Int {
 
 // This is the most teams that could be deployed at `moment`.
 pub spec fn Strength.is_most(self, moment: Moment, count: Int) -> Bool {
-  teams.is_most_deployable(@ready_at(moment), @sets_at(moment), @places, @underground, count)
+  teams.is_most_deployable(@ready_at(moment), @sets_at(moment), @roles, @underground, count)
 }
 
 // The number of deployable teams, from this moment until the next step.
@@ -116,7 +116,7 @@ fn Strength.absences(self) -> List<Absence> {
 
 fn Strength.deployable(self, moment: Moment, sets: Size) -> Size {
   proved require @lists_nobody_twice()
-  claim teams.is_most_deployable(@ready_at(moment), sets, @places, @underground, result)
+  claim teams.is_most_deployable(@ready_at(moment), sets, @roles, @underground, result)
 
   var ready = List<Candidate>()
   for at, (person, standing) in @people {
@@ -128,7 +128,7 @@ fn Strength.deployable(self, moment: Moment, sets: Size) -> Size {
     if standing.is_ready(moment) { ready.push(copy person) }
   }
 
-  teams.pair_up(teams.count(ready, sets, @places), @underground).size
+  teams.pair_up(teams.count(ready, sets, @roles), @underground).size
 }
 
 fn from_now_on(moments: [Moment], now: Moment) -> List<Moment> {

@@ -11,7 +11,7 @@ fn strength(windows: [(Int, Int)], sets_until: [Int]) -> Strength {
       )
     ),
     sets_until: sets_until.map(until => hour(until)),
-    places: ["member"],
+    roles: ["member"],
     underground: 0,
   }
 }

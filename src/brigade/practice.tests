@@ -15,7 +15,7 @@ fn exercise(end: Int, name: Name = "smoke") -> Stint {
 
 fn call_out(end: Int) -> Stint { Stint { ..exercise(end), purpose: :call_out } }
 
-fn lapse(rule: Practice, take worked: Stints) -> Moment? { lapses_at(worked, "smoke", rule) }
+fn lapse(rule: Practice, take stints: Stints) -> Moment? { lapses_at(stints, "smoke", rule) }
 
 test "practice lapses when the oldest session that's needed gets too old" {
   expect lapse(twice, []) is none
@@ -25,10 +25,10 @@ test "practice lapses when the oldest session that's needed gets too old" {
 }
 
 test "call-outs count only as far as the rule allows" {
-  worked: Stints = [exercise(10), exercise(20), call_out(30), call_out(40)]
-  expect lapse(twice, worked) == hour(110)
-  expect lapse(Practice { ..twice, call_outs: 1 }, worked) == hour(120)
-  expect lapse(Practice { ..twice, call_outs: each(2, 9) }, worked) == hour(130)
+  stints: Stints = [exercise(10), exercise(20), call_out(30), call_out(40)]
+  expect lapse(twice, stints) == hour(110)
+  expect lapse(Practice { ..twice, call_outs: 1 }, stints) == hour(120)
+  expect lapse(Practice { ..twice, call_outs: each(2, 9) }, stints) == hour(130)
   expect lapse(Practice { ..twice, call_outs: 1 }, [call_out(30), call_out(40)]) is none
 }
 
@@ -51,17 +51,17 @@ test "the sessions that are kept last as long as all of them would" (
 ) {
   rule = Practice { ..twice, sessions: each(1, 3), call_outs: each(0, 1, 3) }
   rules = Map.of_pairs([(Name("smoke"), rule)])
-  worked = List.filled_by(are_real.size, at => if are_real[at] {
+  stints = List.filled_by(are_real.size, at => if are_real[at] {
     call_out(3 * at)
   } else {
     exercise(3 * at)
   })
 
-  known = Int(split) % (worked.size + 1)
-  var sessions = Sessions(copy worked[..known], rules)
-  for stint in worked[known..] { sessions.add(stint) }
+  known = Int(split) % (stints.size + 1)
+  var sessions = Sessions(copy stints[..known], rules)
+  for stint in stints[known..] { sessions.add(stint) }
 
-  if lapse(rule, worked) is some(end) {
+  if lapse(rule, stints) is some(end) {
     expect sessions.last_until(rules, end) and not sessions.last_until(rules, end + 1us)
   } else {
     expect not sessions.last_until(rules, hour(0))

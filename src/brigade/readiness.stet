@@ -8,7 +8,7 @@ import ./lineup { Candidate, are_distinct }
 import ./rescuers { Hold, Standing }
 import ./sets
 import ./tables { Count, Name, Tables }
-import ./teams { Muster, Pairing, Places, Shortage }
+import ./teams { Muster, Pairing, Roles, Shortage }
 
 // All that's said of the future supposes that nothing more is recorded. "Another" is one more
 // deployable team than there are now.
@@ -67,11 +67,11 @@ pub spec fn can_field(
   records: [Record],
   now: Moment,
   moment: Moment,
-  places: Places,
+  roles: Roles,
   count: Int,
 ) -> Bool {
   people = able_people(brigade, records, now, moment)
-  teams.can_form(people, usable_sets(brigade, records, now, moment), places, count)
+  teams.can_form(people, usable_sets(brigade, records, now, moment), roles, count)
 }
 
 // How many backups this record ties up: one for each team, or part of one, that's on a call-out.
@@ -117,8 +117,8 @@ pub fn assess(brigade: Tables, records: [Record], now: Moment) -> Report uses no
     every wearer in result.muster.ready {
       rescuers.standings(records, brigade, now).get(wearer.rescuer) is some(standing)
         and standing.is_ready(now)
-        and brigade.rescuers.get(wearer.rescuer) is some(roles)
-        and (if wearer.post is some(post) { roles.has(post.role) } else { true })
+        and brigade.rescuers.get(wearer.rescuer) is some(own)
+        and (if wearer.post is some(post) { own.has(post.role) } else { true })
     }
   }
 
@@ -186,32 +186,32 @@ pub fn assess(brigade: Tables, records: [Record], now: Moment) -> Report uses no
 
   // A deployable team and its backup are two different teams, and both are complete.
   claim if succeeds {
-    teams.are_complete(result.muster, teams.places(brigade.team))
+    teams.are_complete(result.muster, teams.roles_of(brigade.team))
       and teams.are_paired(result.deployable, result.muster.teams, result.teams_underground)
   }
 
   // Every team that's on a call-out ties up a backup.
   claim if succeeds {
-    places = teams.places(brigade.team)
-    result.teams_underground == records.sum(record => backups_for(record, places.size, now))
+    roles = teams.roles_of(brigade.team)
+    result.teams_underground == records.sum(record => backups_for(record, roles.size, now))
   }
 
   // The brigade is told of as many teams as it could form, and no two that are free go unpaired.
   claim if succeeds {
-    places = teams.places(brigade.team)
+    roles = teams.roles_of(brigade.team)
     result.deployable.size == max(result.muster.teams - result.teams_underground, 0) / 2
       and every count: Int {
-        can_field(brigade, records, now, now, places, count) == (count <= result.muster.teams)
+        can_field(brigade, records, now, now, roles, count) == (count <= result.muster.teams)
       }
   }
 
   // The forecast gives the most teams that could be deployed, at every moment from now on.
   claim if succeeds {
-    places = teams.places(brigade.team)
+    roles = teams.roles_of(brigade.team)
     every moment: Moment {
       every count: Size {
         if moment >= now and count > 0 {
-          can_field(brigade, records, now, moment, places, result.teams_underground + 2 * count)
+          can_field(brigade, records, now, moment, roles, result.teams_underground + 2 * count)
             == (count <= forecast.deployable_at(result.timeline, moment))
         }
       }
@@ -220,22 +220,22 @@ pub fn assess(brigade: Tables, records: [Record], now: Moment) -> Report uses no
 
   // The minimum is said to hold for exactly as long as it will.
   claim if succeeds {
-    places = teams.places(brigade.team)
+    roles = teams.roles_of(brigade.team)
     needed = result.teams_underground + 2 * brigade.minimum_teams
     every moment: Moment {
       if moment >= now {
-        result.minimum.agrees(now, moment, can_field(brigade, records, now, moment, places, needed))
+        result.minimum.agrees(now, moment, can_field(brigade, records, now, moment, roles, needed))
       }
     }
   }
 
   // One more team is promised for the first moment that there can be one.
   claim if succeeds {
-    places = teams.places(brigade.team)
+    roles = teams.roles_of(brigade.team)
     needed = result.teams_underground + 2 * (result.deployable.size + 1)
     (result.another_team_at else now) >= now and every moment: Moment {
       if now <= moment <= (result.another_team_at else moment) {
-        can_field(brigade, records, now, moment, places, needed)
+        can_field(brigade, records, now, moment, roles, needed)
           == (result.another_team_at == moment)
       }
     }
@@ -243,7 +243,7 @@ pub fn assess(brigade: Tables, records: [Record], now: Moment) -> Report uses no
 
   // Each shortage asks for just the sets that its teams and their backups lack.
   claim if succeeds {
-    team_size = teams.places(brigade.team).size
+    team_size = teams.roles_of(brigade.team).size
     spare = usable_sets(brigade, records, now, now) - result.teams_underground * team_size
     result.short_of_minimum.sets == max(2 * brigade.minimum_teams * team_size - spare, 0)
       and result.short_of_another.sets
@@ -277,12 +277,12 @@ pub fn assess(brigade: Tables, records: [Record], now: Moment) -> Report uses no
   statuses = sets.statuses(brigade.sets, records, brigade.upkeep, now)
   people = ready_people(standings, brigade, now)
   free_sets = available_sets(statuses)
-  places = teams.places(brigade.team)
-  underground = count_underground(records, places.size, now)
-  muster = teams.muster(people, free_sets, places)
+  roles = teams.roles_of(brigade.team)
+  underground = count_underground(records, roles.size, now)
+  muster = teams.muster(people, free_sets, roles)
   deployable = teams.pair_up(muster.teams, underground)
 
-  strength = strength_of(standings, statuses, brigade, places, underground)
+  strength = strength_of(standings, statuses, brigade, roles, underground)
   timeline = strength.timeline(now)
   another = deployable.size + 1
   another_team_at = forecast.first_with(timeline, another)
@@ -290,9 +290,9 @@ pub fn assess(brigade: Tables, records: [Record], now: Moment) -> Report uses no
   // The muster was formed from all the people and sets that the history allows.
   proof as_the_history_says(people, standings, statuses, brigade, records, now, now)
   prove every count: Int {
-    can_field(brigade, records, now, now, places, count) == (count <= muster.teams)
+    can_field(brigade, records, now, now, roles, count) == (count <= muster.teams)
   } by {
-    counts_the_same(people, free_sets.size, brigade, records, now, now, places, count)
+    counts_the_same(people, free_sets.size, brigade, records, now, now, roles, count)
   }
 
   // So was each moment of the forecast.
@@ -300,7 +300,7 @@ pub fn assess(brigade: Tables, records: [Record], now: Moment) -> Report uses no
     if moment >= now {
       every count: Size {
         if count > 0 {
-          can_field(brigade, records, now, moment, places, underground + 2 * count)
+          can_field(brigade, records, now, moment, roles, underground + 2 * count)
             == (count <= forecast.deployable_at(timeline, moment))
         }
       }
@@ -345,12 +345,10 @@ fn strength_of(
   standings: Map<Name, Standing>,
   statuses: Map<Name, sets.Status>,
   brigade: Tables,
-  places: Places,
+  roles: Roles,
   underground: Size,
 ) -> Strength {
-  claim result.lists_nobody_twice()
-    and result.places == places
-    and result.underground == underground
+  claim result.lists_nobody_twice() and result.roles == roles and result.underground == underground
   claim every moment: Moment {
     are_ready_at(result.ready_at(moment), standings, brigade, moment)
   }
@@ -362,7 +360,7 @@ fn strength_of(
   Strength {
     people: standings.map((name, standing) => (candidate(name, brigade), standing)),
     sets_until: sets_until(statuses),
-    places,
+    roles,
     underground,
   }
 }

@@ -10,7 +10,7 @@ import ./readiness { Backups, Report }
 import ./rescuers { Roster }
 import ./sets { Issue, Status, Stock }
 import ./tables { Name, Tables }
-import ./teams { Places, Shortage }
+import ./teams { Roles, Shortage }
 
 pub data Rota {
   at: Moment,
@@ -36,7 +36,15 @@ pub fn plan(brigade: Tables, records: [Record], now: Moment, incident: Incident)
   // Every wear can be worked, and marks the sets that await a service. None could start in a gap.
   claim if succeeds {
     statuses = readiness.assess(brigade, records, now).sets
-    are_right(result.periods, brigade, teams.places(brigade.team), records, statuses, now, incident)
+    are_right(
+      result.periods,
+      brigade,
+      teams.roles_of(brigade.team),
+      records,
+      statuses,
+      now,
+      incident,
+    )
   }
 
   // Nobody is named for a wear, even as its backup, if they're away for any of it.
@@ -52,14 +60,14 @@ pub fn plan(brigade: Tables, records: [Record], now: Moment, incident: Incident)
     services = incident.services(readiness.assess(brigade, records, now).sets, worked, now)
     result.at == now
       and result.fills_its_time(records, incident)
-      and result.says_when_it_breaks(brigade, teams.places(brigade.team), worked, services)
+      and result.says_when_it_breaks(brigade, teams.roles_of(brigade.team), worked, services)
   }
 
   // If it says that no backup is missing, none ever is, once it's been worked and recorded.
   claim if succeeds and result.missing_backup is none {
     worked = as_worked(records, now, incident, result.periods)
     services = incident.services(readiness.assess(brigade, records, now).sets, worked, now)
-    is_always_backed(brigade, teams.places(brigade.team), worked, services, now)
+    is_always_backed(brigade, teams.roles_of(brigade.team), worked, services, now)
   }
 
   // If the report warns of a missing backup, it breaks at once, with the report's numbers.
@@ -71,7 +79,7 @@ pub fn plan(brigade: Tables, records: [Record], now: Moment, incident: Incident)
       result,
       readiness.assess(brigade, records, now),
       brigade,
-      teams.places(brigade.team),
+      teams.roles_of(brigade.team),
       records,
       incident,
     )

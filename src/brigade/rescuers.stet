@@ -99,15 +99,15 @@ spec fn is_out_in(record: Record, name: Name, now: Moment) -> Bool {
 }
 
 // The rules for one rescuer, from their stints and verdicts in any order.
-spec fn meets_rules(worked: [Stint], medicals: [Medical], brigade: Tables, moment: Moment) -> Bool {
+spec fn meets_rules(stints: [Stint], medicals: [Medical], brigade: Tables, moment: Moment) -> Bool {
   fitness.is_cleared(medicals, brigade.clearance_lasts.length, moment)
     and rest.is_rested(
-      shifts.made_of(worked, brigade.heat.join_within.length),
+      shifts.made_of(stints, brigade.heat.join_within.length),
       brigade.heat,
       moment,
     )
     and every kind, rule in brigade.practice {
-      practice.credit(worked, kind, rule, moment) >= rule.sessions
+      practice.credit(stints, kind, rule, moment) >= rule.sessions
     }
 }
 
@@ -121,12 +121,12 @@ pub spec fn may_work(
   moment: Moment,
 ) -> Bool {
   opaque
-  worked = records.filter_map(record => stint_in(record, name, now))
+  stints = records.filter_map(record => stint_in(record, name, now))
   medicals = records.filter_map(record => medical_in(record, name, now))
   moment >= now
     and not records.any(record => is_out_in(record, name, now))
     and not is_on_leave(name, records, moment)
-    and meets_rules(worked, medicals, brigade, moment)
+    and meets_rules(stints, medicals, brigade, moment)
 }
 
 // Returns every rescuer's standing at `now`, in the tables' order. The records have to have passed
@@ -169,13 +169,13 @@ pub fn standings(records: [Record], brigade: Tables, now: Moment) -> Map<Name, S
       known.from >= now and known.holds.is_empty() == known.is_ready(now)
     }
 
-    worked = Stints(log.stints)
+    stints = Stints(log.stints)
     prove every moment: Moment {
       may_work(name, records, brigade, now, moment)
         == (moment >= now
           and not log.is_out
           and not absence.is_away(log.leaves, moment)
-          and meets_rules(worked, log.medicals, brigade, moment))
+          and meets_rules(stints, log.medicals, brigade, moment))
     } by {
       log_is_enough(log, name, records, brigade, now, moment)
     }
@@ -186,12 +186,12 @@ pub fn standings(records: [Record], brigade: Tables, now: Moment) -> Map<Name, S
       has_every_leave(log, name, records, now, moment)
     }
 
-    prove every stint in worked { stint.end <= now } by {
+    prove every stint in stints { stint.end <= now } by {
       stints_have_ended(log, name, records, now)
     }
 
-    joined = shifts.from_stints(worked, brigade.heat.join_within.length)
-    found[name] = standing(worked, joined, log.medicals, log.leaves, log.is_out, brigade, now)
+    joined = shifts.from_stints(stints, brigade.heat.join_within.length)
+    found[name] = standing(stints, joined, log.medicals, log.leaves, log.is_out, brigade, now)
   }
 
   found
@@ -300,7 +300,7 @@ fn note_outing(edit logs: Map<Name, Log>, outing: Outing, purpose: Purpose, now:
 }
 
 fn standing(
-  worked: Stints,
+  stints: Stints,
   joined: Shifts,
   medicals: [Medical],
   leaves: [Absence],
@@ -308,7 +308,7 @@ fn standing(
   brigade: Tables,
   now: Moment,
 ) -> Standing {
-  proved require identical(joined, shifts.made_of(worked, brigade.heat.join_within.length))
+  proved require identical(joined, shifts.made_of(stints, brigade.heat.join_within.length))
   proved require every shift in joined { shift.end <= now }
 
   // A rescuer is ready exactly when they're back, not away, cleared, in practice and rested.
@@ -320,7 +320,7 @@ fn standing(
         and (fitness.assess(medicals, brigade.clearance_lasts.length) is :cleared(end)
           and moment < end)
         and (every name, rule in brigade.practice {
-          practice.lapses_at(worked, name, rule) is some(lapse) and moment < lapse
+          practice.lapses_at(stints, name, rule) is some(lapse) and moment < lapse
         })
         and moment >= (rest.rested_at(joined, brigade.heat) else now))
   }
@@ -330,7 +330,7 @@ fn standing(
       == (moment >= now
         and not is_out
         and not absence.is_away(leaves, moment)
-        and meets_rules(worked, medicals, brigade, moment))
+        and meets_rules(stints, medicals, brigade, moment))
   }
 
   claim every moment: Moment {
@@ -357,12 +357,12 @@ fn standing(
         (moment < until)
           == (moment < cleared_until and every kind, each in brigade.practice {
             _rest.has(kind)
-              or (practice.lapses_at(worked, kind, each) is some(end) and moment < end)
+              or (practice.lapses_at(stints, kind, each) is some(end) and moment < end)
           })
       }
     }
 
-    lapse = practice.lapses_at(worked, name, rule) else now
+    lapse = practice.lapses_at(stints, name, rule) else now
     if lapse <= now { holds.push(:needs_practice(name)) }
     until = min(until, lapse)
   }

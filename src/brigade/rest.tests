@@ -6,7 +6,7 @@ fn shift(start: Int, end: Int, celsius: Celsius) -> Shift {
 }
 
 // From 27 degrees the rest is 12 hours, and from 32.5 it's 24. A repeat within 72 hours adds 6.
-fn rest_ends(take worked: Shifts) -> Moment? { rested_at(worked, small_brigade().heat) }
+fn rest_ends(take joined: Shifts) -> Moment? { rested_at(joined, small_brigade().heat) }
 
 test "the rest comes from the hottest row that a shift reaches" {
   expect rest_ends([]) is none

@@ -57,12 +57,12 @@ pub fn Roster.new(records: [Record], brigade: Tables, now: Moment) -> Roster {
     proof log_follows(log, name, records, brigade, now)
     if log.is_out { continue }
     :cleared(until) = fitness.assess(log.medicals, brigade.clearance_lasts.length) else continue
-    worked = Stints(log.stints)
+    stints = Stints(log.stints)
     members[name] = Member {
       cleared_until: until,
       calendar: Calendar(log.leaves),
-      sessions: Sessions(worked, brigade.practice),
-      workload: Workload(worked, brigade.heat),
+      sessions: Sessions(stints, brigade.practice),
+      workload: Workload(stints, brigade.heat),
     }
   }
 

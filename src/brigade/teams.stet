@@ -4,17 +4,17 @@ part proofs/teams
 import ./lineup { Candidate, Lineup, are_distinct, is_drawn_from }
 import ./tables { Count, Name }
 
-// The role of each place in one team.
-pub type Places = List<Name> where it.size > 0
+// The role of each place in one team, so a role is listed once for each of its places.
+pub type Roles = List<Name> where it.size > 0
 
-pub fn places(team: Map<Name, Count>) -> Places {
+pub fn roles_of(team: Map<Name, Count>) -> Roles {
   claim every role, count in team { result.count(each => each == role) == count }
   claim every role in result { team.has(role) }
   claim result.size == team.values().sum()
 
   var roles = List<Name>()
   for role, count in team { roles.grow_by(count, role) }
-  Places(roles)
+  Roles(roles)
 }
 
 // Teams are numbered from 1.
@@ -50,7 +50,7 @@ pub spec fn Muster.keeps_lists_apart(self) -> Bool {
 }
 
 // Every place in every team has a wearer of its own, and nobody else has a post.
-pub spec fn are_complete(found: Muster, roles: Places) -> Bool {
+pub spec fn are_complete(found: Muster, roles: Roles) -> Bool {
   found.teams * roles.size <= found.ready.size and every i, wearer in found.ready {
     if i < found.teams * roles.size {
       wearer.post is some(post)
@@ -63,12 +63,13 @@ pub spec fn are_complete(found: Muster, roles: Places) -> Bool {
 }
 
 // The crew's first members are qualified for this many places, taking one team after another.
-pub spec fn staffs(crew: [Candidate], roles: Places, places: Int) -> Bool {
-  places <= crew.size and every i in 0..places { crew[i].roles.has(roles[i % roles.size]) }
+pub spec fn staffs(crew: [Candidate], roles: Roles, place_count: Int) -> Bool {
+  place_count <= crew.size
+    and every i in 0..place_count { crew[i].roles.has(roles[i % roles.size]) }
 }
 
 // Some arrangement of these people makes this many complete teams, with a set for each member.
-pub spec fn can_form(people: [Candidate], sets: Int, roles: Places, teams: Int) -> Bool {
+pub spec fn can_form(people: [Candidate], sets: Int, roles: Roles, teams: Int) -> Bool {
   opaque
   teams * roles.size <= sets and any crew: List<Candidate> {
     is_drawn_from(crew, people) and staffs(crew, roles, teams * roles.size)
@@ -80,7 +81,7 @@ pub spec fn can_form(people: [Candidate], sets: Int, roles: Places, teams: Int) 
 pub spec fn is_most_deployable(
   people: [Candidate],
   sets: Int,
-  roles: Places,
+  roles: Roles,
   underground: Int,
   count: Int,
 ) -> Bool {
@@ -90,7 +91,7 @@ pub spec fn is_most_deployable(
 }
 
 // Forms as many complete teams as it can, and issues the sets to their members first.
-pub fn muster(people: [Candidate], sets: [Name], roles: Places) -> Muster {
+pub fn muster(people: [Candidate], sets: [Name], roles: Roles) -> Muster {
   proved require are_distinct(people)
   proved require every i in 0..sets.size {
     every j in 0..i { sets[i] != sets[j] }
@@ -132,7 +133,7 @@ pub fn muster(people: [Candidate], sets: [Name], roles: Places) -> Muster {
 }
 
 // How many teams `muster` would form with this many sets.
-pub fn count(take people: List<Candidate>, sets: Size, roles: Places) -> Size {
+pub fn count(take people: List<Candidate>, sets: Size, roles: Roles) -> Size {
   proved require are_distinct(people)
   claim every n: Int { can_form(old people, sets, roles, n) == (n <= result) }
 
@@ -140,7 +141,7 @@ pub fn count(take people: List<Candidate>, sets: Size, roles: Places) -> Size {
 }
 
 // Fills one team after another, until a place can't be filled or the sets run out.
-fn seat(take people: List<Candidate>, sets: Size, roles: Places) -> Lineup {
+fn seat(take people: List<Candidate>, sets: Size, roles: Roles) -> Lineup {
   proved require are_distinct(people)
   claim result.seats.size <= sets and result.people.size == (old people).size
   claim every i, role in result.seats { role == roles[i % roles.size] }
@@ -209,6 +210,6 @@ pub fn shortage(people: [Candidate], sets: Size, team: Map<Name, Count>, teams: 
     if missing > 0 { roles[role] = missing }
   }
 
-  all_places = places(team).size * teams
-  Shortage { roles, sets: max(all_places - sets, 0) }
+  place_count = roles_of(team).size * teams
+  Shortage { roles, sets: max(place_count - sets, 0) }
 }

@@ -22,17 +22,17 @@ fn summary(found: Muster) -> Text {
 }
 
 test "a captain serves as a member if that makes another team" {
-  found = muster(roster(), ["A", "B", "C", "D", "E", "F"], places(pair))
+  found = muster(roster(), ["A", "B", "C", "D", "E", "F"], roles_of(pair))
   expect found.teams == 2 and found.without_set.is_empty()
   expect summary(found)
     == "Bo A captain 1, Di B member 1, Cy C captain 2, Ann D member 2, Ed E reserve"
 }
 
 test "there are only as many ready rescuers as sets" {
-  found = muster(roster(), ["A", "B", "C"], places(pair))
+  found = muster(roster(), ["A", "B", "C"], roles_of(pair))
   expect found.teams == 1 and found.without_set == ["Bo", "Ed"]
   expect summary(found) == "Ann A captain 1, Di B member 1, Cy C reserve"
-  expect count(roster(), 3, places(pair)) == 1
+  expect count(roster(), 3, roles_of(pair)) == 1
 }
 
 test "each team needs its own backup, and so does each team that's underground" {

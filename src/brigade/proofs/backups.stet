@@ -6,7 +6,7 @@ part of relief
 proof fn offer_is_all(
   offer: Offer,
   brigade: Tables,
-  roles: Places,
+  roles: Roles,
   worked: [Record],
   services: [Service],
 ) {
@@ -43,7 +43,7 @@ proof fn offer_is_all(
 }
 
 // Only a call-out that was still out at `from` can tie up a backup after that.
-proof fn others_are_back(worked: [Record], roles: Places, from: Moment, now: Moment) {
+proof fn others_are_back(worked: [Record], roles: Roles, from: Moment, now: Moment) {
   require from <= now
   claim teams_out(worked, roles, now) == teams_out(
     worked.filter(record => record is :call_out(outing) and outing.ended_by(from) is none),
@@ -55,7 +55,7 @@ proof fn others_are_back(worked: [Record], roles: Places, from: Moment, now: Mom
 // Whoever may work by the first history at `from` may by the second at `now`, and so for the sets.
 proof fn no_fewer_teams(
   brigade: Tables,
-  roles: Places,
+  roles: Roles,
   before: [Record],
   serviced_before: [Service],
   from: Moment,
@@ -97,7 +97,7 @@ proof fn no_fewer_teams(
 
 proof fn stays_backed(
   brigade: Tables,
-  roles: Places,
+  roles: Roles,
   worked: [Record],
   services: [Service],
   from: Moment,
@@ -146,7 +146,7 @@ proof fn stays_backed(
 // Once every crew is back, none needs a backup.
 proof fn all_come_back(
   brigade: Tables,
-  roles: Places,
+  roles: Roles,
   worked: [Record],
   services: [Service],
   back: Moment,
@@ -168,7 +168,7 @@ proof fn backup_stands_by(
   wear: Wear,
   outing: Outing,
   brigade: Tables,
-  roles: Places,
+  roles: Roles,
   worked: [Record],
   services: [Service],
   more: [Service],
@@ -221,7 +221,7 @@ proof fn wear_is_backed(
   wear: Wear,
   outing: Outing,
   brigade: Tables,
-  roles: Places,
+  roles: Roles,
   worked: [Record],
   services: [Service],
   more: [Service],
@@ -266,7 +266,7 @@ proof fn wear_is_backed(
 }
 
 // A crew that's still out looks the same from `now`, whenever it's supposed to come back.
-proof fn supposing_comes_later(records: [Record], roles: Places, now: Moment, incident: Incident) {
+proof fn supposing_comes_later(records: [Record], roles: Roles, now: Moment, incident: Incident) {
   require not any record in records { incident.is_overdue(record, now) }
   decreases records.size
 
@@ -287,7 +287,7 @@ proof fn breaks_at_once(
   rota: Rota,
   report: Report,
   brigade: Tables,
-  roles: Places,
+  roles: Roles,
   records: [Record],
   incident: Incident,
 ) {

@@ -85,12 +85,12 @@ proof fn counts_the_same(
   records: [Record],
   now: Moment,
   moment: Moment,
-  places: Places,
+  roles: Roles,
   count: Int,
 ) {
   require are_all_there_is(people, free_sets, brigade, records, now, moment)
-  claim can_field(brigade, records, now, moment, places, count)
-    == teams.can_form(people, free_sets, places, count)
+  claim can_field(brigade, records, now, moment, roles, count)
+    == teams.can_form(people, free_sets, roles, count)
 }
 
 proof fn follows_the_history(
@@ -112,13 +112,13 @@ proof fn follows_the_history(
   require strength.is_most(moment, most)
   claim every count: Size {
     if count > 0 {
-      can_field(brigade, records, now, moment, strength.places, strength.underground + 2 * count)
+      can_field(brigade, records, now, moment, strength.roles, strength.underground + 2 * count)
         == (count <= most)
     }
   } by {
     people = strength.ready_at(moment)
     free_sets = strength.sets_at(moment)
     needed = strength.underground + 2 * count
-    counts_the_same(people, free_sets, brigade, records, now, moment, strength.places, needed)
+    counts_the_same(people, free_sets, brigade, records, now, moment, strength.roles, needed)
   }
 }

@@ -35,7 +35,7 @@ spec fn Offer.is_exact(self, brigade: Tables, worked: [Record], services: [Servi
     }
 }
 
-spec fn Wear.is_drawn_from(self, offer: Offer, roles: Places) -> Bool {
+spec fn Wear.is_drawn_from(self, offer: Offer, roles: Roles) -> Bool {
   places = @crew + @backup
   @crew.size == roles.size
     and @backup.size == roles.size
@@ -55,7 +55,7 @@ proof fn drawn_is_right(
   wear: Wear,
   offer: Offer,
   brigade: Tables,
-  roles: Places,
+  roles: Roles,
   worked: [Record],
   services: [Service],
 ) {
@@ -68,7 +68,7 @@ proof fn drawn_is_right(
 proof fn leave_is_kept(
   wear: Wear,
   brigade: Tables,
-  roles: Places,
+  roles: Roles,
   records: [Record],
   now: Moment,
   incident: Incident,
@@ -89,7 +89,7 @@ proof fn makes_two_teams(
   wear: Wear,
   offer: Offer,
   brigade: Tables,
-  roles: Places,
+  roles: Roles,
   worked: [Record],
   services: [Service],
 ) {
@@ -122,7 +122,7 @@ proof fn gap_goes_on(
   until: Moment,
   length: Duration,
   brigade: Tables,
-  roles: Places,
+  roles: Roles,
   worked: [Record],
   services: [Service],
 ) {

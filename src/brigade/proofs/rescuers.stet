@@ -109,13 +109,13 @@ proof fn log_is_enough(
       and meets_rules(log.stints, log.medicals, brigade, moment))
 
   has_every_leave(log, name, records, now, moment)
-  worked = records.filter_map(record => stint_in(record, name, now))
+  stints = records.filter_map(record => stint_in(record, name, now))
   medicals = records.filter_map(record => medical_in(record, name, now))
   fitness.order_is_ignored(log.medicals, medicals, brigade.clearance_lasts.length, moment)
-  shifts.order_is_ignored(log.stints, worked, brigade.heat.join_within.length)
+  shifts.order_is_ignored(log.stints, stints, brigade.heat.join_within.length)
   rest.order_is_ignored(
     shifts.made_of(log.stints, brigade.heat.join_within.length),
-    shifts.made_of(worked, brigade.heat.join_within.length),
+    shifts.made_of(stints, brigade.heat.join_within.length),
     brigade.heat,
     moment,
   )

@@ -35,13 +35,13 @@ spec fn follows(
   now: Moment,
 ) -> Bool {
   opaque
-  worked = records.filter_map(record => stint_in(record, name, now))
+  stints = records.filter_map(record => stint_in(record, name, now))
   medicals = records.filter_map(record => medical_in(record, name, now))
   is_out = records.any(record => is_out_in(record, name, now))
   lasts = brigade.clearance_lasts.length
   found = member
     else return is_out or every moment: Moment { not fitness.is_cleared(medicals, lasts, moment) }
-  not is_out and is_permutation(found.workload.stints, worked) and every moment: Moment {
+  not is_out and is_permutation(found.workload.stints, stints) and every moment: Moment {
     fitness.is_cleared(medicals, lasts, moment) == (moment < found.cleared_until)
       and absence.is_away(found.calendar.absences, moment) == is_on_leave(name, records, moment)
   }
@@ -237,18 +237,18 @@ proof fn member_is_enough(
     == (member is some(found) and found.allows(brigade, moment))
 
   if member is some(found) {
-    worked = records.filter_map(record => stint_in(record, name, now))
+    stints = records.filter_map(record => stint_in(record, name, now))
     within = brigade.heat.join_within.length
-    shifts.order_is_ignored(found.workload.stints, worked, within)
+    shifts.order_is_ignored(found.workload.stints, stints, within)
     rest.order_is_ignored(
       shifts.made_of(found.workload.stints, within),
-      shifts.made_of(worked, within),
+      shifts.made_of(stints, within),
       brigade.heat,
       moment,
     )
     prove every kind, rule in brigade.practice {
       practice.credit(found.workload.stints, kind, rule, moment)
-        == practice.credit(worked, kind, rule, moment)
+        == practice.credit(stints, kind, rule, moment)
     }
   }
 }
@@ -318,8 +318,8 @@ proof fn back_or_out(
   )
 
   if member is some(found) {
-    worked = records.filter_map(record => stint_in(record, name, later))
-    permutation_all(found.workload.stints, worked, stint => stint.end <= now)
+    stints = records.filter_map(record => stint_in(record, name, later))
+    permutation_all(found.workload.stints, stints, stint => stint.end <= now)
     if found.is_back(now) {
       prove every record in records {
         identical(stint_in(record, name, now), stint_in(record, name, later))

@@ -9,7 +9,7 @@ type Unbacked { at: Moment, backups: Backups }
 fn Pool.first_unbacked(
   self,
   brigade: Tables,
-  roles: Places,
+  roles: Roles,
   from: Moment,
   limit: Moment,
 ) -> Unbacked? {
@@ -53,7 +53,7 @@ fn Pool.first_unbacked(
 }
 
 // How many complete teams a report at `moment` would form.
-fn Pool.teams_at(self, brigade: Tables, roles: Places, moment: Moment) -> Size {
+fn Pool.teams_at(self, brigade: Tables, roles: Roles, moment: Moment) -> Size {
   proved require @is_sound(brigade), have_begun(@worked, moment), moment < history.end_of_time()
   proved require brigade.sets.all_distinct(set => set)
   claim every count: Int {

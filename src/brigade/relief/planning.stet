@@ -7,7 +7,7 @@ fn plan_from(report: Report, brigade: Tables, records: [Record], incident: Incid
     are_right(
       result.periods,
       brigade,
-      teams.places(brigade.team),
+      teams.roles_of(brigade.team),
       records,
       report.sets,
       report.at,
@@ -24,13 +24,13 @@ fn plan_from(report: Report, brigade: Tables, records: [Record], incident: Incid
   claim if succeeds {
     supposed = as_worked(records, report.at, incident, [])
     services = incident.services(report.sets, supposed, report.at)
-    result.says_when_it_breaks(brigade, teams.places(brigade.team), supposed, services)
+    result.says_when_it_breaks(brigade, teams.roles_of(brigade.team), supposed, services)
   }
 
   claim if succeeds and result.missing_backup is none {
     recorded = as_worked(records, report.at, incident, result.periods)
     services = incident.services(report.sets, recorded, report.at)
-    is_always_backed(brigade, teams.places(brigade.team), recorded, services, report.at)
+    is_always_backed(brigade, teams.roles_of(brigade.team), recorded, services, report.at)
   }
 
   claim if succeeds {
@@ -48,7 +48,7 @@ fn plan_from(report: Report, brigade: Tables, records: [Record], incident: Incid
   var pool = Pool(worked, start, brigade, report, incident)
 
   end = now + incident.rota
-  roles = teams.places(brigade.team)
+  roles = teams.roles_of(brigade.team)
   unbacked = pool.first_unbacked(brigade, roles, now, start)
   proof all_come_back(brigade, roles, pool.worked, pool.stock.services, start)
   var periods = List<Period>()

@@ -42,7 +42,7 @@ fn Pool.work(edit self, wear: Wear, brigade: Tables, incident: Incident, now: Mo
     and identical(@worked, old @worked + [record])
     and identical(@stock.services, old @stock.services + incident.services_for(record, now))
 
-  claim every roles: Places {
+  claim every roles: Roles {
     if all_calls_end(old @worked)
         and wear.is_workable(brigade, roles, old @worked, old @stock.services)
         and is_always_backed(brigade, roles, old @worked, old @stock.services, now) {
@@ -82,7 +82,7 @@ fn Wear.sets_worn(self) -> Map<Name, Name?> {
 fn Pool.next_start(
   self,
   brigade: Tables,
-  roles: Places,
+  roles: Roles,
   length: Duration,
   from: Moment,
   limit: Moment,
@@ -112,14 +112,14 @@ fn Pool.next_start(
 type Offer { from: Moment, until: Moment, people: List<Candidate>, issues: List<Issue> }
 
 // Whether there's both a crew and a backup.
-fn Offer.is_enough(self, roles: Places) -> Bool {
+fn Offer.is_enough(self, roles: Roles) -> Bool {
   proved require are_distinct(@people)
   claim result == teams.can_form(@people, @issues.size, roles, 2)
 
   teams.count(@people, @issues.size, roles) >= 2
 }
 
-fn Offer.to_wear(self, roles: Places) -> Wear {
+fn Offer.to_wear(self, roles: Roles) -> Wear {
   claim result.from == @from and result.until == @until
   claim result.is_drawn_from(self, roles)
   proved require are_distinct(@people)

@@ -2,6 +2,7 @@
 part of relief
 
 // The history up to `now`, as it would be recorded once these periods had been worked as planned.
+// Throughout the rota's code, `worked` is such a history.
 spec fn as_worked(
   records: [Record],
   now: Moment,
@@ -23,7 +24,7 @@ spec fn as_recorded(period: Period, incident: Incident) -> Record? {
 spec fn Wear.is_workable(
   self,
   brigade: Tables,
-  roles: Places,
+  roles: Roles,
   worked: [Record],
   services: [Service],
 ) -> Bool {
@@ -66,7 +67,7 @@ spec fn none_can_start(
   until: Moment,
   length: Duration,
   brigade: Tables,
-  roles: Places,
+  roles: Roles,
   worked: [Record],
   services: [Service],
 ) -> Bool {
@@ -82,7 +83,7 @@ spec fn none_can_start(
 spec fn Period.is_right(
   self,
   brigade: Tables,
-  roles: Places,
+  roles: Roles,
   incident: Incident,
   worked: [Record],
   services: [Service],
@@ -98,7 +99,7 @@ spec fn Period.is_right(
 spec fn are_right(
   periods: [Period],
   brigade: Tables,
-  roles: Places,
+  roles: Roles,
   records: [Record],
   statuses: Map<Name, Status>,
   now: Moment,
@@ -158,7 +159,7 @@ spec fn end_of(record: Record) -> Moment? {
 // By these records and services up to `now`, this many complete teams could be formed then.
 spec fn can_stand_by(
   brigade: Tables,
-  roles: Places,
+  roles: Roles,
   worked: [Record],
   services: [Service],
   now: Moment,
@@ -170,14 +171,14 @@ spec fn can_stand_by(
   teams.can_form(people, free_sets, roles, count)
 }
 
-spec fn teams_out(worked: [Record], roles: Places, now: Moment) -> Int {
+spec fn teams_out(worked: [Record], roles: Roles, now: Moment) -> Int {
   worked.sum(record => readiness.backups_for(record, roles.size, now))
 }
 
 // By the report's rules, no backup is missing at `now`.
 spec fn is_backed(
   brigade: Tables,
-  roles: Places,
+  roles: Roles,
   worked: [Record],
   services: [Service],
   now: Moment,
@@ -190,7 +191,7 @@ spec fn is_backed(
 spec fn are_too_few(
   backups: Backups,
   brigade: Tables,
-  roles: Places,
+  roles: Roles,
   worked: [Record],
   services: [Service],
   now: Moment,
@@ -207,7 +208,7 @@ spec fn are_too_few(
 spec fn Rota.says_when_it_breaks(
   self,
   brigade: Tables,
-  roles: Places,
+  roles: Roles,
   worked: [Record],
   services: [Service],
 ) -> Bool {
@@ -226,7 +227,7 @@ spec fn Rota.says_when_it_breaks(
 
 spec fn is_always_backed(
   brigade: Tables,
-  roles: Places,
+  roles: Roles,
   worked: [Record],
   services: [Service],
   from: Moment,
