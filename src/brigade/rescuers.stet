@@ -7,7 +7,7 @@ import ./history { Outing, Record, are_settled, have_begun }
 import ./lineup { Candidate, are_distinct }
 import ./practice { Sessions }
 import ./rest
-import ./shifts { Purpose, Shifts, Stint, Stints }
+import ./shifts { Purpose, Stint, Stints }
 import ./tables { Heat, Name, Tables }
 import ./workload { Workload }
 
@@ -190,8 +190,7 @@ pub fn standings(records: [Record], brigade: Tables, now: Moment) -> Map<Name, S
       stints_have_ended(log, name, records, now)
     }
 
-    joined = shifts.from_stints(stints, brigade.heat.join_within.length)
-    found[name] = standing(stints, joined, log.medicals, log.leaves, log.is_out, brigade, now)
+    found[name] = standing(stints, log.medicals, log.leaves, log.is_out, brigade, now)
   }
 
   found
@@ -301,15 +300,13 @@ fn note_outing(edit logs: Map<Name, Log>, outing: Outing, purpose: Purpose, now:
 
 fn standing(
   stints: Stints,
-  joined: Shifts,
   medicals: [Medical],
   leaves: [Absence],
   is_out: Bool,
   brigade: Tables,
   now: Moment,
 ) -> Standing {
-  proved require identical(joined, shifts.made_of(stints, brigade.heat.join_within.length))
-  proved require every shift in joined { shift.end <= now }
+  proved require every stint in stints { stint.end <= now }
 
   // A rescuer is ready exactly when they're back, not away, cleared, in practice and rested.
   claim every moment: Moment {
@@ -322,7 +319,7 @@ fn standing(
         and (every name, rule in brigade.practice {
           practice.lapses_at(stints, name, rule) is some(lapse) and moment < lapse
         })
-        and moment >= (rest.rested_at(joined, brigade.heat) else now))
+        and moment >= (Workload(stints, brigade.heat).rested_at(brigade.heat) else now))
   }
 
   claim every moment: Moment {
@@ -372,7 +369,8 @@ fn standing(
     // The rest that's due isn't known until they're back, so no end can be forecast.
     holds.insert(0, :out)
     until = now
-  } else if rest.rested_at(joined, brigade.heat) is some(rested) and rested > now {
+  } else if Workload(stints, brigade.heat).rested_at(brigade.heat) is some(rested)
+      and rested > now {
     holds.push(:resting(rested))
     from = rested
   }

@@ -1,7 +1,7 @@
 // Works out how long a rescuer has to rest after working in heat.
 part proofs/rest
 
-import ./shifts { Shift, Shifts }
+import ./shifts { Shift }
 import ./tables { Heat, HeatRow }
 
 spec fn falls_under(shift: Shift, row: HeatRow) -> Bool {
@@ -44,47 +44,20 @@ pub spec fn is_rested(shifts: [Shift], heat: Heat, moment: Moment) -> Bool {
 // A rest that would end after the last Moment is cut short there.
 pub spec fn is_before_end_of_time(moment: Moment) -> Bool { moment < moment + 1us }
 
-// Returns when the rescuer's rest is over, or none if they've done no hot work.
-pub fn rested_at(shifts: Shifts, heat: Heat) -> Moment? {
-  // Every hot shift gets at least its rest from the table, and the extra for each repeat.
-  claim every at, shift in shifts {
+// A rest that's over at `rested` gives every hot shift at least its rest from the table, and the
+// extra for each repeat. The shifts have to be in order.
+pub spec fn covers_each_shift(rested: Moment?, shifts: [Shift], heat: Heat) -> Bool {
+  opaque
+  every at, shift in shifts {
     every row in heat.rows {
       if falls_under(shift, row) {
-        result is some(rested)
-          and rested
+        rested is some(end)
+          and end
             >= shift.end
               + (row.rest.length + heat.repeat_adds.length * repeats(shifts[..at], shift, heat))
       }
     }
   }
-
-  // Once the shifts are over, the rescuer is rested exactly when all that's owed has been taken.
-  claim every moment: Moment {
-    if is_before_end_of_time(moment) and every shift in shifts { shift.end <= moment } {
-      is_rested(shifts, heat, moment) == (moment >= (result else moment))
-    }
-  }
-
-  var strain = Strain.new()
-  for done, shift in shifts {
-    invariant strain.is_sound(heat) and identical(strain.shifts, shifts[..done])
-    invariant every at in 0..done {
-      every row in heat.rows {
-        if falls_under(shifts[at], row) {
-          strain.rested is some(rested)
-            and rested
-              >= shifts[at].end + (
-                row.rest.length + heat.repeat_adds.length * repeats(shifts[..at], shifts[at], heat)
-              )
-        }
-      }
-    }
-
-    strain.add(shift, heat)
-  }
-
-  proof ends_exactly(strain.rested, shifts, heat)
-  strain.rested
 }
 
 // All that a rescuer's shifts so far mean for their later ones.
@@ -97,6 +70,7 @@ pub type Strain {
 pub spec fn Strain.is_sound(self, heat: Heat) -> Bool {
   are_in_order(@shifts)
     and ends_rest(@rested, @shifts, heat)
+    and covers_each_shift(@rested, @shifts, heat)
     and identical(@hot_ends, hot_ends_of(@shifts, heat))
 }
 
@@ -129,6 +103,8 @@ pub fn Strain.rested_after(self, shift: Shift, heat: Heat) -> Moment? {
           >= shift.end + (row.rest.length + heat.repeat_adds.length * repeats(@shifts, shift, heat))
     }
   }
+
+  claim covers_each_shift(result, @shifts + [shift], heat)
 
   proof free_after_one_more(@shifts, shift, heat)
 

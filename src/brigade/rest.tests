@@ -5,8 +5,15 @@ fn shift(start: Int, end: Int, celsius: Celsius) -> Shift {
   Shift { start: hour(start), end: hour(end), celsius }
 }
 
+// When the rest after these shifts is over, or none if none of them was hot.
+pub fn rested_at(joined: [Shift], heat: Heat) -> Moment? {
+  var strain = Strain.new()
+  for each_shift in joined { strain.add(each_shift, heat) }
+  strain.rested
+}
+
 // From 27 degrees the rest is 12 hours, and from 32.5 it's 24. A repeat within 72 hours adds 6.
-fn rest_ends(take joined: Shifts) -> Moment? { rested_at(joined, small_brigade().heat) }
+fn rest_ends(joined: [Shift]) -> Moment? { rested_at(joined, small_brigade().heat) }
 
 test "the rest comes from the hottest row that a shift reaches" {
   expect rest_ends([]) is none

@@ -19,9 +19,6 @@ pub data Shift { start: Moment, end: Moment, celsius: Celsius } where start < en
 
 pub fn Shift.length(self) -> Duration { @end - @start }
 
-// One rescuer's shifts, from the earliest to the latest.
-pub type Shifts = List<Shift> where every i in 1..it.size { it[i - 1].end <= it[i].start }
-
 // What `Stints` says, of a list that only a proof has.
 pub spec fn are_in_order(stints: [Stint]) -> Bool {
   every i in 1..stints.size { stints[i - 1].end <= stints[i].start }
@@ -62,35 +59,8 @@ pub spec fn made_of(stints: [Stint], within: Duration) -> [Shift] {
     .map(first => shift_from(first, stints, within))
 }
 
-// Joins each stint to the next, unless the break between them is longer than `within`.
-pub fn from_stints(stints: Stints, within: Duration) -> Shifts {
-  claim identical(result, made_of(stints, within))
-  claim every shift in result {
-    any stint in stints { shift.end == stint.end }
-  }
-
-  var shifts = List<Shift>(), first: Size = 0
-  for at, stint in stints {
-    invariant first <= at and (at == stints.size) == (first == stints.size)
-    invariant is_under_way(stints, first, at, within)
-    invariant identical(shifts, begun_before(stints, first, within))
-    invariant every i in 1..shifts.size { shifts[i - 1].end <= shifts[i].start }
-    invariant if shifts.size > 0 {
-      first > 0 and shifts[shifts.size - 1].end == stints[first - 1].end
-    }
-
-    if at + 1 < stints.size and stints[at + 1].start - stint.end <= within { continue }
-    proof shift_between(stints, first, at, within)
-    proof one_more_shift(stints, first, at, within)
-    hottest = stints[first..at + 1].map(part => part.celsius).max() else stint.celsius
-    shifts.push(Shift { start: stints[first].start, end: stint.end, celsius: hottest })
-    first = at + 1
-  }
-
-  Shifts(shifts)
-}
-
 // This shift with the rescuer's next stint joined on, or none if the break is longer than `within`.
+// This is the only code that joins shifts, and `Workload` proves that it gives `made_of`.
 pub fn Shift.joined_to(self, next: Stint, within: Duration) -> Shift? {
   require @end <= next.start
 

@@ -1,4 +1,5 @@
-// A rescuer's shifts, in a form that takes one more stint without going back over the others.
+// Joins a rescuer's stints into shifts, and works out their rest, for both the report and the rota.
+// It takes one more stint without going back over the others.
 import ./rest { Strain }
 import ./shifts { Shift, Stint, Stints }
 import ./tables { Heat }
@@ -68,6 +69,11 @@ pub fn Workload.last_end(self) -> Moment? {
 // When the rescuer's rest is over, or none if they've done no hot work.
 pub fn Workload.rested_at(self, heat: Heat) -> Moment? {
   proved require @is_sound(heat)
+
+  // Every hot shift gets at least its rest from the table, and the extra for each repeat.
+  claim rest.covers_each_shift(result, shifts.made_of(@stints, heat.join_within.length), heat)
+
+  // Once the stints are over, the rescuer is rested exactly when all that's owed has been taken.
   claim every moment: Moment {
     if rest.is_before_end_of_time(moment) and every stint in @stints { stint.end <= moment } {
       rest.is_rested(shifts.made_of(@stints, heat.join_within.length), heat, moment)

@@ -3,7 +3,20 @@ import ./tables { Span }
 
 data Step { wait: u8, length: u8, is_hot: Bool }
 
-test "a workload gives the rest that the report would" (steps: List<Step>) {
+// A plain model, which looks for each shift's last stint and then takes the shift as a whole.
+fn joined_at_once(stints: [Stint], within: Duration) -> List<Shift> {
+  var joined = List<Shift>(), first = 0
+  for at, stint in stints {
+    if at + 1 < stints.size and stints[at + 1].start - stint.end <= within { continue }
+    hottest = stints[first..at + 1].map(part => part.celsius).max() else stint.celsius
+    joined.push(Shift { start: stints[first].start, end: stint.end, celsius: hottest })
+    first = at + 1
+  }
+
+  joined
+}
+
+test "a workload gives the same rest as joining all the stints at once" (steps: List<Step>) {
   heat = Heat { ..small_brigade().heat, join_within: Span { length: each(0h, 3h) } }
   var workload = Workload([], heat), stints = List<Stint>(), clock = 0
   for step in steps {
@@ -20,7 +33,7 @@ test "a workload gives the rest that the report would" (steps: List<Step>) {
     workload.add(stint, heat)
     stints.push(stint)
 
-    joined = shifts.from_stints(stints, heat.join_within.length)
+    joined = joined_at_once(stints, heat.join_within.length)
     expect workload.rested_at(heat) == rest.rested_at(joined, heat)
     expect workload.last_end() == hour(clock)
     expect workload.repeats_at(hour(clock), heat)

@@ -11,7 +11,7 @@ spec fn free_at(shifts: [Shift], heat: Heat, last: Int) -> Int {
     + if last == 0 { start } else { max(start, free_at(shifts, heat, last - 1)) }
 }
 
-// What `Shifts` says, of a list that only a proof has.
+// The shifts go from the earliest to the latest, and none overlap.
 pub spec fn are_in_order(shifts: [Shift]) -> Bool {
   every i in 1..shifts.size { shifts[i - 1].end <= shifts[i].start }
 }

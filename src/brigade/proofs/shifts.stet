@@ -99,7 +99,7 @@ pub proof fn one_more_stint(stints: [Stint], next: Stint, within: Duration) {
   if stints.size > 0 { grows_from(stints, next, within, 0, 0) }
 }
 
-// This walks through the stints as `from_stints` does, both with `next` after them and without.
+// This walks through the stints in order, both with `next` after them and without.
 proof fn grows_from(stints: [Stint], next: Stint, within: Duration, first: Int, at: Int) {
   require stints.size < Size.max_items(),
     are_in_order(stints + [next]),
