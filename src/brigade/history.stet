@@ -177,7 +177,8 @@ pub spec fn Record.as_seen_at(self, now: Moment) -> Record? {
   }
 }
 
-// Every history is settled by then.
+// The last Moment, about 18,000 years from now. Adding to a time never goes past it, so every
+// history is settled by then, and a rest that would end later is cut short there.
 pub spec fn end_of_time() -> Moment { Moment.epoch() + Duration.from_ms(Int.max_value()) }
 
 // Every rescuer and set in this record is in the tables, if only as retired.

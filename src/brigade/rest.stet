@@ -1,6 +1,7 @@
 // Works out how long a rescuer has to rest after working in heat.
 part proofs/rest
 
+import ./history { end_of_time }
 import ./shifts { Shift }
 import ./tables { Heat, HeatRow }
 
@@ -40,9 +41,6 @@ pub spec fn is_rested(shifts: [Shift], heat: Heat, moment: Moment) -> Bool {
     })
   }
 }
-
-// A rest that would end after the last Moment is cut short there.
-pub spec fn is_before_end_of_time(moment: Moment) -> Bool { moment < moment + 1us }
 
 // A rest that's over at `rested` gives every hot shift at least its rest from the table, and the
 // extra for each repeat. The shifts have to be in order.

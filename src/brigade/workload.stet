@@ -1,5 +1,6 @@
 // Joins a rescuer's stints into shifts, and works out their rest, for both the report and the rota.
 // It takes one more stint without going back over the others.
+import ./history { end_of_time }
 import ./rest { Strain }
 import ./shifts { Shift, Stint, Stints }
 import ./tables { Heat }
@@ -75,7 +76,7 @@ pub fn Workload.rested_at(self, heat: Heat) -> Moment? {
 
   // Once the stints are over, the rescuer is rested exactly when all that's owed has been taken.
   claim every moment: Moment {
-    if rest.is_before_end_of_time(moment) and every stint in @stints { stint.end <= moment } {
+    if moment < end_of_time() and every stint in @stints { stint.end <= moment } {
       rest.is_rested(shifts.made_of(@stints, heat.join_within.length), heat, moment)
         == (moment >= (result else moment))
     }

@@ -311,7 +311,7 @@ proof fn breaks_at_once(
   prove identical(worked, records.filter_map(record => incident.as_supposed(record, now)))
   supposing_comes_later(records, roles, now, incident)
   prove any record in records { readiness.backups_for(record, roles.size, now) > 0 }
-  prove now < now + 1us
+  prove now < history.end_of_time()
   prove every service in services { service.at > now }
   prove every name, _ in brigade.rescuers {
     rescuers.may_work(name, worked, brigade, now, now)

@@ -16,11 +16,12 @@ pub spec fn are_in_order(shifts: [Shift]) -> Bool {
   every i in 1..shifts.size { shifts[i - 1].end <= shifts[i].start }
 }
 
-// This is when the rest after these shifts is over, unless it was over before the last one.
+// This is when the rest after these shifts is over, unless it was over before the last one. A rest
+// that would run past the end of time is cut short there.
 pub spec fn ends_rest(rested: Moment?, shifts: [Shift], heat: Heat) -> Bool {
   last = shifts.last() else return rested is none
   max(rested else last.end, last.end).micros()
-    == min(free_at(shifts, heat, shifts.size - 1), 1 << 59)
+    == min(free_at(shifts, heat, shifts.size - 1), end_of_time().micros())
 }
 
 spec fn hot_ends_of(shifts: [Shift], heat: Heat) -> [Moment] {
@@ -100,7 +101,7 @@ proof fn rested_once_free(shifts: [Shift], heat: Heat) {
 pub proof fn ends_exactly(rested: Moment?, shifts: [Shift], heat: Heat) {
   require are_in_order(shifts), ends_rest(rested, shifts, heat)
   claim every moment: Moment {
-    if is_before_end_of_time(moment) and every shift in shifts { shift.end <= moment } {
+    if moment < end_of_time() and every shift in shifts { shift.end <= moment } {
       is_rested(shifts, heat, moment) == (moment >= (rested else moment))
     }
   }
