@@ -60,7 +60,7 @@ fn assess(options: Options) -> Report {
     last Clock.now returned now
       and result.at == now
       and last history.parse returned records
-      and every record in records { record.at() <= now or not record.must_be_counted() }
+      and history.has_no_bad_news_ahead(records, now)
   }
 
   brigade = tables.parse(io.read(options.tables.path()))
@@ -79,10 +79,8 @@ fn plan(options: Options, incident: Incident) -> Rota {
     last Clock.now returned now
       and result.at == now
       and last history.parse returned records
-      and every record in records {
-        (record.at() <= now or not record.must_be_counted())
-          and incident.does_justice_to(record, now)
-      }
+      and history.has_no_bad_news_ahead(records, now)
+      and every record in records { incident.does_justice_to(record, now) }
   }
 
   brigade = tables.parse(io.read(options.tables.path()))

@@ -143,10 +143,15 @@ spec fn Outing.was_measured(self) -> Bool {
   @end is none or (@celsius is some(celsius) and celsius >= -273.15)
 }
 
-// A report that left this out could call a rescuer or a set ready that isn't, so it can't be dated
-// ahead. Leave can, since it's never left out.
-pub spec fn Record.must_be_counted(self) -> Bool {
+// An outing, a stand-down or a failed check. A report that left one out could call a rescuer or a
+// set ready that isn't. A leave isn't among them, since it's never left out.
+spec fn Record.is_bad_news(self) -> Bool {
   not (self is :clearance(_) | :leave(_) | :service(_) or (self is :check(check) and check.passed))
+}
+
+// No outing, stand-down or failed check is dated after `now`, so a report then leaves none out.
+pub spec fn has_no_bad_news_ahead(records: [Record], now: Moment) -> Bool {
+  every record in records { record.at() <= now or not record.is_bad_news() }
 }
 
 // None of these records but a leave begins after `now`, though an outing may end later.
@@ -225,8 +230,7 @@ pub fn check(records: [Record], brigade: Tables) {
 // Fails at the first outing, stand-down or failed check that's dated after the present. It may well
 // have happened already, and been given the wrong time.
 pub fn check_not_ahead(records: [Record], present: Moment) {
-  claim succeeds
-    == every record in records { record.at() <= present or not record.must_be_counted() }
+  claim succeeds == has_no_bad_news_ahead(records, present)
 
   for index, record in records {
     is_bad_news = match record {

@@ -89,7 +89,7 @@ pub fn assess_present(brigade: Tables, records: [Record], now: Moment) -> Report
 
   // It refuses just the histories that have such a record, of those that `assess` accepts.
   claim if assess(brigade, records, now) returns _ {
-    succeeds == every record in records { record.at() <= now or not record.must_be_counted() }
+    succeeds == history.has_no_bad_news_ahead(records, now)
   }
 
   // This comes first, so that a history that can't be true at any time is refused for that.

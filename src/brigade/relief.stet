@@ -114,10 +114,9 @@ pub fn plan_present(brigade: Tables, records: [Record], now: Moment, incident: I
   // It refuses just the histories that have bad news dated ahead, or a call-out that's longer or
   // hotter than a wear, of those that `plan` accepts.
   claim if plan(brigade, records, now, incident) returns _ {
-    succeeds == every record in records {
-      (record.at() <= now or not record.must_be_counted())
-        and not incident.is_outdone_by(record, now)
-    }
+    succeeds
+      == (history.has_no_bad_news_ahead(records, now)
+        and every record in records { not incident.is_outdone_by(record, now) })
   }
 
   incident.check()
