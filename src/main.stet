@@ -54,59 +54,55 @@ fn Options.incident(self) -> Incident? {
   fail MissingOptions { given: try given.first(), missing }
 }
 
-fn assess(options: Options) -> Report {
-  // A report on the present never leaves out an outing, a stand-down or a failed check.
+type Answer = report(Report) | rota(Rota)
+
+spec fn Answer.at(self) -> Moment {
+  match self {
+    :report(report) => report.at
+    :rota(rota) => rota.at
+  }
+}
+
+// Reads the files, and returns the incident's rota, or the report if there's no incident.
+fn answer(options: Options, incident: Incident?) -> Answer {
+  // A report or a rota on the present never leaves out an outing, a stand-down or a failed check,
+  // and a rota never supposes that a call-out is shorter or cooler than its line says.
   claim if succeeds and options.at is none {
     last Clock.now returned now
-      and result.at == now
+      and result.at() == now
       and last history.parse returned records
       and history.has_no_bad_news_ahead(records, now)
+      and if incident is some(asked) {
+        every record in records { asked.does_justice_to(record, now) }
+      } else {
+        true
+      }
   }
 
   brigade = tables.parse(io.read(options.tables.path()))
   records = history.parse(io.reader_or_stdin(options.history.path()).read_all())
-  if options.at is some(at) {
-    readiness.assess(brigade, records, at.moment())
-  } else {
-    readiness.assess_present(brigade, records, Clock.now())
+
+  // The clock is read after the files. A history can be slow to arrive, as it is down a pipe, and a
+  // record that's made in the meantime would otherwise seem to be dated ahead.
+  match (incident, options.at) {
+    (none, none) => :report(readiness.assess_present(brigade, records, Clock.now()))
+    (none, some(at)) => :report(readiness.assess(brigade, records, at.moment()))
+    (some(asked), none) => :rota(relief.plan_present(brigade, records, Clock.now(), asked))
+    (some(asked), some(at)) => :rota(relief.plan(brigade, records, at.moment(), asked))
   }
 }
 
-fn plan(options: Options, incident: Incident) -> Rota {
-  // A rota from the present never leaves out an outing, a stand-down or a failed check, and never
-  // supposes that a call-out is shorter or cooler than its line says.
-  claim if succeeds and options.at is none {
-    last Clock.now returned now
-      and result.at == now
-      and last history.parse returned records
-      and history.has_no_bad_news_ahead(records, now)
-      and every record in records { incident.does_justice_to(record, now) }
-  }
-
-  brigade = tables.parse(io.read(options.tables.path()))
-  records = history.parse(io.reader_or_stdin(options.history.path()).read_all())
-  if options.at is some(at) {
-    relief.plan(brigade, records, at.moment(), incident)
-  } else {
-    relief.plan_present(brigade, records, Clock.now(), incident)
+fn Answer.output(self, as_json: Bool) -> Text {
+  match self {
+    :report(report) => if as_json { json_text(report) } else { display.text(report) }
+    :rota(rota) => if as_json { json_text(rota) } else { display.rota_text(rota) }
   }
 }
 
-data Answer { output: Text, exit_code: u8 }
-
-fn answer(options: Options) -> Answer {
-  if options.incident() is some(incident) {
-    rota = plan(options, incident)
-    return Answer {
-      output: if options.json { json_text(rota) } else { display.rota_text(rota) },
-      exit_code: if rota.breaks_at is none { 0 } else { 1 },
-    }
-  }
-
-  report = assess(options)
-  Answer {
-    output: if options.json { json_text(report) } else { display.text(report) },
-    exit_code: if report.minimum is :met(_) { 0 } else { 1 },
+fn Answer.exit_code(self) -> u8 {
+  match self {
+    :report(report) => if report.minimum is :met(_) { 0 } else { 1 }
+    :rota(rota) => if rota.breaks_at is none { 0 } else { 1 }
   }
 }
 
@@ -119,7 +115,7 @@ fn report_error(exit_code: u8, message: Str) -> u8 {
 
 fn main() -> u8 {
   options = cli.read<Options>("brigade") catch e { return cli.report(e) }
-  found = answer(options) catch e {
+  found = answer(options, options.incident()) catch e {
     return report_error(2, match e {
       MissingOptions(problem) => "{problem.given} needs {problem.missing.join(" and ")}"
       incidents.IncidentError(problem) => problem.text_with_prefix("--")
@@ -131,9 +127,9 @@ fn main() -> u8 {
     })
   }
 
-  io.write_stdout(found.output) catch e {
+  io.write_stdout(found.output(options.json)) catch e {
     return report_error(3, "the output is incomplete: {e.text()}")
   }
 
-  found.exit_code
+  found.exit_code()
 }

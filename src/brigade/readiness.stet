@@ -83,7 +83,8 @@ pub spec fn backups_for(record: Record, team_size: Int, now: Moment) -> Int {
 }
 
 // Reports on the present, as `assess` does, but also fails with a `history.HistoryError` if that
-// would leave out an outing, a stand-down or a failed check. Read the clock after the records.
+// would leave out an outing, a stand-down or a failed check. Read the clock after the records,
+// or one that was made in between would seem to be dated ahead.
 pub fn assess_present(brigade: Tables, records: [Record], now: Moment) -> Report uses nothing {
   claim if succeeds { identical(result, assess(brigade, records, now)) }
 
