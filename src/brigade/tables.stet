@@ -128,34 +128,34 @@ fn check_distinct(names: [Name]) {
   }
 }
 
-// What's left of a name without its case, its invisible characters, and the differences between
-// kinds of space, styles of punctuation, or wide and narrow letters.
+// Two spellings of one name have the same key. It ignores invisible characters, the form of a
+// character, the kind and number of spaces, case, which of the four i's is used, and the style of
+// punctuation.
 fn spelling_key(name: Str) -> Text {
+  // An invisible character could keep a letter from its accent, or split one gap into two.
+  visible = without_invisibles(name)
+
+  // Wide and other special forms turn into spaces, capitals, i's and dashes, which the later steps
+  // have to see.
+  plain = unicode.nfkc(visible)
+  spaced = unicode.words(plain).join(" ")
+
+  // Case goes before the i's, since `with_one_i` only knows small letters.
+  lower = unicode.name_key(spaced)
+  with_plain_marks(with_one_i(lower))
+}
+
+fn without_invisibles(name: Str) -> Text {
   var visible = ""
   for char in name.chars {
     if not unicode.is_default_ignorable(char) { visible.push_char(char) }
   }
 
-  var key = ""
-  for char in with_one_i(unicode.name_key(unicode.words(unicode.nfkc(visible)).join(" "))).chars {
-    key.push_char(plain_mark(char))
-  }
-
-  key
+  visible
 }
 
-// Word processors restyle apostrophes, double quotes and hyphens unasked.
-fn plain_mark(char: Char) -> Char {
-  match char {
-    '\u{2018}' | '\u{2019}' | '\u{2bc}' => '\''
-    '\u{201c}' | '\u{201d}' => '"'
-    '\u{2010}'..='\u{2015}' | '\u{2212}' => '-'
-    else => char
-  }
-}
-
-// Turkish pairs i with İ and ı with I, so all four count as i. By now İ is an i with a separate
-// dot, which may come after another accent.
+// Turkish pairs i with İ and ı with I, so all four count as i. In small letters, İ is an i with a
+// separate dot, which may come after another accent.
 fn with_one_i(key: Str) -> Text {
   var plain = "", is_on_i = false
   for char in unicode.nfd(key).chars {
@@ -165,6 +165,21 @@ fn with_one_i(key: Str) -> Text {
 
     if is_on_i and char == '\u{307}' { continue }
     plain.push_char(if char == 'ı' { 'i' } else { char })
+  }
+
+  plain
+}
+
+// Word processors restyle apostrophes, double quotes and hyphens unasked.
+fn with_plain_marks(key: Str) -> Text {
+  var plain = ""
+  for char in key.chars {
+    plain.push_char(match char {
+      '\u{2018}' | '\u{2019}' | '\u{2bc}' => '\''
+      '\u{201c}' | '\u{201d}' => '"'
+      '\u{2010}'..='\u{2015}' | '\u{2212}' => '-'
+      else => char
+    })
   }
 
   plain
