@@ -103,49 +103,29 @@ pub fn assess_present(brigade: Tables, records: [Record], now: Moment) -> Report
 // use `assess_present` to decide who goes underground. The records may be in any order. Fails with
 // a `tables.TablesError` or a `history.HistoryError` if what it's given can't be true.
 pub fn assess(brigade: Tables, records: [Record], now: Moment) -> Report uses nothing {
-  // No person or breathing set is counted twice.
+  // 1. What it's given
+
+  // There's no report if the tables list a set twice.
+  claim if succeeds { brigade.sets.all_distinct(set => set) }
+
+  // Nobody's rest is worked out from a temperature that's missing or impossible.
   claim if succeeds {
-    teams.counts_nothing_twice(result.muster.ready) and result.muster.keeps_lists_apart()
+    every record in records { record.was_measured() }
   }
 
-  // No set is issued unless it has had a full service since it was last used or failed a check.
+  // No stand-down, fault or use is passed over because its name was misspelled.
   claim if succeeds {
-    every wearer in result.muster.ready { sets.is_freshly_serviced(records, wearer.set, now) }
+    every record in records { record.names_no_stranger(brigade) }
   }
 
-  // Only a rescuer whose standing is ready is issued a set, and only in a role of their own.
+  // Nor is one left out for its date without a warning. A leave is never warned of.
   claim if succeeds {
-    every wearer in result.muster.ready {
-      rescuers.standings(records, brigade, now).get(wearer.rescuer) is some(standing)
-        and standing.is_ready(now)
-        and brigade.rescuers.get(wearer.rescuer) is some(own)
-        and (if wearer.post is some(post) { own.has(post.role) } else { true })
+    result.at == now and every index, record in records {
+      result.later_lines.has(index + 1) == (record.at() > now and record is not :leave(_))
     }
   }
 
-  // Nobody is issued a set unless the history has them back, cleared, rested and in practice.
-  claim if succeeds {
-    every wearer in result.muster.ready {
-      rescuers.may_work(wearer.rescuer, records, brigade, now, now)
-    }
-  }
-
-  // Nobody who is away is called ready, with a set or without one.
-  claim if succeeds {
-    every record in records {
-      if record is :leave(leave) and leave.from <= now < leave.until {
-        not result.muster.lists(leave.rescuer)
-      }
-    }
-  }
-
-  // No set is issued that's due a service or a check, or that isn't the brigade's.
-  claim if succeeds {
-    every wearer in result.muster.ready {
-      brigade.sets.has(wearer.set)
-        and sets.may_be_issued(wearer.set, records, brigade.upkeep, now, now)
-    }
-  }
+  // 2. Rescuers
 
   // Everyone in the tables is either in the muster, until just when they next lapse or go away, or
   // given a reason.
@@ -166,6 +146,24 @@ pub fn assess(brigade: Tables, records: [Record], now: Moment) -> Report uses no
     }
   }
 
+  // Nobody is issued a set unless the history has them back, cleared, rested and in practice.
+  claim if succeeds {
+    every wearer in result.muster.ready {
+      rescuers.may_work(wearer.rescuer, records, brigade, now, now)
+    }
+  }
+
+  // Nobody who is away is called ready, with a set or without one.
+  claim if succeeds {
+    every record in records {
+      if record is :leave(leave) and leave.from <= now < leave.until {
+        not result.muster.lists(leave.rescuer)
+      }
+    }
+  }
+
+  // 3. Sets
+
   // Every set in the tables is listed, and is called available for just as long as it may be
   // issued.
   claim if succeeds {
@@ -179,10 +177,38 @@ pub fn assess(brigade: Tables, records: [Record], now: Moment) -> Report uses no
     }
   }
 
+  // No set is issued unless it has had a full service since it was last used or failed a check.
+  claim if succeeds {
+    every wearer in result.muster.ready { sets.is_freshly_serviced(records, wearer.set, now) }
+  }
+
+  // No set is issued that's due a service or a check, or that isn't the brigade's.
+  claim if succeeds {
+    every wearer in result.muster.ready {
+      brigade.sets.has(wearer.set)
+        and sets.may_be_issued(wearer.set, records, brigade.upkeep, now, now)
+    }
+  }
+
   // Nobody goes without a set while one is left.
   claim if succeeds {
     result.muster.without_set.is_empty()
       or result.muster.ready.size == usable_sets(brigade, records, now, now)
+  }
+
+  // 4. Teams
+
+  // No person or breathing set is counted twice.
+  claim if succeeds {
+    teams.counts_nothing_twice(result.muster.ready) and result.muster.keeps_lists_apart()
+  }
+
+  // Whoever is issued a set is in the tables, and only has a place in a role of their own.
+  claim if succeeds {
+    every wearer in result.muster.ready {
+      brigade.rescuers.get(wearer.rescuer) is some(own)
+        and (if wearer.post is some(post) { own.has(post.role) } else { true })
+    }
   }
 
   // A deployable team and its backup are two different teams, and both are complete.
@@ -205,6 +231,17 @@ pub fn assess(brigade: Tables, records: [Record], now: Moment) -> Report uses no
         can_field(brigade, records, now, now, roles, count) == (count <= result.muster.teams)
       }
   }
+
+  // Each shortage asks for just the sets that its teams and their backups lack.
+  claim if succeeds {
+    team_size = teams.roles_of(brigade.team).size
+    spare = usable_sets(brigade, records, now, now) - result.teams_underground * team_size
+    result.short_of_minimum.sets == max(2 * brigade.minimum_teams * team_size - spare, 0)
+      and result.short_of_another.sets
+        == max(2 * (result.deployable.size + 1) * team_size - spare, 0)
+  }
+
+  // 5. The future
 
   // The forecast gives the most teams that could be deployed, at every moment from now on.
   claim if succeeds {
@@ -239,35 +276,6 @@ pub fn assess(brigade: Tables, records: [Record], now: Moment) -> Report uses no
         can_field(brigade, records, now, moment, roles, needed)
           == (result.another_team_at == moment)
       }
-    }
-  }
-
-  // Each shortage asks for just the sets that its teams and their backups lack.
-  claim if succeeds {
-    team_size = teams.roles_of(brigade.team).size
-    spare = usable_sets(brigade, records, now, now) - result.teams_underground * team_size
-    result.short_of_minimum.sets == max(2 * brigade.minimum_teams * team_size - spare, 0)
-      and result.short_of_another.sets
-        == max(2 * (result.deployable.size + 1) * team_size - spare, 0)
-  }
-
-  // There's no report if the tables list a set twice.
-  claim if succeeds { brigade.sets.all_distinct(set => set) }
-
-  // Nobody's rest is worked out from a temperature that's missing or impossible.
-  claim if succeeds {
-    every record in records { record.was_measured() }
-  }
-
-  // No stand-down, fault or use is passed over because its name was misspelled.
-  claim if succeeds {
-    every record in records { record.names_no_stranger(brigade) }
-  }
-
-  // Nor is one left out for its date without a warning. A leave is never warned of.
-  claim if succeeds {
-    result.at == now and every index, record in records {
-      result.later_lines.has(index + 1) == (record.at() > now and record is not :leave(_))
     }
   }
 

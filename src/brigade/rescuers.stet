@@ -314,19 +314,6 @@ fn standing(
       == (moment >= now
         and not is_out
         and not absence.is_away(leaves, moment)
-        and (fitness.assess(medicals, brigade.clearance_lasts.length) is :cleared(end)
-          and moment < end)
-        and (every name, rule in brigade.practice {
-          practice.lapses_at(stints, name, rule) is some(lapse) and moment < lapse
-        })
-        and moment >= (Workload(stints, brigade.heat).rested_at(brigade.heat) else now))
-  }
-
-  claim every moment: Moment {
-    result.is_ready(moment)
-      == (moment >= now
-        and not is_out
-        and not absence.is_away(leaves, moment)
         and meets_rules(stints, medicals, brigade, moment))
   }
 
