@@ -88,38 +88,6 @@ pub spec fn Incident.does_justice_to(self, record: Record, now: Moment) -> Bool 
     and (taken.celsius is some(celsius) and celsius >= (given.celsius else celsius))
 }
 
-// Every service that a rota at `now` supposes, given the report's sets and the supposed records.
-pub spec fn Incident.services(
-  self,
-  statuses: Map<Name, Status>,
-  worked: [Record],
-  now: Moment,
-) -> [Service] {
-  @services_from_now(statuses, now) + worked.flat_map(record => @services_for(record, now))
-}
-
-pub spec fn Incident.services_from_now(
-  self,
-  statuses: Map<Name, Status>,
-  now: Moment,
-) -> [Service] {
-  turnaround = @turnaround else return []
-  statuses.entry_list()
-    .filter(entry => entry.value is :used)
-    .map(entry => Service { at: now + turnaround, set: entry.key })
-}
-
-pub spec fn Incident.services_for(self, record: Record, now: Moment) -> [Service] {
-  if @turnaround is some(turnaround)
-      and record is :call_out(outing)
-      and outing.end is some(end)
-      and end > now {
-    outing.crew.values().filter_map(wore => wore).map(set => Service { at: end + turnaround, set })
-  } else {
-    []
-  }
-}
-
 // The history up to `now`, with every leave, in which each call-out that's still out ends as a wear
 // does, and each exercise that's still out stays out. Fails at the first call-out that should be
 // back by now.
@@ -170,9 +138,20 @@ pub fn Incident.check_call_outs(self, records: [Record], now: Moment) {
   }
 }
 
+// Every service that a rota at `now` supposes, given the report's sets and the supposed records.
+pub spec fn Incident.services(
+  self,
+  statuses: Map<Name, Status>,
+  worked: [Record],
+  now: Moment,
+) -> [Service] {
+  @services_of_used_spec(statuses, now)
+    + worked.flat_map(record => @services_after_spec(record, now))
+}
+
 // The services of the sets that the report at `now` calls used.
 pub fn Incident.services_of_used(self, statuses: Map<Name, Status>, now: Moment) -> List<Service> {
-  claim identical(result, @services_from_now(statuses, now))
+  claim identical(result, @services_of_used_spec(statuses, now))
 
   turnaround = @turnaround else return []
   statuses.filter_map((set, status) => if status is :used {
@@ -182,13 +161,35 @@ pub fn Incident.services_of_used(self, statuses: Map<Name, Status>, now: Moment)
   })
 }
 
+pub spec fn Incident.services_of_used_spec(
+  self,
+  statuses: Map<Name, Status>,
+  now: Moment,
+) -> [Service] {
+  turnaround = @turnaround else return []
+  statuses.entry_list()
+    .filter(entry => entry.value is :used)
+    .map(entry => Service { at: now + turnaround, set: entry.key })
+}
+
 // The services that follow this record, if it's a call-out that ends after `now`.
 pub fn Incident.services_after(self, record: Record, now: Moment) -> List<Service> {
-  claim identical(result, @services_for(record, now))
+  claim identical(result, @services_after_spec(record, now))
 
   turnaround = @turnaround else return []
   :call_out(outing) = record else return []
   end = outing.end else return []
   if end <= now { return [] }
   outing.crew.filter_map((_, wore) => Service { at: end + turnaround, set: try wore })
+}
+
+pub spec fn Incident.services_after_spec(self, record: Record, now: Moment) -> [Service] {
+  if @turnaround is some(turnaround)
+      and record is :call_out(outing)
+      and outing.end is some(end)
+      and end > now {
+    outing.crew.values().filter_map(wore => wore).map(set => Service { at: end + turnaround, set })
+  } else {
+    []
+  }
 }

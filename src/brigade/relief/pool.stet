@@ -40,7 +40,7 @@ fn Pool.work(edit self, wear: Wear, brigade: Tables, incident: Incident, now: Mo
   claim @is_sound(brigade) and are_settled(@worked, wear.until)
   claim as_recorded(:wear(wear), incident) is some(record)
     and identical(@worked, old @worked + [record])
-    and identical(@stock.services, old @stock.services + incident.services_for(record, now))
+    and identical(@stock.services, old @stock.services + incident.services_after_spec(record, now))
 
   claim every roles: Roles {
     if all_calls_end(old @worked)
@@ -50,7 +50,7 @@ fn Pool.work(edit self, wear: Wear, brigade: Tables, incident: Incident, now: Mo
     }
   } by {
     if @worked.last() is some(:call_out(added)) {
-      more = incident.services_for(:call_out(added), now)
+      more = incident.services_after_spec(:call_out(added), now)
       wear_is_backed(wear, added, brigade, roles, old @worked, old @stock.services, more, now)
     }
   }
