@@ -49,10 +49,9 @@ pub spec fn covers_each_shift(rested: Moment?, shifts: [Shift], heat: Heat) -> B
   every at, shift in shifts {
     every row in heat.rows {
       if falls_under(shift, row) {
-        rested is some(end)
-          and end
-            >= shift.end
-              + (row.rest.length + heat.repeat_adds.length * repeats(shifts[..at], shift, heat))
+        extra = heat.repeat_adds.length.micros() * repeats(shifts[..at], shift, heat)
+        due = shift.end.micros() + row.rest.length.micros() + extra
+        rested is some(end) and end.micros() >= min(due, end_of_time().micros())
       }
     }
   }
