@@ -15,9 +15,7 @@
 ## Other rules
 - A call-out that's underground ties up a backup for each team, or part of a team, in its crew. Those are set aside before any other team is counted. An exercise ties up none.
 - Sets are a pool: any serviced set suits any rescuer. They're issued in the tables' order, and not by how long they'll last. They go to teams first and then to reserves, and anyone who is left without one isn't ready.
-- Deployable means ready at the report's time, even if a set or a clearance lapses, or a leave begins, a minute later.
-- Any temperature from absolute zero up is believed.
-- `retired` is one list for every kind of name, so a record may use a retired rescuer's name as a set.
+- A record may use a retired rescuer's name as a set.
 - On a tie, the safer reading holds. A service at the very moment that a use ends or a check fails doesn't count, and a stand-down beats a clearance.
 - Whatever lasts "until" a time has lapsed at that time. A rest is over at its end.
 - Only outings that have ended by the report's time are joined into shifts. So during a break, a rescuer is judged by the parts so far, and is ready if those earn no rest.
@@ -29,12 +27,12 @@
 - A shortage is the fewest further rescuers that would do. Someone with several roles is counted in the earliest of them that needs people, so the gap shows in the later role.
 - A history that can't be true gives no report, even if the bad record is dated later: an unknown name, a rescuer or set in two outings at once, an outing that ends no later than it starts or has no crew, an ended one with no temperature, a temperature below absolute zero, a call-out that names its own practice, a clearance that ends no later than it's given, a leave that ends no later than it begins, an unknown field, or a blank line between records. An outing that broke the brigade's rules did happen, so it's accepted.
 - An outing, a stand-down or a failed check that's dated ahead is refused even if it names only what's retired. The error gives the first such line in the file, and any other fault in the history is reported before it. A record that's dated at the present itself counts.
-- The tables can't list two names that differ only in case, invisible characters, the kind or number of spaces in a gap or at the ends, or the form of a character, such as a full-width `Ａ`. Letters of different alphabets are different, even if they look alike. The history has to spell each name exactly.
+- The tables can't list two names that differ only in case, invisible characters, the kind or number of spaces in a gap or at the ends, or the form of a character, such as a full-width `Ａ`. The history has to spell each name exactly.
 - Places, sessions and the minimum go from 1 to 65,535, and a temperature has up to two decimal places.
 - Times are kept to the microsecond, and printed in UTC with any fraction of a second. A day is 24 hours, and a year is 365 days. The text report and the errors print a time after the year 9999 as the end of that year, and the JSON gives it in full, as in `+011021-01-19T02:00:00.000Z`.
 - `away until` gives the end of the leave, even if something else will hold the rescuer back for longer. Someone who is still out during their leave is given both reasons.
 - A rota's options are refused before the files are read, and whatever the report refuses comes before an overdue call-out. Last comes the first call-out that's longer or hotter than a wear. If it's both, the error gives both values.
-- A rota takes an outing as still out if it hadn't ended by the report's time. Unless the line is refused for them, any end and temperature on it are set aside, so a call-out ends `--wear` after it began, and an exercise never does.
+- A rota takes an outing as still out if it hadn't ended by the report's time. Unless the line is refused for them, any end and temperature on it are set aside.
 - A set that has failed a check, or has never been serviced, isn't one that the report calls used, so a rota doesn't service it. If it's being worn on a call-out, it's serviced afterward like any other.
 - For a rescuer's turn, an exercise is an outing too, and a role that's listed twice is one role.
 - Time stops about 18,000 years from now. A rota, a wear or a turnaround that would run past that ends there.

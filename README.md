@@ -1,13 +1,19 @@
 # Rescue Brigade Readiness
 
-A Stet library, with a small command, that replays a mine rescue brigade's drills, call-outs, fitness clearances, leave and equipment checks. It says who can go underground now, which roles are short, when the brigade could field another team, and when it will next fall below its minimum. For a long incident, it plans a rota of relief crews.
+This program tells a mine rescue brigade who can go underground now. A rescuer needs a current fitness clearance, recent practice, enough rest after hot work and a serviced breathing set. A team can be deployed only when a separate team is ready to back it up.
 
-## Run it
+You give it two files. The [tables](#the-tables) hold the brigade's people, sets and rules, and the [history](#the-history) holds its exercises, call-outs, clearances, leave and equipment checks. It reports who is ready, which roles are short, when the brigade could field another team, and when it will next fall below its minimum. For a long incident, it can also plan a rota of relief crews. Read its [limits](#limits-that-a-brigade-has-to-know) before you rely on it.
+
+It's written in Stet, as a library with a small command.
+
+## Get a report
+
+Run these commands in the project's folder, to build the program and report on the demo brigade:
 
     stet build
     tmp/main demo/tables.json demo/history.jsonl --at 2027-01-09T08:00:00Z
 
-That prints [demo/report.txt](demo/report.txt), which goes on to list each team, rescuer and set:
+The report begins like this, and goes on to list each team, rescuer and set. All of it is in [demo/report.txt](demo/report.txt).
 
     Readiness at 2027-01-09T08:00:00Z
     Deployable teams: 0 (the minimum is 1)
@@ -15,16 +21,20 @@ That prints [demo/report.txt](demo/report.txt), which goes on to list each team,
     Short of the minimum: 1 x captain, 1 x medic, 1 x member
     One more team: from 2027-01-10T03:00:00Z
 
-Without `--at` it reports on the present. It then refuses a history in which an outing starts, or a stand-down or a failed check is dated, later than the present, since that's probably a mistyped time. Any other later record is left out with a warning, and with `--at` they all are. The exception is leave, which always counts, however far ahead it's booked.
+Here one team is ready, but it has no backup until four rescuers have finished their rest.
 
-`--json` prints the report as JSON, and a history named `-` is read from standard input. It exits with 0 if the minimum is met, 1 if it isn't, 2 for bad input and 3 if the output was lost.
+The option `--at` replays the history up to that time. Without it, the report is on the present. The command then refuses a history in which an outing (an exercise or a call-out) starts, or a stand-down or a failed check is dated, later than the present, since that's probably a mistyped time. Any other later record is left out with a warning, and with `--at` they all are. The exception is leave, which always counts, however far ahead it's booked.
+
+The option `--json` prints the report as JSON, and a history named `-` is read from standard input. The command exits with 0 if the minimum is met, 1 if it isn't, 2 for bad input and 3 if the output was lost.
 
 ## Plan a rota
+
+A rota is a series of wears. In each wear, one crew works in breathing sets while another stands by as its backup. This command plans 8 hours of 2-hour wears at 30 °C, and supposes that a used set takes 3 hours to service:
 
     tmp/main demo/tables.json demo/history.jsonl --at 2027-01-10T08:00:00Z \
       --rota 8h --wear 2h --celsius 30 --turnaround 3h
 
-That prints a rota for the 8 hours from the report's time, in place of the report:
+It prints the rota, which runs from the report's time, in place of the report:
 
     Rota at 2027-01-10T08:00:00Z
     Cover: breaks at 2027-01-10T10:00:00Z
@@ -46,7 +56,7 @@ A rota applies the report's rules to the history up to the report's time and to 
 - A call-out that's still out ends `--wear` after it began, at `--celsius`. If that isn't after the report's time, its line is refused as overdue. Without `--at`, its line is also refused if it gives a later `end` than that, or a higher `celsius`. An exercise that's still out stays out.
 - With `--turnaround`, each set that's worn in those call-outs gets a full service that long after its call-out ends, and each set that the report calls used gets one that long after the report's time. Nothing else is serviced. A set that relies on such a service is written `BG1 once serviced`.
 
-It's filled like this:
+A rota is filled like this:
 - It begins when the last call-out that's still out ends, or else at the report's time.
 - Each wear starts as the previous one ends. None starts at or after the rota's end, but the last may run past it.
 - A wear needs one complete crew and a separate complete backup, whatever `minimum_teams` is. It names only rescuers and sets that are ready at its start and wouldn't lapse, or go on leave, before its end.
@@ -66,28 +76,9 @@ With `--json`, it prints one object:
 | a gap's `short_of` | The shortage, such as `{"roles": {"medic": 1}, "sets": 2}`. |
 | `later_lines` | The lines of the history that were left out for their dates. |
 
-## Use the library
-
-The library is the folder src/brigade, and it reads no files and no clock. Copy it beside your code:
-
-```stet
-import ./brigade/history
-import ./brigade/readiness
-import ./brigade/tables
-
-pub fn deployable_teams(tables_json: Str, history_lines: Str, now: Moment) -> Int {
-  report = readiness.assess_present(tables.parse(tables_json), history.parse(history_lines), now)
-  report.deployable.size
-}
-```
-
-`assess_present` refuses records that are dated ahead, as the command does without `--at`. To replay another time, call `assess`, which leaves them out. Both count every leave. You can also build the `Tables` and `Record` values in code. `Report` is in [readiness.stet](src/brigade/readiness.stet).
-
-For a rota, call `relief.plan_present(tables, records, now, incident)`, which refuses what the command does without `--at`, or `relief.plan` to replay another time. The incident is written as in `incidents.Incident { rota: 48h, wear: 2h, celsius: 30, turnaround: 3h }`, and values that the command would refuse fail with an `incidents.IncidentError`. The result is a `Rota`, in [relief.stet](src/brigade/relief.stet), which has the same fields as the JSON.
-
 ## The tables
 
-One JSON object, as in [demo/tables.json](demo/tables.json). The demo's numbers are made up, so use your own. Lengths of time are written like `90d` or `1h30m`.
+The tables are one JSON object, as in [demo/tables.json](demo/tables.json). The demo's numbers are made up, so use your own. Lengths of time are written like `90d` or `1h30m`.
 
 | Field | Meaning |
 |-|-|
@@ -110,7 +101,7 @@ A list can't have two spellings of one name, such as `Ada` and `ADA`. For that, 
 
 ## The history
 
-One JSON record on each line, in any order, as in [demo/history.jsonl](demo/history.jsonl). Every time needs its offset from UTC, or a `Z`.
+The history has one JSON record on each line, in any order, as in [demo/history.jsonl](demo/history.jsonl). Every time needs its offset from UTC, or a `Z`.
 
 | `type` | Other fields |
 |-|-|
@@ -126,44 +117,75 @@ One JSON record on each line, in any order, as in [demo/history.jsonl](demo/hist
 
 Enter leave when it's booked, and change its `until` for an early return. While they're away, a rescuer isn't ready and takes no set. The report gives the reason, after any others, as `away until 2027-01-11T00:00:00Z`, or in JSON as `{"away": TIME}`. Leaves that overlap or touch count as one. Before a leave begins, the rescuer is ready only until then, and the forecast and any rota allow for it. Time away is rest, and clearances and practice run out as usual. An outing during leave is accepted, and doesn't end it.
 
-Check what you type, since a mistyped temperature, or a time that's too early, can't be noticed. -30 typed for 30 is taken as a cool shift, and an end that's too early cuts a rest short.
+## Limits that a brigade has to know
 
-## What's proved, and what isn't
+**What the report can't see**
+- A history that's been cut short can't be noticed. If its last call-out is lost, people who need rest can be called ready.
+- A mistyped temperature, or a time that's too early, can't be noticed either. Any temperature from absolute zero up is believed, so -30 typed for 30 is taken as a cool shift. An end that's too early cuts a rest short.
+- One person can be listed twice in letters of different alphabets that look alike, such as a Latin `A` and a Cyrillic `А`.
 
-These are proved of every report that the library returns, from its tables, its history up to the report's time and all its leave. Most of the claims are at the top of `assess` and `assess_present` in [readiness.stet](src/brigade/readiness.stet).
+**What "ready" doesn't promise**
+- A deployable team is ready at the report's time, and may have only a minute left before something lapses or a leave begins. Its sets may lapse before its rescuers do, so read the list of sets too.
+- A long shift earns more rest only if the heat table has a row for it. So four hours of hot work with no break can earn less rest than two shifts of two hours.
 
-- **Rescuers.** A rescuer is listed as ready, or as lacking only a set, exactly when they're back, not on leave, cleared, in practice and rested. Their "until" is the first moment when that stops being so, and their set may lapse sooner. Everyone else in the tables is given a reason.
-  - Nobody who is away at the report's time is called ready, with a set or without one.
-  - A clearance never outlasts its limits, or overrules a newer verdict or a stricter one from the same moment.
-  - Practice needs enough recent sessions that were long enough, hot enough and in a set, as the tables ask. Call-outs are credited only as the tables allow.
-  - Rest goes by shifts, which are joined from each rescuer's finished outings as `join_within` says. It's as long as the heat table says, plus the extra for each repeat. Time in a shift never counts toward it, and any that was cut short is still owed.
-  - An outing earns the same rest whether it's recorded whole or in two parts, once both have ended. The break has to be at most `join_within`, and the highest temperature the same. That's `parts_change_nothing` in [shifts.stet](src/brigade/shifts.stet).
-- **Sets.** A set is available exactly when it has had a full service after every use and every failed check, and isn't due another service or a check. No other set is issued, and nobody goes without one while one is left.
-- **Counting.** No rescuer and no set appears twice among the ready, and nobody is both ready and lacking a set.
-- **Teams.** Every team has all its places filled, and nobody is given a place in an unfinished one. A deployable team and its backup are two different teams, neither of which has another duty. Each team that's on a call-out ties up a backup first. No arrangement of the ready rescuers and sets would make more teams, or more deployable ones.
-- **The forecast.** If nothing more is recorded, it gives the most teams that could be deployed at every later moment. So the minimum is said to hold for exactly as long as it will, and one more team is promised for the first moment that there can be one.
-- **Shortages.** Each gives the exact number of sets that are lacking.
-- **The history.** There's no report if a record names a rescuer or a set that isn't in the tables, or if an outing has ended and its temperature is missing or below absolute zero. `later_lines` lists every record that's left out for its date, and never a leave.
-- **The present.** A report from `assess_present` never leaves out an outing, a stand-down, a failed check or a leave. It refuses a history in which any of the first three is dated ahead, and otherwise gives the same report as `assess`.
+**What a rota doesn't promise**
+- Cool work and standing by earn no rest, so a rota can keep the same people on duty for days.
+- Any call-out that's still out counts as cover, however few are on it.
+- Turns don't look ahead to leave, so a rota can have a gap that another order would have avoided.
+- A rota takes no account of the later records that it warns of. If a clearance is dated ahead and ends early, the rota may still name that rescuer, or count on them as a backup.
 
-These are proved of every rota that the library returns. They go by the same rules, as if the rota's earlier wears and all that it supposes had been recorded. The claims are at the top of `plan` and `plan_present` in [relief.stet](src/brigade/relief.stet).
+## Use the library
 
-- **Wears.** Every wear has a complete crew and backup. They're qualified for their places, and are ready with their sets from its start to its end. Nobody, and no set, is named twice in one wear, and nobody is named for one that their leave overlaps.
-- **Gaps.** No gap covers a moment when any choice of rescuers and sets could start a wear. That takes the earlier wears as given, so other crews for those might have avoided the gap.
-- **Services.** A set is marked `once serviced` exactly when it couldn't be issued for that wear without the supposed services. Which sets the report calls used, and so are supposed to be serviced, is only tested.
-- **Cover.** The wears and gaps leave no time out, from when the last call-out is due back to the rota's end. Cover is said to break at the first moment when the crews that are already underground outnumber the teams that could stand by, and both numbers are exact. If there's no such moment, it breaks at the first gap. If the report says that a backup is missing, it breaks at once, with the report's numbers.
-- **Backups.** If a rota shows no missing backup, and is worked and recorded as planned, every crew underground has a backup at every moment. That takes no account of the records in `later_lines`, such as a clearance that's dated ahead and ends early.
-- **Refusals.** The library refuses bad values, what the report refuses and overdue call-outs, and nothing else, except that `plan_present` also refuses a call-out that's still out and is longer or hotter than a wear. A rota from `plan_present` never leaves out an outing, a stand-down, a failed check or a leave, and never supposes that a call-out is shorter or cooler than its line says.
+The library is the folder src/brigade, and it reads no files and no clock. Copy it beside your code:
 
-Two things are proved of the command, without `--at`. It gives no report or rota if it has read an outing, a stand-down or a failed check that's dated ahead. And it gives no rota if it has read a call-out that the rota would take as shorter or cooler.
+```stet
+import ./brigade/history
+import ./brigade/readiness
+import ./brigade/tables
 
-Checked on every call: everyone who is given a place in the report is qualified for it, none of a rescuer's finished outings overlap, and a wear that can be filled is filled. If a check failed, the program would stop with no report or rota.
+pub fn deployable_teams(tables_json: Str, history_lines: Str, now: Moment) -> Int {
+  report = readiness.assess_present(tables.parse(tables_json), history.parse(history_lines), now)
+  report.deployable.size
+}
+```
 
-Only tested:
-- Against examples and a separate hour-by-hour model: which roles are short and by how many, when there would be another team given enough sets, and which reason is given for a rescuer or a set that isn't ready, including the time shown for the end of a rest or a leave. The model's brigades have up to three roles, two kinds of practice, 20 rescuers and a minimum of three.
-- Against examples and the same model: whose turn it is in a rota, which sets they take, a gap's shortage, and that one gap isn't followed by another.
-- By recording drawn rotas, and asking for a report at each hour: that the reports themselves first say `BACKUP MISSING` just when the rota did, or never.
-- That a history with no leave gets the same report as before, by the earlier examples and the model.
-- That sound tables and histories get a report, and that the other impossible ones are refused. The proofs tell people and sets apart by their exact names, so that includes refusing two spellings of one name.
-- Which refusal comes first, and the line and values that it names.
-- Reading the files and the options, passing every record on to the library, printing the report or the rota as text or JSON, and the exit code, by examples and damaged input.
+`assess_present` refuses records that are dated ahead, as the command does without `--at`. To replay another time, call `assess`, which leaves them out. Both count every leave. You can also build the `Tables` and `Record` values in code. `Report` is in [readiness.stet](src/brigade/readiness.stet).
+
+For a rota, call `relief.plan_present(tables, records, now, incident)`, which refuses what the command does without `--at`, or `relief.plan` to replay another time. The incident is written as in `incidents.Incident { rota: 48h, wear: 2h, celsius: 30, turnaround: 3h }`, and values that the command would refuse fail with an `incidents.IncidentError`. The result is a `Rota`, in [relief.stet](src/brigade/relief.stet), which has the same fields as the JSON.
+
+## What's proved, and what's only tested
+
+These are proved of every report that the library returns, from its tables, its history up to the report's time and all its leave. Most of the claims are on `assess` and `assess_present`, in [readiness.stet](src/brigade/readiness.stet).
+
+- **Rescuers.** Someone is listed as ready, or as lacking only a set, exactly when they're back, not on leave, cleared, in practice and rested, as the tables define those. Their "until" is the first moment when that stops being so. A finished shift earns the same rest whether it's recorded whole or in parts.
+- **Sets.** A set is available exactly when it has had a full service after every use and every failed check, and isn't due another service or a check. No other set is issued, and a shortage gives the exact number of sets that are lacking.
+- **Teams.** No rescuer or set is counted twice under one name. Every deployable team is complete and has a complete backup of its own, after each team on a call-out has been given one. No other arrangement would make more teams.
+- **The forecast.** If nothing more is recorded, the times that are given for the minimum and for one more team are exact.
+- **The history.** There's no report if a record names an unknown rescuer or set, or if a finished outing has no possible temperature. Every record that's left out for its date is listed, and on the present no outing, stand-down, failed check or leave is left out.
+
+These are proved of every rota, if it's worked and recorded as planned, and apart from the later records that it warns of. The claims are on `plan` and `plan_present`, in [relief.stet](src/brigade/relief.stet).
+
+- **Wears.** Every wear has a complete, qualified crew and backup, who are ready with their sets from its start to its end. Nobody, and no set, is named twice in one wear. A set is marked `once serviced` exactly when it relies on a supposed service.
+- **Gaps.** The wears and gaps leave no time out. Given the earlier wears, none could have started during a gap.
+- **Cover.** Cover is said to break at the first moment when a crew underground lacks a backup, or else at the first gap. If a rota shows no missing backup, no crew ever lacks one.
+- **The present.** A rota on the present leaves out no more than the report does, and never supposes that a call-out is shorter or cooler than its line says.
+
+Three things are checked on every call, and the program would stop with no answer if one were false. Everyone who has a place in the report is qualified for it, none of a rescuer's finished outings overlap, and a wear that can be filled is filled.
+
+The rest is only tested:
+- Examples and a separate hour-by-hour model, of brigades of up to 20 rescuers, test which roles are short, which reasons and times are given for whatever isn't ready, and when there would be another team given enough sets. They also test a rota's turns, its choice of sets, which sets it takes as used, and each gap's shortage.
+- Examples test that sound input gets an answer, that other impossible input is refused, and what each refusal says. That includes refusing two spellings of one name.
+- Examples and damaged input test how the command reads its files and options, what it prints, and its exit code.
+
+## Find your way around the code
+
+| Where | What's there |
+|-|-|
+| src/main.stet and src/display.stet | The command reads the files and the clock, and prints the answer. |
+| src/brigade/ | The library begins at readiness.stet for a report, and at relief.stet for a rota. The rota's other parts are in relief/. |
+| src/brigade/proofs/ | These lemmas only guide the prover, so you can skip them. |
+| src/brigade/*.tests | Each module's tests are beside it, and model.tests is the hour-by-hour model. |
+| src/command/ | The tests of the whole command have a file for each subject. fixtures.tests writes their brigades and histories. |
+| test/ | These scripts run the built program, on the demo and on very large brigades. |
+
+A `spec fn` states a rule for the claims, and is kept apart from the code that it checks, however alike they look. [NOTES.md](NOTES.md) has the rules that must always hold, and the finer ones that this page leaves out. To check a change, run `stet prove --thorough` and then `stet test --thorough --scripts`.
