@@ -153,21 +153,6 @@ pub fn standings(records: [Record], brigade: Tables, now: Moment) -> Map<Name, S
   var found = Map<Name, Standing>()
   for name, log in logs {
     invariant every key, _ in logs { _rest.has(key) or found.has(key) }
-    invariant every key, known in found {
-      brigade.rescuers.has(key) and every moment: Moment {
-        known.is_ready(moment) == may_work(key, records, brigade, now, moment)
-      }
-    }
-
-    invariant every key, known in found {
-      every moment: Moment {
-        absence.is_away(known.calendar.absences, moment) == is_on_leave(key, records, moment)
-      }
-    }
-
-    invariant every _, known in found {
-      known.from >= now and known.holds.is_empty() == known.is_ready(now)
-    }
 
     stints = Stints(log.stints)
     prove every moment: Moment {

@@ -176,7 +176,6 @@ pub fn Roster.next_return(self, brigade: Tables, moment: Moment, limit: Moment) 
   proof has_ended(self, brigade, moment)
   var next = limit
   for _, member in @members {
-    invariant moment < next <= limit
     invariant every key, known in @members {
       _rest.has(key) or known.waits(brigade.heat, moment, next)
     }

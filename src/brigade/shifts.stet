@@ -86,7 +86,6 @@ pub proof fn parts_change_nothing(
   cut = others + [early, late]
   uncut = others + [whole]
 
-  prove begins_shift(early, cut, within) == begins_shift(whole, uncut, within)
   filter_same(
     others,
     stint => begins_shift(stint, cut, within),

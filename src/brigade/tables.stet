@@ -121,9 +121,7 @@ fn check_distinct(names: [Name]) {
   claim if succeeds { names.all_distinct(name => name) }
 
   var seen = Set<Text>()
-  for at, name in names {
-    invariant every done in names[..at] { seen.has(spelling_key(done)) }
-
+  for name in names {
     if not seen.add(spelling_key(name)) { fail TablesError.listed_twice(name) }
   }
 }

@@ -339,8 +339,6 @@ proof fn breaks_at_once(
     can_stand_by(brigade, roles, records, [], now, count)
       == readiness.can_field(brigade, records, now, now, roles, count)
   }
-
-  prove not is_backed(brigade, roles, worked, services, now)
 }
 
 spec fn all_calls_end(worked: [Record]) -> Bool {

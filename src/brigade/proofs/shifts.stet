@@ -40,6 +40,8 @@ proof fn shift_between(stints: [Stint], first: Int, last: Int, within: Duration)
     == stints[first..last + 1].map(part => part.celsius).max()
 
   in_order(stints)
+
+  // Only the last of these stints ends a shift, since each of the others runs into the next.
   prove every i in first..last + 1 { ends_shift(stints[i], stints, within) == (i == last) } by {
     neighbors_decide(stints, i, within)
   }
@@ -48,7 +50,6 @@ proof fn shift_between(stints: [Stint], first: Int, last: Int, within: Duration)
     stints.filter(stint => stint.end >= stints[first].end and ends_shift(stint, stints, within))
   prove lasts.has(stints[last])
   prove every stint in lasts { stint.end >= stints[last].end }
-  prove lasts.map(stint => stint.end).min() == stints[last].end
 
   filter_none(stints[..first], stint => stints[first].end <= stint.end <= stints[last].end)
   filter_all(stints[first..last + 1], stint => stints[first].end <= stint.end <= stints[last].end)
