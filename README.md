@@ -21,7 +21,7 @@ The report begins like this, and goes on to list each team, rescuer and set. All
     Short of the minimum: 1 x captain, 1 x medic, 1 x member
     One more team: from 2027-01-10T03:00:00Z
 
-Here one team is ready, but it has no backup until four rescuers have finished their rest.
+Here one team is ready, but it has no backup until more rescuers have finished their rest.
 
 The option `--at` replays the history up to that time. Without it, the report is on the present. The command then refuses a history in which an outing (an exercise or a call-out) starts, or a stand-down or a failed check is dated, later than the present, since that's probably a mistyped time. Any other later record is left out with a warning, and with `--at` they all are. The exception is leave, which always counts, however far ahead it's booked.
 
@@ -160,8 +160,8 @@ These are proved of every report that the library returns, from its tables, its 
 - **Rescuers.** Someone is listed as ready, or as lacking only a set, exactly when they're back, not on leave, cleared, in practice and rested, as the tables define those. Their "until" is the first moment when that stops being so. A finished shift earns the same rest whether it's recorded whole or in parts.
 - **Sets.** A set is available exactly when it has had a full service after every use and every failed check, and isn't due another service or a check. No other set is issued, and a shortage gives the exact number of sets that are lacking.
 - **Teams.** No rescuer or set is counted twice under one name. Every deployable team is complete and has a complete backup of its own, after each team on a call-out has been given one. No other arrangement would make more teams.
-- **The forecast.** If nothing more is recorded, the times that are given for the minimum and for one more team are exact.
-- **The history.** There's no report if a record names an unknown rescuer or set, or if a finished outing has no possible temperature. Every record that's left out for its date is listed, and on the present no outing, stand-down, failed check or leave is left out.
+- **The forecast.** If nothing more is recorded, the times that are given for the minimum and for one more team, with the sets that are available, are exact.
+- **The history.** There's no report if a record names an unknown rescuer or set, or if a finished outing has no possible temperature. Every record that's left out for its date is listed in the report's `later_lines`, and on the present no outing, stand-down, failed check or leave is left out.
 
 These are proved of every rota, if it's worked and recorded as planned, and apart from the later records that it warns of. The claims are on `plan` and `plan_present`, in [relief.stet](src/brigade/relief.stet).
 
@@ -170,12 +170,14 @@ These are proved of every rota, if it's worked and recorded as planned, and apar
 - **Cover.** Cover is said to break at the first moment when a crew underground lacks a backup, or else at the first gap. If a rota shows no missing backup, no crew ever lacks one.
 - **The present.** A rota on the present leaves out no more than the report does, and never supposes that a call-out is shorter or cooler than its line says.
 
+What's said above of the present is also proved of the command without `--at`, for the records that it has read.
+
 Three things are checked on every call, and the program would stop with no answer if one were false. Everyone who has a place in the report is qualified for it, none of a rescuer's finished outings overlap, and a wear that can be filled is filled.
 
 The rest is only tested:
 - Examples and a separate hour-by-hour model, of brigades of up to 20 rescuers, test which roles are short, which reasons and times are given for whatever isn't ready, and when there would be another team given enough sets. They also test a rota's turns, its choice of sets, which sets it takes as used, and each gap's shortage.
 - Examples test that sound input gets an answer, that other impossible input is refused, and what each refusal says. That includes refusing two spellings of one name.
-- Examples and damaged input test how the command reads its files and options, what it prints, and its exit code.
+- Examples and damaged input test how the command reads its files and options, that it passes every record on, what it prints, and its exit code.
 
 ## Find your way around the code
 
